@@ -1,0 +1,68 @@
+// What a file holds. A rehearsal has no records, so it counts how many times each input has
+// flowed into the file.
+
+import big { Nat }
+import ./files { File }
+
+// Data that entered the night from outside.
+pub type Input =
+  | initial(File)
+  | arrived(File, before_run: Int)
+  | made_by(step: Text)  // a step that reads nothing
+
+pub Input is Shown {
+  fn text(self) -> Text {
+    match self {
+      :initial(file) => "{file}"
+      :arrived(file, before_run) => "{file} (arrived before run {before_run})"
+      :made_by(step) => "the data from step {step}"
+    }
+  }
+}
+
+fn Input.sort_key(self) -> (Int, (Str, Int)) {
+  match self {
+    :initial(file) => (0, file.sort_key())
+    :arrived(file, before_run) => (before_run, file.sort_key())
+    :made_by(step) => (Int.max_value(), (step, 0))
+  }
+}
+
+// A partial copy is what a crashed step left: some of the input, and nobody knows how much.
+// The counts are unbounded because they double each time that a job splits and merges its data.
+pub data Copies { whole: Nat, partial: Nat }
+
+pub fn Copies.of(whole: u64, partial: u64 = 0) -> Copies {
+  Copies { whole: Nat.from_u64(whole), partial: Nat.from_u64(partial) }
+}
+
+pub fn Copies.total(self) -> Nat { @whole.add(@partial) }
+
+pub data Contents { copies: Map<Input, Copies> = Map() }
+
+pub fn Contents.only(input: Input) -> Contents {
+  Contents { copies: Map.of_pairs([(input, Copies.of(1))]) }
+}
+
+pub fn Contents.copies_of(self, input: Input) -> Copies { @copies.get(input) else Copies.of(0) }
+
+pub fn Contents.inputs(self) -> List<Input> { in_order(@copies.keys()) }
+
+pub fn in_order(inputs: [Input]) -> List<Input> { inputs.sorted_by(input => input.sort_key()) }
+
+pub fn Contents.add(edit self, more: Contents) {
+  for input, added in more.copies {
+    edit held = @copies.get_or_insert(input, Copies.of(0))
+    held = Copies { whole: held.whole.add(added.whole), partial: held.partial.add(added.partial) }
+  }
+}
+
+// Returns what a step would have written of these contents by the time that it crashed.
+pub fn Contents.cut_short(self) -> Contents {
+  var cut = Contents {}
+  for input, held in @copies {
+    cut.copies[input] = Copies { whole: Nat.zero(), partial: held.total() }
+  }
+
+  cut
+}
