@@ -1,0 +1,40 @@
+// A job, as a flat list of steps with every procedure expanded.
+
+import ./conditions { Condition }
+import ./files { File, Name }
+
+pub data Job {
+  group_limits: Map<Text, Int> = Map(),  // how many generations each group keeps
+  existing: List<File> = [],
+  steps: List<Step> = [],
+}
+
+pub data Step {
+  name: Text,
+  conditions: List<Condition> = [],
+  crash_policy: CrashPolicy = :unless_crashed,
+  file_uses: List<Use> = [],
+  sends_to: List<Text> = [],
+}
+
+// Whether a step runs once an earlier step of the same run has crashed.
+pub type CrashPolicy = unless_crashed | even_after_crash | only_after_crash
+
+pub data Use { access: Access, name: Name, on_return: Fate, on_crash: Fate }
+
+pub type Fate = keep | delete
+
+// `consult` needs its file, as for a table of rates, but the file's data doesn't flow on.
+pub table Access | needs_file: Bool | writes: Bool | on_return: Fate | on_crash: Fate {
+  read           | true             | false        | :keep           | :keep
+  consult        | true             | false        | :keep           | :keep
+  create         | false            | true         | :keep           | :delete
+  append         | false            | true         | :keep           | :keep
+  replace        | false            | true         | :keep           | :keep
+  delete         | false            | false        | :delete         | :keep
+}
+
+// Returns a use whose file has the usual fates for that kind of access.
+pub fn Use.new(access: Access, name: Name) -> Use {
+  Use { access, name, on_return: access.on_return, on_crash: access.on_crash }
+}

@@ -1,0 +1,124 @@
+// The files and the outside destinations, and what one step does to them.
+
+import ./conditions { ReturnCode }
+import ./contents { Contents }
+import ./files { File, Generations, Name }
+import ./job { Fate, Job, Step, Use }
+
+// Where a file's latest contents came from.
+pub type Origin = initial | arrived(before_run: Int) | written(Writer)
+
+pub data Writer { step: Text, run: Int, crashed: Bool }
+
+pub data Entry { contents: Contents, origin: Origin }
+
+// Somewhere that data can't be taken back from. A step that reads but has nowhere to write is its
+// own destination, so that what it processes is still counted.
+pub type Destination = named(Text) | step(Text)
+
+pub Destination is Shown {
+  fn text(self) -> Text {
+    match self {
+      :named(name) => "what was sent to {name}"
+      :step(name) => "what step {name} processed"
+    }
+  }
+}
+
+pub data World { files: Map<File, Entry> = Map(), sent: Map<Destination, Contents> = Map() }
+
+pub fn World.before(job: Job) -> World {
+  var world = World {}
+  for file in job.existing {
+    world.files[file] = Entry { contents: Contents.only(:initial(file)), origin: :initial }
+  }
+
+  world
+}
+
+pub fn World.generations(self) -> Generations { Generations.among(@files.keys()) }
+
+// One file of a step. `found` is none if the file didn't exist when the step began.
+pub data Binding { use: Use, file: File, found: Origin? }
+
+// Why a step can't start.
+pub type Obstacle = no_generation(Name) | missing(Name, File) | already_exists(Name, File)
+
+// Finds the files that a step would use, and fails if it can't start.
+pub fn World.bind(self, step: Step, generations: Generations) -> List<Binding> {
+  var bindings = List<Binding>()
+  for use in step.file_uses {
+    meant = generations.resolve(use.name)
+    if meant.is_empty() and use.access is not :delete { fail Obstacle.no_generation(use.name) }
+
+    for file in meant {
+      found = @files.get(file)?.origin
+      if use.access.needs_file and found is none { fail Obstacle.missing(use.name, file) }
+      if use.access is :create and found is not none {
+        fail Obstacle.already_exists(use.name, file)
+      }
+
+      bindings.push(Binding { use, file, found })
+    }
+  }
+
+  bindings
+}
+
+pub type Outcome = returns(ReturnCode) | crashes
+
+pub fn fate(use: Use, outcome: Outcome) -> Fate {
+  match outcome {
+    :returns(_) => use.on_return
+    :crashes => use.on_crash
+  }
+}
+
+// Runs a step that has started. Everything that it reads flows into everything that it writes.
+pub fn World.execute(edit self, step: Step, bindings: [Binding], outcome: Outcome, run: Int) {
+  crashed = outcome is :crashes
+  taken_in = @intake(step, bindings)
+  output = if crashed { taken_in.cut_short() } else { taken_in }
+
+  for destination in destinations(step) {
+    @sent.get_or_insert(destination, Contents {}).add(output)
+  }
+
+  @write_files(bindings, output, :written(Writer { step: step.name, run, crashed }))
+  for binding in bindings {
+    if fate(binding.use, outcome) is :delete { @files.swap_remove(binding.file) }
+  }
+}
+
+fn World.intake(self, step: Step, bindings: [Binding]) -> Contents {
+  if not reads_anything(step) { return Contents.only(:made_by(step.name)) }
+
+  var taken_in = Contents {}
+  for binding in bindings {
+    if binding.use.access is :read {
+      entry = @files.get(binding.file) else panic("a step only starts if its inputs exist")
+      taken_in.add(entry.contents)
+    }
+  }
+
+  taken_in
+}
+
+fn World.write_files(edit self, bindings: [Binding], output: Contents, origin: Origin) {
+  for binding in bindings {
+    if binding.use.access is :append and edit @files.get(binding.file) is some(entry) {
+      entry.contents.add(output)
+      entry.origin = origin
+    } else if binding.use.access.writes {
+      @files[binding.file] = Entry { contents: output, origin }
+    }
+  }
+}
+
+fn reads_anything(step: Step) -> Bool { step.file_uses.any(use => use.access is :read) }
+
+fn destinations(step: Step) -> List<Destination> {
+  has_output = step.sends_to.size > 0 or step.file_uses.any(use => use.access.writes)
+  if reads_anything(step) and not has_output { return [:step(step.name)] }
+  step.sends_to.map(name => Destination.named(name))
+}
