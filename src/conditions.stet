@@ -55,6 +55,10 @@ pub fn Condition.allows(self, codes: Codes) -> Bool {
   is_true == (@sense is :when)
 }
 
+pub fn Condition.subjects(self) -> List<Subject> {
+  Set.of(@alternatives.flat_map(tests => tests.map(each => each.subject))).keys()
+}
+
 pub Test is Shown {
   fn text(self) -> Text {
     subject = match @subject {

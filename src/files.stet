@@ -52,6 +52,12 @@ pub fn Generations.among(files: [File]) -> Generations {
 // Returns a group's generation numbers, oldest first.
 pub fn Generations.of(self, group: Str) -> [Int] { @numbers.get(group) else [] }
 
+// Returns how many of a group's generations are newer than this one.
+pub fn Generations.newer_than(self, group: Str, number: Int) -> Int {
+  numbers = @of(group)
+  numbers.size - numbers.partition_point(other => other <= number)
+}
+
 // Returns the files that a name means, which needn't exist. The list is empty if the name asks
 // for an earlier generation than the group has.
 pub fn Generations.resolve(self, name: Name) -> List<File> {

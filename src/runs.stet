@@ -1,0 +1,91 @@
+// One run of a job: which steps run, and what is left at the end.
+
+import ./conditions { Codes, Condition, ReturnCode, Subject }
+import ./files { File, Generations }
+import ./job { Job, Step }
+import ./world { Binding, Obstacle, Outcome, World }
+
+// `start` is the position of the first step to run. A step with no outcome here returns 0.
+pub data Plan { start: Size = 0, outcomes: Map<Text, Outcome> = Map() }
+
+pub type Ending = ran(Outcome, List<Binding>) | blocked(Obstacle) | skipped(Skip)
+
+pub type Skip =
+  | before_restart
+  | run_stopped
+  | after_crash
+  | no_crash
+  | ruled_out(Condition, codes_seen: List<(Subject, ReturnCode?)>)
+
+// A crash lets the steps that ask for it run. A step that can't start stops the run altogether.
+pub type Health = sound | crashed | stopped
+
+pub data Run {
+  number: Int,
+  start: Size,
+  generations: Generations,    // as they were when the run began
+  endings: List<Ending> = [],  // one for each step of the job
+  codes: Codes = Map(),
+  health: Health = :sound,
+  discarded: List<File> = [],  // the temporary files and old generations deleted at the end
+}
+
+pub fn perform(job: Job, plan: Plan, number: Int, edit world: World) -> Run {
+  var run = Run { number, start: plan.start, generations: world.generations() }
+  for step in job.steps {
+    outcome = plan.outcomes.get(step.name) else :returns(0)
+    ending = run.take_step(step, outcome, edit world)
+    run.endings.push(ending)
+  }
+
+  run.discarded = discard_expired(job, edit world)
+  run
+}
+
+fn Run.take_step(edit self, step: Step, outcome: Outcome, edit world: World) -> Ending {
+  if @reason_to_skip(step) is some(reason) { return :skipped(reason) }
+
+  bindings = world.bind(step, @generations) catch obstacle {
+    @health = :stopped
+    return :blocked(obstacle)
+  }
+
+  world.execute(step, bindings, outcome, @number)
+  match outcome {
+    :returns(code) => @codes[step.name] = code
+    :crashes => @health = :crashed
+  }
+
+  :ran(outcome, bindings)
+}
+
+fn Run.reason_to_skip(self, step: Step) -> Skip? {
+  if @endings.size < @start { return :before_restart }
+
+  match (@health, step.crash_policy) {
+    (:stopped, _) => return :run_stopped
+    (:crashed, :unless_crashed) => return :after_crash
+    (:sound, :only_after_crash) => return :no_crash
+    else => {}
+  }
+
+  unmet = try step.conditions.first_where(condition => not condition.allows(@codes))
+  :ruled_out(unmet, unmet.subjects().map(subject => (subject, subject.code(@codes))))
+}
+
+// Old generations go only now, so that no relative name loses its file in the middle of a run.
+fn discard_expired(job: Job, edit world: World) -> List<File> {
+  generations = world.generations()
+  expired = world.files.keys().filter(file => has_expired(file, job, generations))
+  for file in expired { world.files.swap_remove(file) }
+  expired.sorted_by(file => file.sort_key())
+}
+
+fn has_expired(file: File, job: Job, generations: Generations) -> Bool {
+  match file {
+    :plain(_) => false
+    :temporary(_) => true
+    :generation(group, number) =>
+      job.group_limits.get(group) is some(limit) and generations.newer_than(group, number) >= limit
+  }
+}
