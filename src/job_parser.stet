@@ -3,15 +3,26 @@
 import ./conditions { Comparison, Condition, Sense, Subject, Test }
 import ./files { File }
 import ./job { Access, CrashPolicy, Fate, Job, Step, Use }
-import ./outline { Block }
+import ./outline
+import ./procedures { Arguments, Block, Procedure }
 import ./source { Line, Mistake }
 
-type Parser { job: Job = Job {}, step_names: Set<Text> = Set() }
+type Parser { job: Job, step_names: Set<Text> = Set(), call_names: Set<Text> = Set() }
+
+// The calls that are being expanded.
+type Scope {
+  procedures: List<Text> = [],
+  prefix: Text = "",  // such as `east.`, which goes before each step's name
+  arguments: Arguments = Arguments.empty(),
+  inherited: Step = Step { name: "" },  // holds the calls' conditions and crash policy
+}
+
+const max_nested_calls = 100
 
 pub fn parse(text: Str) -> Job {
   parts = outline.of(source.lines_of(text))
   var parser = Parser { job: declare(parts.declarations) }
-  for block in parts.blocks { parser.add_step(block) }
+  parser.add_blocks(parts.blocks, parts.procedures, Scope {})
   if parser.job.steps.is_empty() { fail Mistake { line: 1, message: "the job has no steps" } }
   parser.job
 }
@@ -57,21 +68,76 @@ fn generations(line: Line, group: Str, limit: Int) -> List<File> {
   numbers.map(number => File.generation(group, number))
 }
 
-fn Parser.add_step(edit self, block: Block) {
+fn Parser.add_blocks(edit self, blocks: [Block], known: Map<Text, Procedure>, scope: Scope) {
+  for written in blocks {
+    block = scope.arguments.fill(written)
+    if block.header.words[0] == "step" {
+      @add_step(block, scope)
+    } else {
+      @add_call(block, known, scope)
+    }
+  }
+}
+
+fn Parser.add_step(edit self, block: Block, scope: Scope) {
   header = block.header
-  ["step", word] = header.words else fail header.mistake("expected `step NAME`")
-  var step = Step { name: header.simple_name(word) }
-  for line in block.body { @add_clause(edit step, line) }
-  if not @step_names.add(step.name) { fail header.mistake("there is already a step {step.name}") }
+  [_, word] = header.words else fail header.mistake("expected `step NAME`")
+  step = @step_from(block, word, scope)
+  @step_names.add(step.name)
   @job.steps.push(step)
 }
 
-fn Parser.add_clause(self, edit step: Step, line: Line) {
+fn Parser.add_call(edit self, block: Block, known: Map<Text, Procedure>, scope: Scope) {
+  header = block.header
+  (called, word, given) = match header.words {
+    [_, called, "as", word, ..] => (called, word, header.words[4..])
+    [_, called, ..] => (called, called, header.words[2..])
+    else => fail header.mistake("expected `call PROCEDURE as NAME PARAMETER=VALUE...`")
+  }
+
+  procedure = known.get(called) else fail header.mistake("there is no procedure `{called}`")
+  if scope.procedures.has(called) { fail header.mistake("{called} can't call itself") }
+  if scope.procedures.size == max_nested_calls {
+    fail header.mistake("calls are nested more than {max_nested_calls} deep")
+  }
+
+  call = @step_from(block, word, scope)
+  if call.file_uses.size > 0 or call.sends_to.size > 0 {
+    fail header.mistake("a call can have conditions, but its files belong in the procedure's steps")
+  }
+
+  @call_names.add(call.name)
+  inner = Scope {
+    procedures: scope.procedures + [called],
+    prefix: "{call.name}.",
+    arguments: procedure.arguments(header, given),
+    inherited: call,
+  }
+
+  @add_blocks(procedure.blocks, known, inner) catch mistake {
+    fail Mistake { ..mistake, message: "{mistake.message}, called from line {header.number}" }
+  }
+}
+
+// Reads the clauses of a step or a call, and adds what the enclosing calls say.
+fn Parser.step_from(self, block: Block, word: Str, scope: Scope) -> Step {
+  name = scope.prefix + block.header.simple_name(word)
+  if @step_names.has(name) or @call_names.has(name) {
+    fail block.header.mistake("there is already a step or a call named {name}")
+  }
+
+  var step = Step { name, conditions: scope.inherited.conditions }
+  for line in block.body { @add_clause(edit step, line, scope) }
+  if step.crash_policy is :unless_crashed { step.crash_policy = scope.inherited.crash_policy }
+  step
+}
+
+fn Parser.add_clause(self, edit step: Step, line: Line, scope: Scope) {
   keyword = line.words[0]
   if Access.from_name(keyword) is some(access) {
     step.file_uses.push(@file_use(line, access))
   } else if Sense.from_name(keyword) is some(sense) {
-    step.conditions.push(@condition(line, sense))
+    step.conditions.push(@condition(line, sense, scope))
   } else {
     match line.words {
       ["send", name] => step.sends_to.push(line.dotted_name(name))
@@ -116,27 +182,29 @@ fn fate(line: Line, word: Str) -> Fate {
   Fate.from_name(word) else fail line.mistake("expected `keep` or `delete`, but found `{word}`")
 }
 
-fn Parser.condition(self, line: Line, sense: Sense) -> Condition {
+fn Parser.condition(self, line: Line, sense: Sense, scope: Scope) -> Condition {
   alternatives = line.words[1..].split_where(word => word == "or").map(alternative => {
-    alternative.split_where(word => word == "and").map(words => @code_test(line, words))
+    alternative.split_where(word => word == "and").map(words => @code_test(line, words, scope))
   })
 
   Condition { sense, alternatives }
 }
 
-fn Parser.code_test(self, line: Line, words: [Text]) -> Test {
+fn Parser.code_test(self, line: Line, words: [Text], scope: Scope) -> Test {
   [subject, symbol, value] = words
     else fail line.mistake("expected a test such as `sort.rc <= 4`, with spaces around the sign")
   comparison = Comparison.all.first_where(each => each.symbol == symbol)
     else fail line.mistake("expected =, !=, <, <=, > or >=, but found `{symbol}`")
-  Test { subject: @subject(line, subject), comparison, value: line.return_code(value) }
+  Test { subject: @subject(line, subject, scope), comparison, value: line.return_code(value) }
 }
 
-fn Parser.subject(self, line: Line, word: Str) -> Subject {
+// Inside a procedure, a name means a step of the same call.
+fn Parser.subject(self, line: Line, word: Str, scope: Scope) -> Subject {
   if word == "maxrc" { return :highest }
 
-  name = word.strip_suffix(".rc")
+  local = word.strip_suffix(".rc")
     else fail line.mistake("expected `STEP.rc` or `maxrc`, but found `{word}`")
+  name = scope.prefix + local
   if not @step_names.has(name) { fail line.mistake("no earlier step is named `{name}`") }
   :step(name)
 }

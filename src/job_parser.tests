@@ -49,7 +49,7 @@ test "mistakes in declarations" {
 }
 
 test "mistakes in steps" {
-  expect mistake_in("step a\nstep a") == "2: there is already a step a"
+  expect mistake_in("step a\nstep a") == "2: there is already a step or a call named a"
   expect mistake_in("step a.b").starts_with("1: `a.b` isn't a name")
   expect mistake_in("step a\nread") == "2: expected a file after `read`"
   expect mistake_in("step a\nread A then drop")
@@ -68,4 +68,79 @@ test "mistakes in conditions" {
   expect mistake_in("step a\nwhen maxrc == 0").starts_with("2: expected =, !=")
   condition = each("", "maxrc>0", "maxrc = 0 or", "and maxrc = 0")
   expect mistake_in("step a\nwhen {condition}").starts_with("2: expected a test such as")
+}
+
+const regional_job = """
+  step check
+  call post as east region=EAST
+    when check.rc = 0
+    even after crash
+  call post as west region=WEST limit=8
+  step last
+    when west.load.put.rc = 0
+  procedure post region limit=4
+    step sort
+      read $region.SALES
+    call load file=$\{region}_OUT
+      when sort.rc <= $limit
+  end
+  procedure load file
+    step put
+      only after crash
+      append $file
+  end
+  """
+
+test "each call gets its own steps, with its arguments and the defaults" {
+  steps = parse(regional_job).steps
+  expect steps.map(step => step.name)
+    == ["check", "east.sort", "east.load.put", "west.sort", "west.load.put", "last"]
+  expect steps.flat_map(step => step.file_uses.map(use => "{use.name}"))
+    == ["EAST.SALES", "EAST_OUT", "WEST.SALES", "WEST_OUT"]
+  expect steps[4].conditions.map(each => "{each}") == ["when west.sort.rc <= 8"]
+}
+
+test "a call's conditions apply to all its steps, and a step's own crash policy wins" {
+  steps = parse(regional_job).steps
+  expect steps[2].conditions.map(each => "{each}")
+    == ["when check.rc = 0", "when east.sort.rc <= 4"]
+  expect steps[1..4].map(step => step.crash_policy)
+    == [:even_after_crash, :only_after_crash, :unless_crashed]
+}
+
+test "mistakes in procedures" {
+  expect mistake_in("procedure p\nstep a") == "1: the procedure has no `end`"
+  expect mistake_in("procedure p\nend") == "1: the procedure has no steps"
+  expect mistake_in("procedure p\nfile A") == "2: expected `step`, `call` or `end`"
+  expect mistake_in("procedure p x x") == "1: x is declared twice"
+  expect mistake_in("procedure p =1").starts_with("1: `` isn't a parameter's name")
+  expect mistake_in("procedure p\nstep a\nend\n".repeat(2)) == "4: there is already a procedure p"
+  expect mistake_in("step a\nread $x") == "2: $x isn't a parameter here"
+  expect mistake_in("step a\nread $\{x").ends_with("is missing a closing brace")
+}
+
+test "mistakes in calls" {
+  known = "procedure p x\nstep a\nread $x\nend\n"
+  expect mistake_in(known + "call q") == "5: there is no procedure `q`"
+  expect mistake_in(known + "call p") == "5: p needs a value for x"
+  expect mistake_in(known + "call p y=1") == "5: p has no parameter `y`"
+  expect mistake_in(known + "call p x=A x=B") == "5: x is given twice"
+  expect mistake_in(known + "call p A") == "5: expected `PARAMETER=VALUE`, but found `A`"
+  expect mistake_in(known + "call p x=A\nread B").starts_with("5: a call can have conditions")
+  expect mistake_in(known + "call p x=A\ncall p x=B")
+    == "6: there is already a step or a call named p"
+  expect mistake_in(known + "call p x=G(0)")
+    == "3: the job declares no group named `G`, called from line 5"
+  expect mistake_in("step a\ncall p\nprocedure p\nstep b\nwhen a.rc = 0\nend")
+    == "5: no earlier step is named `p.a`, called from line 2"
+}
+
+test "a procedure can't reach itself, and calls nest 100 deep" {
+  expect mistake_in("call p\nprocedure p\ncall q\nend\nprocedure q\ncall p\nend")
+    .starts_with("6: p can't call itself")
+
+  var chain = "procedure p1\nstep a\nend\n"
+  for depth in 2..=101 { chain.add("procedure p{depth}\ncall p{depth - 1}\nend\n") }
+  expect mistake_in(chain + "call p100") == "no mistake"
+  expect mistake_in(chain + "call p101").contains("calls are nested more than 100 deep")
 }
