@@ -9,6 +9,8 @@ pub data Job {
   steps: List<Step> = [],
 }
 
+pub fn Job.position_of(self, name: Str) -> Size? { @steps.find_where(step => step.name == name) }
+
 pub data Step {
   name: Text,
   conditions: List<Condition> = [],

@@ -1,0 +1,96 @@
+// A script says how each run's steps end, and what happens between the runs.
+
+import ./files { File }
+import ./job { Job }
+import ./source { Line }
+import ./world { Outcome }
+
+// `normal` holds the return codes of a clean night, which are also every run's defaults.
+pub data Script {
+  normal: Map<Text, Outcome> = Map(),
+  first: Attempt = Attempt {},
+  restarts: List<Attempt> = [],
+}
+
+// One run, and the changes to the files that come just before it.
+pub data Attempt {
+  start: Size = 0,
+  changes: List<Change> = [],
+  outcomes: Map<Text, Outcome> = Map(),
+}
+
+pub data Change { kind: ChangeKind, file: File, line: Int }
+
+pub type ChangeKind = arrive | remove
+
+// Moves the last restart to another step, or adds a restart if there is none.
+pub fn Script.restart_from(edit self, start: Size) {
+  if edit @restarts.last() is some(last) {
+    last.start = start
+  } else {
+    @restarts.push(Attempt { start })
+  }
+}
+
+pub fn parse(text: Str, job: Job) -> Script {
+  var script = Script {}
+  for line in source.lines_of(text) {
+    match line.words {
+      ["normally", step, "returns", code] =>
+        set_outcome(edit script.normal, line, job, step, :returns(line.return_code(code)))
+      ["step", step, "returns", code] => set_outcome(
+        edit script.latest().outcomes,
+        line,
+        job,
+        step,
+        :returns(line.return_code(code)),
+      )
+      ["step", step, "crashes"] =>
+        set_outcome(edit script.latest().outcomes, line, job, step, :crashes)
+      ["restart", "from", step] =>
+        script.restarts.push(Attempt { start: position(line, job, step) })
+      ["arrive", file] => script.add_change(line, job, :arrive, file)
+      ["remove", file] => script.add_change(line, job, :remove, file)
+      else => fail line.mistake(
+        "expected `step STEP crashes`, `step STEP returns CODE`, `normally STEP returns CODE`, "
+          + "`restart from STEP`, `arrive FILE` or `remove FILE`"
+      )
+    }
+  }
+
+  script
+}
+
+fn Script.latest(self) -> edit Attempt {
+  if @restarts.is_empty() { @first } else { @restarts[@restarts.size - 1] }
+}
+
+fn position(line: Line, job: Job, step: Str) -> Size {
+  job.position_of(step) else fail line.mistake("the job has no step `{step}`")
+}
+
+fn set_outcome(
+  edit outcomes: Map<Text, Outcome>,
+  line: Line,
+  job: Job,
+  step: Str,
+  outcome: Outcome,
+) {
+  _ = position(line, job, step)
+  if outcomes.has(step) { fail line.mistake("{step} already has an outcome here") }
+  outcomes[step] = outcome
+}
+
+fn Script.add_change(edit self, line: Line, job: Job, kind: ChangeKind, word: Str) {
+  if @restarts.is_empty() {
+    fail line.mistake("`{kind.name}` belongs below the `restart from` line that it prepares for")
+  }
+
+  :exact(file) = line.file_name(word, job.group_limits)
+    else fail line.mistake("relative names belong to a run, so give a number, as in SALES#42")
+  if file is :temporary(_) {
+    fail line.mistake("there are no temporary files between runs")
+  }
+
+  @latest().changes.push(Change { kind, file, line: line.number })
+}

@@ -1,0 +1,52 @@
+import ./job_parser
+
+fn script_from(text: Str) -> Script {
+  parse(text, job_parser.parse("group G keep 2\nstep a\nstep b"))
+}
+
+fn mistake_in(text: Str) -> Text {
+  _ = script_from(text) catch mistake { return "{mistake.line}: {mistake.message}" }
+  "no mistake"
+}
+
+test "each line belongs to the run above it, and `normally` to them all" {
+  script = script_from("""
+    step b crashes
+    restart from b
+      arrive G#3
+      remove OUT
+      step b returns 8
+    normally a returns 4
+    restart from a
+    """)
+
+  expect script.normal == Map.of_pairs([("a", Outcome.returns(4))])
+  expect script.first == Attempt { outcomes: Map.of_pairs([("b", Outcome.crashes)]) }
+  expect script.restarts == [
+    Attempt {
+      start: 1,
+      changes: [
+        Change { kind: :arrive, file: :generation("G", 3), line: 3 },
+        Change { kind: :remove, file: :plain("OUT"), line: 4 },
+      ],
+      outcomes: Map.of_pairs([("b", Outcome.returns(8))]),
+    },
+    Attempt { start: 0 },
+  ]
+}
+
+test "choosing a restart point moves the last restart, or adds the first" {
+  var script = script_from(each("", "restart from a"))
+  script.restart_from(1)
+  expect script.restarts == [Attempt { start: 1 }]
+}
+
+test "mistakes in a script" {
+  line = each("step c crashes", "restart from c", "normally c returns 0")
+  expect mistake_in(line) == "1: the job has no step `c`"
+  expect mistake_in("step a crashes\nstep a returns 0") == "2: a already has an outcome here"
+  expect mistake_in("normally a crashes").starts_with("1: expected `step STEP crashes`")
+  expect mistake_in("arrive G#1").starts_with("1: `arrive` belongs below")
+  expect mistake_in("restart from a\nremove G(0)").starts_with("2: relative names belong to a run")
+  expect mistake_in("restart from a\narrive &t") == "2: there are no temporary files between runs"
+}
