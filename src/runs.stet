@@ -74,7 +74,7 @@ fn Run.reason_to_skip(self, step: Step) -> Skip? {
 }
 
 // Old generations go only now, so that no relative name loses its file in the middle of a run.
-fn discard_expired(job: Job, edit world: World) -> List<File> {
+pub fn discard_expired(job: Job, edit world: World) -> List<File> {
   generations = world.generations()
   expired = world.files.keys().filter(file => has_expired(file, job, generations))
   for file in expired { world.files.swap_remove(file) }
