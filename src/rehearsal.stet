@@ -15,6 +15,11 @@ pub data Rehearsal { clean: CleanNight, first: Played, restarts: List<Played> }
 
 pub fn Rehearsal.last(self) -> read Played { @restarts.last() else @first }
 
+// Returns whether a step returned a code in any of the runs.
+pub fn Rehearsal.has_finished(self, step: Str) -> Bool {
+  @first.run.codes.has(step) or @restarts.any(played => played.run.codes.has(step))
+}
+
 // What should have happened. The script's files arrive after this run has ended.
 pub data CleanNight { run: Run, world: World }
 

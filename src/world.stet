@@ -36,6 +36,8 @@ pub fn World.before(job: Job) -> World {
   world
 }
 
+pub fn World.file_list(self) -> List<File> { @files.keys().sorted_by(file => file.sort_key()) }
+
 pub fn World.generations(self) -> Generations { Generations.among(@files.keys()) }
 
 // One file of a step. `found` is none if the file didn't exist when the step began.

@@ -1,0 +1,133 @@
+// Judges a rehearsal by comparing what it left with what a clean night leaves.
+
+import ./contents { Contents, Copies, Input }
+import ./files { File, Generations, Name }
+import ./job { Job }
+import ./rehearsal { Rehearsal }
+import ./world { Destination, World }
+
+pub data Audit { faults: List<Fault>, differences: List<Difference>, has_finished: Bool }
+
+// An input that reached one of the night's results the wrong number of times.
+pub data Fault { kind: FaultKind, input: Input, product: Product, expected: Copies, actual: Copies }
+
+pub table FaultKind | title: Str {
+  missed            | "Missed"
+  twice             | "Processed twice"
+  unexpected        | "Processed by mistake"
+}
+
+// Something that a clean night produces. A generation goes by the relative name that the next job
+// would use for it, and `found` is the file that this name means after the rehearsal.
+pub type Product = file(Name, found: File?) | sent(Destination)
+
+pub type Difference =
+  | left_over(File)
+  | lost(File)
+  | changed(File)
+  | unplanned(Destination)
+  | never_finished(step: Text)
+
+pub type Verdict = safe | differs | unsafe | unfinished
+
+pub fn Audit.verdict(self) -> Verdict {
+  if not @has_finished { return :unfinished }
+  if not @faults.is_empty() { return :unsafe }
+  if not @differences.is_empty() { return :differs }
+  :safe
+}
+
+pub fn of(job: Job, rehearsal: Rehearsal) -> Audit {
+  expected = rehearsal.clean.world
+  actual = rehearsal.last().world
+  faults = file_faults(expected, actual) + delivery_faults(expected, actual)
+  differences = file_differences(expected, actual)
+    + unplanned_deliveries(expected, actual)
+    + unfinished_steps(job, rehearsal)
+  Audit { faults, differences, has_finished: rehearsal.last().run.health is :sound }
+}
+
+// A partial copy can't make up for a missing one, but does count as an extra one. So two partial
+// copies in place of a whole one are both faults: the start went in twice, and the end never did.
+fn fault_kinds(expected: Copies, actual: Copies) -> List<FaultKind> {
+  var kinds = List<FaultKind>()
+  if actual.whole.compare(expected.whole) < 0 { kinds.push(:missed) }
+  if actual.total().compare(expected.total()) > 0 {
+    kinds.push(if expected.total().is_zero() { :unexpected } else { :twice })
+  }
+
+  kinds
+}
+
+fn faults_in(product: Product, should_hold: Contents, holds: Contents) -> List<Fault> {
+  inputs = Set.of(should_hold.copies.keys() + holds.copies.keys()).keys()
+  contents.in_order(inputs).flat_map(input => {
+    expected = should_hold.copies_of(input)
+    actual = holds.copies_of(input)
+    fault_kinds(expected, actual).map(kind => Fault { kind, input, product, expected, actual })
+  })
+}
+
+fn file_faults(expected: World, actual: World) -> List<Fault> {
+  clean_generations = expected.generations()
+  generations = actual.generations()
+  var faults = List<Fault>()
+  for file in expected.file_list() {
+    entry = expected.files[file]
+    if entry.origin is not :written(_) { continue }
+
+    name = name_for_next_job(file, clean_generations)
+    found = generations.resolve(name).first_where(each => actual.files.has(each))
+    holds = if found is some(each) { actual.files[each].contents } else { Contents {} }
+    faults.append(faults_in(:file(name, found), entry.contents, holds))
+  }
+
+  faults
+}
+
+fn name_for_next_job(file: File, generations: Generations) -> Name {
+  :generation(group, number) = file else return :exact(file)
+  :relative(group, -generations.newer_than(group, number))
+}
+
+fn delivery_faults(expected: World, actual: World) -> List<Fault> {
+  var faults = List<Fault>()
+  for destination, should_hold in expected.sent {
+    holds = actual.sent.get(destination) else Contents {}
+    faults.append(faults_in(:sent(destination), should_hold, holds))
+  }
+
+  faults
+}
+
+fn file_differences(expected: World, actual: World) -> List<Difference> {
+  var differences = List<Difference>()
+  for file in actual.file_list() {
+    match expected.files.get(file) {
+      none => differences.push(:left_over(file))
+      some(entry) => if entry.contents != actual.files[file].contents {
+        differences.push(:changed(file))
+      }
+    }
+  }
+
+  for file in expected.file_list() {
+    if not actual.files.has(file) { differences.push(:lost(file)) }
+  }
+
+  differences
+}
+
+fn unplanned_deliveries(expected: World, actual: World) -> List<Difference> {
+  unplanned = actual.sent.keys().filter(destination => not expected.sent.has(destination))
+  unplanned.map(destination => Difference.unplanned(destination))
+}
+
+// Finds the steps that return on a clean night, but didn't in any run of the rehearsal.
+fn unfinished_steps(job: Job, rehearsal: Rehearsal) -> List<Difference> {
+  job.steps
+    .filter(
+      step => rehearsal.clean.run.codes.has(step.name) and not rehearsal.has_finished(step.name)
+    )
+    .map(step => Difference.never_finished(step.name))
+}

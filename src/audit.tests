@@ -1,0 +1,92 @@
+import ./job_parser
+import ./script
+
+const posting = """
+  group IN keep 9 has 1
+  group BOOK keep 9 has 7
+  step sort
+    read IN(0)
+    create &sorted
+  step post
+    read &sorted
+    read BOOK(0)
+    create BOOK(+1)
+  step close
+  """
+
+// Returns the verdict, and then each fault and difference.
+fn judge(job_text: Str, script_text: Str) -> List<Text> {
+  job = job_parser.parse(job_text)
+  audit = of(job, rehearsal.rehearse(job, script.parse(script_text, job)))
+  var lines: List<Text> = [audit.verdict().name]
+  for fault in audit.faults {
+    place = match fault.product {
+      :file(name, _) => "{name}"
+      :sent(destination) => "{destination}"
+    }
+
+    lines.push("{fault.kind.name} {fault.input} in {place}")
+  }
+
+  lines + audit.differences.map(difference => "{difference}")
+}
+
+test "reading an input again is harmless if the first attempt left nothing" {
+  expect judge(posting, "") == ["safe"]
+  expect judge(posting, "step post crashes\nrestart from sort") == ["safe"]
+  expect judge(posting, "step close crashes\nrestart from close") == ["safe"]
+}
+
+test "restarting above a finished update applies the input twice, unless its output is removed" {
+  again = "step close crashes\nrestart from sort"
+  expect judge(posting, again) == ["unsafe", "twice IN#1 in BOOK(0)", "left_over(BOOK#9)"]
+  expect judge(posting, again + "\nremove BOOK#8") == ["safe"]
+}
+
+test "restarting below an unfinished update misses the input" {
+  expect judge(posting, "step post crashes\nrestart from close")
+    == ["unsafe", "missed IN#1 in BOOK(0)", "lost(BOOK#8)", `never_finished("post")`]
+}
+
+test "tomorrow's input takes the place of tonight's" {
+  expect judge(posting, "step post crashes\nrestart from sort\narrive IN#2") == [
+    "unsafe",
+    "missed IN#1 in BOOK(0)",
+    "unexpected IN#2 (arrived before run 2) in BOOK(0)",
+    "changed(BOOK#8)",
+  ]
+
+  expect judge(posting, "step close crashes\nrestart from close\narrive IN#2") == ["safe"]
+}
+
+test "a last run that fails is unfinished, even if every result is right" {
+  expect judge(posting, "step close crashes")[0] == "unfinished"
+  expect judge(posting, "step post crashes\nrestart from post")[0] == "unfinished"
+  expect judge("step a", "restart from a\nstep a crashes") == ["unfinished"]
+}
+
+test "what a crashed step sent goes out again, and two halves don't make a whole" {
+  paying = "file PAY\nstep pay\nread PAY\nsend BANK"
+  expect judge(paying, "step pay crashes\nrestart from pay")
+    == ["unsafe", "twice PAY in what was sent to BANK"]
+  expect judge(paying, "step pay crashes\nrestart from pay\nstep pay crashes")[1..3]
+    == ["missed PAY in what was sent to BANK", "twice PAY in what was sent to BANK"]
+}
+
+test "a spare generation is a difference, though the current one is right" {
+  job = "file IN\ngroup OUT keep 9\nstep print\nread IN\ncreate OUT(+1) on crash keep"
+  expect judge(job, "step print crashes\nrestart from print")
+    == ["differs", "changed(OUT#1)", "left_over(OUT#2)"]
+}
+
+test "deleting an input that nobody processed is never safe" {
+  job = "group IN keep 9 has 1\nstep use\nread IN(0)\nstep tidy\ndelete IN(0)"
+  expect judge(job, "step tidy crashes\nrestart from tidy\narrive IN#2")
+    == ["differs", "left_over(IN#1)", "lost(IN#2)"]
+}
+
+test "a delivery that a clean night doesn't make is a difference" {
+  job = "step work\nstep page\nonly after crash\nsend PAGER"
+  expect judge(job, "step work crashes\nrestart from work")
+    == ["differs", "unplanned(what was sent to PAGER)"]
+}
