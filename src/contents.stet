@@ -38,6 +38,25 @@ pub fn Copies.of(whole: u64, partial: u64 = 0) -> Copies {
 
 pub fn Copies.total(self) -> Nat { @whole.add(@partial) }
 
+pub Copies is Shown {
+  fn text(self) -> Text {
+    match (@whole.is_zero(), @partial.is_zero()) {
+      (true, true) => "not at all"
+      (false, true) => times(@whole)
+      (true, false) => "{times(@partial)} in part"
+      (false, false) => "{times(@whole)} in full and {times(@partial)} in part"
+    }
+  }
+}
+
+fn times(count: Nat) -> Text {
+  match count.to_u64() {
+    some(1) => "once"
+    some(2) => "twice"
+    else => "{count} times"
+  }
+}
+
 pub data Contents { copies: Map<Input, Copies> = Map() }
 
 pub fn Contents.only(input: Input) -> Contents {

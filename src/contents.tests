@@ -33,3 +33,9 @@ test "inputs are listed by when they arrived, then by name and generation" {
   expect in_order(inputs).map(each => "{each}")
     == ["G#9", "G#10", "A (arrived before run 2)", "the data from step a"]
 }
+
+test "counts in words" {
+  counts = [Copies.of(0), Copies.of(1), Copies.of(0, 2), Copies.of(3, 1)]
+  expect counts.map(each => "{each}")
+    == ["not at all", "once", "twice in part", "3 times in full and once in part"]
+}

@@ -1,0 +1,63 @@
+import ./job_parser
+import ./script
+
+fn last_run(job_text: Str, script_text: Str) -> Text {
+  job = job_parser.parse(job_text)
+  played = rehearsal.rehearse(job, script.parse(script_text, job))
+  describe(job, played.last(), played.first.run.generations)
+}
+
+test "a restart shows the names that moved, and the partial file that it reads" {
+  job = """
+    group IN keep 9 has 1
+    group BOOK keep 2 has 7
+    step check
+    step post
+      read IN(0) then delete
+      read BOOK(0)
+      create BOOK(+1) on crash keep
+      delete OLD
+      send BANK
+    step mail
+      when check.rc = 0 or maxrc > 4
+    """
+
+  expect last_run(job, "step post crashes\nrestart from post\nstep mail crashes") == """
+    Run 2, restarted from post
+      check  skipped: before the restart point
+      post   returned 0
+          read     IN(0) = IN#1                deleted
+          read     BOOK(0) = BOOK#8            kept     was BOOK#7 in run 1; left by the crash of post in run 1
+          create   BOOK(+1) = BOOK#9           kept     was BOOK#8 in run 1
+          delete   OLD                         not there
+          send     BANK
+      mail   skipped: it runs when check.rc = 0 or maxrc > 4, but check has no return code and maxrc is 0 (so its scripted outcome wasn't used)
+      Deleted when the run ended: BOOK#7
+      Retained files
+          BOOK#8  holds BOOK#7 once in part, IN#1 once in part
+          BOOK#9  holds BOOK#7 once in part, IN#1 once in full and once in part
+      Delivered so far
+          what was sent to BANK: BOOK#7 twice in part, IN#1 once in full and twice in part
+
+    """
+}
+
+test "a step that can't start says why" {
+  job = "step a\ncreate &t\nstep b\nread &t\nstep c"
+  expect last_run(job, "restart from b") == """
+    Run 2, restarted from b
+      a  skipped: before the restart point
+      b  CAN'T START: &t doesn't exist
+      c  skipped: an earlier step couldn't start
+      No files are retained.
+      Delivered so far
+          what step b processed: the data from step a
+
+    """
+}
+
+test "changes before a restart are listed" {
+  report = last_run("file A\nfile B\nstep a\nread A", "restart from a\narrive A\nremove B")
+  expect report.contains("  Beforehand, A arrived.\n  Beforehand, B was removed.\n")
+  expect report.contains("kept     arrived before run 2\n")
+}
