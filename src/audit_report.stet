@@ -1,0 +1,65 @@
+// Describes how a rehearsal compares with a clean night.
+
+import ./audit { Audit, Difference, Fault, FaultKind, Product, Verdict }
+import ./run_report
+
+pub fn describe(audit: Audit) -> Text {
+  var text = ""
+  for kind in FaultKind.all {
+    faults = audit.faults.filter(fault => fault.kind == kind)
+    text.add(section(kind.title, faults.map(fault => fault_text(fault))))
+  }
+
+  differences = audit.differences.map(difference => difference_text(difference))
+  text.add(section("Differences from a clean night", differences))
+  text + "{headline(audit.verdict())}: {explanation(audit.verdict())}\n"
+}
+
+fn section(title: Str, lines: [Text]) -> Text {
+  if lines.is_empty() { "" } else { "{title}\n  {lines.join("\n  ")}\n\n" }
+}
+
+fn fault_text(fault: Fault) -> Text {
+  place = product_text(fault.product)
+  if fault.actual.total().is_zero() { return "{fault.input} never reached {place}." }
+
+  wanted = if fault.kind is :unexpected {
+    "it shouldn't be there"
+  } else {
+    "it should be there {fault.expected}"
+  }
+
+  "{fault.input} is in {place} {fault.actual}, and {wanted}."
+}
+
+fn product_text(product: Product) -> Text {
+  match product {
+    :file(name, some(file)) => run_report.naming(name, file)
+    :file(name, none) => "{name}, which doesn't exist"
+    :sent(destination) => "{destination}"
+  }
+}
+
+fn difference_text(difference: Difference) -> Text {
+  match difference {
+    :left_over(file) => "{file} is left over."
+    :lost(file) => "{file} should exist, and doesn't."
+    :changed(file) => "{file} has different contents."
+    :unplanned(destination) => "A clean night has none of {destination}."
+    :never_finished(step) => "Step {step} never finished."
+  }
+}
+
+table headline(verdict: Verdict) -> Str {
+  :safe       => "SAFE"
+  :differs    => "DIFFERS"
+  :unsafe     => "UNSAFE"
+  :unfinished => "UNFINISHED"
+}
+
+table explanation(verdict: Verdict) -> Str {
+  :safe       => "the files and deliveries are those of a clean night."
+  :differs    => "the results have the right inputs, but the night differs in other ways."
+  :unsafe     => "an input was missed, or processed twice or by mistake."
+  :unfinished => "the last run failed, so the job needs another restart."
+}

@@ -1,0 +1,110 @@
+// These tests run the real main on a simulated machine.
+import server/scenarios { CommandResult, run_command, write_file }
+
+const night_job: [u8] = embed "../examples/night.job"
+const posted_twice: [u8] = embed "../examples/posted-twice.script"
+const repaired: [u8] = embed "../examples/repaired.script"
+const late_restart: [u8] = embed "../examples/late-restart.script"
+
+fn with_tool(scene: fn()) {
+  files: [(Str, [u8])] = [
+    ("night", night_job),
+    ("twice", posted_twice),
+    ("repaired", repaired),
+    ("late", late_restart),
+  ]
+
+  scenarios.run(main, autostart: false, files: files, scene)
+}
+
+fn refusal(message: Str) -> CommandResult {
+  CommandResult { exit_code: 2, stderr: "nightbatch: {message}\n" }
+}
+
+test "a whole report" with scenarios {
+  with_tool(() => {
+    write_file("job", "file IN\nfile OUT\nstep add\nread IN\nappend OUT")
+    write_file("script", "step add crashes")
+    stdout = """
+      Run 1
+        add  CRASHED
+            read     IN                          kept
+            append   OUT                         kept
+        Retained files
+            IN   unchanged
+            OUT  holds IN once in part, OUT
+
+      Run 2, restarted from add
+        add  returned 0
+            read     IN                          kept
+            append   OUT                         kept     left by the crash of add in run 1
+        Retained files
+            IN   unchanged
+            OUT  holds IN once in full and once in part, OUT
+
+      Processed twice
+        IN is in OUT once in full and once in part, and it should be there once.
+
+      Differences from a clean night
+        OUT has different contents.
+
+      UNSAFE: an input was missed, or processed twice or by mistake.
+
+      """
+
+    expect run_command("job script --from add") == CommandResult { exit_code: 1, stdout }
+  })
+}
+
+test "a clean night and a repaired restart are safe" with scenarios {
+  with_tool(() => {
+    result = run_command(each("night", "night repaired"))
+    expect result.exit_code == 0
+    expect result.stdout.ends_with(
+      "\n\nSAFE: the files and deliveries are those of a clean night.\n"
+    )
+  })
+}
+
+test "rerunning the example from the top pays twice" with scenarios {
+  with_tool(() => {
+    result = run_command("night twice")
+    expect result.exit_code == 1
+    expect result.stdout.contains(
+      "  EAST.SALES#41 is in what was sent to BANK twice, and it should be there once.\n"
+    )
+  })
+}
+
+test "--from moves the restart, and LEDGER(next) no longer means the new ledger" with scenarios {
+  with_tool(() => {
+    report = run_command("night twice --from extract").stdout
+    expect report.contains("CAN'T START: LEDGER(+1) = LEDGER#9 doesn't exist\n")
+    expect report.contains("  Step pay never finished.\n\nUNFINISHED: ")
+  })
+}
+
+test "a late restart misses tonight's sales and takes tomorrow's" with scenarios {
+  with_tool(() => {
+    report = run_command("night late").stdout
+    expect report.contains("Missed\n  EAST.SALES#41 never reached LEDGER(0) = LEDGER#8.\n")
+    expect report.contains("Processed by mistake\n  EAST.SALES#42 (arrived before run 2) is in ")
+  })
+}
+
+test "bad input exits with 2, and says where it is" with scenarios {
+  with_tool(() => {
+    write_file("bad", "\nstep nobody crashes")
+    write_file("broken", "step a\nread NONE")
+    write_file("removal", "restart from pay\nremove LEDGER#99")
+    expect run_command("none") == refusal("none: no such file or folder")
+    expect run_command("bad") == refusal("bad:2: expected `step NAME`")
+    expect run_command("night bad") == refusal("bad:2: the job has no step `nobody`")
+    expect run_command("night --from x") == refusal("--from: the job has no step `x`")
+    expect run_command("night removal")
+      == refusal("removal:2: there is no LEDGER#99 to remove before run 2")
+    expect run_command("broken")
+      == refusal("broken: step a can't start even on a clean night: NONE doesn't exist")
+    expect run_command("").exit_code == 2
+  })
+}
