@@ -28,16 +28,16 @@ test "a whole report" with scenarios {
     stdout = """
       Run 1
         add  CRASHED
-            read     IN                          kept
-            append   OUT                         kept
+            read     IN   kept
+            append   OUT  kept
         Retained files
             IN   unchanged
             OUT  holds IN once in part, OUT
 
       Run 2, restarted from add
         add  returned 0
-            read     IN                          kept
-            append   OUT                         kept     left by the crash of add in run 1
+            read     IN   kept
+            append   OUT  kept     left by the crash of add in run 1
         Retained files
             IN   unchanged
             OUT  holds IN once in full and once in part, OUT

@@ -22,13 +22,14 @@ pub fn describe(job: Job, played: Played, first: Generations) -> Text {
   }
 
   width = job.steps.map(step => step.name.size).max() else 0
+  file_width = run.endings.map(ending => widest_file(ending)).max() else 0
   for at, step in job.steps {
     ending = run.endings[at]
     is_unused = played.attempt.outcomes.has(step.name) and ending is not :ran(_, _)
     remark = if is_unused { " (so its scripted outcome wasn't used)" } else { "" }
     lines.push("  {step.name.pad_end(width)}  {ending_text(ending)}{remark}")
     if ending is :ran(outcome, bindings) {
-      lines.append(file_lines(run, bindings, outcome, first))
+      lines.append(file_lines(run, bindings, outcome, first, file_width))
       for destination in step.sends_to { lines.push("      send     {destination}") }
     }
   }
@@ -82,7 +83,18 @@ pub fn naming(name: Name, file: File) -> Text {
   if name is :exact(_) { "{file}" } else { "{name} = {file}" }
 }
 
-fn file_lines(run: Run, bindings: [Binding], outcome: Outcome, first: Generations) -> List<Text> {
+fn widest_file(ending: Ending) -> Size {
+  :ran(_, bindings) = ending else return 0
+  bindings.map(binding => naming(binding.use.name, binding.file).size).max() else 0
+}
+
+fn file_lines(
+  run: Run,
+  bindings: [Binding],
+  outcome: Outcome,
+  first: Generations,
+  width: Size,
+) -> List<Text> {
   doomed = bindings.filter(binding => world.fate(binding.use, outcome) is :delete)
   deleted = Set.of(doomed.map(binding => binding.file))
   bindings.map(binding => {
@@ -95,8 +107,9 @@ fn file_lines(run: Run, bindings: [Binding], outcome: Outcome, first: Generation
       "kept"
     }
 
-    line = "      {use.access.name.pad_end(7)}  {naming(use.name, binding.file).pad_end(26)}  {fate.pad_end(7)}"
-    "{line}  {remarks(run, binding, first).join("; ")}".trim_end()
+    file = naming(use.name, binding.file).pad_end(width)
+    said = remarks(run, binding, first).join("; ")
+    "      {use.access.name.pad_end(7)}  {file}  {fate.pad_end(7)}  {said}".trim_end()
   })
 }
 

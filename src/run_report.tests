@@ -26,10 +26,10 @@ test "a restart shows the names that moved, and the partial file that it reads" 
     Run 2, restarted from post
       check  skipped: before the restart point
       post   returned 0
-          read     IN(0) = IN#1                deleted
-          read     BOOK(0) = BOOK#8            kept     was BOOK#7 in run 1; left by the crash of post in run 1
-          create   BOOK(+1) = BOOK#9           kept     was BOOK#8 in run 1
-          delete   OLD                         not there
+          read     IN(0) = IN#1       deleted
+          read     BOOK(0) = BOOK#8   kept     was BOOK#7 in run 1; left by the crash of post in run 1
+          create   BOOK(+1) = BOOK#9  kept     was BOOK#8 in run 1
+          delete   OLD                not there
           send     BANK
       mail   skipped: it runs when check.rc = 0 or maxrc > 4, but check has no return code and maxrc is 0 (so its scripted outcome wasn't used)
       Deleted when the run ended: BOOK#7
