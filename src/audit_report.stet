@@ -40,7 +40,7 @@ fn product_text(product: Product) -> Text {
   }
 }
 
-fn difference_text(difference: Difference) -> Text {
+pub fn difference_text(difference: Difference) -> Text {
   match difference {
     :left_over(file) => "{file} is left over."
     :lost(file) => "{file} should exist, and doesn't."
@@ -50,7 +50,7 @@ fn difference_text(difference: Difference) -> Text {
   }
 }
 
-table headline(verdict: Verdict) -> Str {
+pub table headline(verdict: Verdict) -> Str {
   :safe       => "SAFE"
   :differs    => "DIFFERS"
   :unsafe     => "UNSAFE"

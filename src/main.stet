@@ -10,13 +10,15 @@ import ./rehearsal { BrokenJob }
 import ./run_report
 import ./script { Script }
 import ./source { Mistake }
+import ./survey
 
 // Rehearses a batch job's failures, and shows what a restart would really read.
 data Options {
   job: cli.File,
   script: cli.File?,
-  from: Text?,  // restart from this step, in place of the script's last restart point
-}
+  from: Text?,   // restart from this step, in place of the script's last restart point
+  survey: Bool,  // try restarting from every step, and give a verdict for each
+} where from is none or not survey, "--from and --survey can't be used together"
 
 Options is cli.Cli { job as "JOB", script as "SCRIPT", from as "--from STEP" }
 
@@ -46,27 +48,32 @@ fn report_for(options: Options) -> Report {
   }
 
   {
-    var chosen = if options.script is some(file) {
-      script.parse(read(file), job)
-    } else {
-      Script {}
-    }
-
-    if options.from is some(step) {
-      chosen.restart_from(job.position_of(step)
-        else fail Refusal { message: "--from: the job has no step `{step}`" })
-    }
-
-    full_report(job, chosen)
+    chosen = script_for(options, job)
+    if options.survey { survey_report(job, chosen) } else { full_report(job, chosen) }
   } catch e {
     fail match e {
       Refusal(refusal) => refusal
-      Mistake(mistake) => located(options.script?.text() else "", mistake)
-      BrokenJob(broken) => Refusal {
-        message: "{job_name}: step {broken.step} can't start even on a clean night: {run_report.obstacle_text(broken.obstacle)}",
+      Mistake(mistake) =>
+        located(options.script?.text() else panic("only a script has lines"), mistake)
+      BrokenJob(broken) => {
+        why = run_report.obstacle_text(broken.obstacle)
+        Refusal {
+          message: "{job_name}: step {broken.step} can't start even on a clean night: {why}",
+        }
       }
     }
   }
+}
+
+fn script_for(options: Options, job: Job) -> Script {
+  var chosen = if options.script is some(file) { script.parse(read(file), job) } else { Script {} }
+  if options.from is some(step) {
+    start = job.position_of(step)
+      else fail Refusal { message: "--from: the job has no step `{step}`" }
+    chosen.restart_from(start)
+  }
+
+  chosen
 }
 
 fn read(file: cli.File) -> Text {
@@ -85,4 +92,9 @@ fn full_report(job: Job, chosen: Script) -> Report {
 
   findings = audit.of(job, played)
   Report { text: text + audit_report.describe(findings), is_safe: findings.verdict() is :safe }
+}
+
+fn survey_report(job: Job, chosen: Script) -> Report {
+  choices = survey.of(job, chosen)
+  Report { text: survey.describe(choices), is_safe: choices.any(choice => choice.verdict is :safe) }
 }

@@ -108,3 +108,40 @@ test "bad input exits with 2, and says where it is" with scenarios {
     expect run_command("").exit_code == 2
   })
 }
+
+test "--survey gives each restart point a verdict and a reason" with scenarios {
+  with_tool(() => {
+    write_file("crash", "step post crashes")
+    stdout = """
+      Restart from
+        east.check  SAFE
+        east.sort   UNSAFE      Missed: EAST.SALES#41.
+        west.check  UNSAFE      Missed: EAST.SALES#41.
+        west.sort   UNFINISHED  Step post can't start: &sales doesn't exist.
+        post        UNFINISHED  Step post can't start: &sales doesn't exist.
+        extract     UNFINISHED  Step extract can't start: LEDGER(+1) = LEDGER#8 doesn't exist.
+        pay         UNFINISHED  Step pay can't start: PAYMENTS doesn't exist.
+
+      """
+
+    expect run_command("night crash --survey") == CommandResult { stdout }
+  })
+}
+
+test "--survey keeps the rest of the script, and exits with 1 if no step is safe" with scenarios {
+  with_tool(() => {
+    expect run_command("night twice --survey").exit_code == 1
+    expect run_command("night repaired --survey").exit_code == 0
+    expect run_command("night --survey --from pay").exit_code == 2
+
+    write_file("job", "step a\nstep b\nstep c")
+    write_file("script", "step a crashes\nrestart from a\nstep a crashes")
+    expect run_command("job script --survey").stdout == """
+      Restart from
+        a  UNFINISHED  Step a crashes.
+        b  DIFFERS     Step a never finished.
+        c  DIFFERS     Step a never finished. Step b never finished.
+
+      """
+  })
+}
