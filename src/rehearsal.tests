@@ -1,4 +1,6 @@
+import ./audit
 import ./job_parser
+import ./model
 import ./script as scripts
 
 const posting = """
@@ -43,4 +45,51 @@ test "normal codes apply to the clean night, and to each run that doesn't overri
 
 test "a job that can't get through a clean night is refused" {
   expect rehearsal_of("", "step a\nstep b\nread NONE") fails BrokenJob { step: "b", .. }
+}
+
+test "random jobs and scripts agree with the model" {
+  var verdicts = Map<Text, Int>()
+  for seed in 0..4000 {
+    night = model.random_night(u64(seed))
+    expected = model.account(night)
+    actual = account(night.job_text(), night.script_text())
+    expect (seed, actual) == (seed, expected)
+    verdicts.increment(expected[expected.size - 1])
+  }
+
+  // The comparison shows little unless every kind of night comes up often.
+  for verdict in ["safe", "differs", "unsafe", "unfinished", "broken"] {
+    expect (verdicts.get(verdict) else 0) >= 100
+  }
+}
+
+// Puts the real program's results in the form that `model.account` has.
+fn account(job_text: Str, script_text: Str) -> List<Text> {
+  job = job_parser.parse(job_text)
+  night = rehearse(job, scripts.parse(script_text, job)) catch BrokenJob(_) { return ["broken"] }
+  var lines = List<Text>()
+  for played in [night.first] + night.restarts {
+    lines.append(played.run.endings.map(ending => match ending {
+      :ran(:returns(code), _) => "returned {code}"
+      :ran(:crashes, _) => "crashed"
+      :blocked(_) => "blocked"
+      :skipped(_) => "skipped"
+    }))
+
+    stored = played.world.files.map((file, entry) => counts("{file}", entry.contents))
+    sent = played.world.sent.map((destination, held) => counts("{destination}", held))
+    lines.append((stored + sent).flat_map(each => each).sorted())
+  }
+
+  findings = audit.of(job, night)
+  faults = findings.faults.map(fault => match fault.product {
+    :file(name, _) => "{fault.kind.name} {fault.input} in {name}"
+    :sent(destination) => "{fault.kind.name} {fault.input} in {destination}"
+  })
+
+  lines + faults.sorted() + ["{findings.verdict().name}"]
+}
+
+fn counts(place: Str, held: Contents) -> List<Text> {
+  held.copies.map((input, copies) => "{place}: {input} {copies.whole}+{copies.partial}")
 }

@@ -1,0 +1,272 @@
+// A plain model of README.md's rules, and random nights to try it on. It works on text and small
+// numbers, and calls nothing of the program's. Its jobs have one group, G, and up to five steps.
+import random
+
+data Clause { verb: Text, name: Text, on_return: Text, on_crash: Text }
+
+// `tested` is the position of the step that the condition tests, or -1 for maxrc.
+data Guard { is_unless: Bool, tested: Int }
+
+data ModelStep { guard: Guard?, policy: Text, clauses: List<Clause>, sends: Bool }
+
+// An outcome is a return code, or -1 for a crash.
+data ModelRun { start: Int, arrival: Text?, outcomes: List<Int> }
+
+pub type Night { limit: Int, steps: List<ModelStep>, runs: List<ModelRun> }
+
+pub fn random_night(seed: u64) -> Night {
+  var rng = random.new(seed), steps = List<ModelStep>(), runs = List<ModelRun>()
+  for at in 0..1 + rng.below(5) { steps.push(random_step(edit rng, at)) }
+  for at in 0..2 + rng.below(2) {
+    endings: [Int] = if at == 0 { [0, 0, 8, -1] } else { [0, 0, 0, 0, 0, 0, 0, 0, 8, -1] }
+    runs.push(ModelRun {
+      start: if at == 0 { 0 } else { rng.below(steps.size) },
+      arrival: if at > 0 and rng.below(4) == 0 { pick(edit rng, "A G#3 G#5 G#6") } else { none },
+      outcomes: steps.map(_ => endings[rng.below(endings.size)]),
+    })
+  }
+
+  Night { limit: 2 + rng.below(3), steps, runs }
+}
+
+fn pick(edit rng: random.Rng, choices: Str) -> Text {
+  words = choices.words().list()
+  words[rng.below(words.size)]
+}
+
+fn random_step(edit rng: random.Rng, at: Int) -> ModelStep {
+  var clauses = List<Clause>()
+  for _ in 0..rng.below(4) {
+    verb = pick(edit rng, "read read read consult create create append append replace delete")
+    name = pick(edit rng, match verb {
+      "read" | "consult" | "delete" => "A A A B &t G(0) G(0) G(0) G(-1) G(+1) G(all) G#2"
+      "create" => "B &t G(+1) G(+1) G(+2)"
+      else => "A B &t G(0) G(-1) G(+1)"
+    })
+
+    fates = "keep keep keep keep delete"
+    clauses.push(Clause {
+      verb,
+      name,
+      on_return: pick(edit rng, fates),
+      on_crash: pick(edit rng, fates),
+    })
+  }
+
+  guard = Guard { is_unless: rng.below(2) == 0, tested: rng.below(at + 1) - 1 }
+  ModelStep {
+    guard: if rng.below(4) == 0 { guard } else { none },
+    policy: pick(edit rng, "- - - - - even only"),
+    clauses,
+    sends: rng.below(5) == 0,
+  }
+}
+
+pub fn Night.job_text(self) -> Text {
+  var text = "file A\ngroup G keep {@limit} has 4 2\n"
+  for at, step in @steps {
+    text.add("step s{at}\n")
+    if step.guard is some(guard) {
+      subject = if guard.tested < 0 { "maxrc" } else { "s{guard.tested}.rc" }
+      text.add(if guard.is_unless { "unless {subject} > 4\n" } else { "when {subject} <= 4\n" })
+    }
+
+    if step.policy != "-" { text.add("{step.policy} after crash\n") }
+    if step.sends { text.add("send BANK\n") }
+    for each in step.clauses {
+      text.add("{each.verb} {each.name} then {each.on_return} on crash {each.on_crash}\n")
+    }
+  }
+
+  text
+}
+
+pub fn Night.script_text(self) -> Text {
+  var text = ""
+  for index, run in @runs {
+    if index > 0 { text.add("restart from s{run.start}\n") }
+    if run.arrival is some(file) { text.add("arrive {file}\n") }
+    for at, code in run.outcomes {
+      text.add(if code < 0 { "step s{at} crashes\n" } else { "step s{at} returns {code}\n" })
+    }
+  }
+
+  text
+}
+
+// Each item is an input's name and whether this copy of it is whole.
+type Bag = List<(Text, Bool)>
+
+// `places` has the destinations as well as the files.
+data State { places: Map<Text, Bag>, written: Set<Text> = Set(), finished: Set<Int> = Set() }
+
+fn State.at_dusk() -> State {
+  var places = Map<Text, Bag>()
+  for name in ["A", "G#2", "G#4"] { places[name] = [(name, true)] }
+  State { places }
+}
+
+fn State.newest_first(self) -> List<Int> {
+  @places.keys().filter_map(name => name.strip_prefix("G#")?.to_int()).sorted().reversed()
+}
+
+fn meaning(name: Str, newest_first: [Int]) -> List<Text> {
+  if name == "G(all)" { return newest_first.map(number => "G#{number}") }
+  offset = name.trim_prefix("G(").trim_suffix(")").to_int() else return [name]
+  if offset > 0 { return ["G#{(newest_first.first() else 0) + offset}"] }
+  if -offset < newest_first.size { ["G#{newest_first[-offset]}"] } else { [] }
+}
+
+fn State.can_start(self, step: ModelStep, numbers: [Int]) -> Bool {
+  step.clauses.all(clause => {
+    files = meaning(clause.name, numbers)
+    match clause.verb {
+      "delete" => true
+      "read" | "consult" => files.size > 0 and files.all(file => @places.has(file))
+      "create" => files.size > 0 and not @places.has(files[0])
+      else => files.size > 0
+    }
+  })
+}
+
+fn State.work(edit self, step: ModelStep, at: Int, numbers: [Int], crashes: Bool) {
+  inputs =
+    step.clauses.filter(each => each.verb == "read").flat_map(each => meaning(each.name, numbers))
+  var bag: Bag = inputs.flat_map(file => @places[file])
+  if inputs.is_empty() { bag.push(("the data from step s{at}", true)) }
+  for edit item in bag { item.1 = item.1 and not crashes }
+
+  outputs = step.clauses.filter(each => each.verb is "create" | "append" | "replace")
+  for clause in outputs {
+    @write(meaning(clause.name, numbers)[0], bag, clause.verb == "append")
+  }
+
+  if step.sends {
+    @write("what was sent to BANK", bag, true)
+  } else if outputs.is_empty() and inputs.size > 0 {
+    @write("what step s{at} processed", bag, true)
+  }
+
+  for clause in step.clauses {
+    if (if crashes { clause.on_crash } else { clause.on_return }) == "delete" {
+      for file in meaning(clause.name, numbers) { @places.swap_remove(file) }
+    }
+  }
+
+  if not crashes { @finished.add(at) }
+}
+
+fn State.write(edit self, place: Str, bag: Bag, keeps_old: Bool) {
+  if not keeps_old { @places.swap_remove(place) }
+  @places.get_or_insert(place, []).extend(bag)
+  @written.add(place)
+}
+
+// Returns how each step ended.
+fn State.run(edit self, night: Night, run: ModelRun) -> List<Text> {
+  numbers = @newest_first()
+  var endings = List<Text>(), codes = Map<Int, Int>()
+  for at, step in night.steps {
+    is_wanted = at >= run.start
+      and not endings.has("blocked")
+      and (step.policy == "even" or (step.policy == "only") == endings.has("crashed"))
+      and (if step.guard is some(guard) { allows(guard, codes) } else { true })
+    if not is_wanted {
+      endings.push("skipped")
+    } else if not @can_start(step, numbers) {
+      endings.push("blocked")
+    } else {
+      code = run.outcomes[at]
+      @work(step, at, numbers, code < 0)
+      if code >= 0 { codes[at] = code }
+      endings.push(if code < 0 { "crashed" } else { "returned {code}" })
+    }
+  }
+
+  @tidy(night.limit)
+  endings
+}
+
+fn allows(guard: Guard, codes: Map<Int, Int>) -> Bool {
+  seen = codes.filter((at, _) => guard.tested < 0 or at == guard.tested).values()
+  if guard.is_unless { not seen.has(8) } else { seen.has(0) and not seen.has(8) }
+}
+
+fn State.tidy(edit self, limit: Int) {
+  @places.swap_remove("&t")
+  for age, number in @newest_first() {
+    if age >= limit { @places.swap_remove("G#{number}") }
+  }
+}
+
+fn State.receive(edit self, run: ModelRun, number: Int) {
+  file = run.arrival else return
+  @places[file] = [("{file} (arrived before run {number})", true)]
+  @written.swap_remove(file)
+}
+
+fn tally(bag: Bag, input: Str, is_whole: Bool) -> Int {
+  bag.count(item => item.0 == input and item.1 == is_whole)
+}
+
+fn inputs_of(bag: Bag) -> List<Text> { Set.of(bag.map(item => item.0)).keys() }
+
+fn State.listing(self) -> List<Text> {
+  @places
+    .map((place, bag) => {
+      inputs_of(bag)
+        .map(input => "{place}: {input} {tally(bag, input, true)}+{tally(bag, input, false)}")
+    })
+    .flat_map(lines => lines)
+    .sorted()
+}
+
+fn State.faults(self, clean: State) -> List<Text> {
+  var faults = List<Text>()
+  for place, wanted in clean.places {
+    if not clean.written.has(place) { continue }
+
+    age = clean.newest_first().find_where(number => "G#{number}" == place)
+    name = if age is some(back) { "G({-back})" } else { place }
+    found: Bag = meaning(name, @newest_first()).flat_map(file => @places.get(file) else [])
+    for input in inputs_of(wanted + found) {
+      due = tally(wanted, input, true)
+      if tally(found, input, true) < due { faults.push("missed {input} in {name}") }
+      if found.count(item => item.0 == input) > due {
+        faults.push("{if due == 0 { "unexpected" } else { "twice" }} {input} in {name}")
+      }
+    }
+  }
+
+  faults.sorted()
+}
+
+// Returns each run's endings and what it left, then the faults, and last the verdict.
+pub fn account(night: Night) -> List<Text> {
+  var clean = State.at_dusk(), state = State.at_dusk(), lines = List<Text>(), failed = false
+  smooth = ModelRun { start: 0, arrival: none, outcomes: night.steps.map(_ => 0) }
+  if clean.run(night, smooth).has("blocked") { return ["broken"] }
+
+  for index, run in night.runs {
+    clean.receive(run, index + 1)
+    state.receive(run, index + 1)
+    endings = state.run(night, run)
+    failed = endings.has("crashed") or endings.has("blocked")
+    lines.append(endings + state.listing())
+  }
+
+  clean.tidy(night.limit)
+  faults = state.faults(clean)
+  is_same = state.listing() == clean.listing() and state.finished.has_all(clean.finished)
+  verdict = if failed {
+    "unfinished"
+  } else if faults.size > 0 {
+    "unsafe"
+  } else if is_same {
+    "safe"
+  } else {
+    "differs"
+  }
+
+  lines + faults + ["{verdict}"]
+}
