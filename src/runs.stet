@@ -3,7 +3,7 @@
 import ./conditions { Codes, Condition, ReturnCode, Subject }
 import ./files { File, Generations }
 import ./job { Job, Step }
-import ./world { Binding, Obstacle, Outcome, World }
+import ./world { Binding, Obstacle, Outcome, World, are_resolved_by }
 
 // `start` is the position of the first step to run. A step with no outcome here returns 0.
 pub data Plan { start: Size = 0, outcomes: Map<Text, Outcome> = Map() }
@@ -30,7 +30,33 @@ pub data Run {
   discarded: List<File> = [],  // the temporary files and old generations deleted at the end
 }
 
+spec fn has_returned(ending: Ending, code: Int) -> Bool {
+  ending is :ran(:returns(returned), _) and returned == code
+}
+
 pub fn perform(job: Job, plan: Plan, number: Int, edit world: World) -> Run {
+  claim result.endings.size == job.steps.size
+
+  // Every step's names mean what they meant when this run began.
+  claim every ending in result.endings {
+    if ending is :ran(_, bindings) { are_resolved_by(bindings, (old world).generations()) }
+  }
+
+  // The steps before the restart point are skipped.
+  claim every at, ending in result.endings {
+    if at < plan.start { ending is :skipped(_) }
+  }
+
+  // Only a step that returned in this run has a return code.
+  claim every name, code in result.codes {
+    any at in 0..job.steps.size {
+      job.steps[at].name == name and has_returned(result.endings[at], code)
+    }
+  }
+
+  // No temporary file outlives the run.
+  claim every name: Text { not world.files.has(:temporary(name)) }
+
   var run = Run { number, start: plan.start, generations: world.generations() }
   for step in job.steps {
     outcome = plan.outcomes.get(step.name) else :returns(0)
@@ -43,6 +69,11 @@ pub fn perform(job: Job, plan: Plan, number: Int, edit world: World) -> Run {
 }
 
 fn Run.take_step(edit self, step: Step, outcome: Outcome, edit world: World) -> Ending {
+  // A step that is skipped, or can't start, changes no file, sends nothing and gets no code.
+  claim if result is not :ran(_, _) {
+    identical(world, old world) and identical(@codes, old @codes)
+  }
+
   if @reason_to_skip(step) is some(reason) { return :skipped(reason) }
 
   bindings = world.bind(step, @generations) catch obstacle {
@@ -75,9 +106,16 @@ fn Run.reason_to_skip(self, step: Step) -> Skip? {
 
 // Old generations go only now, so that no relative name loses its file in the middle of a run.
 pub fn discard_expired(job: Job, edit world: World) -> List<File> {
+  claim every name: Text { not world.files.has(:temporary(name)) }
+
+  // The end of a run never costs a plain file.
+  claim every name: Text {
+    identical(world.files.get(:plain(name)), (old world).files.get(:plain(name)))
+  }
+
   generations = world.generations()
   expired = world.files.keys().filter(file => has_expired(file, job, generations))
-  for file in expired { world.files.swap_remove(file) }
+  world.files.retain((file, _) => not has_expired(file, job, generations))
   expired.sorted_by(file => file.sort_key())
 }
 

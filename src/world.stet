@@ -43,11 +43,17 @@ pub fn World.generations(self) -> Generations { Generations.among(@files.keys())
 // One file of a step. `found` is none if the file didn't exist when the step began.
 pub data Binding { use: Use, file: File, found: Origin? }
 
+pub spec fn are_resolved_by(bindings: [Binding], generations: Generations) -> Bool {
+  every binding in bindings { generations.resolve(binding.use.name).has(binding.file) }
+}
+
 // Why a step can't start.
 pub type Obstacle = no_generation(Name) | missing(Name, File) | already_exists(Name, File)
 
 // Finds the files that a step would use, and fails if it can't start.
 pub fn World.bind(self, step: Step, generations: Generations) -> List<Binding> {
+  claim if succeeds { are_resolved_by(result, generations) }
+
   var bindings = List<Binding>()
   for use in step.file_uses {
     meant = generations.resolve(use.name)
@@ -76,8 +82,34 @@ pub fn fate(use: Use, outcome: Outcome) -> Fate {
   }
 }
 
+spec fn is_deleted(file: File, bindings: [Binding], outcome: Outcome) -> Bool {
+  any binding in bindings {
+    binding.file == file
+      and (if outcome is :crashes { binding.use.on_crash } else { binding.use.on_return })
+        is :delete
+  }
+}
+
+spec fn is_written(file: File, bindings: [Binding]) -> Bool {
+  any binding in bindings {
+    binding.file == file and binding.use.access is :create | :append | :replace
+  }
+}
+
 // Runs a step that has started. Everything that it reads flows into everything that it writes.
 pub fn World.execute(edit self, step: Step, bindings: [Binding], outcome: Outcome, run: Int) {
+  // A file is gone if any use deletes it after this ending. Otherwise it's there if the step wrote
+  // it, and exactly as it was if the step didn't.
+  claim every file: File {
+    if is_deleted(file, bindings, outcome) {
+      not @files.has(file)
+    } else if is_written(file, bindings) {
+      @files.has(file)
+    } else {
+      identical(@files.get(file), (old @files).get(file))
+    }
+  }
+
   crashed = outcome is :crashes
   taken_in = @intake(step, bindings)
   output = if crashed { taken_in.cut_short() } else { taken_in }
@@ -87,9 +119,7 @@ pub fn World.execute(edit self, step: Step, bindings: [Binding], outcome: Outcom
   }
 
   @write_files(bindings, output, :written(Writer { step: step.name, run, crashed }))
-  for binding in bindings {
-    if fate(binding.use, outcome) is :delete { @files.swap_remove(binding.file) }
-  }
+  @delete_files(bindings, outcome)
 }
 
 fn World.intake(self, step: Step, bindings: [Binding]) -> Contents {
@@ -107,13 +137,51 @@ fn World.intake(self, step: Step, bindings: [Binding]) -> Contents {
 }
 
 fn World.write_files(edit self, bindings: [Binding], output: Contents, origin: Origin) {
-  for binding in bindings {
+  claim every file: File {
+    if is_written(file, bindings) {
+      @files.has(file)
+    } else {
+      identical(@files.get(file), (old @files).get(file))
+    }
+  }
+
+  for at, binding in bindings {
+    invariant every file: File {
+      if is_written(file, bindings[..at]) {
+        @files.has(file)
+      } else {
+        identical(@files.get(file), (old @files).get(file))
+      }
+    }
+
     if binding.use.access is :append and edit @files.get(binding.file) is some(entry) {
       entry.contents.add(output)
       entry.origin = origin
     } else if binding.use.access.writes {
       @files[binding.file] = Entry { contents: output, origin }
     }
+  }
+}
+
+fn World.delete_files(edit self, bindings: [Binding], outcome: Outcome) {
+  claim every file: File {
+    if is_deleted(file, bindings, outcome) {
+      not @files.has(file)
+    } else {
+      identical(@files.get(file), (old @files).get(file))
+    }
+  }
+
+  for at, binding in bindings {
+    invariant every file: File {
+      if is_deleted(file, bindings[..at], outcome) {
+        not @files.has(file)
+      } else {
+        identical(@files.get(file), (old @files).get(file))
+      }
+    }
+
+    if fate(binding.use, outcome) is :delete { @files.swap_remove(binding.file) }
   }
 }
 
