@@ -4,7 +4,7 @@ import ./contents { Contents, Copies, Input }
 import ./files { File, Generations, Name }
 import ./job { Job }
 import ./rehearsal { Rehearsal }
-import ./world { Destination, World }
+import ./world { Destination, Entry, World }
 
 pub data Audit { faults: List<Fault>, differences: List<Difference>, has_finished: Bool }
 
@@ -37,7 +37,44 @@ pub fn Audit.verdict(self) -> Verdict {
   :safe
 }
 
+// No whole copy is missing, and there is no extra copy, whole or partial.
+spec fn is_right(expected: Copies, actual: Copies) -> Bool {
+  actual.whole.value() >= expected.whole.value()
+    and actual.whole.value() + actual.partial.value()
+      <= expected.whole.value() + expected.partial.value()
+}
+
+spec fn holds_right_inputs(should_hold: Contents, holds: Contents) -> Bool {
+  every input: Input {
+    is_right(should_hold.copies_of(input), holds.copies_of(input))
+  }
+}
+
+spec fn has_same_files(expected: World, actual: World) -> Bool {
+  (every file, _ in expected.files { actual.files.has(file) })
+    and every file, entry in actual.files {
+      expected.files.get(file) is some(clean) and clean.contents == entry.contents
+    }
+}
+
+spec fn has_right_deliveries(expected: World, actual: World) -> Bool {
+  every destination, should_hold in expected.sent {
+    holds_right_inputs(should_hold, actual.sent.get(destination) else Contents {})
+  }
+}
+
 pub fn of(job: Job, rehearsal: Rehearsal) -> Audit {
+  // A safe rehearsal finished, left just the files of a clean night with the same inputs in them,
+  // and delivered each input neither less nor more often, and nowhere else.
+  claim if result.verdict() is :safe {
+    rehearsal.last().run.health is :sound
+      and has_same_files(rehearsal.clean.world, rehearsal.last().world)
+      and has_right_deliveries(rehearsal.clean.world, rehearsal.last().world)
+      and every destination, _ in rehearsal.last().world.sent {
+        rehearsal.clean.world.sent.has(destination)
+      }
+  }
+
   expected = rehearsal.clean.world
   actual = rehearsal.last().world
   faults = file_faults(expected, actual) + delivery_faults(expected, actual)
@@ -50,6 +87,8 @@ pub fn of(job: Job, rehearsal: Rehearsal) -> Audit {
 // A partial copy can't make up for a missing one, but does count as an extra one. So two partial
 // copies in place of a whole one are both faults: the start went in twice, and the end never did.
 fn fault_kinds(expected: Copies, actual: Copies) -> List<FaultKind> {
+  claim result.is_empty() == is_right(expected, actual)
+
   var kinds = List<FaultKind>()
   if actual.whole.compare(expected.whole) < 0 { kinds.push(:missed) }
   if actual.total().compare(expected.total()) > 0 {
@@ -60,12 +99,22 @@ fn fault_kinds(expected: Copies, actual: Copies) -> List<FaultKind> {
 }
 
 fn faults_in(product: Product, should_hold: Contents, holds: Contents) -> List<Fault> {
-  inputs = Set.of(should_hold.copies.keys() + holds.copies.keys()).keys()
-  contents.in_order(inputs).flat_map(input => {
+  claim if result.is_empty() { holds_right_inputs(should_hold, holds) }
+
+  var faults = List<Fault>()
+  inputs = contents.inputs_of_either(should_hold, holds)
+  for at, input in inputs {
+    invariant if faults.is_empty() {
+      every done in inputs[..at] { is_right(should_hold.copies_of(done), holds.copies_of(done)) }
+    }
+
     expected = should_hold.copies_of(input)
     actual = holds.copies_of(input)
-    fault_kinds(expected, actual).map(kind => Fault { kind, input, product, expected, actual })
-  })
+    faults.append(fault_kinds(expected, actual)
+      .map(kind => Fault { kind, input, product, expected, actual }))
+  }
+
+  faults
 }
 
 fn file_faults(expected: World, actual: World) -> List<Fault> {
@@ -91,6 +140,8 @@ fn name_for_next_job(file: File, generations: Generations) -> Name {
 }
 
 fn delivery_faults(expected: World, actual: World) -> List<Fault> {
+  claim if result.is_empty() { has_right_deliveries(expected, actual) }
+
   var faults = List<Fault>()
   for destination, should_hold in expected.sent {
     holds = actual.sent.get(destination) else Contents {}
@@ -101,21 +152,17 @@ fn delivery_faults(expected: World, actual: World) -> List<Fault> {
 }
 
 fn file_differences(expected: World, actual: World) -> List<Difference> {
-  var differences = List<Difference>()
-  for file in actual.file_list() {
-    match expected.files.get(file) {
-      none => differences.push(:left_over(file))
-      some(entry) => if entry.contents != actual.files[file].contents {
-        differences.push(:changed(file))
-      }
-    }
-  }
+  claim if result.is_empty() { has_same_files(expected, actual) }
 
-  for file in expected.file_list() {
-    if not actual.files.has(file) { differences.push(:lost(file)) }
-  }
+  retained =
+    actual.file_list().filter_map(file => difference_in(file, actual.files[file], expected))
+  lost = expected.file_list().filter(file => not actual.files.has(file))
+  retained + lost.map(file => Difference.lost(file))
+}
 
-  differences
+fn difference_in(file: File, entry: Entry, expected: World) -> Difference? {
+  clean = expected.files.get(file) else return :left_over(file)
+  if clean.contents == entry.contents { none } else { :changed(file) }
 }
 
 fn unplanned_deliveries(expected: World, actual: World) -> List<Difference> {

@@ -67,7 +67,14 @@ pub fn Contents.copies_of(self, input: Input) -> Copies { @copies.get(input) els
 
 pub fn Contents.inputs(self) -> List<Input> { in_order(@copies.keys()) }
 
-pub fn in_order(inputs: [Input]) -> List<Input> { inputs.sorted_by(input => input.sort_key()) }
+pub fn inputs_of_either(first: Contents, second: Contents) -> List<Input> {
+  claim every input, _ in first.copies { result.has(input) }
+  claim every input, _ in second.copies { result.has(input) }
+
+  in_order(first.copies.keys() + second.copies.keys().filter(input => not first.copies.has(input)))
+}
+
+fn in_order(inputs: [Input]) -> List<Input> { inputs.sorted_by(input => input.sort_key()) }
 
 pub fn Contents.add(edit self, more: Contents) {
   for input, added in more.copies {

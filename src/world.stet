@@ -36,7 +36,11 @@ pub fn World.before(job: Job) -> World {
   world
 }
 
-pub fn World.file_list(self) -> List<File> { @files.keys().sorted_by(file => file.sort_key()) }
+pub fn World.file_list(self) -> List<File> {
+  claim every file, _ in @files { result.has(file) }
+
+  @files.keys().sorted_by(file => file.sort_key())
+}
 
 pub fn World.generations(self) -> Generations { Generations.among(@files.keys()) }
 
