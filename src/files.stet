@@ -40,6 +40,11 @@ pub Name is Shown {
 pub type Generations { numbers: Map<Text, List<Int>> }
 
 pub fn Generations.among(files: [File]) -> Generations {
+  claim every group: Text { result.of(group).is_sorted() }
+  claim every group: Text, number: Int {
+    result.of(group).has(number) == files.has(:generation(group, number))
+  }
+
   var numbers = Map<Text, List<Int>>()
   for file in files {
     if file is :generation(group, number) { numbers.get_or_insert(group, []).push(number) }
@@ -75,4 +80,23 @@ pub fn Generations.resolve(self, name: Name) -> List<File> {
 fn number_at(oldest_first: [Int], offset: Int) -> Int? {
   if offset > 0 { return (oldest_first.last() else 0) + offset }
   try oldest_first.get(oldest_first.size - 1 + offset)
+}
+
+// The current generation is the newest one that exists, and a next one is newer than any that do.
+pub proof fn current_is_newest(files: [File], group: Text, offset: Int) {
+  require offset >= 0
+  claim every meant in Generations.among(files).resolve(:relative(group, offset)) {
+    meant is :generation(_, number) and files.has(meant) == (offset == 0) and every file in files {
+      if file is :generation(name, other) and name == group { other <= number }
+    }
+  }
+
+  numbers = Generations.among(files).of(group)
+  prove every file in files {
+    if file is :generation(name, other) and name == group {
+      numbers.has(other) and other <= numbers[numbers.size - 1]
+    }
+  }
+
+  prove every number in numbers { files.has(:generation(group, number)) }
 }
