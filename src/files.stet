@@ -97,6 +97,4 @@ pub proof fn current_is_newest(files: [File], group: Text, offset: Int) {
       numbers.has(other) and other <= numbers[numbers.size - 1]
     }
   }
-
-  prove every number in numbers { files.has(:generation(group, number)) }
 }

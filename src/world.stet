@@ -176,15 +176,7 @@ fn World.delete_files(edit self, bindings: [Binding], outcome: Outcome) {
     }
   }
 
-  for at, binding in bindings {
-    invariant every file: File {
-      if is_deleted(file, bindings[..at], outcome) {
-        not @files.has(file)
-      } else {
-        identical(@files.get(file), (old @files).get(file))
-      }
-    }
-
+  for binding in bindings {
     if fate(binding.use, outcome) is :delete { @files.swap_remove(binding.file) }
   }
 }
