@@ -22,3 +22,26 @@ SPEC.md is a brief, so these are decisions that its owner may want to change.
    restart point.
 5. A temporary file never outlives its run.
 6. A restart is never called safe if an input was missed or processed twice.
+
+## Other rules
+- A group's surplus generations are deleted when a run ends, even after a crash, and never earlier.
+- `(-1)` counts back through the generations that exist, so it passes over a gap in their numbers.
+- `(+1)` is one more than the newest number, or 1 in an empty group, so a deleted number is reused.
+- `(all)` of an empty group counts as a missing file, except for `delete`.
+- A step that can't start stops even the steps that say `even after crash` or `only after crash`.
+- If a step names one file twice, the file is deleted if either line says so.
+- A step that reads, but neither writes nor sends, counts as delivering its input. To model a check
+  that is harmless to repeat, use `consult`.
+- A partial copy of an input never makes up for a whole one, and does count as an extra one.
+- A result that is a generation is compared by the relative name that the next job would use. So a
+  rerun that leaves a spare generation behind a correct current one is DIFFERS, and not UNSAFE.
+- A file that arrives replaces any file of the same name. Removing a file that isn't there is a
+  mistake in the script.
+- A scripted outcome for a step that doesn't run is ignored, and the report says so.
+- A job that can't get through a clean night is refused.
+- Temporary names are shared by the whole job, including its procedures.
+- Inside a procedure, a condition can only name steps of the same call, and only that procedure's own
+  parameters are known. A step's own `after crash` line wins over its call's.
+- A procedure can't call itself, and calls nest at most 100 deep. The steps of a procedure that is
+  never called aren't checked.
+- Generation numbers, offsets and `keep` counts are written with values of at most 999,999,999.
