@@ -66,7 +66,10 @@ fn skip_text(reason: Skip) -> Text {
     :run_stopped => "an earlier step couldn't start"
     :after_crash => "an earlier step crashed"
     :no_crash => "it runs only after a crash"
-    :ruled_out(condition, seen) => "it runs {condition}, but {seen.map(((subject, code)) => code_text(subject, code)).join(" and ")}"
+    :ruled_out(condition, seen) => {
+      codes = seen.map(((subject, code)) => code_text(subject, code))
+      "it runs {condition}, but {codes.join(" and ")}"
+    }
   }
 }
 
