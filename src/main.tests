@@ -145,3 +145,46 @@ test "--survey keeps the rest of the script, and exits with 1 if no step is safe
       """
   })
 }
+
+test "only SAFE exits with 0" with scenarios {
+  with_tool(() => {
+    (script_text, verdict, exit_code) = each(
+      ("step a crashes\nrestart from a", "SAFE", 0),
+      ("step a crashes\nrestart from b", "DIFFERS", 1),
+      ("restart from b", "UNSAFE", 1),
+      ("step b crashes", "UNFINISHED", 1),
+    )
+
+    write_file("job", "step a\nstep b\nsend BANK")
+    write_file("script", script_text)
+    result = run_command("job script")
+    expect result.stdout.contains("\n{verdict}: ")
+    expect Int(result.exit_code) == exit_code
+  })
+}
+
+test "--survey exits with 1 if the best restart point only differs" with scenarios {
+  with_tool(() => {
+    write_file("job", "step a\ncreate G(+1) on crash keep\ngroup G keep 2")
+    write_file("script", "step a crashes")
+    stdout = "Restart from\n  a  DIFFERS     G#1 has different contents. G#2 is left over.\n"
+    expect run_command("job script --survey") == CommandResult { exit_code: 1, stdout }
+  })
+}
+
+test "--from and --survey move the last of several restarts" with scenarios {
+  with_tool(() => {
+    write_file("job", "step a\nsend BANK\nstep b\nstep c")
+    write_file("script", "step b crashes\nrestart from b\nstep c crashes\nrestart from a")
+    report = run_command("job script --from c").stdout
+    expect report.lines().filter(line => line.starts_with("Run "))
+      == ["Run 1", "Run 2, restarted from b", "Run 3, restarted from c"]
+    expect run_command("job script --survey").stdout == """
+      Restart from
+        a  UNSAFE      Processed twice: the data from step a.
+        b  SAFE
+        c  SAFE
+
+      """
+  })
+}

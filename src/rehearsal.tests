@@ -43,6 +43,19 @@ test "normal codes apply to the clean night, and to each run that doesn't overri
   expect played.last().run.codes["check"] == 4
 }
 
+test "normal codes still apply after many restarts" {
+  played = rehearsal_of("normally check returns 4\n" + "restart from check\n".repeat(20))
+  expect played.restarts.map(restart => restart.run.codes["check"]) == List.filled(20, 4)
+}
+
+test "files arrive and are removed in the order of their lines" {
+  crash = "step check crashes\nrestart from post\n"
+  expect holdings(rehearsal_of(crash + "remove IN#2\narrive IN#2").last().world)
+    == "IN#1=IN#1, IN#2=IN#2 (arrived before run 2)"
+  expect holdings(rehearsal_of(crash + "arrive IN#2\nremove IN#2").last().world) == "IN#1=IN#1"
+  expect rehearsal_of(crash + "remove IN#3\narrive IN#3") fails Mistake { line: 3, .. }
+}
+
 test "a job that can't get through a clean night is refused" {
   expect rehearsal_of("", "step a\nstep b\nread NONE") fails BrokenJob { step: "b", .. }
 }

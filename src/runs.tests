@@ -67,6 +67,19 @@ test "a step that its condition rules out creates nothing and has no return code
     == :skipped(:ruled_out(guarded.conditions[0], [(:step("a"), none)]))
 }
 
+test "a step obeys every one of its conditions, wherever the unmet one stands" {
+  alternatives: List<List<Test>> = [[Test { subject: :step("a"), comparison: :equal, value: 0 }]]
+  var conditions = List.filled(3, Condition { sense: :when, alternatives })
+  unmet = each(0..3)
+  conditions[unmet].sense = :unless
+
+  job = with_ledger([Step { name: "a" }, Step { ..step("b", :create, ledger(1)), conditions }])
+  var world = World.before(job)
+  expect perform(job, Plan {}, 1, edit world).endings[1]
+    == :skipped(:ruled_out(conditions[unmet], [(:step("a"), 0)]))
+  expect world == World.before(job)
+}
+
 test "after a crash only the steps that ask for it run, and after a blocked step none do" {
   later = CrashPolicy.all.map(policy => Step {
     ..step(policy.name, :consult, ledger(0)),

@@ -41,6 +41,14 @@ test "choosing a restart point moves the last restart, or adds the first" {
   expect script.restarts == [Attempt { start: 1 }]
 }
 
+test "choosing a restart point leaves the earlier restarts, and the last one's lines, alone" {
+  earlier = "step b crashes\nrestart from a\nrestart from a\narrive G#1\n"
+  lines = "\nremove G#1\nstep b returns 4"
+  var script = script_from("{earlier}restart from a{lines}")
+  script.restart_from(1)
+  expect script == script_from("{earlier}restart from b{lines}")
+}
+
 test "mistakes in a script" {
   line = each("step c crashes", "restart from c", "normally c returns 0")
   expect mistake_in(line) == "1: the job has no step `c`"

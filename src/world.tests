@@ -23,6 +23,11 @@ test "by default a new file is kept after any return code, and deleted after a c
   expect after(file_uses, :crashes).names() == "IN OLD"
 }
 
+test "by default a file that is consulted, appended to or replaced is kept after either ending" {
+  use = named(each(:consult, :append, :replace), "OLD")
+  expect after([use], each(:returns(0), :crashes)).names() == "IN OLD"
+}
+
 test "a step can choose the fate of each file for each ending" {
   file_uses: List<Use> = [
     Use { ..named(:read, "IN"), on_return: :delete },
@@ -61,6 +66,12 @@ test "what a step sends, or reads with nowhere to write, is counted even if it c
   expect after([named(:read, "IN")], :returns(0)).sent
     == Map.of_pairs([(Destination.step("s"), input)])
   expect after([named(:consult, "IN")], :returns(0)).sent.is_empty()
+}
+
+test "each of a step's destinations gets one copy" {
+  input = Contents.only(:initial(:plain("IN")))
+  expect after([named(:read, "IN")], :returns(0), ["BANK", "TAX"]).sent
+    == Map.of_pairs([(Destination.named("BANK"), input), (Destination.named("TAX"), input)])
 }
 
 test "a step can't start without its inputs, or if a file that it creates is there" {
