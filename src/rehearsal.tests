@@ -1,6 +1,7 @@
 import ./audit
 import ./job_parser
 import ./model
+import ./nights
 import ./script as scripts
 
 const posting = """
@@ -63,7 +64,7 @@ test "a job that can't get through a clean night is refused" {
 test "random jobs and scripts agree with the model" {
   var verdicts = Map<Text, Int>()
   for seed in 0..4000 {
-    night = model.random_night(u64(seed))
+    night = nights.random_night(u64(seed))
     expected = model.account(night)
     actual = account(night.job_text(), night.script_text())
     expect (seed, actual) == (seed, expected)
