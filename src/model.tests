@@ -1,33 +1,42 @@
 // A plain model of README.md's rules. It works on text and small numbers, and calls nothing of the
 // program's.
-import ./nights { Guard, ModelRun, ModelStep, Night }
+import ./nights { Check, Clause, Guard, ModelRun, ModelStep, Night }
 
 // Each item is an input's name and whether this copy of it is whole.
 type Bag = List<(Text, Bool)>
 
 // `places` has the destinations as well as the files.
-data State { places: Map<Text, Bag>, written: Set<Text> = Set(), finished: Set<Int> = Set() }
+data State { places: Map<Text, Bag>, written: Set<Text> = Set(), finished: Set<Text> = Set() }
 
 fn State.at_dusk() -> State {
   var places = Map<Text, Bag>()
-  for name in ["A", "G#2", "G#4"] { places[name] = [(name, true)] }
+  for name in ["A", "G#2", "G#4", "H#9"] { places[name] = [(name, true)] }
   State { places }
 }
 
-fn State.newest_first(self) -> List<Int> {
-  @places.keys().filter_map(name => name.strip_prefix("G#")?.to_int()).sorted().reversed()
+fn newest_first(files: [Text], group: Str) -> List<Int> {
+  files.filter_map(name => name.strip_prefix("{group}#")?.to_int()).sorted().reversed()
 }
 
-fn meaning(name: Str, newest_first: [Int]) -> List<Text> {
-  if name == "G(all)" { return newest_first.map(number => "G#{number}") }
-  offset = name.trim_prefix("G(").trim_suffix(")").to_int() else return [name]
-  if offset > 0 { return ["G#{(newest_first.first() else 0) + offset}"] }
-  if -offset < newest_first.size { ["G#{newest_first[-offset]}"] } else { [] }
+// Returns the files that a name means, if these are the files that exist.
+fn meaning(name: Str, files: [Text]) -> List<Text> {
+  (group, some(rest)) = name.cut('(') else return [name]
+  numbers = newest_first(files, group)
+  offset = match rest.trim_suffix(")") {
+    "all" => return numbers.reversed().map(number => "{group}#{number}")
+    "current" => 0
+    "previous" => -1
+    "next" => 1
+    else => rest.trim_suffix(")").to_int() else panic("a night's names are well formed")
+  }
+
+  if offset > 0 { return ["{group}#{(numbers.first() else 0) + offset}"] }
+  if -offset < numbers.size { ["{group}#{numbers[-offset]}"] } else { [] }
 }
 
-fn State.can_start(self, step: ModelStep, numbers: [Int]) -> Bool {
+fn State.can_start(self, step: ModelStep, at_start: [Text]) -> Bool {
   step.clauses.all(clause => {
-    files = meaning(clause.name, numbers)
+    files = meaning(clause.name, at_start)
     match clause.verb {
       "delete" => true
       "read" | "consult" => files.size > 0 and files.all(file => @places.has(file))
@@ -37,31 +46,38 @@ fn State.can_start(self, step: ModelStep, numbers: [Int]) -> Bool {
   })
 }
 
-fn State.work(edit self, step: ModelStep, at: Int, numbers: [Int], crashes: Bool) {
+fn deletes(clause: Clause, crashes: Bool) -> Bool {
+  if (if crashes { clause.on_crash } else { clause.on_return }) is some(fate) {
+    return fate == "delete"
+  }
+
+  clause.verb == if crashes { "create" } else { "delete" }
+}
+
+fn State.work(edit self, step: ModelStep, at_start: [Text], crashes: Bool) {
   inputs =
-    step.clauses.filter(each => each.verb == "read").flat_map(each => meaning(each.name, numbers))
+    step.clauses.filter(each => each.verb == "read").flat_map(each => meaning(each.name, at_start))
   var bag: Bag = inputs.flat_map(file => @places[file])
-  if inputs.is_empty() { bag.push(("the data from step s{at}", true)) }
+  if inputs.is_empty() { bag.push(("the data from step {step.name}", true)) }
   for edit item in bag { item.1 = item.1 and not crashes }
 
   outputs = step.clauses.filter(each => each.verb is "create" | "append" | "replace")
   for clause in outputs {
-    @write(meaning(clause.name, numbers)[0], bag, clause.verb == "append")
+    @write(meaning(clause.name, at_start)[0], bag, clause.verb == "append")
   }
 
-  if step.sends {
-    @write("what was sent to BANK", bag, true)
-  } else if outputs.is_empty() and inputs.size > 0 {
-    @write("what step s{at} processed", bag, true)
+  for destination in step.destinations { @write("what was sent to {destination}", bag, true) }
+  if step.destinations.is_empty() and outputs.is_empty() and inputs.size > 0 {
+    @write("what step {step.name} processed", bag, true)
   }
 
   for clause in step.clauses {
-    if (if crashes { clause.on_crash } else { clause.on_return }) == "delete" {
-      for file in meaning(clause.name, numbers) { @places.swap_remove(file) }
+    if deletes(clause, crashes) {
+      for file in meaning(clause.name, at_start) { @places.swap_remove(file) }
     }
   }
 
-  if not crashes { @finished.add(at) }
+  if not crashes { @finished.add(step.name) }
 }
 
 fn State.write(edit self, place: Str, bag: Bag, keeps_old: Bool) {
@@ -72,38 +88,50 @@ fn State.write(edit self, place: Str, bag: Bag, keeps_old: Bool) {
 
 // Returns how each step ended.
 fn State.run(edit self, night: Night, run: ModelRun) -> List<Text> {
-  numbers = @newest_first()
-  var endings = List<Text>(), codes = Map<Int, Int>()
+  at_start = @places.keys()
+  var endings = List<Text>(), codes = Map<Text, Int>()
   for at, step in night.steps {
     is_wanted = at >= run.start
       and not endings.has("blocked")
       and (step.policy == "even" or (step.policy == "only") == endings.has("crashed"))
-      and (if step.guard is some(guard) { allows(guard, codes) } else { true })
+      and step.guards.all(guard => is_true(guard, codes) == (guard.word == "when"))
     if not is_wanted {
       endings.push("skipped")
-    } else if not @can_start(step, numbers) {
+    } else if not @can_start(step, at_start) {
       endings.push("blocked")
     } else {
       code = run.outcomes[at]
-      @work(step, at, numbers, code < 0)
-      if code >= 0 { codes[at] = code }
+      @work(step, at_start, code < 0)
+      if code >= 0 {
+        codes[step.name] = code
+        codes["maxrc"] = max(codes.get("maxrc") else 0, code)
+      }
+
       endings.push(if code < 0 { "crashed" } else { "returned {code}" })
     }
   }
 
-  @tidy(night.limit)
+  @tidy(night)
   endings
 }
 
-fn allows(guard: Guard, codes: Map<Int, Int>) -> Bool {
-  seen = codes.filter((at, _) => guard.tested < 0 or at == guard.tested).values()
-  if guard.is_unless { not seen.has(8) } else { seen.has(0) and not seen.has(8) }
+fn is_true(guard: Guard, codes: Map<Text, Int>) -> Bool {
+  guard.alternatives.any(checks => checks.all(check => passes(check, codes)))
 }
 
-fn State.tidy(edit self, limit: Int) {
-  @places.swap_remove("&t")
-  for age, number in @newest_first() {
-    if age >= limit { @places.swap_remove("G#{number}") }
+fn passes(check: Check, codes: Map<Text, Int>) -> Bool {
+  code = codes.get(check.subject) else return false
+  value = check.value.to_int() else panic("a night's codes are numbers")
+  signs = if code < value { "< <= !=" } else if code > value { "> >= !=" } else { "= <= >=" }
+  signs.words().has(check.sign)
+}
+
+fn State.tidy(edit self, night: Night) {
+  @places.retain((name, _) => not name.starts_with("&"))
+  for group, limit in night.limits {
+    for age, number in newest_first(@places.keys(), group) {
+      if age >= limit { @places.swap_remove("{group}#{number}") }
+    }
   }
 }
 
@@ -134,9 +162,10 @@ fn State.faults(self, clean: State) -> List<Text> {
   for place, wanted in clean.places {
     if not clean.written.has(place) { continue }
 
-    age = clean.newest_first().find_where(number => "G#{number}" == place)
-    name = if age is some(back) { "G({-back})" } else { place }
-    found: Bag = meaning(name, @newest_first()).flat_map(file => @places.get(file) else [])
+    (group, _) = place.cut('#')
+    age = newest_first(clean.places.keys(), group).find_where(number => "{group}#{number}" == place)
+    name = if age is some(back) { "{group}({-back})" } else { place }
+    found: Bag = meaning(name, @places.keys()).flat_map(file => @places.get(file) else [])
     for input in inputs_of(wanted + found) {
       due = tally(wanted, input, true)
       if tally(found, input, true) < due { faults.push("missed {input} in {name}") }
@@ -163,7 +192,7 @@ pub fn account(night: Night) -> List<Text> {
     lines.append(endings + state.listing())
   }
 
-  clean.tidy(night.limit)
+  clean.tidy(night)
   faults = state.faults(clean)
   is_same = state.listing() == clean.listing() and state.finished.has_all(clean.finished)
   verdict = if failed {

@@ -1,31 +1,50 @@
-// Random jobs and scripts for model.tests. A job has one group, G, and up to five steps.
+// Random jobs and scripts for model.tests. Names and numbers are few, so that they often collide.
 import random
 
-pub data Clause { verb: Text, name: Text, on_return: Text, on_crash: Text }
+// A fate is none if the line leaves it to the default.
+pub data Clause { verb: Text, name: Text, on_return: Text?, on_crash: Text? }
 
-// `tested` is the position of the step that the condition tests, or -1 for maxrc.
-pub data Guard { is_unless: Bool, tested: Int }
+// `subject` is a step's name, or "maxrc".
+pub data Check { subject: Text, sign: Text, value: Text }
 
-pub data ModelStep { guard: Guard?, policy: Text, clauses: List<Clause>, sends: Bool }
+pub data Guard { word: Text, alternatives: List<List<Check>> }
+
+// `policy` is "even", "only" or "-".
+pub data ModelStep {
+  name: Text,
+  guards: List<Guard>,
+  policy: Text,
+  clauses: List<Clause> = [],
+  destinations: List<Text> = [],
+}
 
 // An outcome is a return code, or -1 for a crash.
 pub data ModelRun { start: Int, arrival: Text?, outcomes: List<Int> }
 
-pub data Night { limit: Int, steps: List<ModelStep>, runs: List<ModelRun> }
+// The night begins with A, G#2, G#4 and H#9. `limits` says how many generations each group keeps.
+pub data Night { limits: Map<Text, Int>, steps: List<ModelStep>, runs: List<ModelRun> }
 
 pub fn random_night(seed: u64) -> Night {
   var rng = random.new(seed), steps = List<ModelStep>(), runs = List<ModelRun>()
-  for at in 0..1 + rng.below(5) { steps.push(random_step(edit rng, at)) }
+  for at in 0..1 + rng.below(5) {
+    steps.push(random_step(edit rng, "s{at}", steps.map(step => step.name)))
+  }
+
   for at in 0..2 + rng.below(2) {
-    endings: [Int] = if at == 0 { [0, 0, 8, -1] } else { [0, 0, 0, 0, 0, 0, 0, 0, 8, -1] }
+    endings: [Int] = if at == 0 { [0, 0, 4, 8, -1] } else { [0, 0, 0, 0, 0, 0, 0, 4, 8, -1] }
     runs.push(ModelRun {
       start: if at == 0 { 0 } else { rng.below(steps.size) },
-      arrival: if at > 0 and rng.below(4) == 0 { pick(edit rng, "A G#3 G#5 G#6") } else { none },
+      arrival: if at > 0 and rng.below(4) == 0 {
+        pick(edit rng, "A G#3 G#5 G#6 H#10")
+      } else {
+        none
+      },
       outcomes: steps.map(_ => endings[rng.below(endings.size)]),
     })
   }
 
-  Night { limit: 2 + rng.below(3), steps, runs }
+  limits: Map<Text, Int> = Map.of_pairs([("G", 2 + rng.below(3)), ("H", 1 + rng.below(2))])
+  Night { limits, steps, runs }
 }
 
 fn pick(edit rng: random.Rng, choices: Str) -> Text {
@@ -33,51 +52,75 @@ fn pick(edit rng: random.Rng, choices: Str) -> Text {
   words[rng.below(words.size)]
 }
 
-fn random_step(edit rng: random.Rng, at: Int) -> ModelStep {
-  var clauses = List<Clause>()
-  for _ in 0..rng.below(4) {
-    verb = pick(edit rng, "read read read consult create create append append replace delete")
-    name = pick(edit rng, match verb {
-      "read" | "consult" | "delete" => "A A A B &t G(0) G(0) G(0) G(-1) G(+1) G(all) G#2"
-      "create" => "B &t G(+1) G(+1) G(+2)"
-      else => "A B &t G(0) G(-1) G(+1)"
-    })
+// Returns a number of lines from 0 to 3, which is most often 0.
+fn few(edit rng: random.Rng) -> Int { max(rng.below(9) - 5, 0) }
 
-    fates = "keep keep keep keep delete"
-    clauses.push(Clause {
-      verb,
-      name,
-      on_return: pick(edit rng, fates),
-      on_crash: pick(edit rng, fates),
-    })
-  }
-
-  guard = Guard { is_unless: rng.below(2) == 0, tested: rng.below(at + 1) - 1 }
+fn random_step(edit rng: random.Rng, name: Str, earlier: [Text]) -> ModelStep {
   ModelStep {
-    guard: if rng.below(4) == 0 { guard } else { none },
+    name,
+    guards: List.filled_by(few(edit rng), _ => random_guard(edit rng, earlier)),
     policy: pick(edit rng, "- - - - - even only"),
-    clauses,
-    sends: rng.below(5) == 0,
+    clauses: List.filled_by(rng.below(4), _ => random_clause(edit rng)),
+    destinations: List.filled_by(few(edit rng), _ => pick(edit rng, "BANK TAX POST")),
   }
 }
 
-pub fn Night.job_text(self) -> Text {
-  var text = "file A\ngroup G keep {@limit} has 4 2\n"
-  for at, step in @steps {
-    text.add("step s{at}\n")
-    if step.guard is some(guard) {
-      subject = if guard.tested < 0 { "maxrc" } else { "s{guard.tested}.rc" }
-      text.add(if guard.is_unless { "unless {subject} > 4\n" } else { "when {subject} <= 4\n" })
-    }
+fn random_clause(edit rng: random.Rng) -> Clause {
+  verb = pick(edit rng, "read read read consult create create append append replace delete")
+  name = pick(edit rng, match verb {
+    "read" | "consult" | "delete" =>
+      "A A A A B &t G(0) G(0) G(current) G(-1) G(previous) G(-2) G(+1) G(all) G#2 H(0) H(0) H(all)"
+    "create" => "B &t &u G(+1) G(next) G(+2) H(+1)"
+    else => "A B &t G(0) G(-1) G(+1) H(0) H(+1)"
+  })
 
-    if step.policy != "-" { text.add("{step.policy} after crash\n") }
-    if step.sends { text.add("send BANK\n") }
-    for each in step.clauses {
-      text.add("{each.verb} {each.name} then {each.on_return} on crash {each.on_crash}\n")
-    }
+  Clause { verb, name, on_return: random_fate(edit rng), on_crash: random_fate(edit rng) }
+}
+
+fn random_fate(edit rng: random.Rng) -> Text? {
+  if rng.below(2) == 0 { none } else { pick(edit rng, "keep keep delete") }
+}
+
+fn random_guard(edit rng: random.Rng, earlier: [Text]) -> Guard {
+  subjects = "maxrc {earlier.join(" ")}"
+  alternatives = List.filled_by(1 + rng.below(2), _ => {
+    List.filled_by(1 + rng.below(2), _ => Check {
+      subject: pick(edit rng, subjects),
+      sign: pick(edit rng, "= != < <= > >="),
+      value: pick(edit rng, "0 4 8"),
+    })
+  })
+
+  Guard { word: pick(edit rng, "when unless unless"), alternatives }
+}
+
+pub fn Night.job_text(self) -> Text {
+  "file A\ngroup G keep {@limits["G"]} has 4 2\ngroup H keep {@limits["H"]} has 9\n"
+    + @steps.map(step => "step {step.name}\n{step.body_text()}").join("")
+}
+
+fn ModelStep.body_text(self) -> Text {
+  var text = ""
+  for guard in @guards {
+    alternatives = guard.alternatives.map(checks => checks.map(check_text).join(" and "))
+    text.add("{guard.word} {alternatives.join(" or ")}\n")
+  }
+
+  if @policy != "-" { text.add("{@policy} after crash\n") }
+  for destination in @destinations { text.add("send {destination}\n") }
+  for clause in @clauses {
+    text.add("{clause.verb} {clause.name}")
+    if clause.on_return is some(fate) { text.add(" then {fate}") }
+    if clause.on_crash is some(fate) { text.add(" on crash {fate}") }
+    text.add("\n")
   }
 
   text
+}
+
+fn check_text(check: Check) -> Text {
+  subject = if check.subject == "maxrc" { "maxrc" } else { "{check.subject}.rc" }
+  "{subject} {check.sign} {check.value}"
 }
 
 pub fn Night.script_text(self) -> Text {
