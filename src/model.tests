@@ -100,7 +100,7 @@ fn State.run(edit self, night: Night, run: ModelRun) -> List<Text> {
     } else if not @can_start(step, at_start) {
       endings.push("blocked")
     } else {
-      code = run.outcomes[at]
+      code = run.outcomes.get(step.name) else night.normal.get(step.name) else 0
       @work(step, at_start, code < 0)
       if code >= 0 {
         codes[step.name] = code
@@ -135,8 +135,7 @@ fn State.tidy(edit self, night: Night) {
   }
 }
 
-fn State.receive(edit self, run: ModelRun, number: Int) {
-  file = run.arrival else return
+fn State.receive(edit self, file: Str, number: Int) {
   @places[file] = [("{file} (arrived before run {number})", true)]
   @written.swap_remove(file)
 }
@@ -181,12 +180,18 @@ fn State.faults(self, clean: State) -> List<Text> {
 // Returns each run's endings and what it left, then the faults, and last the verdict.
 pub fn account(night: Night) -> List<Text> {
   var clean = State.at_dusk(), state = State.at_dusk(), lines = List<Text>(), failed = false
-  smooth = ModelRun { start: 0, arrival: none, outcomes: night.steps.map(_ => 0) }
-  if clean.run(night, smooth).has("blocked") { return ["broken"] }
+  if clean.run(night, ModelRun {}).has("blocked") { return ["broken"] }
 
   for index, run in night.runs {
-    clean.receive(run, index + 1)
-    state.receive(run, index + 1)
+    for change in run.changes {
+      if change.verb == "arrive" {
+        clean.receive(change.file, index + 1)
+        state.receive(change.file, index + 1)
+      } else if state.places.swap_remove(change.file) is none {
+        return ["nothing to remove"]
+      }
+    }
+
     endings = state.run(night, run)
     failed = endings.has("crashed") or endings.has("blocked")
     lines.append(endings + state.listing())

@@ -18,33 +18,63 @@ pub data ModelStep {
   destinations: List<Text> = [],
 }
 
-// An outcome is a return code, or -1 for a crash.
-pub data ModelRun { start: Int, arrival: Text?, outcomes: List<Int> }
+// `verb` is "arrive" or "remove".
+pub data ModelChange { verb: Text, file: Text }
+
+// An outcome is a return code, or -1 for a crash. A step that the script doesn't mention has none.
+pub data ModelRun {
+  start: Int = 0,
+  changes: List<ModelChange> = [],
+  outcomes: Map<Text, Int> = Map(),
+}
 
 // The night begins with A, G#2, G#4 and H#9. `limits` says how many generations each group keeps.
-pub data Night { limits: Map<Text, Int>, steps: List<ModelStep>, runs: List<ModelRun> }
+pub data Night {
+  limits: Map<Text, Int>,
+  steps: List<ModelStep>,
+  normal: Map<Text, Int>,
+  runs: List<ModelRun>,
+}
 
 pub fn random_night(seed: u64) -> Night {
-  var rng = random.new(seed), steps = List<ModelStep>(), runs = List<ModelRun>()
+  var rng = random.new(seed), steps = List<ModelStep>()
   for at in 0..1 + rng.below(5) {
     steps.push(random_step(edit rng, "s{at}", steps.map(step => step.name)))
   }
 
-  for at in 0..2 + rng.below(2) {
-    endings: [Int] = if at == 0 { [0, 0, 4, 8, -1] } else { [0, 0, 0, 0, 0, 0, 0, 4, 8, -1] }
-    runs.push(ModelRun {
-      start: if at == 0 { 0 } else { rng.below(steps.size) },
-      arrival: if at > 0 and rng.below(4) == 0 {
-        pick(edit rng, "A G#3 G#5 G#6 H#10")
-      } else {
-        none
-      },
-      outcomes: steps.map(_ => endings[rng.below(endings.size)]),
-    })
+  limits: Map<Text, Int> = Map.of_pairs([("G", 2 + rng.below(3)), ("H", 1 + rng.below(2))])
+  normal = random_outcomes(edit rng, steps, "- - - - 0 4 8")
+  first = ModelRun { outcomes: random_outcomes(edit rng, steps, "- - - 0 4 8 -1 -1") }
+  restarts = List.filled_by(pick_number(edit rng, "0 1 1 1 2 2 3 4"), _ => ModelRun {
+    start: rng.below(steps.size),
+    changes: random_changes(edit rng),
+    outcomes: random_outcomes(edit rng, steps, "- - - - - - - - 0 4 8 -1"),
+  })
+
+  Night { limits, steps, normal, runs: [first] + restarts }
+}
+
+// A step that draws "-" gets no outcome.
+fn random_outcomes(edit rng: random.Rng, steps: [ModelStep], choices: Str) -> Map<Text, Int> {
+  var outcomes = Map<Text, Int>()
+  for step in steps {
+    if pick(edit rng, choices).to_int() is some(outcome) { outcomes[step.name] = outcome }
   }
 
-  limits: Map<Text, Int> = Map.of_pairs([("G", 2 + rng.below(3)), ("H", 1 + rng.below(2))])
-  Night { limits, steps, runs }
+  outcomes
+}
+
+// Most removals are of a file that's likely to be there, since any other ends the rehearsal.
+fn random_changes(edit rng: random.Rng) -> List<ModelChange> {
+  List.filled_by(few(edit rng), _ => if rng.below(3) == 0 {
+    ModelChange { verb: "remove", file: pick(edit rng, "A A G#2 G#4 G#4 G#5 H#9") }
+  } else {
+    ModelChange { verb: "arrive", file: pick(edit rng, "A A B G#3 G#4 G#5 G#6 H#10") }
+  })
+}
+
+fn pick_number(edit rng: random.Rng, choices: Str) -> Int {
+  pick(edit rng, choices).to_int() else panic("the choices are numbers")
 }
 
 fn pick(edit rng: random.Rng, choices: Str) -> Text {
@@ -124,12 +154,12 @@ fn check_text(check: Check) -> Text {
 }
 
 pub fn Night.script_text(self) -> Text {
-  var text = ""
+  var text = @normal.map((step, code) => "normally {step} returns {code}\n").join("")
   for index, run in @runs {
-    if index > 0 { text.add("restart from s{run.start}\n") }
-    if run.arrival is some(file) { text.add("arrive {file}\n") }
-    for at, code in run.outcomes {
-      text.add(if code < 0 { "step s{at} crashes\n" } else { "step s{at} returns {code}\n" })
+    if index > 0 { text.add("restart from {@steps[run.start].name}\n") }
+    for change in run.changes { text.add("{change.verb} {change.file}\n") }
+    for step, code in run.outcomes {
+      text.add(if code < 0 { "step {step} crashes\n" } else { "step {step} returns {code}\n" })
     }
   }
 

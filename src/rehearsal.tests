@@ -72,7 +72,7 @@ test "random jobs and scripts agree with the model" {
   }
 
   // The comparison shows little unless every kind of night comes up often.
-  for verdict in ["safe", "differs", "unsafe", "unfinished", "broken"] {
+  for verdict in ["safe", "differs", "unsafe", "unfinished", "broken", "nothing to remove"] {
     expect (verdicts.get(verdict) else 0) >= 100
   }
 }
@@ -80,7 +80,14 @@ test "random jobs and scripts agree with the model" {
 // Puts the real program's results in the form that `model.account` has.
 fn account(job_text: Str, script_text: Str) -> List<Text> {
   job = job_parser.parse(job_text)
-  night = rehearse(job, scripts.parse(script_text, job)) catch BrokenJob(_) { return ["broken"] }
+  night = rehearse(job, scripts.parse(script_text, job)) catch e {
+    return match e {
+      BrokenJob(_) => ["broken"]
+      Mistake(mistake) if mistake.message.contains(" to remove ") => ["nothing to remove"]
+      Mistake(mistake) => [mistake.message]
+    }
+  }
+
   var lines = List<Text>()
   for played in [night.first] + night.restarts {
     lines.append(played.run.endings.map(ending => match ending {
