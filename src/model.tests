@@ -2,6 +2,36 @@
 // program's.
 import ./nights { Check, Clause, Guard, ModelRun, ModelStep, Night }
 
+// Replaces each call with its procedure's steps, from the innermost call outward.
+fn flatten(steps: [ModelStep], night: Night) -> List<ModelStep> {
+  steps.flat_map(step => {
+    call = step.call else return [step]
+    procedure = night.procedures[call.procedure]
+    code = call.code else procedure.default_code
+    flatten(procedure.steps, night).map(inner => called_by(step, inner, call.file, code))
+  })
+}
+
+fn called_by(caller: ModelStep, take step: ModelStep, file: Str, code: Str) -> ModelStep {
+  step.name = "{caller.name}.{step.name}"
+  for edit clause in step.clauses {
+    if clause.name.starts_with("$") { clause.name = file }
+  }
+
+  for edit guard in step.guards {
+    for edit checks in guard.alternatives {
+      for edit check in checks {
+        if check.subject != "maxrc" { check.subject = "{caller.name}.{check.subject}" }
+        if check.value.starts_with("$") { check.value = code }
+      }
+    }
+  }
+
+  step.guards.extend(caller.guards)
+  if step.policy == "-" { step.policy = caller.policy }
+  step
+}
+
 // Each item is an input's name and whether this copy of it is whole.
 type Bag = List<(Text, Bool)>
 
@@ -90,7 +120,7 @@ fn State.write(edit self, place: Str, bag: Bag, keeps_old: Bool) {
 fn State.run(edit self, night: Night, run: ModelRun) -> List<Text> {
   at_start = @places.keys()
   var endings = List<Text>(), codes = Map<Text, Int>()
-  for at, step in night.steps {
+  for at, step in flatten(night.steps, night) {
     is_wanted = at >= run.start
       and not endings.has("blocked")
       and (step.policy == "even" or (step.policy == "only") == endings.has("crashed"))

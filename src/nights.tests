@@ -9,13 +9,19 @@ pub data Check { subject: Text, sign: Text, value: Text }
 
 pub data Guard { word: Text, alternatives: List<List<Check>> }
 
-// `policy` is "even", "only" or "-".
+// Each procedure has the parameters `file` and `code`, and `code` has a default.
+pub data ModelProcedure { name: Text, default_code: Text, steps: List<ModelStep> }
+
+pub data ModelCall { procedure: Int, file: Text, code: Text? }
+
+// A step, or else a call, which has no clauses or destinations. `policy` is "even", "only" or "-".
 pub data ModelStep {
   name: Text,
   guards: List<Guard>,
   policy: Text,
   clauses: List<Clause> = [],
   destinations: List<Text> = [],
+  call: ModelCall? = none,
 }
 
 // `verb` is "arrive" or "remove".
@@ -31,34 +37,50 @@ pub data ModelRun {
 // The night begins with A, G#2, G#4 and H#9. `limits` says how many generations each group keeps.
 pub data Night {
   limits: Map<Text, Int>,
+  procedures: List<ModelProcedure>,
   steps: List<ModelStep>,
   normal: Map<Text, Int>,
   runs: List<ModelRun>,
 }
 
 pub fn random_night(seed: u64) -> Night {
-  var rng = random.new(seed), steps = List<ModelStep>()
-  for at in 0..1 + rng.below(5) {
-    steps.push(random_step(edit rng, "s{at}", steps.map(step => step.name)))
+  var rng = random.new(seed), procedures = List<ModelProcedure>()
+  for at in 0..rng.below(3) {
+    procedures.push(ModelProcedure {
+      name: "p{at}",
+      default_code: pick(edit rng, "0 4 8"),
+      steps: random_steps(edit rng, 2, procedures, has_parameters: true),
+    })
   }
 
+  steps = random_steps(edit rng, 5, procedures, has_parameters: false)
+  names = step_names(steps, procedures)
   limits: Map<Text, Int> = Map.of_pairs([("G", 2 + rng.below(3)), ("H", 1 + rng.below(2))])
-  normal = random_outcomes(edit rng, steps, "- - - - 0 4 8")
-  first = ModelRun { outcomes: random_outcomes(edit rng, steps, "- - - 0 4 8 -1 -1") }
+  normal = random_outcomes(edit rng, names, "- - - - 0 4 8")
+  first = ModelRun { outcomes: random_outcomes(edit rng, names, "- - - 0 4 8 -1 -1") }
   restarts = List.filled_by(pick_number(edit rng, "0 1 1 1 2 2 3 4"), _ => ModelRun {
-    start: rng.below(steps.size),
+    start: rng.below(names.size),
     changes: random_changes(edit rng),
-    outcomes: random_outcomes(edit rng, steps, "- - - - - - - - 0 4 8 -1"),
+    outcomes: random_outcomes(edit rng, names, "- - - - - - - - 0 4 8 -1"),
   })
 
-  Night { limits, steps, normal, runs: [first] + restarts }
+  Night { limits, procedures, steps, normal, runs: [first] + restarts }
+}
+
+// Returns the names that a condition or a script can use for these steps.
+fn step_names(steps: [ModelStep], procedures: [ModelProcedure]) -> List<Text> {
+  steps.flat_map(step => if step.call is some(call) {
+    step_names(procedures[call.procedure].steps, procedures).map(name => "{step.name}.{name}")
+  } else {
+    [step.name]
+  })
 }
 
 // A step that draws "-" gets no outcome.
-fn random_outcomes(edit rng: random.Rng, steps: [ModelStep], choices: Str) -> Map<Text, Int> {
+fn random_outcomes(edit rng: random.Rng, names: [Text], choices: Str) -> Map<Text, Int> {
   var outcomes = Map<Text, Int>()
-  for step in steps {
-    if pick(edit rng, choices).to_int() is some(outcome) { outcomes[step.name] = outcome }
+  for name in names {
+    if pick(edit rng, choices).to_int() is some(outcome) { outcomes[name] = outcome }
   }
 
   outcomes
@@ -85,14 +107,40 @@ fn pick(edit rng: random.Rng, choices: Str) -> Text {
 // Returns a number of lines from 0 to 3, which is most often 0.
 fn few(edit rng: random.Rng) -> Int { max(rng.below(9) - 5, 0) }
 
-fn random_step(edit rng: random.Rng, name: Str, earlier: [Text]) -> ModelStep {
-  ModelStep {
-    name,
-    guards: List.filled_by(few(edit rng), _ => random_guard(edit rng, earlier)),
-    policy: pick(edit rng, "- - - - - even only"),
-    clauses: List.filled_by(rng.below(4), _ => random_clause(edit rng)),
-    destinations: List.filled_by(few(edit rng), _ => pick(edit rng, "BANK TAX POST")),
+fn random_steps(
+  edit rng: random.Rng,
+  most: Int,
+  procedures: [ModelProcedure],
+  has_parameters: Bool,
+) -> List<ModelStep> {
+  files = if has_parameters { `$file ${file} G(0)` } else { "A A B G(0) G(-1) H(0)" }
+  codes = if has_parameters { `$code ${code} 4` } else { "0 4 8" }
+  var steps = List<ModelStep>()
+  for at in 0..1 + rng.below(most) {
+    subjects = "maxrc {step_names(steps, procedures).join(" ")}"
+    var step = ModelStep {
+      name: "s{at}",
+      guards: List.filled_by(few(edit rng), _ => random_guard(edit rng, subjects, codes)),
+      policy: pick(edit rng, "- - - - - even only"),
+    }
+
+    if not procedures.is_empty() and rng.below(2) == 0 {
+      procedure = rng.below(procedures.size)
+      code = if rng.below(2) == 0 { pick(edit rng, codes) } else { none }
+      step.call = ModelCall { procedure, file: pick(edit rng, files), code }
+      if at == 0 { step.name = procedures[procedure].name }  // This call is written without `as`.
+    } else {
+      step.clauses = List.filled_by(rng.below(4), _ => random_clause(edit rng))
+      step.destinations = List.filled_by(few(edit rng), _ => pick(edit rng, "BANK TAX POST"))
+      if has_parameters and edit step.clauses.first() is some(clause) {
+        clause.name = pick(edit rng, files)
+      }
+    }
+
+    steps.push(step)
   }
+
+  steps
 }
 
 fn random_clause(edit rng: random.Rng) -> Clause {
@@ -111,13 +159,12 @@ fn random_fate(edit rng: random.Rng) -> Text? {
   if rng.below(2) == 0 { none } else { pick(edit rng, "keep keep delete") }
 }
 
-fn random_guard(edit rng: random.Rng, earlier: [Text]) -> Guard {
-  subjects = "maxrc {earlier.join(" ")}"
+fn random_guard(edit rng: random.Rng, subjects: Str, codes: Str) -> Guard {
   alternatives = List.filled_by(1 + rng.below(2), _ => {
     List.filled_by(1 + rng.below(2), _ => Check {
       subject: pick(edit rng, subjects),
       sign: pick(edit rng, "= != < <= > >="),
-      value: pick(edit rng, "0 4 8"),
+      value: pick(edit rng, codes),
     })
   })
 
@@ -125,8 +172,26 @@ fn random_guard(edit rng: random.Rng, earlier: [Text]) -> Guard {
 }
 
 pub fn Night.job_text(self) -> Text {
-  "file A\ngroup G keep {@limits["G"]} has 4 2\ngroup H keep {@limits["H"]} has 9\n"
-    + @steps.map(step => "step {step.name}\n{step.body_text()}").join("")
+  var text = "file A\ngroup G keep {@limits["G"]} has 4 2\ngroup H keep {@limits["H"]} has 9\n"
+  for procedure in @procedures {
+    text.add("procedure {procedure.name} file code={procedure.default_code}\n")
+    text.add("{@steps_text(procedure.steps)}end\n")
+  }
+
+  text + @steps_text(@steps)
+}
+
+fn Night.steps_text(self, steps: [ModelStep]) -> Text {
+  steps.map(step => "{@header_text(step)}\n{step.body_text()}").join("")
+}
+
+fn Night.header_text(self, step: ModelStep) -> Text {
+  call = step.call else return "step {step.name}"
+  called = @procedures[call.procedure].name
+  var text = "call {called}"
+  if step.name != called { text.add(" as {step.name}") }
+  if call.code is some(code) { text.add(" code={code}") }
+  text + " file={call.file}"
 }
 
 fn ModelStep.body_text(self) -> Text {
@@ -155,8 +220,9 @@ fn check_text(check: Check) -> Text {
 
 pub fn Night.script_text(self) -> Text {
   var text = @normal.map((step, code) => "normally {step} returns {code}\n").join("")
+  names = step_names(@steps, @procedures)
   for index, run in @runs {
-    if index > 0 { text.add("restart from {@steps[run.start].name}\n") }
+    if index > 0 { text.add("restart from {names[run.start]}\n") }
     for change in run.changes { text.add("{change.verb} {change.file}\n") }
     for step, code in run.outcomes {
       text.add(if code < 0 { "step {step} crashes\n" } else { "step {step} returns {code}\n" })
