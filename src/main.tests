@@ -1,5 +1,7 @@
 // These tests run the real main on a simulated machine.
 import server/scenarios { CommandResult, run_command, write_file }
+import ./model
+import ./nights { Night }
 
 const night_job: [u8] = embed "../examples/night.job"
 const posted_twice: [u8] = embed "../examples/posted-twice.script"
@@ -187,4 +189,90 @@ test "--from and --survey move the last of several restarts" with scenarios {
 
       """
   })
+}
+
+test "the report and the exit code agree with the model, with and without --from" with scenarios {
+  with_tool(() => {
+    for seed in 0..400 {
+      night = nights.random_night(u64(seed))
+      write_file("job", night.job_text())
+      write_file("script", night.script_text())
+      expect (seed, gist_of(run_command("job script"))) == (seed, expected_gist(night))
+
+      names = night.step_names()
+      start = seed % names.size
+      expect (seed, gist_of(run_command("job script --from {names[start]}")))
+        == (seed, expected_gist(night.restarted_from(start)))
+    }
+  })
+}
+
+test "--survey's verdicts and exit code agree with the model" with scenarios {
+  with_tool(() => {
+    for seed in 0..400 {
+      night = nights.random_night(u64(seed))
+      var rows = List<Text>()
+      for start, name in night.step_names() {
+        rows.push("{name} {model.account(night.restarted_from(start)).verdict}")
+      }
+
+      write_file("job", night.job_text())
+      write_file("script", night.script_text())
+      result = run_command("job script --survey")
+      if rows.any(row => row.ends_with(" broken") or row.ends_with(" nothing to remove")) {
+        expect (seed, result.exit_code, result.stdout) == (seed, 2, "")
+        continue
+      }
+
+      printed = result.stdout.lines()[1..].map(line => line.words().list())
+      expect (seed, printed.map(words => "{words[0]} {words[1].lower_ascii()}")) == (seed, rows)
+      exit_code = if rows.any(row => row.ends_with(" safe")) { 0 } else { 1 }
+      expect (seed, Int(result.exit_code)) == (seed, exit_code)
+    }
+  })
+}
+
+fn expected_gist(night: Night) -> List<Text> {
+  account = model.account(night)
+  match account.verdict {
+    "broken" | "nothing to remove" => ["exit 2"]
+    "safe" => account.diary + ["safe", "exit 0"]
+    else => account.diary + [account.verdict, "exit 1"]
+  }
+}
+
+// Reads a report back into the form of the model's diary, and adds the verdict and the exit code.
+fn gist_of(result: CommandResult) -> List<Text> {
+  sections = result.stdout.lines().split_where(line => line.is_empty())
+  var gist = List<Text>()
+  for lines in sections {
+    if lines is [heading, ..] and heading.starts_with("Run ") { gist.append(run_gist(lines[1..])) }
+  }
+
+  if result.stdout.lines().last() is some(line) { gist.push(line.cut(':').0.lower_ascii()) }
+  gist + ["exit {result.exit_code}"]
+}
+
+fn run_gist(lines: [Str]) -> List<Text> {
+  var gist = List<Text>(), expired = List<Text>(), retained = List<Text>(), is_closing = false
+  for line in lines {
+    words = line.words().list()
+    match words {
+      ["Beforehand,", ..] => {}
+      ["Deleted", ..] => expired = words[5..].map(word => word.replace(",", ""))
+      ["Retained", ..] | ["No", ..] => is_closing = true
+      ["Delivered", ..] => break
+      [file, ..] if is_closing => retained.push(file)
+      [step, "returned", code] => gist.push("{step} returned {code}")
+      [step, "CRASHED"] => gist.push("{step} crashed")
+      [step, "CAN'T", ..] => gist.push("{step} blocked")
+      [step, "skipped:", ..] => gist.push("{step} skipped")
+      ["send", destination] => gist.push("send {destination}")
+      [verb, _, "=", file, fate, ..] | [verb, file, fate, ..] =>
+        gist.push("{verb} {file} {if fate == "not" { "not there" } else { fate }}")
+      else => gist.push(line)
+    }
+  }
+
+  gist + ["expired {expired.sorted().join(" ")}", "retained {retained.sorted().join(" ")}"]
 }

@@ -35,8 +35,18 @@ fn called_by(caller: ModelStep, take step: ModelStep, file: Str, code: Str) -> M
 // Each item is an input's name and whether this copy of it is whole.
 type Bag = List<(Text, Bool)>
 
-// `places` has the destinations as well as the files.
-data State { places: Map<Text, Bag>, written: Set<Text> = Set(), finished: Set<Text> = Set() }
+data State {
+  places: Map<Text, Bag>,  // the destinations as well as the files
+  written: Set<Text> = Set(),
+  finished: Set<Text> = Set(),
+  diary: List<Text> = [],
+}
+
+pub data Account {
+  verdict: Text,           // or why there is none
+  facts: List<Text> = [],  // each run's endings and what it left, and then the faults
+  diary: List<Text> = [],  // what the report should say of each run's steps and files
+}
 
 fn State.at_dusk() -> State {
   var places = Map<Text, Bag>()
@@ -85,6 +95,7 @@ fn deletes(clause: Clause, crashes: Bool) -> Bool {
 }
 
 fn State.work(edit self, step: ModelStep, at_start: [Text], crashes: Bool) {
+  before = @places.keys()
   inputs =
     step.clauses.filter(each => each.verb == "read").flat_map(each => meaning(each.name, at_start))
   var bag: Bag = inputs.flat_map(file => @places[file])
@@ -107,6 +118,22 @@ fn State.work(edit self, step: ModelStep, at_start: [Text], crashes: Bool) {
     }
   }
 
+  for clause in step.clauses {
+    for file in meaning(clause.name, at_start) {
+      fate = if clause.verb == "delete" and not before.has(file) {
+        "not there"
+      } else if @places.has(file) {
+        "kept"
+      } else {
+        "deleted"
+      }
+
+      @diary.push("{clause.verb} {file} {fate}")
+    }
+  }
+
+  for destination in step.destinations { @diary.push("send {destination}") }
+
   if not crashes { @finished.add(step.name) }
 }
 
@@ -125,24 +152,37 @@ fn State.run(edit self, night: Night, run: ModelRun) -> List<Text> {
       and not endings.has("blocked")
       and (step.policy == "even" or (step.policy == "only") == endings.has("crashed"))
       and step.guards.all(guard => is_true(guard, codes) == (guard.word == "when"))
-    if not is_wanted {
-      endings.push("skipped")
+    code = run.outcomes.get(step.name) else night.normal.get(step.name) else 0
+    ending = if not is_wanted {
+      "skipped"
     } else if not @can_start(step, at_start) {
-      endings.push("blocked")
+      "blocked"
+    } else if code < 0 {
+      "crashed"
     } else {
-      code = run.outcomes.get(step.name) else night.normal.get(step.name) else 0
-      @work(step, at_start, code < 0)
-      if code >= 0 {
-        codes[step.name] = code
-        codes["maxrc"] = max(codes.get("maxrc") else 0, code)
-      }
+      "returned {code}"
+    }
 
-      endings.push(if code < 0 { "crashed" } else { "returned {code}" })
+    endings.push(ending)
+    @diary.push("{step.name} {ending}")
+    if ending is "skipped" | "blocked" { continue }
+
+    @work(step, at_start, code < 0)
+    if code >= 0 {
+      codes[step.name] = code
+      codes["maxrc"] = max(codes.get("maxrc") else 0, code)
     }
   }
 
+  before = @files()
   @tidy(night)
+  @diary.push("expired {before.filter(file => not @places.has(file)).join(" ")}")
+  @diary.push("retained {@files().join(" ")}")
   endings
+}
+
+fn State.files(self) -> List<Text> {
+  @places.keys().filter(name => not name.contains(" ")).sorted()
 }
 
 fn is_true(guard: Guard, codes: Map<Text, Int>) -> Bool {
@@ -207,10 +247,9 @@ fn State.faults(self, clean: State) -> List<Text> {
   faults.sorted()
 }
 
-// Returns each run's endings and what it left, then the faults, and last the verdict.
-pub fn account(night: Night) -> List<Text> {
+pub fn account(night: Night) -> Account {
   var clean = State.at_dusk(), state = State.at_dusk(), lines = List<Text>(), failed = false
-  if clean.run(night, ModelRun {}).has("blocked") { return ["broken"] }
+  if clean.run(night, ModelRun {}).has("blocked") { return Account { verdict: "broken" } }
 
   for index, run in night.runs {
     for change in run.changes {
@@ -218,7 +257,7 @@ pub fn account(night: Night) -> List<Text> {
         clean.receive(change.file, index + 1)
         state.receive(change.file, index + 1)
       } else if state.places.swap_remove(change.file) is none {
-        return ["nothing to remove"]
+        return Account { verdict: "nothing to remove" }
       }
     }
 
@@ -240,5 +279,5 @@ pub fn account(night: Night) -> List<Text> {
     "differs"
   }
 
-  lines + faults + ["{verdict}"]
+  Account { verdict, facts: lines + faults, diary: state.diary }
 }

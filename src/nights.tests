@@ -54,7 +54,7 @@ pub fn random_night(seed: u64) -> Night {
   }
 
   steps = random_steps(edit rng, 5, procedures, has_parameters: false)
-  names = step_names(steps, procedures)
+  names = names_in(steps, procedures)
   limits: Map<Text, Int> = Map.of_pairs([("G", 2 + rng.below(3)), ("H", 1 + rng.below(2))])
   normal = random_outcomes(edit rng, names, "- - - - 0 4 8")
   first = ModelRun { outcomes: random_outcomes(edit rng, names, "- - - 0 4 8 -1 -1") }
@@ -67,10 +67,19 @@ pub fn random_night(seed: u64) -> Night {
   Night { limits, procedures, steps, normal, runs: [first] + restarts }
 }
 
+pub fn Night.step_names(self) -> List<Text> { names_in(@steps, @procedures) }
+
+// Returns the night that `--from` asks for.
+pub fn Night.restarted_from(take self, start: Int) -> Night {
+  last = if @runs.size > 1 { @runs.remove(@runs.size - 1) } else { ModelRun {} }
+  @runs.push(ModelRun { ..last, start })
+  self
+}
+
 // Returns the names that a condition or a script can use for these steps.
-fn step_names(steps: [ModelStep], procedures: [ModelProcedure]) -> List<Text> {
+fn names_in(steps: [ModelStep], procedures: [ModelProcedure]) -> List<Text> {
   steps.flat_map(step => if step.call is some(call) {
-    step_names(procedures[call.procedure].steps, procedures).map(name => "{step.name}.{name}")
+    names_in(procedures[call.procedure].steps, procedures).map(name => "{step.name}.{name}")
   } else {
     [step.name]
   })
@@ -117,7 +126,7 @@ fn random_steps(
   codes = if has_parameters { `$code ${code} 4` } else { "0 4 8" }
   var steps = List<ModelStep>()
   for at in 0..1 + rng.below(most) {
-    subjects = "maxrc {step_names(steps, procedures).join(" ")}"
+    subjects = "maxrc {names_in(steps, procedures).join(" ")}"
     var step = ModelStep {
       name: "s{at}",
       guards: List.filled_by(few(edit rng), _ => random_guard(edit rng, subjects, codes)),
@@ -220,7 +229,7 @@ fn check_text(check: Check) -> Text {
 
 pub fn Night.script_text(self) -> Text {
   var text = @normal.map((step, code) => "normally {step} returns {code}\n").join("")
-  names = step_names(@steps, @procedures)
+  names = @step_names()
   for index, run in @runs {
     if index > 0 { text.add("restart from {names[run.start]}\n") }
     for change in run.changes { text.add("{change.verb} {change.file}\n") }

@@ -67,8 +67,8 @@ test "random jobs and scripts agree with the model" {
     night = nights.random_night(u64(seed))
     expected = model.account(night)
     actual = account(night.job_text(), night.script_text())
-    expect (seed, actual) == (seed, expected)
-    verdicts.increment(expected[expected.size - 1])
+    expect (seed, actual) == (seed, expected.facts + [expected.verdict])
+    verdicts.increment(expected.verdict)
   }
 
   // The comparison shows little unless every kind of night comes up often.
@@ -77,7 +77,7 @@ test "random jobs and scripts agree with the model" {
   }
 }
 
-// Puts the real program's results in the form that `model.account` has.
+// Puts the real program's results in the form of the model's facts and verdict.
 fn account(job_text: Str, script_text: Str) -> List<Text> {
   job = job_parser.parse(job_text)
   night = rehearse(job, scripts.parse(script_text, job)) catch e {
