@@ -110,6 +110,7 @@ test "a call's conditions apply to all its steps, and a step's own crash policy 
 
 test "mistakes in procedures" {
   expect mistake_in("procedure p\nstep a") == "1: the procedure has no `end`"
+  expect mistake_in("procedure") == "1: expected `procedure NAME PARAMETER...`"
   expect mistake_in("procedure p\nend") == "1: the procedure has no steps"
   expect mistake_in("procedure p\nfile A") == "2: expected `step`, `call` or `end`"
   expect mistake_in("procedure p x x") == "1: x is declared twice"
@@ -121,6 +122,7 @@ test "mistakes in procedures" {
 
 test "mistakes in calls" {
   known = "procedure p x\nstep a\nread $x\nend\n"
+  expect mistake_in(known + "call").starts_with("5: expected `call PROCEDURE")
   expect mistake_in(known + "call q") == "5: there is no procedure `q`"
   expect mistake_in(known + "call p") == "5: p needs a value for x"
   expect mistake_in(known + "call p y=1") == "5: p has no parameter `y`"

@@ -61,3 +61,44 @@ test "changes before a restart are listed" {
   expect report.contains("  Beforehand, A arrived.\n  Beforehand, B was removed.\n")
   expect report.contains("kept     arrived before run 2\n")
 }
+
+test "a skipped step says why, and names the first condition that it fails" {
+  job = """
+    step first
+      when maxrc = 0
+    step check
+    step post
+      when check.rc = 4
+      unless check.rc > 0
+      when maxrc = 0
+    step rescue
+      only after crash
+    step sort
+    step mail
+    """
+
+  expect last_run(job, "step check returns 4\nstep sort crashes") == """
+    Run 1
+      first   skipped: it runs when maxrc = 0, but no step has a return code
+      check   returned 4
+      post    skipped: it runs unless check.rc > 0, but check returned 4
+      rescue  skipped: it runs only after a crash
+      sort    CRASHED
+      mail    skipped: an earlier step crashed
+      No files are retained.
+
+    """
+}
+
+test "a restart can be stopped by a file that is there, or a generation that isn't" {
+  job = "group G keep 2 has 1\nstep a\nconsult G(0)\ncreate OUT"
+  expect last_run(job, "restart from a").contains("  a  CAN'T START: OUT already exists\n")
+  expect last_run(job, "restart from a\nremove G#1")
+    .contains("  a  CAN'T START: there is no generation for G(0)\n")
+}
+
+test "a restart shows a name that had no meaning before, and who wrote its file" {
+  job = "group G keep 2\nstep a\ncreate G(+1)\nstep b\ndelete G(0)"
+  expect last_run(job, "restart from b")
+    .contains("G(0) = G#1  deleted  meant nothing in run 1; written by a in run 1\n")
+}
