@@ -1,7 +1,7 @@
 // One run of a job: which steps run, and what is left at the end.
 
 import ./conditions { Codes, Condition, ReturnCode, Subject }
-import ./files { File, Generations }
+import ./files { File, Generations, count_newer }
 import ./job { Job, Step }
 import ./world { Binding, Obstacle, Outcome, World, are_resolved_by }
 
@@ -104,13 +104,58 @@ fn Run.reason_to_skip(self, step: Step) -> Skip? {
   :ruled_out(unmet, unmet.subjects().map(subject => (subject, subject.code(@codes))))
 }
 
+// A generation is surplus if as many newer ones exist as its group keeps.
+spec fn is_surplus(file: File, job: Job, files: [File]) -> Bool {
+  file is :generation(group, number)
+    and job.group_limits.get(group) is some(limit)
+    and count_newer(files, group, number) >= limit
+}
+
+// The temporary files and surplus generations are gone, and all else is as it was.
+spec fn is_tidied(job: Job, before: World, after: World) -> Bool {
+  identical(after.sent, before.sent) and every file: File {
+    if file is :temporary(_) or is_surplus(file, job, before.files.keys()) {
+      not after.files.has(file)
+    } else {
+      identical(after.files.get(file), before.files.get(file))
+    }
+  }
+}
+
 // Old generations go only now, so that no relative name loses its file in the middle of a run.
 pub fn discard_expired(job: Job, edit world: World) -> List<File> {
+  claim is_tidied(job, old world, world)
   claim every name: Text { not world.files.has(:temporary(name)) }
 
   // The end of a run never costs a plain file.
   claim every name: Text {
     identical(world.files.get(:plain(name)), (old world).files.get(:plain(name)))
+  }
+
+  // Nor does it cost a group its newest generation.
+  claim every group, limit in job.group_limits {
+    every number: Int {
+      if limit >= 1
+          and (every other: Int {
+            if (old world).files.has(:generation(group, other)) { other <= number }
+          }) {
+        world.files.has(:generation(group, number))
+          == (old world).files.has(:generation(group, number))
+      }
+    }
+  }
+
+  // The report lists just the files that went.
+  claim every file: File {
+    result.has(file) == ((old world).files.has(file) and not world.files.has(file))
+  }
+
+  prove every group: Text, number: Int {
+    if (every other: Int {
+      if world.files.has(:generation(group, other)) { other <= number }
+    }) {
+      count_newer(world.files.keys(), group, number) == 0
+    }
   }
 
   generations = world.generations()
