@@ -38,5 +38,11 @@ pub table Access | needs_file: Bool | writes: Bool | on_return: Fate | on_crash:
 
 // Returns a use whose file has the usual fates for that kind of access.
 pub fn Use.new(access: Access, name: Name) -> Use {
+  claim result.access == access and result.name == name
+  claim (result.on_return is :delete) == (access is :delete)
+
+  // By default, a crash costs only the files that the step itself created.
+  claim (result.on_crash is :delete) == (access is :create)
+
   Use { access, name, on_return: access.on_return, on_crash: access.on_crash }
 }

@@ -3,7 +3,7 @@
 import ./conditions { ReturnCode }
 import ./contents { Contents }
 import ./files { File, Generations, Name }
-import ./job { Fate, Job, Step, Use }
+import ./job { Access, Fate, Job, Step, Use }
 
 // Where a file's latest contents came from.
 pub type Origin = initial | arrived(before_run: Int) | written(Writer)
@@ -51,12 +51,37 @@ pub spec fn are_resolved_by(bindings: [Binding], generations: Generations) -> Bo
   every binding in bindings { generations.resolve(binding.use.name).has(binding.file) }
 }
 
+// The bindings have every file that the step's lines name, with that line's fates, and no others.
+pub spec fn are_files_of(bindings: [Binding], step: Step, generations: Generations) -> Bool {
+  are_resolved_by(bindings, generations)
+    and (every binding in bindings { step.file_uses.has(binding.use) })
+    and every use in step.file_uses {
+      every file in generations.resolve(use.name) {
+        any binding in bindings { binding.use == use and binding.file == file }
+      }
+    }
+}
+
+pub spec fn can_start(step: Step, world: World, generations: Generations) -> Bool {
+  every use in step.file_uses { is_usable(use.access, generations.resolve(use.name), world) }
+}
+
+spec fn is_usable(access: Access, meant: [File], world: World) -> Bool {
+  match access {
+    :read | :consult => meant.size > 0 and every file in meant { world.files.has(file) }
+    :create => meant.size > 0 and every file in meant { not world.files.has(file) }
+    :append | :replace => meant.size > 0
+    :delete => true
+  }
+}
+
 // Why a step can't start.
 pub type Obstacle = no_generation(Name) | missing(Name, File) | already_exists(Name, File)
 
 // Finds the files that a step would use, and fails if it can't start.
 pub fn World.bind(self, step: Step, generations: Generations) -> List<Binding> {
-  claim if succeeds { are_resolved_by(result, generations) }
+  claim succeeds == can_start(step, self, generations)
+  claim if succeeds { are_files_of(result, step, generations) }
 
   var bindings = List<Binding>()
   for use in step.file_uses {
