@@ -1,9 +1,11 @@
 // One run of a job: which steps run, and what is left at the end.
 
-import ./conditions { Codes, Condition, ReturnCode, Subject }
+import ./conditions { Codes, Condition, ReturnCode, Subject, is_met }
 import ./files { File, Generations, count_newer }
 import ./job { Job, Step }
-import ./world { Binding, Obstacle, Outcome, World, are_resolved_by }
+import ./world {
+  Binding, Obstacle, Outcome, World, are_files_of, are_resolved_by, can_start, has_met_fates,
+}
 
 // `start` is the position of the first step to run. A step with no outcome here returns 0.
 pub data Plan { start: Size = 0, outcomes: Map<Text, Outcome> = Map() }
@@ -28,7 +30,91 @@ pub data Run {
   codes: Codes = Map(),
   health: Health = :sound,
   discarded: List<File> = [],  // the temporary files and old generations deleted at the end
+  stages: ProofOnly<List<Stage>> = proof_only([]),  // before each step, and after the last
 }
+
+// How a run stands between two steps.
+pub spec data Stage { world: World, codes: Codes, health: Health }
+
+spec fn Run.stage(self, world: World) -> Stage { Stage { world, codes: @codes, health: @health } }
+
+// Whether a step's crash policy and all of its conditions let it run.
+spec fn is_allowed(step: Step, stage: Stage) -> Bool {
+  fits_health = match step.crash_policy {
+    :unless_crashed => stage.health is :sound
+    :even_after_crash => stage.health is :sound | :crashed
+    :only_after_crash => stage.health is :crashed
+  }
+
+  fits_health and every condition in step.conditions { is_met(condition, stage.codes) }
+}
+
+// Whether a step was skipped, couldn't start or ran, each exactly when it should.
+spec fn is_right_ending(
+  ending: Ending,
+  step: Step,
+  is_reached: Bool,
+  scripted: Outcome,
+  before: Stage,
+  generations: Generations,
+) -> Bool {
+  is_due = is_reached and is_allowed(step, before)
+  match ending {
+    :skipped(_) => not is_due
+    :blocked(_) => is_due and not can_start(step, before.world, generations)
+    :ran(outcome, bindings) => is_due
+      and can_start(step, before.world, generations)
+      and outcome == scripted
+      and are_files_of(bindings, step, generations)
+  }
+}
+
+// Whether a step had just the effects of the ending that's reported for it.
+spec fn has_effects_of(ending: Ending, step: Step, before: Stage, after: Stage) -> Bool {
+  match ending {
+    :skipped(_) => identical(after, before)
+    :blocked(_) => identical(after, Stage { ..before, health: :stopped })
+    :ran(outcome, bindings) => has_met_fates(before.world, after.world, bindings, outcome)
+      and match outcome {
+        :crashes => after.health is :crashed and identical(after.codes, before.codes)
+        :returns(code) => after.health == before.health and every name: Text {
+          after.codes.get(name) == if name == step.name { code } else { before.codes.get(name) }
+        }
+      }
+  }
+}
+
+spec fn has_taken(run: Run, job: Job, plan: Plan, at: Int) -> Bool {
+  step = job.steps[at]
+  scripted = plan.outcomes.get(step.name) else :returns(0)
+  is_right_ending(
+    run.endings[at],
+    step,
+    at >= plan.start,
+    scripted,
+    run.stages[at],
+    run.generations,
+  ) and has_effects_of(run.endings[at], step, run.stages[at], run.stages[at + 1])
+}
+
+spec fn is_opening(stage: Stage, world: World) -> Bool {
+  identical(stage.world, world) and stage.codes.is_empty() and stage.health is :sound
+}
+
+// Whether a run leads from one world to the other, by taking each step in turn and then tidying up.
+pub spec fn is_run_of(run: Run, job: Job, plan: Plan, before: World, after: World) -> Bool {
+  end = job.steps.size
+  run.endings.size == end
+    and run.stages.size == end + 1
+    and identical(run.generations, before.generations())
+    and is_opening(run.stages[0], before)
+    and (every at in 0..end { has_taken(run, job, plan, at) })
+    and identical(run.codes, run.stages[end].codes)
+    and run.health == run.stages[end].health
+    and is_tidied(job, run.stages[end].world, after)
+}
+
+pub spec fn is_failure(ending: Ending) -> Bool { ending is :blocked(_) | :ran(:crashes, _) }
 
 spec fn has_returned(ending: Ending, code: Int) -> Bool {
   ending is :ran(:returns(returned), _) and returned == code
@@ -57,11 +143,29 @@ pub fn perform(job: Job, plan: Plan, number: Int, edit world: World) -> Run {
   // No temporary file outlives the run.
   claim every name: Text { not world.files.has(:temporary(name)) }
 
+  // No failure is forgotten, and no ordinary step goes on to use what a failure left.
+  claim (result.health is :sound) == every ending in result.endings { not is_failure(ending) }
+  claim every at, step in job.steps {
+    if step.crash_policy is :unless_crashed and result.endings[at] is :ran(_, _) {
+      every earlier in 0..at { not is_failure(result.endings[earlier]) }
+    }
+  }
+
+  claim is_run_of(result, job, plan, old world, world)
+
   var run = Run { number, start: plan.start, generations: world.generations() }
-  for step in job.steps {
+  run.stages = proof_only([run.stage(world)])
+  for at, step in job.steps {
+    invariant run.endings.size == at and run.stages.size == at + 1
+    invariant identical(run.stages[at], run.stage(world))
+    invariant (run.health is :sound) == every ending in run.endings { not is_failure(ending) }
+    invariant is_opening(run.stages[0], old world)
+    invariant every done in 0..at { has_taken(run, job, plan, done) }
+
     outcome = plan.outcomes.get(step.name) else :returns(0)
     ending = run.take_step(step, outcome, edit world)
     run.endings.push(ending)
+    run.stages = proof_only(run.stages + [run.stage(world)])
   }
 
   run.discarded = discard_expired(job, edit world)
@@ -69,6 +173,16 @@ pub fn perform(job: Job, plan: Plan, number: Int, edit world: World) -> Run {
 }
 
 fn Run.take_step(edit self, step: Step, outcome: Outcome, edit world: World) -> Ending {
+  claim is_right_ending(
+    result,
+    step,
+    @endings.size >= @start,
+    outcome,
+    (old self).stage(old world),
+    @generations,
+  )
+  claim has_effects_of(result, step, (old self).stage(old world), @stage(world))
+
   // A step that is skipped, or can't start, changes no file, sends nothing and gets no code.
   claim if result is not :ran(_, _) {
     identical(world, old world) and identical(@codes, old @codes)

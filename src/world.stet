@@ -125,19 +125,28 @@ spec fn is_written(file: File, bindings: [Binding]) -> Bool {
   }
 }
 
-// Runs a step that has started. Everything that it reads flows into everything that it writes.
-pub fn World.execute(edit self, step: Step, bindings: [Binding], outcome: Outcome, run: Int) {
-  // A file is gone if any use deletes it after this ending. Otherwise it's there if the step wrote
-  // it, and exactly as it was if the step didn't.
-  claim every file: File {
+// A file is gone if any use deletes it after this ending. Otherwise it's there if the step wrote
+// it, and exactly as it was if the step didn't.
+pub spec fn has_met_fates(
+  before: World,
+  after: World,
+  bindings: [Binding],
+  outcome: Outcome,
+) -> Bool {
+  every file: File {
     if is_deleted(file, bindings, outcome) {
-      not @files.has(file)
+      not after.files.has(file)
     } else if is_written(file, bindings) {
-      @files.has(file)
+      after.files.has(file)
     } else {
-      identical(@files.get(file), (old @files).get(file))
+      identical(after.files.get(file), before.files.get(file))
     }
   }
+}
+
+// Runs a step that has started. Everything that it reads flows into everything that it writes.
+pub fn World.execute(edit self, step: Step, bindings: [Binding], outcome: Outcome, run: Int) {
+  claim has_met_fates(old self, self, bindings, outcome)
 
   crashed = outcome is :crashes
   taken_in = @intake(step, bindings)
