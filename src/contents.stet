@@ -59,7 +59,18 @@ fn times(count: Nat) -> Text {
 
 pub data Contents { copies: Map<Input, Copies> = Map() }
 
+pub type Extent = whole | partial
+
+pub spec fn Contents.count(self, input: Input, extent: Extent) -> Int {
+  copies = @copies.get(input) else return 0
+  if extent is :whole { copies.whole.value() } else { copies.partial.value() }
+}
+
 pub fn Contents.only(input: Input) -> Contents {
+  claim every other: Input, extent: Extent {
+    result.count(other, extent) == Int(other == input and extent is :whole)
+  }
+
   Contents { copies: Map.of_pairs([(input, Copies.of(1))]) }
 }
 
@@ -77,7 +88,17 @@ pub fn inputs_of_either(first: Contents, second: Contents) -> List<Input> {
 fn in_order(inputs: [Input]) -> List<Input> { inputs.sorted_by(input => input.sort_key()) }
 
 pub fn Contents.add(edit self, more: Contents) {
+  claim every input: Input, extent: Extent {
+    @count(input, extent) == (old self).count(input, extent) + more.count(input, extent)
+  }
+
   for input, added in more.copies {
+    invariant every other: Input, extent: Extent {
+      @count(other, extent)
+        == (old self).count(other, extent)
+          + if _rest.has(other) { 0 } else { more.count(other, extent) }
+    }
+
     edit held = @copies.get_or_insert(input, Copies.of(0))
     held = Copies { whole: held.whole.add(added.whole), partial: held.partial.add(added.partial) }
   }
@@ -85,6 +106,11 @@ pub fn Contents.add(edit self, more: Contents) {
 
 // Returns what a step would have written of these contents by the time that it crashed.
 pub fn Contents.cut_short(self) -> Contents {
+  claim every input: Input {
+    result.count(input, :whole) == 0
+      and result.count(input, :partial) == @count(input, :whole) + @count(input, :partial)
+  }
+
   var cut = Contents {}
   for input, held in @copies {
     cut.copies[input] = Copies { whole: Nat.zero(), partial: held.total() }

@@ -5,6 +5,7 @@ import ./files { File, Generations, count_newer }
 import ./job { Job, Step }
 import ./world {
   Binding, Obstacle, Outcome, World, are_files_of, are_resolved_by, can_start, has_met_fates,
+  has_passed_on,
 }
 
 // `start` is the position of the first step to run. A step with no outcome here returns 0.
@@ -75,6 +76,7 @@ spec fn has_effects_of(ending: Ending, step: Step, before: Stage, after: Stage) 
     :skipped(_) => identical(after, before)
     :blocked(_) => identical(after, Stage { ..before, health: :stopped })
     :ran(outcome, bindings) => has_met_fates(before.world, after.world, bindings, outcome)
+      and has_passed_on(before.world, after.world, step, bindings, outcome)
       and match outcome {
         :crashes => after.health is :crashed and identical(after.codes, before.codes)
         :returns(code) => after.health == before.health and every name: Text {

@@ -1,7 +1,8 @@
 // The files and the outside destinations, and what one step does to them.
+part counting
 
 import ./conditions { ReturnCode }
-import ./contents { Contents }
+import ./contents { Contents, Extent, Input }
 import ./files { File, Generations, Name }
 import ./job { Access, Fate, Job, Step, Use }
 
@@ -147,24 +148,30 @@ pub spec fn has_met_fates(
 // Runs a step that has started. Everything that it reads flows into everything that it writes.
 pub fn World.execute(edit self, step: Step, bindings: [Binding], outcome: Outcome, run: Int) {
   claim has_met_fates(old self, self, bindings, outcome)
+  claim has_passed_on(old self, self, step, bindings, outcome)
 
   crashed = outcome is :crashes
   taken_in = @intake(step, bindings)
   output = if crashed { taken_in.cut_short() } else { taken_in }
 
-  for destination in destinations(step) {
-    @sent.get_or_insert(destination, Contents {}).add(output)
-  }
-
+  @deliver(destinations(step), output)
   @write_files(bindings, output, :written(Writer { step: step.name, run, crashed }))
   @delete_files(bindings, outcome)
 }
 
 fn World.intake(self, step: Step, bindings: [Binding]) -> Contents {
+  claim every input: Input, extent: Extent {
+    result.count(input, extent) == @count_read(step, bindings, input, extent)
+  }
+
   if not reads_anything(step) { return Contents.only(:made_by(step.name)) }
 
   var taken_in = Contents {}
-  for binding in bindings {
+  for at, binding in bindings {
+    invariant every input: Input, extent: Extent {
+      taken_in.count(input, extent) == @count_read(step, bindings[..at], input, extent)
+    }
+
     if binding.use.access is :read {
       entry = @files.get(binding.file) else panic("a step only starts if its inputs exist")
       taken_in.add(entry.contents)
@@ -174,7 +181,34 @@ fn World.intake(self, step: Step, bindings: [Binding]) -> Contents {
   taken_in
 }
 
+fn World.deliver(edit self, recipients: [Destination], output: Contents) {
+  claim every destination: Destination, input: Input, extent: Extent {
+    @count_sent(destination, input, extent)
+      == (old self).count_sent(destination, input, extent)
+        + recipients.count_of(destination) * output.count(input, extent)
+  }
+
+  for at, recipient in recipients {
+    invariant every destination: Destination, input: Input, extent: Extent {
+      @count_sent(destination, input, extent)
+        == (old self).count_sent(destination, input, extent)
+          + recipients[..at].count_of(destination) * output.count(input, extent)
+    }
+
+    @sent.get_or_insert(recipient, Contents {}).add(output)
+  }
+}
+
 fn World.write_files(edit self, bindings: [Binding], output: Contents, origin: Origin) {
+  claim every file: File, input: Input, extent: Extent {
+    @count_in(file, input, extent) == count_written(
+      file,
+      bindings,
+      (old self).count_in(file, input, extent),
+      output.count(input, extent),
+    )
+  }
+
   claim every file: File {
     if is_written(file, bindings) {
       @files.has(file)
@@ -190,6 +224,15 @@ fn World.write_files(edit self, bindings: [Binding], output: Contents, origin: O
       } else {
         identical(@files.get(file), (old @files).get(file))
       }
+    }
+
+    invariant every file: File, input: Input, extent: Extent {
+      @count_in(file, input, extent) == count_written(
+        file,
+        bindings[..at],
+        (old self).count_in(file, input, extent),
+        output.count(input, extent),
+      )
     }
 
     if binding.use.access is :append and edit @files.get(binding.file) is some(entry) {
@@ -218,6 +261,10 @@ fn World.delete_files(edit self, bindings: [Binding], outcome: Outcome) {
 fn reads_anything(step: Step) -> Bool { step.file_uses.any(use => use.access is :read) }
 
 fn destinations(step: Step) -> List<Destination> {
+  claim every destination: Destination {
+    result.count_of(destination) == count_deliveries(step, destination)
+  }
+
   has_output = step.sends_to.size > 0 or step.file_uses.any(use => use.access.writes)
   if reads_anything(step) and not has_output { return [:step(step.name)] }
   step.sends_to.map(name => Destination.named(name))

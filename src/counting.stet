@@ -1,0 +1,97 @@
+// The rule for counting inputs as they flow through a step, which world.stet is proved to follow.
+part of world
+
+spec fn World.count_in(self, file: File, input: Input, extent: Extent) -> Int {
+  if @files.get(file) is some(entry) { entry.contents.count(input, extent) } else { 0 }
+}
+
+spec fn World.count_sent(self, destination: Destination, input: Input, extent: Extent) -> Int {
+  if @sent.get(destination) is some(held) { held.count(input, extent) } else { 0 }
+}
+
+// The copies of an input in all that a step reads. A step that reads nothing is an input itself.
+spec fn World.count_read(
+  self,
+  step: Step,
+  bindings: [Binding],
+  input: Input,
+  extent: Extent,
+) -> Int {
+  if every use in step.file_uses { use.access is not :read } {
+    return Int(input == :made_by(step.name) and extent is :whole)
+  }
+
+  bindings.sum(each => if each.use.access is :read {
+    @count_in(each.file, input, extent)
+  } else {
+    0
+  })
+}
+
+// A step puts out what it read, but after a crash every copy is partial.
+spec fn World.count_output(
+  self,
+  step: Step,
+  bindings: [Binding],
+  outcome: Outcome,
+  input: Input,
+  extent: Extent,
+) -> Int {
+  match (outcome, extent) {
+    (:returns(_), _) => @count_read(step, bindings, input, extent)
+    (:crashes, :whole) => 0
+    (:crashes, :partial) =>
+      @count_read(step, bindings, input, :whole) + @count_read(step, bindings, input, :partial)
+  }
+}
+
+spec fn count_deliveries(step: Step, destination: Destination) -> Int {
+  match destination {
+    :named(name) => step.sends_to.count_of(name)
+    :step(name) => Int(
+      name == step.name
+        and step.sends_to.is_empty()
+        and (any use in step.file_uses { use.access is :read })
+        and every use in step.file_uses { use.access is :read | :consult | :delete }
+    )
+  }
+}
+
+// The copies in a file that held `held` of them, once each binding has written `output` in turn.
+spec fn count_written(file: File, bindings: [Binding], held: Int, output: Int) -> Int {
+  last = bindings.last() else return held
+  before = count_written(file, bindings[..bindings.size - 1], held, output)
+  if last.file != file { return before }
+
+  match last.use.access {
+    :append => before + output
+    :create | :replace => output
+    :read | :consult | :delete => before
+  }
+}
+
+// A step's output reaches each destination once for each `send`, and each file that it retains.
+pub spec fn has_passed_on(
+  before: World,
+  after: World,
+  step: Step,
+  bindings: [Binding],
+  outcome: Outcome,
+) -> Bool {
+  (every destination: Destination, input: Input, extent: Extent {
+    after.count_sent(destination, input, extent)
+      == before.count_sent(destination, input, extent)
+        + count_deliveries(step, destination) * before.count_output(
+          step, bindings, outcome, input, extent,
+        )
+  })
+    and every file: File, input: Input, extent: Extent {
+      is_deleted(file, bindings, outcome)
+        or after.count_in(file, input, extent) == count_written(
+          file,
+          bindings,
+          before.count_in(file, input, extent),
+          before.count_output(step, bindings, outcome, input, extent),
+        )
+    }
+}
