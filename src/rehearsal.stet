@@ -1,10 +1,10 @@
 // Plays a script against a job, and plays a clean night to compare it with.
 
-import ./contents { Contents }
+import ./contents { Contents, Extent, Input }
 import ./files { File }
 import ./job { Job }
-import ./runs { Plan, Run }
-import ./script { Attempt, Script }
+import ./runs { Plan, Run, is_run_of }
+import ./script { Attempt, Change, ChangeKind, Script }
 import ./source { Mistake }
 import ./world { Entry, Obstacle, World }
 
@@ -26,12 +26,63 @@ pub data CleanNight { run: Run, world: World }
 // The job can't get through a clean night, so there is nothing to compare a restart with.
 pub data BrokenJob { step: Text, obstacle: Obstacle }
 
+// The last line that names a file decides whether it's there, and other files are left alone.
+spec fn has_changed(before: World, after: World, changes: [Change], number: Int) -> Bool {
+  identical(after.sent, before.sent) and every file: File {
+    match last_change(changes, file) {
+      some(:arrive) => after.files.get(file) is some(entry)
+        and entry.origin == :arrived(number)
+        and every input: Input, extent: Extent {
+          entry.contents.count(input, extent)
+            == Int(input == :arrived(file, number) and extent is :whole)
+        }
+      some(:remove) => not after.files.has(file)
+      none => identical(after.files.get(file), before.files.get(file))
+    }
+  }
+}
+
+spec fn last_change(changes: [Change], file: File) -> ChangeKind? {
+  last = try changes.last()
+  if last.file == file { last.kind } else { last_change(changes[..changes.size - 1], file) }
+}
+
+// Whether this is the attempt's run, made after its changes to the world that it was given.
+spec fn is_play_of(
+  played: Played,
+  job: Job,
+  script: Script,
+  attempt: Attempt,
+  number: Int,
+  given: World,
+) -> Bool {
+  played.run.stages.first() is some(opening)
+    and has_changed(given, opening.world, attempt.changes, number)
+    and is_run_of(played.run, job, plan_for(script, attempt), opening.world, played.world)
+}
+
 pub fn rehearse(job: Job, script: Script) -> Rehearsal {
+  // Each of the script's runs is played in turn, on what the one before it left.
+  claim if succeeds {
+    is_play_of(result.first, job, script, script.first, 1, World.before(job))
+      and result.restarts.size == script.restarts.size
+      and every at, played in result.restarts {
+        previous = if at == 0 { result.first } else { result.restarts[at - 1] }
+        is_play_of(played, job, script, script.restarts[at], at + 2, previous.world)
+      }
+  }
+
   clean = clean_night(job, script)
   var world = World.before(job)
   first = play(job, script, script.first, 1, edit world)
   var restarts = List<Played>()
   for index, attempt in script.restarts {
+    invariant restarts.size == index and identical(world, (restarts.last() else first).world)
+    invariant every at, played in restarts {
+      previous = if at == 0 { first } else { restarts[at - 1] }
+      is_play_of(played, job, script, script.restarts[at], at + 2, previous.world)
+    }
+
     restarts.push(play(job, script, attempt, index + 2, edit world))
   }
 
@@ -39,7 +90,13 @@ pub fn rehearse(job: Job, script: Script) -> Rehearsal {
 }
 
 fn play(job: Job, script: Script, attempt: Attempt, number: Int, edit world: World) -> Played {
-  for change in attempt.changes {
+  claim if succeeds {
+    is_play_of(result, job, script, attempt, number, old world) and identical(result.world, world)
+  }
+
+  for at, change in attempt.changes {
+    invariant has_changed(old world, world, attempt.changes[..at], number)
+
     match change.kind {
       :arrive => receive(edit world, change.file, number)
       :remove => if world.files.swap_remove(change.file) is none {
@@ -51,10 +108,19 @@ fn play(job: Job, script: Script, attempt: Attempt, number: Int, edit world: Wor
     }
   }
 
+  run = runs.perform(job, plan_for(script, attempt), number, edit world)
+  Played { attempt, run, world }
+}
+
+fn plan_for(script: Script, attempt: Attempt) -> Plan {
+  claim result.start == attempt.start
+  claim every step: Text {
+    result.outcomes.get(step) == (attempt.outcomes.get(step) else script.normal.get(step))
+  }
+
   var outcomes = script.normal
   for step, outcome in attempt.outcomes { outcomes[step] = outcome }
-  run = runs.perform(job, Plan { start: attempt.start, outcomes }, number, edit world)
-  Played { attempt, run, world }
+  Plan { start: attempt.start, outcomes }
 }
 
 fn clean_night(job: Job, script: Script) -> CleanNight {

@@ -25,6 +25,13 @@ pub type ChangeKind = arrive | remove
 
 // Moves the last restart to another step, or adds a restart if there is none.
 pub fn Script.restart_from(edit self, start: Size) {
+  spec had = old @restarts
+  claim identical(@normal, old @normal) and identical(@first, old @first)
+  claim match had.last() {
+    some(last) => identical(@restarts, had[..had.size - 1] + [Attempt { ..last, start }])
+    none => @restarts == [Attempt { start }]
+  }
+
   if edit @restarts.last() is some(last) {
     last.start = start
   } else {
