@@ -75,6 +75,23 @@ pub fn of(job: Job, rehearsal: Rehearsal) -> Audit {
       }
   }
 
+  // A step that a clean night finishes can't be left undone in a safe rehearsal.
+  claim if result.verdict() is :safe {
+    every step in job.steps {
+      if rehearsal.clean.run.codes.has(step.name) {
+        rehearsal.first.run.codes.has(step.name)
+          or any played in rehearsal.restarts { played.run.codes.has(step.name) }
+      }
+    }
+  }
+
+  claim (result.verdict() is :unfinished) == (rehearsal.last().run.health is not :sound)
+
+  // A wrong delivery is never passed off as a mere difference.
+  claim if result.verdict() is :differs {
+    has_right_deliveries(rehearsal.clean.world, rehearsal.last().world)
+  }
+
   expected = rehearsal.clean.world
   actual = rehearsal.last().world
   faults = file_faults(expected, actual) + delivery_faults(expected, actual)

@@ -74,7 +74,12 @@ pub fn Contents.only(input: Input) -> Contents {
   Contents { copies: Map.of_pairs([(input, Copies.of(1))]) }
 }
 
-pub fn Contents.copies_of(self, input: Input) -> Copies { @copies.get(input) else Copies.of(0) }
+pub fn Contents.copies_of(self, input: Input) -> Copies {
+  claim result.whole.value() == @count(input, :whole)
+  claim result.partial.value() == @count(input, :partial)
+
+  @copies.get(input) else Copies.of(0)
+}
 
 pub fn Contents.inputs(self) -> List<Input> { in_order(@copies.keys()) }
 

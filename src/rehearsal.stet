@@ -13,7 +13,11 @@ pub data Played { attempt: Attempt, run: Run, world: World }
 
 pub data Rehearsal { clean: CleanNight, first: Played, restarts: List<Played> }
 
-pub fn Rehearsal.last(self) -> read Played { @restarts.last() else @first }
+pub fn Rehearsal.last(self) -> read Played {
+  claim identical(result, if @restarts.size == 0 { @first } else { @restarts[@restarts.size - 1] })
+
+  @restarts.last() else @first
+}
 
 // Returns whether a step returned a code in any of the runs.
 pub fn Rehearsal.has_finished(self, step: Str) -> Bool {
