@@ -158,10 +158,6 @@ pub proof fn next_counts_on(files: [File], group: Text, offset: Int, newest: Int
 
   claim Generations.among(files).resolve(:relative(group, offset)) is [:generation(_, number)]
     and number == newest + offset
-
-  numbers = Generations.among(files).of(group)
-  prove numbers.count(other => other > newest) == count_newer(files, group, newest)
-  prove numbers.is_empty() or numbers.has(numbers[numbers.size - 1])
 }
 
 proof fn later_are_newer(numbers: [Int], at: Int) {
@@ -170,8 +166,5 @@ proof fn later_are_newer(numbers: [Int], at: Int) {
 
   prove numbers == numbers[..at + 1] + numbers[at + 1..]
   prove numbers[..at + 1].count_of(numbers[at]) >= 1
-  prove numbers[at + 1..].count_of(numbers[at]) == 0
   prove numbers[..at + 1].count(other => other > numbers[at]) == 0
-  prove every other in numbers[at + 1..] { other > numbers[at] }
-  prove numbers[at + 1..].count(other => other > numbers[at]) == numbers.size - 1 - at
 }

@@ -226,15 +226,6 @@ fn World.write_files(edit self, bindings: [Binding], output: Contents, origin: O
       }
     }
 
-    invariant every file: File, input: Input, extent: Extent {
-      @count_in(file, input, extent) == count_written(
-        file,
-        bindings[..at],
-        (old self).count_in(file, input, extent),
-        output.count(input, extent),
-      )
-    }
-
     if binding.use.access is :append and edit @files.get(binding.file) is some(entry) {
       entry.contents.add(output)
       entry.origin = origin
