@@ -114,6 +114,7 @@ test "mistakes in procedures" {
   expect mistake_in("procedure p\nend") == "1: the procedure has no steps"
   expect mistake_in("procedure p\nfile A") == "2: expected `step`, `call` or `end`"
   expect mistake_in("procedure p x x") == "1: x is declared twice"
+  expect mistake_in("procedure p x-y").starts_with("1: `x-y` isn't a parameter's name")
   expect mistake_in("procedure p =1").starts_with("1: `` isn't a parameter's name")
   expect mistake_in("procedure p\nstep a\nend\n".repeat(2)) == "4: there is already a procedure p"
   expect mistake_in("step a\nread $x") == "2: $x isn't a parameter here"
@@ -129,6 +130,7 @@ test "mistakes in calls" {
   expect mistake_in(known + "call p x=A x=B") == "5: x is given twice"
   expect mistake_in(known + "call p A") == "5: expected `PARAMETER=VALUE`, but found `A`"
   expect mistake_in(known + "call p x=A\nread B").starts_with("5: a call can have conditions")
+  expect mistake_in(known + "call p x=A\nsend B").starts_with("5: a call can have conditions")
   expect mistake_in(known + "call p x=A\ncall p x=B")
     == "6: there is already a step or a call named p"
   expect mistake_in(known + "call p x=G(0)")

@@ -148,6 +148,28 @@ test "--survey keeps the rest of the script, and exits with 1 if no step is safe
   })
 }
 
+test "each restart compares its names with run 1, and credits only earlier runs" with scenarios {
+  with_tool(() => {
+    write_file(
+      "job",
+      "group G keep 9 has 1\nstep a\nread G(0)\ncreate G(+1)\nstep b\nconsult G(+1)",
+    )
+    write_file("script", "restart from a\nrestart from a")
+    lines = run_command("job script").stdout.lines().filter(line => line.contains(" kept"))
+    expect lines.map(line => line.trim()) == [
+      "read     G(0) = G#1   kept",
+      "create   G(+1) = G#2  kept",
+      "consult  G(+1) = G#2  kept",
+      "read     G(0) = G#2   kept     was G#1 in run 1; written by a in run 1",
+      "create   G(+1) = G#3  kept     was G#2 in run 1",
+      "consult  G(+1) = G#3  kept     was G#2 in run 1",
+      "read     G(0) = G#3   kept     was G#1 in run 1; written by a in run 2",
+      "create   G(+1) = G#4  kept     was G#2 in run 1",
+      "consult  G(+1) = G#4  kept     was G#2 in run 1",
+    ]
+  })
+}
+
 test "only SAFE exits with 0" with scenarios {
   with_tool(() => {
     (script_text, verdict, exit_code) = each(
