@@ -89,14 +89,9 @@ spec fn has_effects_of(ending: Ending, step: Step, before: Stage, after: Stage) 
 spec fn has_taken(run: Run, job: Job, plan: Plan, at: Int) -> Bool {
   step = job.steps[at]
   scripted = plan.outcomes.get(step.name) else :returns(0)
-  is_right_ending(
-    run.endings[at],
-    step,
-    at >= plan.start,
-    scripted,
-    run.stages[at],
-    run.generations,
-  ) and has_effects_of(run.endings[at], step, run.stages[at], run.stages[at + 1])
+  ending = run.endings[at]
+  is_right_ending(ending, step, at >= plan.start, scripted, run.stages[at], run.generations)
+    and has_effects_of(ending, step, run.stages[at], run.stages[at + 1])
 }
 
 spec fn is_opening(stage: Stage, world: World) -> Bool {
@@ -116,7 +111,7 @@ pub spec fn is_run_of(run: Run, job: Job, plan: Plan, before: World, after: Worl
     and is_tidied(job, run.stages[end].world, after)
 }
 
-pub spec fn is_failure(ending: Ending) -> Bool { ending is :blocked(_) | :ran(:crashes, _) }
+spec fn is_failure(ending: Ending) -> Bool { ending is :blocked(_) | :ran(:crashes, _) }
 
 spec fn has_returned(ending: Ending, code: Int) -> Bool {
   ending is :ran(:returns(returned), _) and returned == code
@@ -145,7 +140,7 @@ pub fn perform(job: Job, plan: Plan, number: Int, edit world: World) -> Run {
   // No temporary file outlives the run.
   claim every name: Text { not world.files.has(:temporary(name)) }
 
-  // No failure is forgotten, and no ordinary step goes on to use what a failure left.
+  // No failure is forgotten, and no ordinary step of this run goes on after one.
   claim (result.health is :sound) == every ending in result.endings { not is_failure(ending) }
   claim every at, step in job.steps {
     if step.crash_policy is :unless_crashed and result.endings[at] is :ran(_, _) {

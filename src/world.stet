@@ -29,6 +29,15 @@ pub Destination is Shown {
 pub data World { files: Map<File, Entry> = Map(), sent: Map<Destination, Contents> = Map() }
 
 pub fn World.before(job: Job) -> World {
+  // The night begins with just the declared files, each of which is one whole input.
+  claim result.sent.is_empty()
+  claim every file: File { result.files.has(file) == job.existing.has(file) }
+  claim every file in job.existing {
+    every input: Input, extent: Extent {
+      result.count_in(file, input, extent) == Int(input == :initial(file) and extent is :whole)
+    }
+  }
+
   var world = World {}
   for file in job.existing {
     world.files[file] = Entry { contents: Contents.only(:initial(file)), origin: :initial }
@@ -43,7 +52,11 @@ pub fn World.file_list(self) -> List<File> {
   @files.keys().sorted_by(file => file.sort_key())
 }
 
-pub fn World.generations(self) -> Generations { Generations.among(@files.keys()) }
+pub fn World.generations(self) -> Generations {
+  claim identical(result, Generations.among(@files.keys()))
+
+  Generations.among(@files.keys())
+}
 
 // One file of a step. `found` is none if the file didn't exist when the step began.
 pub data Binding { use: Use, file: File, found: Origin? }
