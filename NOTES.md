@@ -30,6 +30,8 @@ SPEC.md is a brief, so these are decisions that its owner may want to change.
 - `(all)` of an empty group counts as a missing file, except for `delete`.
 - A step that can't start stops even the steps that say `even after crash` or `only after crash`.
 - If a step names one file twice, the file is deleted if either line says so.
+- Each line counts separately, so reading a file twice takes in two copies, and two `send` lines for
+  one destination deliver two.
 - A step that reads, but neither writes nor sends, counts as delivering its input. To model a check
   that is harmless to repeat, use `consult`.
 - A partial copy of an input never makes up for a whole one, and does count as an extra one.

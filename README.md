@@ -102,7 +102,8 @@ A step that was skipped or crashed has no return code, and nor does one above th
 
 The lines above the first `restart from` describe the first run, and each restart's lines describe
 its own run. There can be any number of restarts. `arrive` and `remove` happen just before that
-restart. A step returns 0 unless its run or a `normally` line says otherwise.
+restart, in the order of their lines. A step returns 0 unless its run or a `normally` line says
+otherwise.
 
 ## The verdict
 
@@ -124,20 +125,44 @@ verdict, because of a mistake in the command line, the job or the script, or a f
 
 ## What's proved and what's tested
 
-Proved, for any job and script:
-- Each file that a step uses is one that its name meant among the files that were there when that
-  run began. The current generation is the newest of those, and a next one is newer than them all.
-  Counting back to previous generations is only tested.
-- Once a step's files have been found, each is deleted if its fate for that ending says so. Otherwise
-  it's there if the step wrote it, and every other file is untouched. That all of a step's files are
-  found, and their default fates, are only tested.
-- A step that is skipped or can't start changes no file, sends nothing and gets no return code. The
-  steps above the restart point are skipped, and a test of a step's missing code is false.
-- No temporary file outlives its run.
-- A rehearsal is judged safe only if its last run finished, it left just the clean night's files
-  with the same count of each input, and it delivered no input less or more often. The counting
-  itself, the clean night and the other three verdicts are only tested.
+The proofs start from a job and a script that have been read, with every procedure expanded, and
+stop before the report is worded. They hold for any such job and script:
+- **Runs.** The script's runs are played in turn. The first begins with the declared files, and each
+  restart with what the run before it left, as changed by its `arrive` and `remove` lines in order.
+  Choosing a restart point moves the last restart, or adds the first, and changes nothing else.
+- **Names.** Each of a step's lines uses just the files that its name meant when that run began.
+  `(0)` is the newest of those, `(-N)` has exactly N newer ones, and `(+N)` is numbered N past the
+  newest.
+- **Which steps run.** A step runs exactly when it's at or below the restart point, no earlier step
+  of that run was unable to start, its crash policy and all of its conditions allow it, and it has
+  the files that it needs and none that it would create. It then ends as its run's line says, or
+  else its `normally` line, or else with 0. A test of a missing code is false, and `maxrc` is the
+  highest code that a step has in this run.
+- **Skipped steps.** A step that is skipped or can't start changes no file, sends nothing and gets no
+  return code.
+- **Fates.** The ending that's recorded for a step is the one whose fates were applied. A file is
+  deleted if any of the step's lines says so for that ending. Otherwise it's there if the step wrote
+  it, and every other file is untouched. The default fates are those in the table above.
+- **Counting.** Every copy of an input that a step reads goes into each file that it writes, and
+  once to each `send` line's destination. After a crash, those copies are all partial.
+- **The end of a run** deletes just the temporary files, and the generations that have at least as
+  many newer ones as their group keeps. So it never costs a group its newest.
+- **The verdict** is UNFINISHED exactly when a step of the last run crashed or couldn't start. It's
+  SAFE only if that run left just the clean night's files with the same count of each input, no
+  input was delivered less or more often or anywhere else, and each step that returns on a clean
+  night returned in some run. A wrong count in one of a clean night's deliveries is never just
+  DIFFERS.
 
-Tested: 4,000 random jobs and scripts are compared with a separate, plain model, for each step's
-ending, each file's contents, the faults and the verdict. Procedures, error messages, the reports'
-wording and the exit codes have example tests. Scripts run the built program on a job of 5,000 steps.
+Only tested:
+- Reading jobs and scripts, expanding procedures, and refusing mistakes.
+- The clean night, the list of faults, the rest of the choice between DIFFERS and UNSAFE, and that a
+  good restart is called SAFE.
+- That the report says what happened, including why a step was skipped or couldn't start.
+- The command line, the rest of `--from` and `--survey`, and the exit codes.
+
+4,000 random nights are compared with a separate, plain model, for each step's ending, each file's
+contents, the faults and the verdict. They have nested procedures, compound conditions, two groups,
+three destinations, default and chosen fates, `normally`, `arrive` and `remove` lines, and up to five
+runs. 400 of them also go through the whole command, alone, with `--from` and with `--survey`, to
+compare the printed endings, files, fates and verdicts, and the exit code. Error messages and the
+reports' wording have example tests. Scripts run the built program on a job of 5,000 steps.
