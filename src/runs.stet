@@ -4,8 +4,8 @@ import ./conditions { Codes, Condition, ReturnCode, Subject, is_met }
 import ./files { File, Generations, count_newer }
 import ./job { Job, Step }
 import ./world {
-  Binding, Obstacle, Outcome, World, are_files_of, are_resolved_by, can_start, has_met_fates,
-  has_passed_on,
+  Binding, Obstacle, Outcome, World, are_files_of, are_in_order, are_resolved_by, can_start,
+  has_met_fates, has_passed_on,
 }
 
 // `start` is the position of the first step to run. A step with no outcome here returns 0.
@@ -67,6 +67,7 @@ spec fn is_right_ending(
       and can_start(step, before.world, generations)
       and outcome == scripted
       and are_files_of(bindings, step, generations)
+      and are_in_order(bindings, step, generations)
   }
 }
 

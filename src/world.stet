@@ -76,6 +76,12 @@ pub spec fn are_files_of(bindings: [Binding], step: Step, generations: Generatio
     }
 }
 
+// Each line's files are listed once and in order, so that none is read or written an extra time.
+pub spec fn are_in_order(bindings: [Binding], step: Step, generations: Generations) -> Bool {
+  bindings.map(binding => (binding.use, binding.file))
+    == step.file_uses.flat_map(use => generations.resolve(use.name).map(file => (use, file)))
+}
+
 pub spec fn can_start(step: Step, world: World, generations: Generations) -> Bool {
   every use in step.file_uses { is_usable(use.access, generations.resolve(use.name), world) }
 }
@@ -96,9 +102,15 @@ pub type Obstacle = no_generation(Name) | missing(Name, File) | already_exists(N
 pub fn World.bind(self, step: Step, generations: Generations) -> List<Binding> {
   claim succeeds == can_start(step, self, generations)
   claim if succeeds { are_files_of(result, step, generations) }
+  claim if succeeds { are_in_order(result, step, generations) }
 
   var bindings = List<Binding>()
-  for use in step.file_uses {
+  for at, use in step.file_uses {
+    // The prover can do without this, but only by a much longer search.
+    invariant bindings.map(binding => (binding.use, binding.file)) == step.file_uses[..at].flat_map(
+      each => generations.resolve(each.name).map(file => (each, file))
+    )
+
     meant = generations.resolve(use.name)
     if meant.is_empty() and use.access is not :delete { fail Obstacle.no_generation(use.name) }
 
