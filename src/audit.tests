@@ -90,3 +90,29 @@ test "a delivery that a clean night doesn't make is a difference" {
   expect judge(job, "step work crashes\nrestart from work")
     == ["differs", "unplanned(what was sent to PAGER)"]
 }
+
+const updating = "file SALES\nfile MASTER\nstep post\nread SALES\nappend MASTER\nstep close"
+
+test "a result that an arrival overwrites has lost its inputs" {
+  expect judge(updating, "step close crashes\nrestart from close\narrive MASTER") == [
+    "unsafe",
+    "missed MASTER in MASTER",
+    "missed SALES in MASTER",
+    "unexpected MASTER (arrived before run 2) in MASTER",
+  ]
+}
+
+test "an arrival with a result's name doesn't hide an input that went in twice" {
+  again = "step close crashes\nrestart from"
+  expect judge(updating, "step post crashes\nrestart from post\narrive MASTER\n{again} post")
+    .has("twice SALES in MASTER")
+  expect judge(posting, "step post crashes\nrestart from sort\narrive BOOK#8\n{again} sort")
+    .has("twice IN#1 in BOOK(0)")
+}
+
+test "a result that arrivals push out of its group has lost its inputs" {
+  job = "file IN\ngroup OUT keep 2\nstep print\nread IN\ncreate OUT(+1)\nstep close"
+  late = "step close crashes\nrestart from close\narrive OUT#2"
+  expect judge(job, late) == ["safe"]
+  expect judge(job, late + "\narrive OUT#3") == ["unsafe", "missed IN in OUT(-2)"]
+}
