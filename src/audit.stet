@@ -1,9 +1,9 @@
 // Judges a rehearsal by comparing what it left with what a clean night leaves.
 
 import ./contents { Contents, Copies, Input }
-import ./files { File, Generations, Name }
+import ./files { File, Generations, Name, count_newer }
 import ./job { Job }
-import ./rehearsal { Rehearsal }
+import ./rehearsal { CleanNight, Rehearsal }
 import ./world { Destination, Entry, World }
 
 pub data Audit { faults: List<Fault>, differences: List<Difference>, has_finished: Bool }
@@ -63,6 +63,32 @@ spec fn has_right_deliveries(expected: World, actual: World) -> Bool {
   }
 }
 
+// Whether a file of the rehearsal is where the next job would look for this one of a clean night.
+spec fn stands_for(file: File, actual: World, result: File, expected: World) -> Bool {
+  :generation(group, number) = result else return file == result
+  file is :generation(name, other)
+    and name == group
+    and count_newer(actual.files.keys(), group, other)
+      == count_newer(expected.files.keys(), group, number)
+}
+
+spec fn has_right_result(
+  file: File,
+  should_hold: Contents,
+  expected: World,
+  actual: World,
+) -> Bool {
+  holds_right_inputs(should_hold, Contents {}) or any found, entry in actual.files {
+    stands_for(found, actual, file, expected) and holds_right_inputs(should_hold, entry.contents)
+  }
+}
+
+spec fn has_right_results(clean: CleanNight, actual: World) -> Bool {
+  every file, entry in clean.produced.files {
+    if entry.origin is :written(_) { has_right_result(file, entry.contents, clean.world, actual) }
+  }
+}
+
 pub fn of(job: Job, rehearsal: Rehearsal) -> Audit {
   // A safe rehearsal finished, left just the files of a clean night with the same inputs in them,
   // and delivered each input neither less nor more often, and nowhere else.
@@ -92,9 +118,14 @@ pub fn of(job: Job, rehearsal: Rehearsal) -> Audit {
     has_right_deliveries(rehearsal.clean.world, rehearsal.last().world)
   }
 
+  // Nor is a wrong count in any file that the clean run wrote and retained, whatever arrives later.
+  claim if result.verdict() is :safe | :differs {
+    has_right_results(rehearsal.clean, rehearsal.last().world)
+  }
+
   expected = rehearsal.clean.world
   actual = rehearsal.last().world
-  faults = file_faults(expected, actual) + delivery_faults(expected, actual)
+  faults = file_faults(rehearsal.clean, actual) + delivery_faults(expected, actual)
   differences = file_differences(expected, actual)
     + unplanned_deliveries(expected, actual)
     + unfinished_steps(job, rehearsal)
@@ -134,12 +165,14 @@ fn faults_in(product: Product, should_hold: Contents, holds: Contents) -> List<F
   faults
 }
 
-fn file_faults(expected: World, actual: World) -> List<Fault> {
-  clean_generations = expected.generations()
+fn file_faults(clean: CleanNight, actual: World) -> List<Fault> {
+  claim if result.is_empty() { has_right_results(clean, actual) }
+
+  clean_generations = clean.world.generations()
   generations = actual.generations()
   var faults = List<Fault>()
-  for file in expected.file_list() {
-    entry = expected.files[file]
+  for file in clean.world.file_list() {
+    entry = clean.world.files[file]
     if entry.origin is not :written(_) { continue }
 
     name = name_for_next_job(file, clean_generations)

@@ -1,5 +1,6 @@
 import ./job_parser
-import ./script
+import ./nights
+import ./script { Script }
 
 const posting = """
   group IN keep 9 has 1
@@ -115,4 +116,26 @@ test "a result that arrivals push out of its group has lost its inputs" {
   late = "step close crashes\nrestart from close\narrive OUT#2"
   expect judge(job, late) == ["safe"]
   expect judge(job, late + "\narrive OUT#3") == ["unsafe", "missed IN in OUT(-2)"]
+}
+
+test "whatever arrives, a SAFE or DIFFERS night still holds all that an undisturbed one writes" {
+  var judged = 0
+  for seed in 0..4000 {
+    night = nights.random_night(u64(seed))
+    job = job_parser.parse(night.job_text())
+    scripted = script.parse(night.script_text(), job)
+    played = rehearsal.rehearse(job, scripted) catch _ { continue }  // It has no verdict.
+    if of(job, played).verdict() is :unsafe | :unfinished { continue }
+
+    held = played.last().world.files.map((_, entry) => entry.contents)
+    for file, entry in rehearsal.rehearse(job, Script {
+      normal: scripted.normal,
+    }).first.world.files {
+      if entry.origin is not :written(_) { continue }
+      expect (seed, file, held.has(entry.contents)) == (seed, file, true)
+      judged += 1
+    }
+  }
+
+  expect judged >= 100
 }

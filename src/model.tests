@@ -207,7 +207,6 @@ fn State.tidy(edit self, night: Night) {
 
 fn State.receive(edit self, file: Str, number: Int) {
   @places[file] = [("{file} (arrived before run {number})", true)]
-  @written.swap_remove(file)
 }
 
 fn tally(bag: Bag, input: Str, is_whole: Bool) -> Int {
@@ -226,14 +225,19 @@ fn State.listing(self) -> List<Text> {
     .sorted()
 }
 
-fn State.faults(self, clean: State) -> List<Text> {
+// `produced` is what the clean run left, and `clean` is that with the script's arrivals.
+fn State.faults(self, produced: State, clean: State) -> List<Text> {
   var faults = List<Text>()
-  for place, wanted in clean.places {
-    if not clean.written.has(place) { continue }
+  for place, wanted in produced.places {
+    if not produced.written.has(place) { continue }
 
-    (group, _) = place.cut('#')
-    age = newest_first(clean.places.keys(), group).find_where(number => "{group}#{number}" == place)
-    name = if age is some(back) { "{group}({-back})" } else { place }
+    (group, digits) = place.cut('#')
+    name = if digits?.to_int() is some(number) {
+      "{group}({-newest_first(clean.places.keys(), group).count(other => other > number)})"
+    } else {
+      place
+    }
+
     found: Bag = meaning(name, @places.keys()).flat_map(file => @places.get(file) else [])
     for input in inputs_of(wanted + found) {
       due = tally(wanted, input, true)
@@ -251,6 +255,7 @@ pub fn account(night: Night) -> Account {
   var clean = State.at_dusk(), state = State.at_dusk(), lines = List<Text>(), failed = false
   if clean.run(night, ModelRun {}).has("blocked") { return Account { verdict: "broken" } }
 
+  produced = copy clean
   for index, run in night.runs {
     for change in run.changes {
       if change.verb == "arrive" {
@@ -267,7 +272,7 @@ pub fn account(night: Night) -> Account {
   }
 
   clean.tidy(night)
-  faults = state.faults(clean)
+  faults = state.faults(produced, clean)
   is_same = state.listing() == clean.listing() and state.finished.has_all(clean.finished)
   verdict = if failed {
     "unfinished"

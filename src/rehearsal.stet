@@ -24,8 +24,12 @@ pub fn Rehearsal.has_finished(self, step: Str) -> Bool {
   @first.run.codes.has(step) or @restarts.any(played => played.run.codes.has(step))
 }
 
-// What should have happened. The script's files arrive after this run has ended.
-pub data CleanNight { run: Run, world: World }
+// What should have happened.
+pub data CleanNight {
+  run: Run,
+  produced: World,  // as the run left it
+  world: World,     // once the script's files have arrived
+}
 
 // The job can't get through a clean night, so there is nothing to compare a restart with.
 pub data BrokenJob { step: Text, obstacle: Obstacle }
@@ -134,6 +138,8 @@ fn clean_night(job: Job, script: Script) -> CleanNight {
     if ending is :blocked(obstacle) { fail BrokenJob { step: job.steps[at].name, obstacle } }
   }
 
+  produced = copy world
+
   // Removals are repairs, which a clean night has no need of.
   for index, attempt in script.restarts {
     for change in attempt.changes {
@@ -142,7 +148,7 @@ fn clean_night(job: Job, script: Script) -> CleanNight {
   }
 
   _ = runs.discard_expired(job, edit world)
-  CleanNight { run, world }
+  CleanNight { run, produced, world }
 }
 
 fn receive(edit world: World, file: File, before_run: Int) {
