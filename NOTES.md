@@ -6,6 +6,11 @@ SPEC.md is a brief, so these are decisions that its owner may want to change.
   the same job run once from the top with no failure. An input is followed through the steps into
   the results, and counted there. Reading a file again does no harm if the first attempt's output was
   thrown away.
+- **Can a file arrive in place of a result?** If `arrive MASTER` overwrites a file that the job
+  writes, or arrivals push one out of its group, tonight's inputs count as missed, and no restart is
+  SAFE. That's the cautious answer. It's too strict if the arrival is a restored backup that the job
+  then updates again, or tomorrow's data in a file that the job only emptied. Scripts could have a
+  `restore` line for the first, and `delete` already models the second.
 - **What does a test of a missing return code give?** It is false, whatever the comparison. A restart
   remembers no codes, so `when sort.rc <= 4` skips its step after a restart past `sort`, and
   `unless sort.rc > 4` runs it.

@@ -111,11 +111,12 @@ An *input* is a file that was there at the start or arrived later, or the data f
 reads nothing. nightbatch counts how many times each input flows into each file and delivery. Then
 it compares the end of the last run with a *clean night*: one run from the top with the `normally`
 codes, after which the same files arrive. The *results* are that night's deliveries, and the files
-that it writes and retains.
+that its run writes and retains. If an arrival overwrites one of those, or pushes it out of its
+group, its inputs are missed.
 
 | Verdict | Meaning | Exit code |
 |-|-|-|
-| SAFE | The files and deliveries are those of a clean night. | 0 |
+| SAFE | The results have the right inputs, and the files and deliveries are those of a clean night. | 0 |
 | DIFFERS | The results have the right inputs, but a file is left over, lost or changed, an extra delivery was made, or a step never finished. | 1 |
 | UNSAFE | An input is missing from a result, is there too often, or shouldn't be there. | 1 |
 | UNFINISHED | In the last run, a step crashed or couldn't start. | 1 |
@@ -150,8 +151,8 @@ stop before the report is worded. They hold for any such job and script:
 - **The verdict** is UNFINISHED exactly when a step of the last run crashed or couldn't start. It's
   SAFE only if that run left just the clean night's files with the same count of each input, no
   input was delivered less or more often or anywhere else, and each step that returns on a clean
-  night returned in some run. A wrong count in one of a clean night's deliveries is never just
-  DIFFERS.
+  night returned in some run. A wrong count in one of a clean night's deliveries or result files is
+  never SAFE or just DIFFERS, whatever arrives.
 
 Only tested:
 - Reading jobs and scripts, expanding procedures, and refusing mistakes.

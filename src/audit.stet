@@ -171,12 +171,26 @@ fn file_faults(clean: CleanNight, actual: World) -> List<Fault> {
   clean_generations = clean.world.generations()
   generations = actual.generations()
   var faults = List<Fault>()
-  for file in clean.world.file_list() {
-    entry = clean.world.files[file]
+  produced = clean.produced.file_list()
+  for at, file in produced {
+    invariant if faults.is_empty() {
+      every done in produced[..at] {
+        if clean.produced.files.get(done) is some(entry) and entry.origin is :written(_) {
+          has_right_result(done, entry.contents, clean.world, actual)
+        }
+      }
+    }
+
+    entry = clean.produced.files[file]
     if entry.origin is not :written(_) { continue }
 
     name = name_for_next_job(file, clean_generations)
     found = generations.resolve(name).first_where(each => actual.files.has(each))
+    if name is :relative(group, offset) and found is some(:generation(_, number)) {
+      proof files.previous_counts_back(actual.files.keys(), group, offset, number)
+    }
+
+    prove if found is some(each) { stands_for(each, actual, file, clean.world) }
     holds = if found is some(each) { actual.files[each].contents } else { Contents {} }
     faults.append(faults_in(:file(name, found), entry.contents, holds))
   }
