@@ -298,3 +298,12 @@ fn run_gist(lines: [Str]) -> List<Text> {
 
   gist + ["expired {expired.sorted().join(" ")}", "retained {retained.sorted().join(" ")}"]
 }
+
+test "a comment doesn't swallow a script whose lines end in CR, or in a mainframe's NEL"
+    with scenarios {
+  with_tool(() => {
+    lines = ["# Pays twice.", "step extract crashes", "restart from east.check"]
+    write_file("script", lines.join(each("\r", "\u{85}")))
+    expect run_command("night script") == run_command("night twice")
+  })
+}
