@@ -46,3 +46,28 @@ test "return codes go from 0 to 4095" {
   expect (line.return_code("0"), line.return_code("4095")) == (0, 4095)
   expect line.return_code(each("-1", "4096", "four")) fails Mistake { .. }
 }
+
+table LineEnd | chars: Str {
+  lf          | "\n"
+  cr_lf       | "\r\n"
+  cr          | "\r"
+  next_line   | "\u{85}"
+  line        | "\u{2028}"
+  paragraph   | "\u{2029}"
+}
+
+data Written { has_words: Bool, has_comment: Bool, end: LineEnd }
+
+test "a comment hides just the rest of its own line, however each line ends" (written: [Written]) {
+  var text = "", expected = List<Line>()
+  for index, line in written {
+    text.add(if line.has_words { "step s{index} " } else { " " })
+    if line.has_comment { text.add("# a café's step") }
+    text.add(line.end.chars)
+    if line.has_words {
+      expected.push(Line { number: index + 1, words: ["step", "s{index}"] })
+    }
+  }
+
+  expect lines_of(text) == expected
+}
