@@ -51,4 +51,5 @@ SPEC.md is a brief, so these are decisions that its owner may want to change.
   parameters are known. A step's own `after crash` line wins over its call's.
 - A procedure can't call itself, and calls nest at most 100 deep. The steps of a procedure that is
   never called aren't checked.
+- A line ends with LF, CR LF, CR, NEL or Unicode's line or paragraph separator.
 - Generation numbers, offsets and `keep` counts are written with values of at most 999,999,999.

@@ -9,10 +9,14 @@ pub data Mistake { line: Int, message: Text }
 
 pub fn Line.mistake(self, message: Str) -> Mistake { Mistake { line: @number, message } }
 
+// U+0085 is a mainframe's newline. CR LF comes before CR, so that it ends just one line.
+const line_ends: List<Text> = ["\r\n", "\r", "\u{85}", "\u{2028}", "\u{2029}"]
+
 // Leaves out blank lines and comments. A comment begins with a word that begins with #.
 pub fn lines_of(text: Str) -> List<Line> {
-  var lines = List<Line>()
-  for index, line in text.trim_prefix("\u{feff}").lines() {
+  var plain: Text = text.trim_prefix("\u{feff}"), lines = List<Line>()
+  for line_end in line_ends { plain = plain.replace(line_end, "\n") }
+  for index, line in plain.lines() {
     var words = List<Text>()
     for word in line.words() {
       if word.starts_with("#") { break }
