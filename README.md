@@ -127,7 +127,7 @@ verdict, because of a mistake in the command line, the job or the script, or a f
 ## What's proved and what's tested
 
 The proofs start from a job and a script that have been read, with every procedure expanded, and
-stop before the report is worded. They hold for any such job and script:
+stop before the report is worded. They hold for any such job and script that gets a verdict:
 - **Runs.** The script's runs are played in turn. The first begins with the declared files, and each
   restart with what the run before it left, as changed by its `arrive` and `remove` lines in order.
   Choosing a restart point moves the last restart, or adds the first, and changes nothing else.
@@ -148,6 +148,8 @@ stop before the report is worded. They hold for any such job and script:
   once to each `send` line's destination. After a crash, those copies are all partial.
 - **The end of a run** deletes just the temporary files, and the generations that have at least as
   many newer ones as their group keeps. So it never costs a group its newest.
+- **The clean night's results** come from one run from the top, with the declared files and the
+  `normally` codes, in which no step was unable to start.
 - **The verdict** is UNFINISHED exactly when a step of the last run crashed or couldn't start. It's
   SAFE only if that run left just the clean night's files with the same count of each input, no
   input was delivered less or more often or anywhere else, and each step that returns on a clean
@@ -156,8 +158,9 @@ stop before the report is worded. They hold for any such job and script:
 
 Only tested:
 - Reading jobs and scripts, expanding procedures, and refusing mistakes.
-- The clean night, the list of faults, the rest of the choice between DIFFERS and UNSAFE, and that a
-  good restart is called SAFE.
+- That a sound job and script get a verdict at all, and that a good restart is called SAFE.
+- Adding the arrivals to the clean night, the list of faults, and the rest of the choice between
+  DIFFERS and UNSAFE.
 - That the report says what happened, including why a step was skipped or couldn't start.
 - The command line, the rest of `--from` and `--survey`, and the exit codes.
 

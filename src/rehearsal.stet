@@ -69,7 +69,19 @@ spec fn is_play_of(
     and is_run_of(played.run, job, plan_for(script, attempt), opening.world, played.world)
 }
 
+// Whether this is a run from the top with the normal codes, in which no step was unable to start.
+spec fn is_clean_run(clean: CleanNight, job: Job, script: Script) -> Bool {
+  is_run_of(clean.run, job, Plan { outcomes: script.normal }, World.before(job), clean.produced)
+    and every ending in clean.run.endings { ending is not :blocked(_) }
+}
+
 pub fn rehearse(job: Job, script: Script) -> Rehearsal {
+  // Nothing in the script but its `normally` lines can change what the results should be.
+  claim if succeeds {
+    is_clean_run(result.clean, job, script)
+      and identical(result.clean.world.sent, result.clean.produced.sent)
+  }
+
   // Each of the script's runs is played in turn, on what the one before it left.
   claim if succeeds {
     is_play_of(result.first, job, script, script.first, 1, World.before(job))
@@ -132,6 +144,10 @@ fn plan_for(script: Script, attempt: Attempt) -> Plan {
 }
 
 fn clean_night(job: Job, script: Script) -> CleanNight {
+  claim if succeeds {
+    is_clean_run(result, job, script) and identical(result.world.sent, result.produced.sent)
+  }
+
   var world = World.before(job)
   run = runs.perform(job, Plan { outcomes: script.normal }, 1, edit world)
   for at, ending in run.endings {

@@ -151,8 +151,8 @@ spec fn is_written(file: File, bindings: [Binding]) -> Bool {
   }
 }
 
-// A file is gone if any use deletes it after this ending. Otherwise it's there if the step wrote
-// it, and exactly as it was if the step didn't.
+// A file is gone if any use deletes it after this ending. Otherwise it's there, and marked as
+// written, if the step wrote it, and exactly as it was if the step didn't.
 pub spec fn has_met_fates(
   before: World,
   after: World,
@@ -163,7 +163,7 @@ pub spec fn has_met_fates(
     if is_deleted(file, bindings, outcome) {
       not after.files.has(file)
     } else if is_written(file, bindings) {
-      after.files.has(file)
+      after.files.get(file)?.origin is some(:written(_))
     } else {
       identical(after.files.get(file), before.files.get(file))
     }
@@ -236,7 +236,7 @@ fn World.write_files(edit self, bindings: [Binding], output: Contents, origin: O
 
   claim every file: File {
     if is_written(file, bindings) {
-      @files.has(file)
+      @files.get(file)?.origin == origin
     } else {
       identical(@files.get(file), (old @files).get(file))
     }
@@ -245,7 +245,7 @@ fn World.write_files(edit self, bindings: [Binding], output: Contents, origin: O
   for at, binding in bindings {
     invariant every file: File {
       if is_written(file, bindings[..at]) {
-        @files.has(file)
+        @files.get(file)?.origin == origin
       } else {
         identical(@files.get(file), (old @files).get(file))
       }
