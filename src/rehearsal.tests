@@ -77,6 +77,13 @@ test "random jobs and scripts agree with the model" {
   }
 }
 
+// The seeds above never change, so this is the test that `stet test --for` can take further.
+test "any other night agrees with the model" (seed: u64) {
+  night = nights.random_night(seed)
+  expected = model.account(night)
+  expect account(night.job_text(), night.script_text()) == expected.facts + [expected.verdict]
+}
+
 // Puts the real program's results in the form of the model's facts and verdict.
 fn account(job_text: Str, script_text: Str) -> List<Text> {
   job = job_parser.parse(job_text)
