@@ -123,6 +123,7 @@ group, its inputs are missed.
 
 `--survey` exits with 0 if any step is a safe restart point. Exit code 2 means that there is no
 verdict, because of a mistake in the command line, the job or the script, or a failed read or write.
+If the report's reader closes the pipe early, as `head` does, the command ends quietly with 141.
 
 ## What's proved and what's tested
 

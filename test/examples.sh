@@ -34,3 +34,8 @@ if [ -c /dev/full ]; then
   "$PROGRAM" "$job" > /dev/full 2> out || code=$?
   [ "$code" = 2 ]
 fi
+
+# Nor must one whose reader has gone. This report is too long to fit in a pipe.
+awk 'BEGIN { for (n = 1; n <= 200000; n++) print "step s" n }' > long.job
+{ "$PROGRAM" long.job || echo $? > code; } | head -n 1 > out
+[ "$(cat code)" = 141 ]
