@@ -11,11 +11,21 @@ SPEC.md is a brief, so these are decisions that its owner may want to change.
   SAFE. That's the cautious answer. It's too strict if the arrival is a restored backup that the job
   then updates again, or tomorrow's data in a file that the job only emptied. Scripts could have a
   `restore` line for the first, and `delete` already models the second.
+- **Is it UNSAFE to process an input where a clean night doesn't?** Here it is only DIFFERS, since
+  inputs are counted just in the results. So a payment that a clean night skips, but that a restart
+  sends once or even twice, is an extra delivery. An input that a rerun appends to a second
+  generation is a changed file, and an arrival that's deleted unread is a lost one. The alternative
+  is to call these UNSAFE, which needs a way to tell them from a harmless alert or dump after a crash.
 - **What does a test of a missing return code give?** It is false, whatever the comparison. A restart
   remembers no codes, so `when sort.rc <= 4` skips its step after a restart past `sort`, and
   `unless sort.rc > 4` runs it.
 - **Is a high return code a failure?** No. As on a mainframe, the step has ended normally, its files
-  are treated that way, and only conditions react to the code.
+  are treated that way, and only conditions react to the code. So a last step that returns
+  12 can end a SAFE night.
+- **Should a job's size be limited?** It isn't. Procedures that each call the one below twice turn
+  1 KB into a million steps and 750 MB at 20 levels, and each further level doubles that, until
+  memory runs out with no verdict. Passing on `x=$x$x` does the same to one word. A limit would give
+  a plain refusal, and is needed before running jobs from people who aren't trusted.
 
 ## Rules that must always hold
 1. A relative name such as `LEDGER(0)` or `LEDGER(+1)` means the same file from the start of a run
@@ -33,6 +43,7 @@ SPEC.md is a brief, so these are decisions that its owner may want to change.
 - `(-1)` counts back through the generations that exist, so it passes over a gap in their numbers.
 - `(+1)` is one more than the newest number, or 1 in an empty group, so a deleted number is reused.
 - `(all)` of an empty group counts as a missing file, except for `delete`.
+- A `delete` line whose relative name or `(all)` means no generation is left out of the report.
 - A step that can't start stops even the steps that say `even after crash` or `only after crash`.
 - If a step names one file twice, the file is deleted if either line says so.
 - Each line counts separately, so reading a file twice takes in two copies, and two `send` lines for
@@ -44,7 +55,8 @@ SPEC.md is a brief, so these are decisions that its owner may want to change.
   rerun that leaves a spare generation behind a correct current one is DIFFERS, and not UNSAFE.
 - A file that arrives replaces any file of the same name. Removing a file that isn't there is a
   mistake in the script.
-- A scripted outcome for a step that doesn't run is ignored, and the report says so.
+- A scripted outcome for a step that doesn't run is ignored. The full report says so for a `step`
+  line, but not for a `normally` line, and `--survey` never does.
 - A job that can't get through a clean night is refused.
 - Temporary names are shared by the whole job, including its procedures.
 - Inside a procedure, a condition can only name steps of the same call, and only that procedure's own
