@@ -89,6 +89,45 @@ spec fn has_right_results(clean: CleanNight, actual: World) -> Bool {
   }
 }
 
+// The data from a step that reads nothing isn't an input file, so there can be any amount of it.
+spec fn has_no_extra_files(should_hold: Contents, holds: Contents) -> Bool {
+  every input: Input {
+    input is :made_by(_)
+      or holds.count(input, :whole) + holds.count(input, :partial)
+        <= should_hold.count(input, :whole) + should_hold.count(input, :partial)
+  }
+}
+
+spec fn has_no_extra_deliveries(expected: World, actual: World) -> Bool {
+  every destination, holds in actual.sent {
+    has_no_extra_files(expected.sent.get(destination) else Contents {}, holds)
+  }
+}
+
+spec fn is_current(file: File, world: World) -> Bool {
+  :generation(group, number) = file else return true
+  count_newer(world.files.keys(), group, number) == 0
+}
+
+// Whether the name of this file of a clean night is also the name of one of its results.
+spec fn has_result_name(file: File, clean: CleanNight) -> Bool {
+  any result, entry in clean.produced.files {
+    entry.origin is :written(_) and stands_for(file, clean.world, result, clean.world)
+  }
+}
+
+spec fn has_no_extra_postings(clean: CleanNight, actual: World) -> Bool {
+  every file, retained in clean.world.files {
+    if is_current(file, clean.world) and not has_result_name(file, clean) {
+      every found, entry in actual.files {
+        if stands_for(found, actual, file, clean.world) and entry.origin is :written(_) {
+          has_no_extra_files(retained.contents, entry.contents)
+        }
+      }
+    }
+  }
+}
+
 pub fn of(job: Job, rehearsal: Rehearsal) -> Audit {
   // A safe rehearsal finished, left just the files of a clean night with the same inputs in them,
   // and delivered each input neither less nor more often, and nowhere else.
@@ -121,6 +160,17 @@ pub fn of(job: Job, rehearsal: Rehearsal) -> Audit {
   // Nor is a wrong count in any file that the clean run wrote and retained, whatever arrives later.
   claim if result.verdict() is :safe | :differs {
     has_right_results(rehearsal.clean, rehearsal.last().world)
+  }
+
+  // Nor is an input file that went out more often than on a clean night, to any destination at all.
+  claim if result.verdict() is :safe | :differs {
+    has_no_extra_deliveries(rehearsal.clean.world, rehearsal.last().world)
+  }
+
+  // Nor is one that a step wrote too often to any other plain file or current generation of a clean
+  // night's.
+  claim if result.verdict() is :safe | :differs {
+    has_no_extra_postings(rehearsal.clean, rehearsal.last().world)
   }
 
   expected = rehearsal.clean.world

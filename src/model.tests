@@ -207,6 +207,7 @@ fn State.tidy(edit self, night: Night) {
 
 fn State.receive(edit self, file: Str, number: Int) {
   @places[file] = [("{file} (arrived before run {number})", true)]
+  @written.swap_remove(file)
 }
 
 fn tally(bag: Bag, input: Str, is_whole: Bool) -> Int {
@@ -225,9 +226,10 @@ fn State.listing(self) -> List<Text> {
     .sorted()
 }
 
-// `produced` is what the clean run left, and `clean` is that with the script's arrivals.
-fn State.faults(self, produced: State, clean: State) -> List<Text> {
-  var faults = List<Text>()
+// Returns the results by name. `produced` is what the clean run left, and `clean` is that with the
+// script's arrivals.
+fn results_of(produced: State, clean: State) -> Map<Text, Bag> {
+  var results = Map<Text, Bag>()
   for place, wanted in produced.places {
     if not produced.written.has(place) { continue }
 
@@ -238,17 +240,53 @@ fn State.faults(self, produced: State, clean: State) -> List<Text> {
       place
     }
 
-    found: Bag = meaning(name, @places.keys()).flat_map(file => @places.get(file) else [])
-    for input in inputs_of(wanted + found) {
-      due = tally(wanted, input, true)
-      if tally(found, input, true) < due { faults.push("missed {input} in {name}") }
-      if found.count(item => item.0 == input) > due {
-        faults.push("{if due == 0 { "unexpected" } else { "twice" }} {input} in {name}")
-      }
-    }
+    results[name] = wanted
   }
 
-  faults.sorted()
+  results
+}
+
+fn State.holding(self, name: Str) -> Bag {
+  meaning(name, @places.keys()).flat_map(place => @places.get(place) else [])
+}
+
+fn extras(name: Str, wanted: Bag, found: Bag) -> List<Text> {
+  inputs_of(found).filter_map(input => {
+    due = tally(wanted, input, true)
+    if found.count(item => item.0 == input) <= due { return none }
+    "{if due == 0 { "unexpected" } else { "twice" }} {input} in {name}"
+  })
+}
+
+fn State.result_faults(self, results: Map<Text, Bag>) -> List<Text> {
+  var faults = List<Text>()
+  for name, wanted in results {
+    found = @holding(name)
+    for input in inputs_of(wanted) {
+      if tally(found, input, true) < tally(wanted, input, true) {
+        faults.push("missed {input} in {name}")
+      }
+    }
+
+    faults.append(extras(name, wanted, found))
+  }
+
+  faults
+}
+
+fn State.other_faults(self, results: Map<Text, Bag>, clean: State) -> List<Text> {
+  destinations = @places.keys().filter(name => name.starts_with("what "))
+  retained = clean.files().map(file => if file.has('#') { "{file.cut('#').0}(0)" } else { file })
+  var faults = List<Text>()
+  for name in Set.of(destinations + retained) {
+    is_written = meaning(name, @places.keys()).any(place => @written.has(place))
+    if results.has(name) or not is_written { continue }
+
+    found = @holding(name).filter(item => not item.0.starts_with("the data from step "))
+    faults.append(extras(name, clean.holding(name), found))
+  }
+
+  faults
 }
 
 pub fn account(night: Night) -> Account {
@@ -272,14 +310,18 @@ pub fn account(night: Night) -> Account {
   }
 
   clean.tidy(night)
-  faults = state.faults(produced, clean)
+  results = results_of(produced, clean)
+  result_faults = state.result_faults(results)
+  faults = (result_faults + state.other_faults(results, clean)).sorted()
+
+  // Only the results and the differences decide whether a night is safe.
   is_same = state.listing() == clean.listing() and state.finished.has_all(clean.finished)
   verdict = if failed {
     "unfinished"
+  } else if is_same and result_faults.is_empty() {
+    "safe"
   } else if faults.size > 0 {
     "unsafe"
-  } else if is_same {
-    "safe"
   } else {
     "differs"
   }
