@@ -11,11 +11,6 @@ SPEC.md is a brief, so these are decisions that its owner may want to change.
   SAFE. That's the cautious answer. It's too strict if the arrival is a restored backup that the job
   then updates again, or tomorrow's data in a file that the job only emptied. Scripts could have a
   `restore` line for the first, and `delete` already models the second.
-- **Is it UNSAFE to process an input where a clean night doesn't?** Here it is only DIFFERS, since
-  inputs are counted just in the results. So a payment that a clean night skips, but that a restart
-  sends once or even twice, is an extra delivery. An input that a rerun appends to a second
-  generation is a changed file, and an arrival that's deleted unread is a lost one. The alternative
-  is to call these UNSAFE, which needs a way to tell them from a harmless alert or dump after a crash.
 - **What does a test of a missing return code give?** It is false, whatever the comparison. A restart
   remembers no codes, so `when sort.rc <= 4` skips its step after a restart past `sort`, and
   `unless sort.rc > 4` runs it.
@@ -37,8 +32,13 @@ SPEC.md is a brief, so these are decisions that its owner may want to change.
    restart point.
 5. A temporary file never outlives its run.
 6. A restart is never called safe if an input was missed or processed twice.
+7. A night is never SAFE or DIFFERS if a destination got an input file more often than on a clean
+   night, even a destination that a clean night doesn't use.
+8. Only a fault in its results can keep a finished night with no differences from being SAFE.
 
 ## Other rules
+- In each section of the report, the results' faults come first. Then come other files by name, and
+  then other destinations in the order of their first delivery.
 - A group's surplus generations are deleted when a run ends, even after a crash, and never earlier.
 - `(-1)` counts back through the generations that exist, so it passes over a gap in their numbers.
 - `(+1)` is one more than the newest number, or 1 in an empty group, so a deleted number is reused.

@@ -114,11 +114,22 @@ codes, after which the same files arrive. The *results* are that night's deliver
 that its run writes and retains. If an arrival overwrites one of those, or pushes it out of its
 group, its inputs are missed.
 
+An input is also a fault if it's in one of these places more often than on a clean night, counting
+partial copies. Nothing counts as missed there.
+- Each destination that a clean night doesn't use, including what a step that only reads processed.
+- Each plain file that a clean night retains after its arrivals, and `(0)` of each group in which it
+  retains a generation, if the name isn't a result's, and a step of the rehearsal wrote the file that
+  the name now means.
+
+That has two limits. The data from a step that reads nothing never counts in these places, so an
+alert or a dump that only consults is just a difference. So is any other left-over file, whatever it
+holds.
+
 | Verdict | Meaning | Exit code |
 |-|-|-|
 | SAFE | The results have the right inputs, and the files and deliveries are those of a clean night. | 0 |
 | DIFFERS | The results have the right inputs, but a file is left over, lost or changed, an extra delivery was made, or a step never finished. | 1 |
-| UNSAFE | An input is missing from a result, is there too often, or shouldn't be there. | 1 |
+| UNSAFE | An input is missing from a result, or is in a result or one of the places above too often or by mistake. | 1 |
 | UNFINISHED | In the last run, a step crashed or couldn't start. | 1 |
 
 `--survey` exits with 0 if any step is a safe restart point. Exit code 2 means that there is no
@@ -156,6 +167,9 @@ stop before the report is worded. They hold for any such job and script that get
   input was delivered less or more often or anywhere else, and each step that returns on a clean
   night returned in some run. A wrong count in one of a clean night's deliveries or result files is
   never SAFE or just DIFFERS, whatever arrives.
+- **Extra inputs.** A night is never SAFE or DIFFERS if any destination got an input file more often
+  than on a clean night, or if a step left one too often in one of the other files listed above.
+  Those checks never fault a night that has no differences.
 
 Only tested:
 - Reading jobs and scripts, expanding procedures, and refusing mistakes.

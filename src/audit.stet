@@ -8,8 +8,8 @@ import ./world { Destination, Entry, World }
 
 pub data Audit { faults: List<Fault>, differences: List<Difference>, has_finished: Bool }
 
-// An input that reached one of the night's results the wrong number of times.
-pub data Fault { kind: FaultKind, input: Input, product: Product, expected: Copies, actual: Copies }
+// An input that reached a place the wrong number of times.
+pub data Fault { kind: FaultKind, input: Input, place: Place, expected: Copies, actual: Copies }
 
 pub table FaultKind | title: Str {
   missed            | "Missed"
@@ -17,9 +17,9 @@ pub table FaultKind | title: Str {
   unexpected        | "Processed by mistake"
 }
 
-// Something that a clean night produces. A generation goes by the relative name that the next job
+// Somewhere that inputs are counted. A generation goes by the relative name that the next job
 // would use for it, and `found` is the file that this name means after the rehearsal.
-pub type Product = file(Name, found: File?) | sent(Destination)
+pub type Place = file(Name, found: File?) | sent(Destination)
 
 pub type Difference =
   | left_over(File)
@@ -116,16 +116,19 @@ spec fn has_result_name(file: File, clean: CleanNight) -> Bool {
   }
 }
 
-spec fn has_no_extra_postings(clean: CleanNight, actual: World) -> Bool {
-  every file, retained in clean.world.files {
-    if is_current(file, clean.world) and not has_result_name(file, clean) {
-      every found, entry in actual.files {
-        if stands_for(found, actual, file, clean.world) and entry.origin is :written(_) {
-          has_no_extra_files(retained.contents, entry.contents)
-        }
-      }
+spec fn has_no_extra_posting(file: File, clean: CleanNight, actual: World) -> Bool {
+  retained = clean.world.files.get(file) else return true
+  if not is_current(file, clean.world) or has_result_name(file, clean) { return true }
+
+  every found, entry in actual.files {
+    if stands_for(found, actual, file, clean.world) and entry.origin is :written(_) {
+      has_no_extra_files(retained.contents, entry.contents)
     }
   }
+}
+
+spec fn has_no_extra_postings(clean: CleanNight, actual: World) -> Bool {
+  every file, _ in clean.world.files { has_no_extra_posting(file, clean, actual) }
 }
 
 pub fn of(job: Job, rehearsal: Rehearsal) -> Audit {
@@ -173,9 +176,16 @@ pub fn of(job: Job, rehearsal: Rehearsal) -> Audit {
     has_no_extra_postings(rehearsal.clean, rehearsal.last().world)
   }
 
+  // Only its results can keep a night that has no differences from being safe.
+  claim if result.differences.is_empty() {
+    result.faults == result_faults(rehearsal.clean, rehearsal.last().world)
+  }
+
   expected = rehearsal.clean.world
   actual = rehearsal.last().world
-  faults = file_faults(rehearsal.clean, actual) + delivery_faults(expected, actual)
+  faults = result_faults(rehearsal.clean, actual)
+    + extra_postings(rehearsal.clean, actual)
+    + extra_deliveries(expected, actual)
   differences = file_differences(expected, actual)
     + unplanned_deliveries(expected, actual)
     + unfinished_steps(job, rehearsal)
@@ -189,14 +199,16 @@ fn fault_kinds(expected: Copies, actual: Copies) -> List<FaultKind> {
 
   var kinds = List<FaultKind>()
   if actual.whole.compare(expected.whole) < 0 { kinds.push(:missed) }
-  if actual.total().compare(expected.total()) > 0 {
-    kinds.push(if expected.total().is_zero() { :unexpected } else { :twice })
-  }
-
+  if excess_kind(expected, actual) is some(kind) { kinds.push(kind) }
   kinds
 }
 
-fn faults_in(product: Product, should_hold: Contents, holds: Contents) -> List<Fault> {
+fn excess_kind(expected: Copies, actual: Copies) -> FaultKind? {
+  if actual.total().compare(expected.total()) <= 0 { return none }
+  if expected.total().is_zero() { :unexpected } else { :twice }
+}
+
+fn faults_in(place: Place, should_hold: Contents, holds: Contents) -> List<Fault> {
   claim if result.is_empty() { holds_right_inputs(should_hold, holds) }
 
   var faults = List<Fault>()
@@ -209,10 +221,14 @@ fn faults_in(product: Product, should_hold: Contents, holds: Contents) -> List<F
     expected = should_hold.copies_of(input)
     actual = holds.copies_of(input)
     faults.append(fault_kinds(expected, actual)
-      .map(kind => Fault { kind, input, product, expected, actual }))
+      .map(kind => Fault { kind, input, place, expected, actual }))
   }
 
   faults
+}
+
+fn result_faults(clean: CleanNight, actual: World) -> List<Fault> {
+  file_faults(clean, actual) + delivery_faults(clean.world, actual)
 }
 
 fn file_faults(clean: CleanNight, actual: World) -> List<Fault> {
@@ -260,6 +276,101 @@ fn delivery_faults(expected: World, actual: World) -> List<Fault> {
   for destination, should_hold in expected.sent {
     holds = actual.sent.get(destination) else Contents {}
     faults.append(faults_in(:sent(destination), should_hold, holds))
+  }
+
+  faults
+}
+
+// Where there is no result, nothing can be missed, and an alert or a dump is no fault.
+fn extras_in(place: Place, should_hold: Contents, holds: Contents) -> List<Fault> {
+  claim result.is_empty() == has_no_extra_files(should_hold, holds)
+
+  holds.inputs().filter_map(input => {
+    if input is :made_by(_) { return none }
+
+    expected = should_hold.copies_of(input)
+    actual = holds.copies_of(input)
+    Fault { kind: try excess_kind(expected, actual), input, place, expected, actual }
+  })
+}
+
+// Checks a clean night's plain files and current generations, apart from its results.
+fn extra_postings(clean: CleanNight, actual: World) -> List<Fault> {
+  claim if result.is_empty() { has_no_extra_postings(clean, actual) }
+  claim if has_same_files(clean.world, actual) { result.is_empty() }
+
+  clean_generations = clean.world.generations()
+  generations = actual.generations()
+  results = Set.of(clean.produced.files.filter_map((file, entry) => {
+    if entry.origin is :written(_) { name_for_next_job(file, clean_generations) } else { none }
+  }))
+
+  var faults = List<Fault>()
+  retained = clean.world.file_list()
+  for at, file in retained {
+    invariant if faults.is_empty() {
+      every done in retained[..at] { has_no_extra_posting(done, clean, actual) }
+    }
+
+    invariant if has_same_files(clean.world, actual) { faults.is_empty() }
+
+    name = name_for_next_job(file, clean_generations)
+    prove (name is :exact(_) | :relative(_, 0)) == is_current(file, clean.world)
+    prove if results.has(name) { has_result_name(file, clean) }
+    if name is not :exact(_) | :relative(_, 0) or results.has(name) { continue }
+
+    proof finds_current(file, name, clean.world, actual)
+    found = generations.resolve(name).first_where(each => actual.files.has(each)) else continue
+    entry = actual.files[found]
+    if entry.origin is not :written(_) { continue }
+
+    faults.append(extras_in(:file(name, found), clean.world.files[file].contents, entry.contents))
+  }
+
+  faults
+}
+
+// A plain name or `(0)` finds just the file that stands for a clean night's, and that's the very
+// same file if the two nights left the same ones.
+proof fn finds_current(file: File, name: Name, expected: World, actual: World) {
+  require expected.files.has(file), is_current(file, expected)
+  require name == if file is :generation(group, _) { :relative(group, 0) } else { :exact(file) }
+
+  spec meant = actual.generations().resolve(name)
+  claim every found, _ in actual.files {
+    stands_for(found, actual, file, expected) == meant.has(found)
+  }
+
+  claim if has_same_files(expected, actual) { meant == [file] }
+
+  if file is :generation(group, number) {
+    files.current_is_newest(actual.files.keys(), group, 0)
+    prove every other: Int {
+      if expected.files.has(:generation(group, other)) { other <= number }
+    }
+
+    prove every other: Int {
+      if actual.files.has(:generation(group, other)) {
+        meant is [:generation(_, newest)]
+          and other <= newest
+          and actual.files.has(:generation(group, newest))
+          and (count_newer(actual.files.keys(), group, other) == 0) == (other == newest)
+      }
+    }
+  }
+}
+
+// Checks the destinations that a clean night doesn't use.
+fn extra_deliveries(expected: World, actual: World) -> List<Fault> {
+  claim result.is_empty() == every destination, holds in actual.sent {
+    expected.sent.has(destination) or has_no_extra_files(Contents {}, holds)
+  }
+
+  var faults = List<Fault>()
+  for destination, holds in actual.sent {
+    if not expected.sent.has(destination) {
+      faults.append(extras_in(:sent(destination), Contents {}, holds))
+    }
   }
 
   faults

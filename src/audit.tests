@@ -21,7 +21,7 @@ fn judge(job_text: Str, script_text: Str) -> List<Text> {
   audit = of(job, rehearsal.rehearse(job, script.parse(script_text, job)))
   var lines: List<Text> = [audit.verdict().name]
   for fault in audit.faults {
-    place = match fault.product {
+    place = match fault.place {
       :file(name, _) => "{name}"
       :sent(destination) => "{destination}"
     }

@@ -1,6 +1,6 @@
 // Describes how a rehearsal compares with a clean night.
 
-import ./audit { Audit, Difference, Fault, FaultKind, Product, Verdict }
+import ./audit { Audit, Difference, Fault, FaultKind, Place, Verdict }
 import ./run_report
 
 pub fn describe(audit: Audit) -> Text {
@@ -20,7 +20,7 @@ fn section(title: Str, lines: [Text]) -> Text {
 }
 
 fn fault_text(fault: Fault) -> Text {
-  place = product_text(fault.product)
+  place = place_text(fault.place)
   if fault.actual.total().is_zero() { return "{fault.input} never reached {place}." }
 
   wanted = if fault.kind is :unexpected {
@@ -32,8 +32,8 @@ fn fault_text(fault: Fault) -> Text {
   "{fault.input} is in {place} {fault.actual}, and {wanted}."
 }
 
-fn product_text(product: Product) -> Text {
-  match product {
+fn place_text(place: Place) -> Text {
+  match place {
     :file(name, some(file)) => run_report.naming(name, file)
     :file(name, none) => "{name}, which doesn't exist"
     :sent(destination) => "{destination}"

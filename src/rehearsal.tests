@@ -110,7 +110,7 @@ fn account(job_text: Str, script_text: Str) -> List<Text> {
   }
 
   findings = audit.of(job, night)
-  faults = findings.faults.map(fault => match fault.product {
+  faults = findings.faults.map(fault => match fault.place {
     :file(name, _) => "{fault.kind.name} {fault.input} in {name}"
     :sent(destination) => "{fault.kind.name} {fault.input} in {destination}"
   })
