@@ -83,7 +83,7 @@ test "a spare generation is a difference, though the current one is right" {
 test "deleting an input that nobody processed is never safe" {
   job = "group IN keep 9 has 1\nstep use\nread IN(0)\nstep tidy\ndelete IN(0)"
   expect judge(job, "step tidy crashes\nrestart from tidy\narrive IN#2")
-    == ["differs", "left_over(IN#1)", "lost(IN#2)"]
+    == ["unsafe", "missed IN#2 (arrived before run 2) anywhere", "left_over(IN#1)", "lost(IN#2)"]
 }
 
 test "a delivery that a clean night doesn't make is a difference" {
@@ -138,4 +138,35 @@ test "whatever arrives, a SAFE or DIFFERS night still holds all that an undistur
   }
 
   expect judged >= 100
+}
+
+// After a crash in `work`, `rescue` runs with these lines. IN#2 arrives, and `work` crashes again.
+fn rescued(lines: Str, more_script: Str = "") -> List<Text> {
+  job = "group IN keep 1\nstep work\nstep rescue\nonly after crash\n{lines}\nstep close"
+  runs = "restart from work\narrive IN#2\nstep work crashes\n{more_script}\nrestart from close"
+  judge(job, runs).filter(line => line.starts_with("missed ") or line is "unsafe" | "differs")
+}
+
+test "an arrival is lost if it's deleted, overwritten or pushed out of its group" {
+  expect rescued(each("delete IN(0)", "replace IN(0)", "create IN(+1)"))
+    == ["unsafe", "missed IN#2 (arrived before run 2) anywhere"]
+}
+
+test "a whole copy in any file or delivery saves an arrival, but a partial one doesn't" {
+  moved = "read IN(0) then delete on crash delete\n"
+  expect rescued(moved + "append SPARE") == ["differs"]
+  expect rescued(moved + each("send BANK", "")) == ["unsafe"]  // It was processed by mistake.
+  expect rescued(moved + each("append SPARE", "send BANK"), "step rescue crashes")
+    == ["unsafe", "missed IN#2 (arrived before run 2) anywhere"]
+}
+
+test "an arrival that a clean night doesn't retain either isn't lost" {
+  later = each("arrive IN#2", "arrive IN#3")
+  expect judge("group IN keep 1\nstep a", "restart from a\narrive IN#2\nrestart from a\n{later}")
+    == ["safe"]
+}
+
+test "a lost arrival doesn't make an unfinished night UNSAFE" {
+  expect judge("step a", "restart from a\narrive IN\nremove IN\nstep a crashes")
+    == ["unfinished", "missed IN (arrived before run 2) anywhere", "lost(IN)"]
 }

@@ -220,3 +220,78 @@ test "a left-over generation is just a difference, though it holds an input" {
 
     """
 }
+
+const clearing = """
+  group TX keep 5 has 1 2
+  file MASTER
+  step post
+    read TX(all)
+    append MASTER
+  step clear
+    delete TX(all)
+  """
+
+test "an arrival is deleted unread" {
+  expect findings(clearing, "step clear crashes\nrestart from clear\narrive TX#3") == """
+    Missed
+      TX#3 (arrived before run 2) was lost.
+
+    Differences from a clean night
+      TX#3 should exist, and doesn't.
+
+    UNSAFE: an input was missed, or processed twice or by mistake.
+
+    """
+}
+
+test "an arrival is removed, and a step that only reads takes in what a clean night withholds" {
+  job = """
+    file CLAIMS
+    file RATES
+    step check
+      consult RATES
+    step load
+      unless check.rc > 4
+      read CLAIMS
+    step close
+    """
+
+  crash = "normally check returns 8\nstep close crashes\n"
+  expect findings(job, crash + "restart from load\narrive RATES\nremove RATES") == """
+    Missed
+      RATES (arrived before run 2) was lost.
+
+    Processed by mistake
+      CLAIMS is in what step load processed once, and it shouldn't be there.
+
+    Differences from a clean night
+      RATES should exist, and doesn't.
+      A clean night has none of what step load processed.
+
+    UNSAFE: an input was missed, or processed twice or by mistake.
+
+    """
+}
+
+test "lost arrivals follow the results' missed inputs, by name and not by when they came" {
+  runs = """
+    step post crashes
+    restart from clear
+      arrive TX#10
+    restart from clear
+      arrive TX#9
+      arrive A
+      remove A
+    """
+
+  expect findings(clearing, runs).starts_with("""
+    Missed
+      TX#1 is in MASTER once in part, and it should be there once.
+      TX#2 is in MASTER once in part, and it should be there once.
+      A (arrived before run 3) was lost.
+      TX#9 (arrived before run 3) was lost.
+      TX#10 (arrived before run 2) was lost.
+
+    Differences
+    """)
+}

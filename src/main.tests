@@ -148,6 +148,23 @@ test "--survey keeps the rest of the script, and exits with 1 if no step is safe
   })
 }
 
+test "--survey names an arrival that a restart would lose" with scenarios {
+  with_tool(() => {
+    steps = "step post\nread TX(all)\nappend MASTER\nstep clear\ndelete TX(all)"
+    write_file("job", "group TX keep 5 has 1 2\nfile MASTER\n{steps}")
+    write_file("script", "step clear crashes\nrestart from clear\narrive TX#3")
+    arrival = "TX#3 (arrived before run 2)"
+    stdout = """
+      Restart from
+        post   UNSAFE      Processed twice: TX#1, TX#2. Processed by mistake: {arrival}.
+        clear  UNSAFE      Missed: {arrival}.
+
+      """
+
+    expect run_command("job script --survey") == CommandResult { exit_code: 1, stdout }
+  })
+}
+
 test "each restart compares its names with run 1, and credits only earlier runs" with scenarios {
   with_tool(() => {
     write_file(
