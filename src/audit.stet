@@ -131,6 +131,21 @@ spec fn has_no_extra_postings(clean: CleanNight, actual: World) -> Bool {
   every file, _ in clean.world.files { has_no_extra_posting(file, clean, actual) }
 }
 
+spec fn has_whole_copy(world: World, input: Input) -> Bool {
+  (any _, entry in world.files { entry.contents.count(input, :whole) > 0 })
+    or any _, held in world.sent { held.count(input, :whole) > 0 }
+}
+
+spec fn has_kept_arrivals(expected: World, actual: World) -> Bool {
+  every _, entry in expected.files {
+    every input: Input {
+      if input is :arrived(_, _) and entry.contents.count(input, :whole) > 0 {
+        has_whole_copy(actual, input)
+      }
+    }
+  }
+}
+
 pub fn of(job: Job, rehearsal: Rehearsal) -> Audit {
   // A safe rehearsal finished, left just the files of a clean night with the same inputs in them,
   // and delivered each input neither less nor more often, and nowhere else.
@@ -174,6 +189,11 @@ pub fn of(job: Job, rehearsal: Rehearsal) -> Audit {
   // night's.
   claim if result.verdict() is :safe | :differs {
     has_no_extra_postings(rehearsal.clean, rehearsal.last().world)
+  }
+
+  // Nor is the loss of every whole copy of an arrival that a clean night retains.
+  claim if result.verdict() is :safe | :differs {
+    has_kept_arrivals(rehearsal.clean.world, rehearsal.last().world)
   }
 
   // Only its results can keep a night that has no differences from being safe.

@@ -289,6 +289,15 @@ fn State.other_faults(self, results: Map<Text, Bag>, clean: State) -> List<Text>
   faults
 }
 
+fn State.lost_arrivals(self, clean: State) -> List<Text> {
+  arrivals = clean.files().flat_map(file => inputs_of(clean.places[file]))
+  arrivals
+    .filter(
+      input => input.contains("arrived") and @places.all((_, bag) => tally(bag, input, true) == 0)
+    )
+    .map(input => "missed {input} anywhere")
+}
+
 pub fn account(night: Night) -> Account {
   var clean = State.at_dusk(), state = State.at_dusk(), lines = List<Text>(), failed = false
   if clean.run(night, ModelRun {}).has("blocked") { return Account { verdict: "broken" } }
@@ -312,7 +321,8 @@ pub fn account(night: Night) -> Account {
   clean.tidy(night)
   results = results_of(produced, clean)
   result_faults = state.result_faults(results)
-  faults = (result_faults + state.other_faults(results, clean)).sorted()
+  faults =
+    (result_faults + state.other_faults(results, clean) + state.lost_arrivals(clean)).sorted()
 
   // Only the results and the differences decide whether a night is safe.
   is_same = state.listing() == clean.listing() and state.finished.has_all(clean.finished)
