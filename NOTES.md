@@ -34,11 +34,13 @@ SPEC.md is a brief, so these are decisions that its owner may want to change.
 6. A restart is never called safe if an input was missed or processed twice.
 7. A night is never SAFE or DIFFERS if a destination got an input file more often than on a clean
    night, even a destination that a clean night doesn't use.
-8. Only a fault in its results can keep a finished night with no differences from being SAFE.
+8. A night is never SAFE or DIFFERS if an arrival that a clean night retains has left no whole copy
+   anywhere.
+9. Only a fault in its results can keep a finished night with no differences from being SAFE.
 
 ## Other rules
-- In each section of the report, the results' faults come first. Then come other files by name, and
-  then other destinations in the order of their first delivery.
+- In each section of the report, the results' faults come first. Then come lost arrivals or other
+  files by name, and then other destinations in the order of their first delivery.
 - A group's surplus generations are deleted when a run ends, even after a crash, and never earlier.
 - `(-1)` counts back through the generations that exist, so it passes over a gap in their numbers.
 - `(+1)` is one more than the newest number, or 1 in an empty group, so a deleted number is reused.

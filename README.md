@@ -125,11 +125,15 @@ That has two limits. The data from a step that reads nothing never counts in the
 alert or a dump that only consults is just a difference. So is any other left-over file, whatever it
 holds.
 
+An arrival that a clean night retains is *lost*, and counts as missed, if no retained file and no
+delivery holds a whole copy of it at the end. That's so whether a step, a group's limit or a `remove`
+line took it.
+
 | Verdict | Meaning | Exit code |
 |-|-|-|
 | SAFE | The results have the right inputs, and the files and deliveries are those of a clean night. | 0 |
-| DIFFERS | The results have the right inputs, but a file is left over, lost or changed, an extra delivery was made, or a step never finished. | 1 |
-| UNSAFE | An input is missing from a result, or is in a result or one of the places above too often or by mistake. | 1 |
+| DIFFERS | No input is at fault, but a file is left over, gone or changed, an extra delivery was made, or a step never finished. | 1 |
+| UNSAFE | An arrival was lost, or an input is missing from a result, or is in a result or one of the places above too often or by mistake. | 1 |
 | UNFINISHED | In the last run, a step crashed or couldn't start. | 1 |
 
 `--survey` exits with 0 if any step is a safe restart point. Exit code 2 means that there is no
@@ -169,13 +173,15 @@ stop before the report is worded. They hold for any such job and script that get
   never SAFE or just DIFFERS, whatever arrives.
 - **Extra inputs.** A night is never SAFE or DIFFERS if any destination got an input file more often
   than on a clean night, or if a step left one too often in one of the other files listed above.
-  Those checks never fault a night that has no differences.
+- **Lost arrivals.** Nor is it if an arrival that the clean night retains has no whole copy left in
+  any file or delivery. Neither this check nor the one for extra inputs ever faults a night that has
+  no differences.
 
 Only tested:
 - Reading jobs and scripts, expanding procedures, and refusing mistakes.
 - That a sound job and script get a verdict at all, and that a good restart is called SAFE.
-- Adding the arrivals to the clean night, the list of faults, and the rest of the choice between
-  DIFFERS and UNSAFE.
+- Adding the arrivals to the clean night, and so which of them it retains.
+- The list of faults and its order, and that a night with only differences isn't called UNSAFE.
 - That the report says what happened, including why a step was skipped or couldn't start.
 - The command line, the rest of `--from` and `--survey`, and the exit codes.
 

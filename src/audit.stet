@@ -8,8 +8,10 @@ import ./world { Destination, Entry, World }
 
 pub data Audit { faults: List<Fault>, differences: List<Difference>, has_finished: Bool }
 
-// An input that reached a place the wrong number of times.
-pub data Fault { kind: FaultKind, input: Input, place: Place, expected: Copies, actual: Copies }
+pub data Fault { kind: FaultKind, input: Input, evidence: Evidence }
+
+// An input reached a place the wrong number of times, or has no whole copy left anywhere.
+pub type Evidence = miscount(Place, expected: Copies, actual: Copies) | no_whole_copy
 
 pub table FaultKind | title: Str {
   missed            | "Missed"
@@ -206,6 +208,7 @@ pub fn of(job: Job, rehearsal: Rehearsal) -> Audit {
   faults = result_faults(rehearsal.clean, actual)
     + extra_postings(rehearsal.clean, actual)
     + extra_deliveries(expected, actual)
+    + lost_arrivals(expected, actual)
   differences = file_differences(expected, actual)
     + unplanned_deliveries(expected, actual)
     + unfinished_steps(job, rehearsal)
@@ -241,7 +244,7 @@ fn faults_in(place: Place, should_hold: Contents, holds: Contents) -> List<Fault
     expected = should_hold.copies_of(input)
     actual = holds.copies_of(input)
     faults.append(fault_kinds(expected, actual)
-      .map(kind => Fault { kind, input, place, expected, actual }))
+      .map(kind => Fault { kind, input, evidence: :miscount(place, expected, actual) }))
   }
 
   faults
@@ -310,7 +313,8 @@ fn extras_in(place: Place, should_hold: Contents, holds: Contents) -> List<Fault
 
     expected = should_hold.copies_of(input)
     actual = holds.copies_of(input)
-    Fault { kind: try excess_kind(expected, actual), input, place, expected, actual }
+    kind = try excess_kind(expected, actual)
+    Fault { kind, input, evidence: :miscount(place, expected, actual) }
   })
 }
 
@@ -394,6 +398,32 @@ fn extra_deliveries(expected: World, actual: World) -> List<Fault> {
   }
 
   faults
+}
+
+fn lost_arrivals(expected: World, actual: World) -> List<Fault> {
+  claim result.is_empty() == has_kept_arrivals(expected, actual)
+
+  surviving = surviving_arrivals(actual)
+  retained = expected.file_list().flat_map(file => expected.files[file].contents.whole_arrivals())
+  prove every input: Input {
+    retained.has(input) == any _, entry in expected.files {
+      input is :arrived(_, _) and entry.contents.count(input, :whole) > 0
+    }
+  }
+
+  lost = retained.filter(input => not surviving.has(input))
+  lost.map(input => Fault { kind: :missed, input, evidence: :no_whole_copy })
+}
+
+fn surviving_arrivals(world: World) -> Set<Input> {
+  claim every input: Input {
+    result.has(input) == (input is :arrived(_, _) and has_whole_copy(world, input))
+  }
+
+  var surviving = Set<Input>()
+  for _, entry in world.files { surviving.extend(entry.contents.whole_arrivals()) }
+  for _, held in world.sent { surviving.extend(held.whole_arrivals()) }
+  surviving
 }
 
 fn file_differences(expected: World, actual: World) -> List<Difference> {

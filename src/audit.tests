@@ -21,12 +21,13 @@ fn judge(job_text: Str, script_text: Str) -> List<Text> {
   audit = of(job, rehearsal.rehearse(job, script.parse(script_text, job)))
   var lines: List<Text> = [audit.verdict().name]
   for fault in audit.faults {
-    place = match fault.place {
-      :file(name, _) => "{name}"
-      :sent(destination) => "{destination}"
+    place = match fault.evidence {
+      :miscount(:file(name, _), _, _) => "in {name}"
+      :miscount(:sent(destination), _, _) => "in {destination}"
+      :no_whole_copy => "anywhere"
     }
 
-    lines.push("{fault.kind.name} {fault.input} in {place}")
+    lines.push("{fault.kind.name} {fault.input} {place}")
   }
 
   lines + audit.differences.map(difference => "{difference}")

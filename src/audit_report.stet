@@ -20,16 +20,16 @@ fn section(title: Str, lines: [Text]) -> Text {
 }
 
 fn fault_text(fault: Fault) -> Text {
-  place = place_text(fault.place)
-  if fault.actual.total().is_zero() { return "{fault.input} never reached {place}." }
+  :miscount(place, expected, actual) = fault.evidence else return "{fault.input} was lost."
+  if actual.total().is_zero() { return "{fault.input} never reached {place_text(place)}." }
 
   wanted = if fault.kind is :unexpected {
     "it shouldn't be there"
   } else {
-    "it should be there {fault.expected}"
+    "it should be there {expected}"
   }
 
-  "{fault.input} is in {place} {fault.actual}, and {wanted}."
+  "{fault.input} is in {place_text(place)} {actual}, and {wanted}."
 }
 
 fn place_text(place: Place) -> Text {

@@ -83,6 +83,17 @@ pub fn Contents.copies_of(self, input: Input) -> Copies {
 
 pub fn Contents.inputs(self) -> List<Input> { in_order(@copies.keys()) }
 
+// Returns the arrived files of which there is a whole copy here.
+pub fn Contents.whole_arrivals(self) -> List<Input> {
+  claim every input: Input {
+    result.has(input) == (input is :arrived(_, _) and @count(input, :whole) > 0)
+  }
+
+  @copies.filter_map((input, held) => {
+    if input is :arrived(_, _) and not held.whole.is_zero() { input } else { none }
+  })
+}
+
 pub fn inputs_of_either(first: Contents, second: Contents) -> List<Input> {
   claim every input, _ in first.copies { result.has(input) }
   claim every input, _ in second.copies { result.has(input) }

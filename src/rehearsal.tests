@@ -110,9 +110,10 @@ fn account(job_text: Str, script_text: Str) -> List<Text> {
   }
 
   findings = audit.of(job, night)
-  faults = findings.faults.map(fault => match fault.place {
-    :file(name, _) => "{fault.kind.name} {fault.input} in {name}"
-    :sent(destination) => "{fault.kind.name} {fault.input} in {destination}"
+  faults = findings.faults.map(fault => match fault.evidence {
+    :miscount(:file(name, _), _, _) => "{fault.kind.name} {fault.input} in {name}"
+    :miscount(:sent(destination), _, _) => "{fault.kind.name} {fault.input} in {destination}"
+    :no_whole_copy => "{fault.kind.name} {fault.input} anywhere"
   })
 
   lines + faults.sorted() + ["{findings.verdict().name}"]
