@@ -1,26 +1,7 @@
 # Notes
 
 ## Open questions
-SPEC.md is a brief, so these are decisions that its owner may want to change.
-- **What does "missed or processed twice" mean?** Here it is measured against a clean night, which is
-  the same job run once from the top with no failure. An input is followed through the steps into
-  the results, and counted there. Reading a file again does no harm if the first attempt's output was
-  thrown away.
-- **Can a file arrive in place of a result?** If `arrive MASTER` overwrites a file that the job
-  writes, or arrivals push one out of its group, tonight's inputs count as missed, and no restart is
-  SAFE. That's the cautious answer. It's too strict if the arrival is a restored backup that the job
-  then updates again, or tomorrow's data in a file that the job only emptied. Scripts could have a
-  `restore` line for the first, and `delete` already models the second.
-- **What does a test of a missing return code give?** It is false, whatever the comparison. A restart
-  remembers no codes, so `when sort.rc <= 4` skips its step after a restart past `sort`, and
-  `unless sort.rc > 4` runs it.
-- **Is a high return code a failure?** No. As on a mainframe, the step has ended normally, its files
-  are treated that way, and only conditions react to the code. So a last step that returns
-  12 can end a SAFE night.
-- **Should a job's size be limited?** It isn't. Procedures that each call the one below twice turn
-  1 KB into a million steps and 750 MB at 20 levels, and each further level doubles that, until
-  memory runs out with no verdict. Passing on `x=$x$x` does the same to one word. A limit would give
-  a plain refusal, and is needed before running jobs from people who aren't trusted.
+None.
 
 ## Rules that must always hold
 1. A relative name such as `LEDGER(0)` or `LEDGER(+1)` means the same file from the start of a run
@@ -39,6 +20,15 @@ SPEC.md is a brief, so these are decisions that its owner may want to change.
 9. Only a fault in its results can keep a finished night with no differences from being SAFE.
 
 ## Other rules
+- Inputs are measured against a clean night, which is the same job run once from the top with no
+  failure. So reading a file again does no harm if the first attempt's output was thrown away.
+- An arrival that displaces a result makes its inputs missed, even if it's a restored backup. There's
+  no `restore` line.
+- A test of a missing code is false, and a restart remembers no codes. So after a restart past
+  `sort`, `when sort.rc <= 4` skips its step, and `unless sort.rc > 4` runs it.
+- A high return code is a normal ending. The step's files are treated that way, and only conditions
+  react to the code, so a last step that returns 12 can end a SAFE night.
+- A job's size has no limit, since a team writes its own jobs.
 - In each section of the report, the results' faults come first. Then come lost arrivals or other
   files by name, and then other destinations in the order of their first delivery.
 - A group's surplus generations are deleted when a run ends, even after a crash, and never earlier.

@@ -43,6 +43,9 @@ Each line is a few words. Indentation means nothing, capitals matter, and a word
 | `procedure prepare region limit=4` … `end` | Steps and calls to reuse. Their lines can hold `$region` or `${region}`. `limit` has a default. |
 | `call prepare as east region=EAST` | The procedure's steps, named `east.check` and so on. Without `as`, they take the procedure's name. |
 
+A job's size has no limit, since a team writes its own jobs. Procedures that call each other many
+times can expand until memory runs out, so don't run a job from someone you don't trust.
+
 ### File names
 
 | Name | Meaning |
@@ -135,6 +138,9 @@ line took it.
 | DIFFERS | No input is at fault, but a file is left over, gone or changed, an extra delivery was made, or a step never finished. | 1 |
 | UNSAFE | An arrival was lost, or an input is missing from a result, or is in a result or one of the places above too often or by mistake. | 1 |
 | UNFINISHED | In the last run, a step crashed or couldn't start. | 1 |
+
+A high return code is a normal ending, so SAFE trusts the output of a step that returned, whatever
+its code.
 
 `--survey` exits with 0 if any step is a safe restart point. Exit code 2 means that there is no
 verdict, because of a mistake in the command line, the job or the script, or a failed read or write.
