@@ -33,3 +33,19 @@ grep -q '^  close  *SAFE$' out
 awk 'BEGIN { print "file A"; for (n = 1; n <= 100; n++) print "step s" n "\nread A\nappend A" }' > job
 expect_unsafe job --from s100
 grep -q 'A is in A 2535301200456458802993406410752 times' out
+
+# A restart sends 20,000 withheld files, appends to each of them, and deletes as many arrivals.
+awk 'BEGIN {
+  print "group TX keep 20000\nstep check\nstep clear\ndelete TX(all)"
+  for (n = 1; n <= 20000; n++) {
+    print "file F" n "\nstep s" n "\nunless check.rc > 4\nread F" n "\nappend F" n "\nsend D" n
+  }
+}' > job
+awk 'BEGIN {
+  print "normally check returns 8\nrestart from clear"
+  for (n = 1; n <= 20000; n++) print "arrive TX#" n
+}' > script
+expect_unsafe job script
+[ "$(grep -c ' was lost\.$' out)" = 20000 ]
+[ "$(grep -c ' is in F[0-9]* twice, ' out)" = 20000 ]
+[ "$(grep -c ' is in what was sent to D[0-9]* once, ' out)" = 20000 ]
