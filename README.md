@@ -171,7 +171,8 @@ stop before the report is worded. They hold for any such job and script that get
 - **The end of a run** deletes just the temporary files, and the generations that have at least as
   many newer ones as their group keeps. So it never costs a group its newest.
 - **The clean night's results** come from one run from the top, with the declared files and the
-  `normally` codes, in which no step was unable to start.
+  `normally` codes, in which no step was unable to start. That night then retains a whole copy of
+  each file's last arrival, unless its group's limit pushes it out.
 - **The verdict** is UNFINISHED exactly when a step of the last run crashed or couldn't start. It's
   SAFE only if that run left just the clean night's files with the same count of each input, no
   input was delivered less or more often or anywhere else, and each step that returns on a clean
@@ -186,7 +187,6 @@ stop before the report is worded. They hold for any such job and script that get
 Only tested:
 - Reading jobs and scripts, expanding procedures, and refusing mistakes.
 - That a sound job and script get a verdict at all, and that a good restart is called SAFE.
-- Adding the arrivals to the clean night, and so which of them it retains.
 - The list of faults and its order, and that a night with only differences isn't called UNSAFE.
 - That the report says what happened, including why a step was skipped or couldn't start.
 - The command line, the rest of `--from` and `--survey`, and the exit codes.

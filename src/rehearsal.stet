@@ -3,7 +3,7 @@
 import ./contents { Contents, Extent, Input }
 import ./files { File }
 import ./job { Job }
-import ./runs { Plan, Run, is_run_of }
+import ./runs { Plan, Run, is_run_of, is_tidied }
 import ./script { Attempt, Change, ChangeKind, Script }
 import ./source { Mistake }
 import ./world { Entry, Obstacle, World }
@@ -75,12 +75,52 @@ spec fn is_clean_run(clean: CleanNight, job: Job, script: Script) -> Bool {
     and every ending in clean.run.endings { ending is not :blocked(_) }
 }
 
+// The number of the last run before which a file arrives.
+spec fn last_arrival(restarts: [Attempt], file: File) -> Int? {
+  last = try restarts.last()
+  if is_arriving(last.changes, file) { return restarts.size + 1 }
+  last_arrival(restarts[..restarts.size - 1], file)
+}
+
+spec fn is_arriving(changes: [Change], file: File) -> Bool {
+  any change in changes { change.kind is :arrive and change.file == file }
+}
+
+// A file that arrives holds a whole copy of its last arrival, and other files are left alone.
+spec fn has_received(before: World, after: World, restarts: [Attempt]) -> Bool {
+  every file: File {
+    match last_arrival(restarts, file) {
+      some(number) => holds_arrival(after, file, number)
+      none => identical(after.files.get(file), before.files.get(file))
+    }
+  }
+}
+
+spec fn holds_arrival(world: World, file: File, number: Int) -> Bool {
+  world.files.get(file) is some(entry) and every input: Input, extent: Extent {
+    entry.contents.count(input, extent) == Int(
+      input is :arrived(arrived, run) and arrived == file and run == number and extent is :whole
+    )
+  }
+}
+
+// Whether a clean night retains what its run left and all that arrives, within its groups' limits.
+spec fn has_arrivals(clean: CleanNight, job: Job, script: Script) -> Bool {
+  any received: World {
+    has_received(clean.produced, received, script.restarts)
+      and is_tidied(job, received, clean.world)
+  }
+}
+
 pub fn rehearse(job: Job, script: Script) -> Rehearsal {
   // Nothing in the script but its `normally` lines can change what the results should be.
   claim if succeeds {
     is_clean_run(result.clean, job, script)
       and identical(result.clean.world.sent, result.clean.produced.sent)
   }
+
+  // No arrival is left out of the clean night, so none can be lost unnoticed.
+  claim if succeeds { has_arrivals(result.clean, job, script) }
 
   // Each of the script's runs is played in turn, on what the one before it left.
   claim if succeeds {
@@ -148,6 +188,8 @@ fn clean_night(job: Job, script: Script) -> CleanNight {
     is_clean_run(result, job, script) and identical(result.world.sent, result.produced.sent)
   }
 
+  claim if succeeds { has_arrivals(result, job, script) }
+
   var world = World.before(job)
   run = runs.perform(job, Plan { outcomes: script.normal }, 1, edit world)
   for at, ending in run.endings {
@@ -158,12 +200,25 @@ fn clean_night(job: Job, script: Script) -> CleanNight {
 
   // Removals are repairs, which a clean night has no need of.
   for index, attempt in script.restarts {
-    for change in attempt.changes {
+    invariant has_received(produced, world, script.restarts[..index])
+
+    spec earlier = world
+    for at, change in attempt.changes {
+      invariant every file: File {
+        if is_arriving(attempt.changes[..at], file) {
+          holds_arrival(world, file, index + 2)
+        } else {
+          identical(world.files.get(file), earlier.files.get(file))
+        }
+      }
+
       if change.kind is :arrive { receive(edit world, change.file, index + 2) }
     }
   }
 
+  spec received = world
   _ = runs.discard_expired(job, edit world)
+  prove has_received(produced, received, script.restarts) and is_tidied(job, received, world)
   CleanNight { run, produced, world }
 }
 

@@ -224,7 +224,7 @@ spec fn is_surplus(file: File, job: Job, files: [File]) -> Bool {
 }
 
 // The temporary files and surplus generations are gone, and all else is as it was.
-spec fn is_tidied(job: Job, before: World, after: World) -> Bool {
+pub spec fn is_tidied(job: Job, before: World, after: World) -> Bool {
   identical(after.sent, before.sent) and every file: File {
     if file is :temporary(_) or is_surplus(file, job, before.files.keys()) {
       not after.files.has(file)
