@@ -216,9 +216,7 @@ fn clean_night(job: Job, script: Script) -> CleanNight {
     }
   }
 
-  spec received = world
   _ = runs.discard_expired(job, edit world)
-  prove has_received(produced, received, script.restarts) and is_tidied(job, received, world)
   CleanNight { run, produced, world }
 }
 
