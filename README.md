@@ -181,8 +181,9 @@ stop before the report is worded. They hold for any such job and script that get
 - **Extra inputs.** A night is never SAFE or DIFFERS if any destination got an input file more often
   than on a clean night, or if a step left one too often in one of the other files listed above.
 - **Lost arrivals.** Nor is it if an arrival that the clean night retains has no whole copy left in
-  any file or delivery. Neither this check nor the one for extra inputs ever faults a night that has
-  no differences.
+  any file or delivery.
+- **A night with no differences** has faults only in its results. So looking for lost arrivals, and
+  for inputs in other places, never keeps a night from being SAFE.
 
 Only tested:
 - Reading jobs and scripts, expanding procedures, and refusing mistakes.
@@ -196,4 +197,5 @@ contents, the faults and the verdict. They have nested procedures, compound cond
 three destinations, default and chosen fates, `normally`, `arrive` and `remove` lines, and up to five
 runs. 400 of them also go through the whole command, alone, with `--from` and with `--survey`, to
 compare the printed endings, files, fates and verdicts, and the exit code. Error messages and the
-reports' wording have example tests. Scripts run the built program on a job of 5,000 steps.
+reports' wording have example tests. Scripts run the built program on jobs of up to
+200,000 steps, and on a restart that loses 20,000 arrivals.
