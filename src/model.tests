@@ -226,10 +226,12 @@ fn State.listing(self) -> List<Text> {
     .sorted()
 }
 
-// Returns the results by name. `produced` is what the clean run left, and `clean` is that with the
-// script's arrivals.
-fn results_of(produced: State, clean: State) -> Map<Text, Bag> {
-  var results = Map<Text, Bag>()
+// A result's name and contents. Those that arrivals pushed out of a group can share a name.
+type Results = List<(Text, Bag)>
+
+// `produced` is what the clean run left, and `clean` is that with the script's arrivals.
+fn results_of(produced: State, clean: State) -> Results {
+  var results: Results = []
   for place, wanted in produced.places {
     if not produced.written.has(place) { continue }
 
@@ -240,7 +242,7 @@ fn results_of(produced: State, clean: State) -> Map<Text, Bag> {
       place
     }
 
-    results[name] = wanted
+    results.push((name, wanted))
   }
 
   results
@@ -258,9 +260,9 @@ fn extras(name: Str, wanted: Bag, found: Bag) -> List<Text> {
   })
 }
 
-fn State.result_faults(self, results: Map<Text, Bag>) -> List<Text> {
+fn State.result_faults(self, results: Results) -> List<Text> {
   var faults = List<Text>()
-  for name, wanted in results {
+  for (name, wanted) in results {
     found = @holding(name)
     for input in inputs_of(wanted) {
       if tally(found, input, true) < tally(wanted, input, true) {
@@ -274,13 +276,13 @@ fn State.result_faults(self, results: Map<Text, Bag>) -> List<Text> {
   faults
 }
 
-fn State.other_faults(self, results: Map<Text, Bag>, clean: State) -> List<Text> {
+fn State.other_faults(self, results: Results, clean: State) -> List<Text> {
   destinations = @places.keys().filter(name => name.starts_with("what "))
   retained = clean.files().map(file => if file.has('#') { "{file.cut('#').0}(0)" } else { file })
   var faults = List<Text>()
   for name in Set.of(destinations + retained) {
     is_written = meaning(name, @places.keys()).any(place => @written.has(place))
-    if results.has(name) or not is_written { continue }
+    if results.any(result => result.0 == name) or not is_written { continue }
 
     found = @holding(name).filter(item => not item.0.starts_with("the data from step "))
     faults.append(extras(name, clean.holding(name), found))

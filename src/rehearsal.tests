@@ -84,6 +84,12 @@ test "any other night agrees with the model" (seed: u64) {
   expect account(night.job_text(), night.script_text()) == expected.facts + [expected.verdict]
 }
 
+test "a night with two pushed-out results of one name agrees with the model" {
+  night = nights.random_night(13309431329567944074)
+  expected = model.account(night)
+  expect account(night.job_text(), night.script_text()) == expected.facts + [expected.verdict]
+}
+
 // Puts the real program's results in the form of the model's facts and verdict.
 fn account(job_text: Str, script_text: Str) -> List<Text> {
   job = job_parser.parse(job_text)
