@@ -6,7 +6,8 @@ None.
 ## Rules that must always hold
 1. A relative name such as `LEDGER(0)` or `LEDGER(+1)` means the same file from the start of a run
    to its end.
-2. A restart works out those names afresh, from the files that are there when it starts.
+2. A restart works out those names afresh, from the files that are there when it starts. A name that
+   it overrides means what the override's first name means then.
 3. Each of a step's files is kept or deleted according to how that step ended, and the step leaves
    every other file alone.
 4. A skipped step creates nothing and has no return code. That includes the steps before the
@@ -18,6 +19,10 @@ None.
 8. A night is never SAFE or DIFFERS if an arrival that a clean night retains has left no whole copy
    anywhere.
 9. Only a fault in its results can keep a finished night with no differences from being SAFE.
+10. An overridden name means one file throughout its run, and the override reaches no other run.
+11. A run book's plan, put in a script below the same `normally` lines and `step STEP crashes`, gets
+    exactly the verdict that's printed above it.
+12. A plan never removes a file that was there when the night began, or one that has just arrived.
 
 ## Other rules
 - Inputs are measured against a clean night, which is the same job run once from the top with no
@@ -49,6 +54,11 @@ None.
   mistake in the script.
 - A scripted outcome for a step that doesn't run is ignored. The full report says so for a `step`
   line, but not for a `normally` line, and `--survey` never does.
+- If an override's first name means no generation, then nor does its second. An exact generation
+  needn't exist, so a step can create it.
+- A name can be overridden even if its steps are skipped in that run, or with itself.
+- In a run book, every arrival comes before run 2, whichever restart its line is under. If no step
+  runs on a clean night, the run book is empty, and the exit code is 0.
 - A job that can't get through a clean night is refused.
 - Temporary names are shared by the whole job, including its procedures.
 - Inside a procedure, a condition can only name steps of the same call, and only that procedure's own
@@ -57,3 +67,5 @@ None.
   never called aren't checked.
 - A line ends with LF, CR LF, CR, NEL or Unicode's line or paragraph separator.
 - Generation numbers, offsets and `keep` counts are written with values of at most 999,999,999.
+  But `remove` and `use` can name a higher generation if one of the job's relative names means it in
+  run 1, since a run book's plan may have to.
