@@ -113,6 +113,17 @@ fn number_at(oldest_first: [Int], offset: Int) -> Int? {
   try oldest_first.get(oldest_first.size - 1 + offset)
 }
 
+// For each relative name that a run overrides, the name that's used in its place.
+pub type Overrides = Map<Name, Name>
+
+// What the job's names mean throughout one run.
+pub data Meanings { generations: Generations, overrides: Overrides = Map() }
+
+// The name that's used in another's place keeps its usual meaning, so overrides never chain.
+pub fn Meanings.resolve(self, name: Name) -> List<File> {
+  @generations.resolve(@overrides.get(name) else name)
+}
+
 // The current generation is the newest one that exists, and a next one is newer than any that do.
 pub proof fn current_is_newest(files: [File], group: Text, offset: Int) {
   require offset >= 0

@@ -29,3 +29,18 @@ test "names print as they are written" {
   names: List<Name> = [:relative("G", 1), :relative("G", 0), :relative("G", -1), :all("G")]
   expect names.map(name => "{name}").join(" ") == "G(+1) G(0) G(-1) G(all)"
 }
+
+test "overrides don't chain, and leave other names alone" {
+  (previous, current, next) = (Name.relative("G", -1), Name.relative("G", 0), Name.relative("G", 1))
+  generations = Generations.among([:generation("G", 7), :generation("G", 8)])
+  meanings = Meanings {
+    generations,
+    overrides: Map.of_pairs([(next, current), (current, previous)]),
+  }
+
+  expect meanings.resolve(next) == [:generation("G", 8)]
+  expect meanings.resolve(current) == [:generation("G", 7)]
+
+  other: Name = each(previous, :all("G"), :exact(:generation("G", 8)), :relative("H", 1))
+  expect meanings.resolve(other) == generations.resolve(other)
+}

@@ -86,7 +86,7 @@ fn located(file_name: Str, mistake: Mistake) -> Refusal {
 
 fn full_report(job: Job, chosen: Script) -> Report {
   played = rehearsal.rehearse(job, chosen)
-  first = played.first.run.generations
+  first = played.first.run.meanings.generations
   var text = run_report.describe(job, played.first, first) + "\n"
   for restart in played.restarts { text.add(run_report.describe(job, restart, first) + "\n") }
 

@@ -4,7 +4,7 @@ import ./script
 fn last_run(job_text: Str, script_text: Str) -> Text {
   job = job_parser.parse(job_text)
   played = rehearsal.rehearse(job, script.parse(script_text, job))
-  describe(job, played.last(), played.first.run.generations)
+  describe(job, played.last(), played.first.run.meanings.generations)
 }
 
 test "a restart shows the names that moved, and the partial file that it reads" {

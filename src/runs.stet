@@ -1,7 +1,7 @@
 // One run of a job: which steps run, and what is left at the end.
 
 import ./conditions { Codes, Condition, ReturnCode, Subject, is_met }
-import ./files { File, Generations, count_newer }
+import ./files { File, Generations, Meanings, Overrides, count_newer }
 import ./job { Job, Step }
 import ./world {
   Binding, Obstacle, Outcome, World, are_files_of, are_in_order, are_resolved_by, can_start,
@@ -9,7 +9,11 @@ import ./world {
 }
 
 // `start` is the position of the first step to run. A step with no outcome here returns 0.
-pub data Plan { start: Size = 0, outcomes: Map<Text, Outcome> = Map() }
+pub data Plan {
+  start: Size = 0,
+  outcomes: Map<Text, Outcome> = Map(),
+  overrides: Overrides = Map(),
+}
 
 pub type Ending = ran(Outcome, List<Binding>) | blocked(Obstacle) | skipped(Skip)
 
@@ -26,7 +30,7 @@ pub type Health = sound | crashed | stopped
 pub data Run {
   number: Int,
   start: Size,
-  generations: Generations,    // as they were when the run began
+  meanings: Meanings,          // fixed when the run began
   endings: List<Ending> = [],  // one for each step of the job
   codes: Codes = Map(),
   health: Health = :sound,
@@ -57,17 +61,17 @@ spec fn is_right_ending(
   is_reached: Bool,
   scripted: Outcome,
   before: Stage,
-  generations: Generations,
+  meanings: Meanings,
 ) -> Bool {
   is_due = is_reached and is_allowed(step, before)
   match ending {
     :skipped(_) => not is_due
-    :blocked(_) => is_due and not can_start(step, before.world, generations)
+    :blocked(_) => is_due and not can_start(step, before.world, meanings)
     :ran(outcome, bindings) => is_due
-      and can_start(step, before.world, generations)
+      and can_start(step, before.world, meanings)
       and outcome == scripted
-      and are_files_of(bindings, step, generations)
-      and are_in_order(bindings, step, generations)
+      and are_files_of(bindings, step, meanings)
+      and are_in_order(bindings, step, meanings)
   }
 }
 
@@ -91,7 +95,7 @@ spec fn has_taken(run: Run, job: Job, plan: Plan, at: Int) -> Bool {
   step = job.steps[at]
   scripted = plan.outcomes.get(step.name) else :returns(0)
   ending = run.endings[at]
-  is_right_ending(ending, step, at >= plan.start, scripted, run.stages[at], run.generations)
+  is_right_ending(ending, step, at >= plan.start, scripted, run.stages[at], run.meanings)
     and has_effects_of(ending, step, run.stages[at], run.stages[at + 1])
 }
 
@@ -104,7 +108,8 @@ pub spec fn is_run_of(run: Run, job: Job, plan: Plan, before: World, after: Worl
   end = job.steps.size
   run.endings.size == end
     and run.stages.size == end + 1
-    and identical(run.generations, before.generations())
+    and identical(run.meanings.generations, before.generations())
+    and identical(run.meanings.overrides, plan.overrides)
     and is_opening(run.stages[0], before)
     and (every at in 0..end { has_taken(run, job, plan, at) })
     and identical(run.codes, run.stages[end].codes)
@@ -121,9 +126,10 @@ spec fn has_returned(ending: Ending, code: Int) -> Bool {
 pub fn perform(job: Job, plan: Plan, number: Int, edit world: World) -> Run {
   claim result.endings.size == job.steps.size
 
-  // Every step's names mean what they meant when this run began.
+  // Every step's names mean what they meant when this run began, with just this run's overrides.
+  spec at_start = Meanings { generations: (old world).generations(), overrides: plan.overrides }
   claim every ending in result.endings {
-    if ending is :ran(_, bindings) { are_resolved_by(bindings, (old world).generations()) }
+    if ending is :ran(_, bindings) { are_resolved_by(bindings, at_start) }
   }
 
   // The steps before the restart point are skipped.
@@ -151,7 +157,8 @@ pub fn perform(job: Job, plan: Plan, number: Int, edit world: World) -> Run {
 
   claim is_run_of(result, job, plan, old world, world)
 
-  var run = Run { number, start: plan.start, generations: world.generations() }
+  meanings = Meanings { generations: world.generations(), overrides: plan.overrides }
+  var run = Run { number, start: plan.start, meanings }
   run.stages = proof_only([run.stage(world)])
   for at, step in job.steps {
     invariant run.endings.size == at and run.stages.size == at + 1
@@ -177,7 +184,7 @@ fn Run.take_step(edit self, step: Step, outcome: Outcome, edit world: World) -> 
     @endings.size >= @start,
     outcome,
     (old self).stage(old world),
-    @generations,
+    @meanings,
   )
   claim has_effects_of(result, step, (old self).stage(old world), @stage(world))
 
@@ -188,7 +195,7 @@ fn Run.take_step(edit self, step: Step, outcome: Outcome, edit world: World) -> 
 
   if @reason_to_skip(step) is some(reason) { return :skipped(reason) }
 
-  bindings = world.bind(step, @generations) catch obstacle {
+  bindings = world.bind(step, @meanings) catch obstacle {
     @health = :stopped
     return :blocked(obstacle)
   }

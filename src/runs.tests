@@ -37,6 +37,20 @@ test "relative names hold still for a run, and move on a restart" {
   expect perform(job, Plan { start: 1 }, 3, edit world).summary() == "skipped blocked skipped"
 }
 
+test "an override holds for the whole of its run, and for no other" {
+  job = with_ledger([
+    step("make", :create, ledger(1)),
+    step("new", :read, ledger(1)),
+    step("again", :read, ledger(1)),
+  ])
+
+  var world = World.before(job)
+  overrides = Map.of_pairs([(ledger(1), ledger(0))])
+  expect perform(job, crash_in("new"), 1, edit world).summary() == "L#8 L#8 skipped"
+  expect perform(job, Plan { start: 1, overrides }, 2, edit world).summary() == "skipped L#8 L#8"
+  expect perform(job, Plan {}, 3, edit world).summary() == "L#9 L#9 L#9"
+}
+
 test "deleting the current generation doesn't make another one current in that run" {
   job = with_ledger([
     step("drop", :delete, ledger(0)),

@@ -3,7 +3,7 @@ part counting
 
 import ./conditions { ReturnCode }
 import ./contents { Contents, Extent, Input }
-import ./files { File, Generations, Name }
+import ./files { File, Generations, Meanings, Name }
 import ./job { Access, Fate, Job, Step, Use }
 
 // Where a file's latest contents came from.
@@ -61,29 +61,29 @@ pub fn World.generations(self) -> Generations {
 // One file of a step. `found` is none if the file didn't exist when the step began.
 pub data Binding { use: Use, file: File, found: Origin? }
 
-pub spec fn are_resolved_by(bindings: [Binding], generations: Generations) -> Bool {
-  every binding in bindings { generations.resolve(binding.use.name).has(binding.file) }
+pub spec fn are_resolved_by(bindings: [Binding], meanings: Meanings) -> Bool {
+  every binding in bindings { meanings.resolve(binding.use.name).has(binding.file) }
 }
 
 // The bindings have every file that the step's lines name, with that line's fates, and no others.
-pub spec fn are_files_of(bindings: [Binding], step: Step, generations: Generations) -> Bool {
-  are_resolved_by(bindings, generations)
+pub spec fn are_files_of(bindings: [Binding], step: Step, meanings: Meanings) -> Bool {
+  are_resolved_by(bindings, meanings)
     and (every binding in bindings { step.file_uses.has(binding.use) })
     and every use in step.file_uses {
-      every file in generations.resolve(use.name) {
+      every file in meanings.resolve(use.name) {
         any binding in bindings { binding.use == use and binding.file == file }
       }
     }
 }
 
 // Each line's files are listed once and in order, so that none is read or written an extra time.
-pub spec fn are_in_order(bindings: [Binding], step: Step, generations: Generations) -> Bool {
+pub spec fn are_in_order(bindings: [Binding], step: Step, meanings: Meanings) -> Bool {
   bindings.map(binding => (binding.use, binding.file))
-    == step.file_uses.flat_map(use => generations.resolve(use.name).map(file => (use, file)))
+    == step.file_uses.flat_map(use => meanings.resolve(use.name).map(file => (use, file)))
 }
 
-pub spec fn can_start(step: Step, world: World, generations: Generations) -> Bool {
-  every use in step.file_uses { is_usable(use.access, generations.resolve(use.name), world) }
+pub spec fn can_start(step: Step, world: World, meanings: Meanings) -> Bool {
+  every use in step.file_uses { is_usable(use.access, meanings.resolve(use.name), world) }
 }
 
 spec fn is_usable(access: Access, meant: [File], world: World) -> Bool {
@@ -99,19 +99,19 @@ spec fn is_usable(access: Access, meant: [File], world: World) -> Bool {
 pub type Obstacle = no_generation(Name) | missing(Name, File) | already_exists(Name, File)
 
 // Finds the files that a step would use, and fails if it can't start.
-pub fn World.bind(self, step: Step, generations: Generations) -> List<Binding> {
-  claim succeeds == can_start(step, self, generations)
-  claim if succeeds { are_files_of(result, step, generations) }
-  claim if succeeds { are_in_order(result, step, generations) }
+pub fn World.bind(self, step: Step, meanings: Meanings) -> List<Binding> {
+  claim succeeds == can_start(step, self, meanings)
+  claim if succeeds { are_files_of(result, step, meanings) }
+  claim if succeeds { are_in_order(result, step, meanings) }
 
   var bindings = List<Binding>()
   for at, use in step.file_uses {
     // The prover can do without this, but only by a much longer search.
     invariant bindings.map(binding => (binding.use, binding.file)) == step.file_uses[..at].flat_map(
-      each => generations.resolve(each.name).map(file => (each, file))
+      each => meanings.resolve(each.name).map(file => (each, file))
     )
 
-    meant = generations.resolve(use.name)
+    meant = meanings.resolve(use.name)
     if meant.is_empty() and use.access is not :delete { fail Obstacle.no_generation(use.name) }
 
     for file in meant {

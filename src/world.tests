@@ -7,7 +7,7 @@ fn named(access: Access, name: Str) -> Use { Use(access, :exact(:plain(name))) }
 fn after(file_uses: List<Use>, outcome: Outcome, sends_to: List<Text> = []) -> World {
   var world = World.before(Job { existing: [:plain("IN"), :plain("OLD")] })
   step = Step { name: "s", file_uses, sends_to }
-  world.execute(step, world.bind(step, world.generations()), outcome, 1)
+  world.execute(step, world.bind(step, Meanings { generations: world.generations() }), outcome, 1)
   world
 }
 
