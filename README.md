@@ -14,6 +14,7 @@ Build it with `stet release -o out/nightbatch`, and then try:
     out/nightbatch examples/night.job examples/posted-twice.script --from extract
     out/nightbatch examples/night.job examples/late-restart.script
     out/nightbatch examples/night.job examples/repaired.script --survey
+    out/nightbatch examples/night.job examples/overridden.script
 
 `--from STEP` moves the script's last restart to that step, or adds a restart if it has none.
 `--survey` does that for every step in turn, and prints one line for each.
@@ -60,7 +61,7 @@ times can expand until memory runs out, so don't run a job from someone you don'
 
 A relative name gets its meaning when a run begins, and keeps it to the end. So a later step reads
 the new ledger as `LEDGER(+1)`, and `LEDGER(0)` is still the old one. A restart is a new run, in
-which the new ledger has become `LEDGER(0)`.
+which the new ledger has become `LEDGER(0)`. A script can [override](#overrides) a name to reach it.
 
 ### A step's files
 
@@ -107,6 +108,27 @@ The lines above the first `restart from` describe the first run, and each restar
 its own run. There can be any number of restarts. `arrive` and `remove` happen just before that
 restart, in the order of their lines. A step returns 0 unless its run or a `normally` line says
 otherwise.
+
+### Overrides
+
+    step extract crashes
+    restart from extract
+      use LEDGER(0) for LEDGER(+1)
+
+In that run alone, wherever a step has the second name, in any spelling, it means what the first name
+means. So `extract` finds the ledger that run 1 made, and this restart is SAFE:
+
+    Run 2, restarted from extract
+      LEDGER(0) is used for LEDGER(+1).
+      extract     returned 0
+          read     LEDGER(+1) = LEDGER#8  kept     overridden; written by post in run 1
+
+The second name is a relative name that some step has. The first is a relative name or an exact
+generation of the same group, and is worked out when the run begins, after all of its `arrive` and
+`remove` lines. Neither can be `(all)`. Only a restart can have overrides, and just one for each name.
+
+Overrides never chain, and don't affect `(all)` or exact names. The clean night, and the names by
+which the verdict finds results, ignore them. `--from` and `--survey` keep them.
 
 ## The verdict
 

@@ -11,6 +11,18 @@ pub data Job {
 
 pub fn Job.position_of(self, name: Str) -> Size? { @steps.find_where(step => step.name == name) }
 
+// Returns the relative names that the steps from `start` down have, in order of first appearance.
+pub fn Job.relative_names(self, start: Size = 0) -> Set<Name> {
+  var names = Set<Name>()
+  for step in @steps[start..] {
+    for use in step.file_uses {
+      if use.name is :relative(_, _) { names.add(use.name) }
+    }
+  }
+
+  names
+}
+
 pub data Step {
   name: Text,
   conditions: List<Condition> = [],

@@ -173,14 +173,14 @@ fn play(job: Job, script: Script, attempt: Attempt, number: Int, edit world: Wor
 }
 
 fn plan_for(script: Script, attempt: Attempt) -> Plan {
-  claim result.start == attempt.start
+  claim result.start == attempt.start and identical(result.overrides, attempt.overrides)
   claim every step: Text {
     result.outcomes.get(step) == (attempt.outcomes.get(step) else script.normal.get(step))
   }
 
   var outcomes = script.normal
   for step, outcome in attempt.outcomes { outcomes[step] = outcome }
-  Plan { start: attempt.start, outcomes }
+  Plan { start: attempt.start, outcomes, overrides: attempt.overrides }
 }
 
 fn clean_night(job: Job, script: Script) -> CleanNight {

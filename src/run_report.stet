@@ -21,6 +21,10 @@ pub fn describe(job: Job, played: Played, first: Generations) -> Text {
     lines.push("  Beforehand, {change.file} {verb}.")
   }
 
+  for name, substitute in run.meanings.overrides {
+    lines.push("  {substitute} is used for {name}.")
+  }
+
   width = job.steps.map(step => step.name.size).max() else 0
   file_width = run.endings.map(ending => widest_file(ending)).max() else 0
   for at, step in job.steps {
@@ -116,10 +120,12 @@ fn file_lines(
   })
 }
 
-// Points out a name that has moved, and data that an earlier run or a crashed step left.
+// Points out a name that's overridden or has moved, and data that an earlier run or a crashed step
+// left.
 fn remarks(run: Run, binding: Binding, first: Generations) -> List<Text> {
   var said = List<Text>()
   name = binding.use.name
+  if run.meanings.overrides.has(name) { said.push("overridden") }
   if name is :relative(_, _) and first.resolve(name) != [binding.file] {
     said.push(
       if first.resolve(name) is [was] { "was {was} in run 1" } else { "meant nothing in run 1" }

@@ -102,3 +102,18 @@ test "a restart shows a name that had no meaning before, and who wrote its file"
   expect last_run(job, "restart from b")
     .contains("G(0) = G#1  deleted  meant nothing in run 1; written by a in run 1\n")
 }
+
+test "an override whose first name means no generation stops the step that needs it" {
+  report = last_run("group G keep 2 has 1\nstep a\nread G(0)", "restart from a\nuse G(-1) for G(0)")
+  expect report.contains("  a  CAN'T START: there is no generation for G(0)\n")
+}
+
+test "an override's first name is worked out after the changes, wherever its line stands" {
+  script_text = "restart from a\nuse G(-1) for G(0)\narrive G#3\narrive G#4\nremove G#4"
+  expect last_run("group G keep 9 has 1 2\nstep a\nconsult G(0)", script_text)
+    .contains("G(0) = G#2  kept     overridden\n")
+  expect last_run(
+    "group G keep 9 has 1 2\nstep a\nconsult G(0)",
+    "restart from a\nuse G#1 for G(0)",
+  ).contains("G(0) = G#1  kept     overridden; was G#2 in run 1\n")
+}

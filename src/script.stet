@@ -1,6 +1,6 @@
 // A script says how each run's steps end, and what happens between the runs.
 
-import ./files { File }
+import ./files { File, Name, Overrides }
 import ./job { Job }
 import ./source { Line }
 import ./world { Outcome }
@@ -16,6 +16,7 @@ pub data Script {
 pub data Attempt {
   start: Size = 0,
   changes: List<Change> = [],
+  overrides: Overrides = Map(),
   outcomes: Map<Text, Outcome> = Map(),
 }
 
@@ -41,6 +42,7 @@ pub fn Script.restart_from(edit self, start: Size) {
 
 pub fn parse(text: Str, job: Job) -> Script {
   var script = Script {}
+  relative_names = job.relative_names()
   for line in source.lines_of(text) {
     match line.words {
       ["normally", step, "returns", code] =>
@@ -58,9 +60,10 @@ pub fn parse(text: Str, job: Job) -> Script {
         script.restarts.push(Attempt { start: position(line, job, step) })
       ["arrive", file] => script.add_change(line, job, :arrive, file)
       ["remove", file] => script.add_change(line, job, :remove, file)
+      ["use", first, "for", second] => script.add_override(line, job, relative_names, first, second)
       else => fail line.mistake(
         "expected `step STEP crashes`, `step STEP returns CODE`, `normally STEP returns CODE`, "
-          + "`restart from STEP`, `arrive FILE` or `remove FILE`"
+          + "`restart from STEP`, `arrive FILE`, `remove FILE` or `use NAME for NAME`"
       )
     }
   }
@@ -88,11 +91,16 @@ fn set_outcome(
   outcomes[step] = outcome
 }
 
-fn Script.add_change(edit self, line: Line, job: Job, kind: ChangeKind, word: Str) {
+fn Script.check_has_restart(self, line: Line) {
   if @restarts.is_empty() {
-    fail line.mistake("`{kind.name}` belongs below the `restart from` line that it prepares for")
+    fail line.mistake(
+      "`{line.words[0]}` belongs below the `restart from` line that it prepares for"
+    )
   }
+}
 
+fn Script.add_change(edit self, line: Line, job: Job, kind: ChangeKind, word: Str) {
+  @check_has_restart(line)
   :exact(file) = line.file_name(word, job.group_limits)
     else fail line.mistake("relative names belong to a run, so give a number, as in SALES#42")
   if file is :temporary(_) {
@@ -100,4 +108,35 @@ fn Script.add_change(edit self, line: Line, job: Job, kind: ChangeKind, word: St
   }
 
   @latest().changes.push(Change { kind, file, line: line.number })
+}
+
+fn Script.add_override(
+  edit self,
+  line: Line,
+  job: Job,
+  relative_names: Set<Name>,
+  first: Str,
+  second: Str,
+) {
+  @check_has_restart(line)
+  name = line.file_name(second, job.group_limits)
+  :relative(group, _) = name
+    else fail line.mistake("only a name such as SALES(0) can be overridden, and not `{second}`")
+  if not relative_names.has(name) { fail line.mistake("no step of the job has {name}") }
+
+  substitute = line.file_name(first, job.group_limits)
+  if not is_one_generation_of(group, substitute) {
+    fail line.mistake("expected one generation of {group}, but found `{first}`")
+  }
+
+  edit overrides = @latest().overrides
+  if overrides.has(name) { fail line.mistake("{name} already has an override here") }
+  overrides[name] = substitute
+}
+
+fn is_one_generation_of(group: Str, name: Name) -> Bool {
+  match name {
+    :relative(other, _) | :exact(:generation(other, _)) => other == group
+    :exact(_) | :all(_) => false
+  }
 }

@@ -1,7 +1,8 @@
 import ./job_parser
 
 fn script_from(text: Str) -> Script {
-  parse(text, job_parser.parse("group G keep 2\nstep a\nstep b"))
+  lines = "read G(all)\nread G(current)\nread G#1\ncreate G(+1)"
+  parse(text, job_parser.parse("group G keep 2\ngroup H keep 2\nstep a\n{lines}\nstep b"))
 }
 
 fn mistake_in(text: Str) -> Text {
@@ -57,4 +58,39 @@ test "mistakes in a script" {
   expect mistake_in("arrive G#1").starts_with("1: `arrive` belongs below")
   expect mistake_in("restart from a\nremove G(0)").starts_with("2: relative names belong to a run")
   expect mistake_in("restart from a\narrive &t") == "2: there are no temporary files between runs"
+}
+
+test "an override belongs to the restart above it, and finds its name in any spelling" {
+  script = script_from("""
+    restart from b
+      use G(previous) for G(next)
+      use G#7 for G(0)
+    restart from a
+    restart from a
+      use G(0) for G(0)
+    """)
+
+  written = script.restarts.map(each => each.overrides.map((name, other) => "{name}={other}"))
+  expect written.map(each => each.join(" ")) == ["G(+1)=G(-1) G(0)=G#7", "", "G(0)=G(0)"]
+}
+
+test "an override's second name is a relative name that a step has" {
+  word = each("G(all)", "G#1", "OUT", "&t")
+  expect mistake_in("restart from a\nuse G(0) for {word}")
+    == "2: only a name such as SALES(0) can be overridden, and not `{word}`"
+  expect mistake_in("restart from a\nuse G(0) for G(previous)") == "2: no step of the job has G(-1)"
+  expect mistake_in("restart from a\nuse H#1 for H(0)") == "2: no step of the job has H(0)"
+}
+
+test "an override's first name is one generation of the same group" {
+  word = each("G(all)", "H(0)", "H#1", "OUT", "&G")
+  expect mistake_in("restart from a\nuse {word} for G(0)")
+    == "2: expected one generation of G, but found `{word}`"
+}
+
+test "an override needs a restart, which has just one for each name" {
+  expect mistake_in("use G#1 for G(0)").starts_with("1: `use` belongs below")
+  expect mistake_in("restart from a\nuse G#1 for G(0)\nuse G#1 for G(current)")
+    == "3: G(0) already has an override here"
+  expect mistake_in("restart from a\nuse G#1 as G(0)").ends_with(" or `use NAME for NAME`")
 }

@@ -19,6 +19,7 @@ job=$examples/night.job
 
 expect_run 0 'SAFE: the files' "$job"
 expect_run 0 'SAFE: the files' "$job" "$examples/repaired.script"
+expect_run 0 'LEDGER(0) is used for LEDGER(+1).' "$job" "$examples/overridden.script"
 expect_run 1 'Processed twice' "$job" "$examples/posted-twice.script"
 expect_run 1 'EAST.SALES#41 never reached' "$job" "$examples/late-restart.script"
 expect_run 1 "CAN'T START" "$job" "$examples/posted-twice.script" --from extract
