@@ -234,8 +234,9 @@ test "--from and --survey move the last of several restarts" with scenarios {
 
 test "the report and the exit code agree with the model, with and without --from" with scenarios {
   with_tool(() => {
+    has_overrides = each(false, true)
     for seed in 0..400 {
-      night = nights.random_night(u64(seed))
+      night = night_for(seed, has_overrides)
       write_file("job", night.job_text())
       write_file("script", night.script_text())
       expect (seed, gist_of(run_command("job script"))) == (seed, expected_gist(night))
@@ -250,8 +251,9 @@ test "the report and the exit code agree with the model, with and without --from
 
 test "--survey's verdicts and exit code agree with the model" with scenarios {
   with_tool(() => {
+    has_overrides = each(false, true)
     for seed in 0..400 {
-      night = nights.random_night(u64(seed))
+      night = night_for(seed, has_overrides)
       var rows = List<Text>()
       for start, name in night.step_names() {
         rows.push("{name} {model.account(night.restarted_from(start)).verdict}")
@@ -271,6 +273,10 @@ test "--survey's verdicts and exit code agree with the model" with scenarios {
       expect (seed, Int(result.exit_code)) == (seed, exit_code)
     }
   })
+}
+
+fn night_for(seed: Int, has_overrides: Bool) -> Night {
+  if has_overrides { nights.overridden_night(u64(seed)) } else { nights.random_night(u64(seed)) }
 }
 
 fn expected_gist(night: Night) -> List<Text> {
@@ -299,7 +305,7 @@ fn run_gist(lines: [Str]) -> List<Text> {
   for line in lines {
     words = line.words().list()
     match words {
-      ["Beforehand,", ..] => {}
+      ["Beforehand,", ..] | [_, "is", "used", "for", _] => {}
       ["Deleted", ..] => expired = words[5..].map(word => word.replace(",", ""))
       ["Retained", ..] | ["No", ..] => is_closing = true
       ["Delivered", ..] => break

@@ -32,6 +32,31 @@ fn called_by(caller: ModelStep, take step: ModelStep, file: Str, code: Str) -> M
   step
 }
 
+fn in_numbers(name: Str) -> Text {
+  name.replace("(current)", "(0)").replace("(previous)", "(-1)").replace("(next)", "(+1)")
+}
+
+// Returns the relative names, but not `(all)`, of the steps from `start` down.
+pub fn relative_names(night: Night, start: Int) -> List<Text> {
+  steps = flatten(night.steps, night)[start..]
+  names = steps.flat_map(step => step.clauses.map(clause => in_numbers(clause.name)))
+  Set.of(names.filter(name => name.has('(') and not name.ends_with("(all)"))).keys()
+}
+
+// Returns the job's steps as if they'd been edited for this run.
+fn steps_for(night: Night, run: ModelRun) -> List<ModelStep> {
+  var steps = flatten(night.steps, night)
+  for edit step in steps {
+    for edit clause in step.clauses {
+      line = run.overrides.first_where(each => in_numbers(each.second) == in_numbers(clause.name))
+        else continue
+      clause.name = line.first
+    }
+  }
+
+  steps
+}
+
 // Each item is an input's name and whether this copy of it is whole.
 type Bag = List<(Text, Bool)>
 
@@ -147,7 +172,7 @@ fn State.write(edit self, place: Str, bag: Bag, keeps_old: Bool) {
 fn State.run(edit self, night: Night, run: ModelRun) -> List<Text> {
   at_start = @places.keys()
   var endings = List<Text>(), codes = Map<Text, Int>()
-  for at, step in flatten(night.steps, night) {
+  for at, step in steps_for(night, run) {
     is_wanted = at >= run.start
       and not endings.has("blocked")
       and (step.policy == "even" or (step.policy == "only") == endings.has("crashed"))

@@ -1,5 +1,6 @@
 // Random jobs and scripts for model.tests. Names and numbers are few, so that they often collide.
 import random
+import ./model
 
 // A fate is none if the line leaves it to the default.
 pub data Clause { verb: Text, name: Text, on_return: Text?, on_crash: Text? }
@@ -27,10 +28,14 @@ pub data ModelStep {
 // `verb` is "arrive" or "remove".
 pub data ModelChange { verb: Text, file: Text }
 
+// The line `use FIRST for SECOND`.
+pub data ModelOverride { first: Text, second: Text }
+
 // An outcome is a return code, or -1 for a crash. A step that the script doesn't mention has none.
 pub data ModelRun {
   start: Int = 0,
   changes: List<ModelChange> = [],
+  overrides: List<ModelOverride> = [],
   outcomes: Map<Text, Int> = Map(),
 }
 
@@ -65,6 +70,24 @@ pub fn random_night(seed: u64) -> Night {
   })
 
   Night { limits, procedures, steps, normal, runs: [first] + restarts }
+}
+
+// Returns the same night as `random_night`, but with half of its names overridden in each restart.
+pub fn overridden_night(seed: u64) -> Night {
+  var night = random_night(seed), rng = random.new(~seed)
+  names = model.relative_names(night, 0)
+  for edit run in night.runs[1..] {
+    for name in names {
+      if rng.below(2) == 0 { continue }
+
+      edition =
+        pick(edit rng, "(0) (current) (-1) (previous) (-2) (+1) (next) (+2) #2 #4 #5 #9 #10")
+      second = name.replace("(0)", pick(edit rng, "(0) (current)"))
+      run.overrides.push(ModelOverride { first: name.cut('(').0 + edition, second })
+    }
+  }
+
+  night
 }
 
 pub fn Night.step_names(self) -> List<Text> { names_in(@steps, @procedures) }
@@ -232,6 +255,7 @@ pub fn Night.script_text(self) -> Text {
   names = @step_names()
   for index, run in @runs {
     if index > 0 { text.add("restart from {names[run.start]}\n") }
+    for line in run.overrides { text.add("use {line.first} for {line.second}\n") }
     for change in run.changes { text.add("{change.verb} {change.file}\n") }
     for step, code in run.outcomes {
       text.add(if code < 0 { "step {step} crashes\n" } else { "step {step} returns {code}\n" })

@@ -79,9 +79,23 @@ test "random jobs and scripts agree with the model" {
 
 // The seeds above never change, so this is the test that `stet test --for` can take further.
 test "any other night agrees with the model" (seed: u64) {
-  night = nights.random_night(seed)
+  night = each(nights.random_night(seed), nights.overridden_night(seed))
   expected = model.account(night)
   expect account(night.job_text(), night.script_text()) == expected.facts + [expected.verdict]
+}
+
+test "random nights with overrides agree with the model" {
+  var changed = 0
+  for seed in 0..4000 {
+    night = nights.overridden_night(u64(seed))
+    expected = model.account(night)
+    actual = account(night.job_text(), night.script_text())
+    expect (seed, actual) == (seed, expected.facts + [expected.verdict])
+    if expected.facts != model.account(nights.random_night(u64(seed))).facts { changed += 1 }
+  }
+
+  // The comparison shows little unless the overrides often matter.
+  expect changed >= 100
 }
 
 test "a night with two pushed-out results of one name agrees with the model" {
