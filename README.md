@@ -15,9 +15,11 @@ Build it with `stet release -o out/nightbatch`, and then try:
     out/nightbatch examples/night.job examples/late-restart.script
     out/nightbatch examples/night.job examples/repaired.script --survey
     out/nightbatch examples/night.job examples/overridden.script
+    out/nightbatch examples/night.job --runbook
 
 `--from STEP` moves the script's last restart to that step, or adds a restart if it has none.
-`--survey` does that for every step in turn, and prints one line for each.
+`--survey` does that for every step in turn, and prints one line for each. `--runbook` crashes each
+step in turn, and searches for a [plan to restart it](#the-run-book).
 
 The second command reruns a job from the top after its ledger was updated. Its report includes:
 
@@ -164,9 +166,39 @@ line took it.
 A high return code is a normal ending, so SAFE trusts the output of a step that returned, whatever
 its code.
 
-`--survey` exits with 0 if any step is a safe restart point. Exit code 2 means that there is no
-verdict, because of a mistake in the command line, the job or the script, or a failed read or write.
+`--survey` exits with 0 if any step is a safe restart point, and `--runbook` if every entry is SAFE.
+Otherwise they exit with 1. Exit code 2 means that there is no verdict, because of a mistake in the
+command line, the job or the script, or a failed read or write.
 If the report's reader closes the pipe early, as `head` does, the command ends quietly with 141.
+
+## The run book
+
+`--runbook` prints an entry for each step that runs on a clean night. The example job's ends:
+
+    If post crashes: SAFE
+      restart from east.check
+    If extract crashes: SAFE
+      restart from extract
+      use LEDGER#8 for LEDGER(+1)
+    If pay crashes: UNSAFE. Processed twice: EAST.SALES#41, LEDGER#7, WEST.SALES#41.
+      No safe restart was found.
+
+A SAFE or DIFFERS entry has a plan. To see its full report, put it in a script below the same
+`normally` lines and `step STEP crashes`.
+
+A script is optional. Its `normally` lines and all of its `arrive` lines are used, and its other lines
+have to be well formed, but are ignored. `--runbook` can't be combined with `--from` or `--survey`.
+
+The step crashes alone in run 1, and the files arrive. Then single restarts are tried, from that step
+and then from each one above it, going upward. Each is tried without removals, and then with them.
+- The *removals* are all the retained files that a step at or below the restart point was the last to
+  write, except those that the job declares.
+- Every try overrides each relative name of those steps that meant a generation in run 1, and would
+  now mean another or none, with run 1's generation. `(all)` can't be overridden.
+
+The entry is the first try with the best verdict, in the order SAFE, DIFFERS, UNSAFE, UNFINISHED.
+**The search tries only these repairs.** So "No safe restart was found" doesn't mean that there is
+none. Removing just some of those files, another override or a second restart might still work.
 
 ## What's proved and what's tested
 

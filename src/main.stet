@@ -8,6 +8,7 @@ import ./job { Job }
 import ./job_parser
 import ./rehearsal { BrokenJob }
 import ./run_report
+import ./runbook
 import ./script { Script }
 import ./source { Mistake }
 import ./survey
@@ -16,9 +17,12 @@ import ./survey
 data Options {
   job: cli.File,
   script: cli.File?,
-  from: Text?,   // restart from this step, in place of the script's last restart point
-  survey: Bool,  // try restarting from every step, and give a verdict for each
-} where from is none or not survey, "--from and --survey can't be used together"
+  from: Text?,    // restart from this step, in place of the script's last restart point
+  survey: Bool,   // try restarting from every step, and give a verdict for each
+  runbook: Bool,  // crash every step in turn, and search for a safe restart
+}
+  where from is none or not survey, "--from and --survey can't be used together",
+    not runbook or (from is none and not survey), "--runbook can't be used with --from or --survey"
 
 Options is cli.Cli { job as "JOB", script as "SCRIPT", from as "--from STEP" }
 
@@ -49,7 +53,13 @@ fn report_for(options: Options) -> Report {
 
   {
     chosen = script_for(options, job)
-    if options.survey { survey_report(job, chosen) } else { full_report(job, chosen) }
+    if options.runbook {
+      runbook_report(job, chosen)
+    } else if options.survey {
+      survey_report(job, chosen)
+    } else {
+      full_report(job, chosen)
+    }
   } catch e {
     fail match e {
       Refusal(refusal) => refusal
@@ -97,4 +107,9 @@ fn full_report(job: Job, chosen: Script) -> Report {
 fn survey_report(job: Job, chosen: Script) -> Report {
   choices = survey.of(job, chosen)
   Report { text: survey.describe(choices), is_safe: choices.any(choice => choice.verdict is :safe) }
+}
+
+fn runbook_report(job: Job, chosen: Script) -> Report {
+  book = runbook.of(job, chosen)
+  Report { text: runbook.describe(job, book), is_safe: book.all(advice => advice.verdict is :safe) }
 }

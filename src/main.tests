@@ -522,3 +522,168 @@ test "an override from another group is a mistake" with scenarios {
       == refusal("script:3: expected one generation of LEDGER, but found `SALES(0)`")
   })
 }
+
+test "--runbook has an entry for each crash" with scenarios {
+  with_tool(() => {
+    stdout = """
+      If east.check crashes: SAFE
+        restart from east.check
+      If east.sort crashes: SAFE
+        restart from east.check
+      If west.check crashes: SAFE
+        restart from east.check
+      If west.sort crashes: SAFE
+        restart from east.check
+      If post crashes: SAFE
+        restart from east.check
+      If extract crashes: SAFE
+        restart from extract
+        use LEDGER#8 for LEDGER(+1)
+      If pay crashes: UNSAFE. Processed twice: EAST.SALES#41, LEDGER#7, WEST.SALES#41.
+        No safe restart was found.
+
+      """
+
+    expect run_command("night --runbook") == CommandResult { exit_code: 1, stdout }
+  })
+}
+
+test "--runbook lets the script's files arrive, and ignores its other lines" with scenarios {
+  with_tool(() => {
+    write_file("job", comparing)
+    write_file(
+      "script",
+      """
+        step post crashes
+        restart from post
+          arrive SALES#42
+          remove LEDGER#6
+        """,
+    )
+
+    stdout = """
+      If post crashes: SAFE
+        restart from post
+        arrive SALES#42
+        use SALES#41 for SALES(0)
+      If compare crashes: SAFE
+        restart from compare
+        arrive SALES#42
+        use LEDGER#7 for LEDGER(0)
+        use LEDGER#8 for LEDGER(+1)
+
+      """
+
+    expect run_command("job script --runbook") == CommandResult { stdout }
+  })
+}
+
+test "--runbook uses the normal codes, and removes what a rerun would make again" with scenarios {
+  with_tool(() => {
+    write_file(
+      "job",
+      """
+        group SALES keep 3 has 41
+        group RATES keep 3 has 4
+        group LEDGER keep 2 has 6 7
+        file JOURNAL
+        step check
+          consult SALES(0)
+        step review
+          when check.rc = 0
+          consult SALES(0)
+        step post
+          when check.rc <= 4
+          consult RATES(0)
+          read SALES(0)
+          read LEDGER(0)
+          create LEDGER(+1) on crash keep
+          create &totals
+        step summarize
+          read &totals
+          create SUMMARY on crash keep
+        step record
+          read SUMMARY
+          append JOURNAL
+        """,
+    )
+    write_file(
+      "script",
+      """
+        normally check returns 4
+        restart from check
+          arrive RATES#5
+        """,
+    )
+
+    stdout = """
+      If check crashes: SAFE
+        restart from check
+        arrive RATES#5
+        use RATES#4 for RATES(0)
+      If post crashes: SAFE
+        restart from check
+        arrive RATES#5
+        remove LEDGER#8
+        use RATES#4 for RATES(0)
+      If summarize crashes: SAFE
+        restart from check
+        arrive RATES#5
+        remove LEDGER#8
+        remove SUMMARY
+        use RATES#4 for RATES(0)
+      If record crashes: UNSAFE. Processed twice: LEDGER#7, SALES#41.
+        No safe restart was found.
+
+      """
+
+    expect run_command("job script --runbook") == CommandResult { exit_code: 1, stdout }
+  })
+}
+
+test "--runbook gives a plan that only differs, with its reason" with scenarios {
+  with_tool(() => {
+    write_file(
+      "job",
+      """
+        file CLAIMS
+        file STATUS
+        step price
+          read CLAIMS
+          create PRICED
+        step dump
+          only after crash
+          consult CLAIMS
+          replace STATUS
+        """,
+    )
+    stdout = """
+      If price crashes: DIFFERS. STATUS has different contents.
+        restart from price
+
+      """
+
+    expect run_command("job --runbook") == CommandResult { exit_code: 1, stdout }
+  })
+}
+
+test "--runbook refuses other modes, mistakes in ignored lines, and broken jobs" with scenarios {
+  with_tool(() => {
+    mixed = run_command(each("night --runbook --survey", "night --runbook --from pay"))
+    expect (mixed.exit_code, mixed.stdout) == (2, "")
+    expect mixed.stderr.contains("--runbook can't be used with --from or --survey")
+
+    write_file("bad", "restart from pay\nuse LEDGER#7 for LEDGER(-1)")
+    write_file("broken", "step a\nread NONE")
+    expect run_command("night bad --runbook") == refusal("bad:2: no step of the job has LEDGER(-1)")
+    expect run_command("broken --runbook")
+      == refusal("broken: step a can't start even on a clean night: NONE doesn't exist")
+  })
+}
+
+test "--runbook is empty if no step runs on a clean night" with scenarios {
+  with_tool(() => {
+    write_file("job", "step a\nonly after crash")
+    expect run_command("job --runbook") == CommandResult {}
+  })
+}

@@ -154,8 +154,17 @@ fn play(job: Job, script: Script, attempt: Attempt, number: Int, edit world: Wor
     is_play_of(result, job, script, attempt, number, old world) and identical(result.world, world)
   }
 
-  for at, change in attempt.changes {
-    invariant has_changed(old world, world, attempt.changes[..at], number)
+  make_changes(attempt.changes, number, edit world)
+  run = runs.perform(job, plan_for(script, attempt), number, edit world)
+  Played { attempt, run, world }
+}
+
+// Makes the changes that come before the run with this number.
+pub fn make_changes(changes: [Change], number: Int, edit world: World) {
+  claim if succeeds { has_changed(old world, world, changes, number) }
+
+  for at, change in changes {
+    invariant has_changed(old world, world, changes[..at], number)
 
     match change.kind {
       :arrive => receive(edit world, change.file, number)
@@ -167,9 +176,6 @@ fn play(job: Job, script: Script, attempt: Attempt, number: Int, edit world: Wor
       }
     }
   }
-
-  run = runs.perform(job, plan_for(script, attempt), number, edit world)
-  Played { attempt, run, world }
 }
 
 fn plan_for(script: Script, attempt: Attempt) -> Plan {

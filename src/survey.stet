@@ -37,7 +37,7 @@ pub fn describe(choices: [Choice]) -> Text {
   text
 }
 
-fn reason(job: Job, played: Rehearsal, findings: Audit) -> Text {
+pub fn reason(job: Job, played: Rehearsal, findings: Audit) -> Text {
   match findings.verdict() {
     :safe => ""
     :differs => findings.differences.map(each => audit_report.difference_text(each)).join(" ")

@@ -24,6 +24,7 @@ expect_run 1 'Processed twice' "$job" "$examples/posted-twice.script"
 expect_run 1 'EAST.SALES#41 never reached' "$job" "$examples/late-restart.script"
 expect_run 1 "CAN'T START" "$job" "$examples/posted-twice.script" --from extract
 expect_run 1 'east.check  UNSAFE' "$job" "$examples/posted-twice.script" --survey
+expect_run 1 'use LEDGER#8 for LEDGER(+1)' "$job" --runbook
 expect_run 2 'no such file' missing.job
 
 printf 'step \377\n' > binary.job
