@@ -275,6 +275,37 @@ test "--survey's verdicts and exit code agree with the model" with scenarios {
   })
 }
 
+test "--runbook's entries and exit code agree with the model" with scenarios {
+  with_tool(() => {
+    var printed = List<Text>()
+    for seed in 0..1000 {
+      night = nights.overridden_night(u64(seed))
+      write_file("job", night.job_text())
+      write_file("script", night.script_text())
+      result = run_command("job script --runbook")
+      book = model.run_book(night) else {
+        expect (seed, result.exit_code, result.stdout) == (seed, 2, "")
+        continue
+      }
+
+      lines: List<Text> = result.stdout.lines().map(line => {
+        if line.starts_with("If ") { line.cut_text(". ").0 } else { line }
+      })
+
+      is_safe = book.all(line => not line.starts_with("If ") or line.ends_with(": SAFE"))
+      expect (seed, lines, Int(result.exit_code)) == (seed, book, if is_safe { 0 } else { 1 })
+      printed.append(lines)
+    }
+
+    // The comparison shows little unless every kind of line comes up often.
+    for part in [
+      ": SAFE", ": DIFFERS", ": UNSAFE", ": UNFINISHED", " arrive ", " remove ", " use ",
+    ] {
+      expect (part, printed.count(line => line.contains(part)) >= 20) == (part, true)
+    }
+  })
+}
+
 fn night_for(seed: Int, has_overrides: Bool) -> Night {
   if has_overrides { nights.overridden_night(u64(seed)) } else { nights.random_night(u64(seed)) }
 }

@@ -1,6 +1,6 @@
 // A plain model of README.md's rules. It works on text and small numbers, and calls nothing of the
 // program's.
-import ./nights { Check, Clause, Guard, ModelRun, ModelStep, Night }
+import ./nights { Check, Clause, Guard, ModelChange, ModelOverride, ModelRun, ModelStep, Night }
 
 // Replaces each call with its procedure's steps, from the innermost call outward.
 fn flatten(steps: [ModelStep], night: Night) -> List<ModelStep> {
@@ -61,8 +61,8 @@ fn steps_for(night: Night, run: ModelRun) -> List<ModelStep> {
 type Bag = List<(Text, Bool)>
 
 data State {
-  places: Map<Text, Bag>,  // the destinations as well as the files
-  written: Set<Text> = Set(),
+  places: Map<Text, Bag>,            // the destinations as well as the files
+  writers: Map<Text, Text> = Map(),  // the step that was the last to write each place
   finished: Set<Text> = Set(),
   diary: List<Text> = [],
 }
@@ -129,12 +129,12 @@ fn State.work(edit self, step: ModelStep, at_start: [Text], crashes: Bool) {
 
   outputs = step.clauses.filter(each => each.verb is "create" | "append" | "replace")
   for clause in outputs {
-    @write(meaning(clause.name, at_start)[0], bag, clause.verb == "append")
+    @write(step, meaning(clause.name, at_start)[0], bag, clause.verb == "append")
   }
 
-  for destination in step.destinations { @write("what was sent to {destination}", bag, true) }
+  for destination in step.destinations { @write(step, "what was sent to {destination}", bag, true) }
   if step.destinations.is_empty() and outputs.is_empty() and inputs.size > 0 {
-    @write("what step {step.name} processed", bag, true)
+    @write(step, "what step {step.name} processed", bag, true)
   }
 
   for clause in step.clauses {
@@ -162,10 +162,10 @@ fn State.work(edit self, step: ModelStep, at_start: [Text], crashes: Bool) {
   if not crashes { @finished.add(step.name) }
 }
 
-fn State.write(edit self, place: Str, bag: Bag, keeps_old: Bool) {
+fn State.write(edit self, step: ModelStep, place: Str, bag: Bag, keeps_old: Bool) {
   if not keeps_old { @places.swap_remove(place) }
   @places.get_or_insert(place, []).extend(bag)
-  @written.add(place)
+  @writers[place] = step.name
 }
 
 // Returns how each step ended.
@@ -232,7 +232,7 @@ fn State.tidy(edit self, night: Night) {
 
 fn State.receive(edit self, file: Str, number: Int) {
   @places[file] = [("{file} (arrived before run {number})", true)]
-  @written.swap_remove(file)
+  @writers.swap_remove(file)
 }
 
 fn tally(bag: Bag, input: Str, is_whole: Bool) -> Int {
@@ -258,7 +258,7 @@ type Results = List<(Text, Bag)>
 fn results_of(produced: State, clean: State) -> Results {
   var results: Results = []
   for place, wanted in produced.places {
-    if not produced.written.has(place) { continue }
+    if not produced.writers.has(place) { continue }
 
     (group, digits) = place.cut('#')
     name = if digits?.to_int() is some(number) {
@@ -306,7 +306,7 @@ fn State.other_faults(self, results: Results, clean: State) -> List<Text> {
   retained = clean.files().map(file => if file.has('#') { "{file.cut('#').0}(0)" } else { file })
   var faults = List<Text>()
   for name in Set.of(destinations + retained) {
-    is_written = meaning(name, @places.keys()).any(place => @written.has(place))
+    is_written = meaning(name, @places.keys()).any(place => @writers.has(place))
     if results.any(result => result.0 == name) or not is_written { continue }
 
     found = @holding(name).filter(item => not item.0.starts_with("the data from step "))
@@ -364,4 +364,64 @@ pub fn account(night: Night) -> Account {
   }
 
   Account { verdict, facts: lines + faults, diary: state.diary }
+}
+
+// Returns the run book's lines, without the reasons, or none if the job is broken.
+pub fn run_book(night: Night) -> List<Text>? {
+  var clean = State.at_dusk()
+  endings = clean.run(night, ModelRun {})
+  if endings.has("blocked") { return none }
+
+  names = flatten(night.steps, night).map(step => step.name)
+  var lines = List<Text>()
+  for crashed, name in names {
+    if endings[crashed] == "skipped" { continue }
+
+    crash = ModelRun { outcomes: Map.of_pairs([(name, -1)]) }
+    tries = tries_after(night, crash, crashed)
+    verdicts = tries.map(restart => account(Night { ..night, runs: [crash, restart] }).verdict)
+    verdict = ["safe", "differs", "unsafe", "unfinished"].first_where(each => verdicts.has(each))
+      else panic("every try has a verdict")
+    lines.push("If {name} crashes: {verdict.upper_ascii()}")
+    if verdict is "unsafe" | "unfinished" {
+      lines.push("  No safe restart was found.")
+      continue
+    }
+
+    best = tries[verdicts.find(verdict) else panic("a try has this verdict")]
+    lines.push("  restart from {names[best.start]}")
+    for change in best.changes { lines.push("  {change.verb} {change.file}") }
+    for line in best.overrides { lines.push("  use {line.first} for {line.second}") }
+  }
+
+  lines
+}
+
+fn tries_after(night: Night, crash: ModelRun, crashed: Int) -> List<ModelRun> {
+  arrivals = night.runs.flat_map(run => run.changes).filter(change => change.verb == "arrive")
+  declared = State.at_dusk().files()
+  var state = State.at_dusk(), tries = List<ModelRun>()
+  _ = state.run(night, crash)
+  for change in arrivals { state.receive(change.file, 2) }
+
+  for start in reverse 0..crashed + 1 {
+    below = flatten(night.steps, night)[start..].map(step => step.name)
+    outputs = state.files().filter(file => {
+      state.writers.get(file) is some(writer) and below.has(writer) and not declared.has(file)
+    })
+
+    // The second key puts G#9 before G#10.
+    for removed in [[], outputs.sorted_by(file => (file.cut('#').0, file.size))] {
+      left = state.files().filter(file => not removed.has(file))
+      overrides = relative_names(night, start).filter_map(name => {
+        was = try meaning(name, declared).first()
+        if meaning(name, left).has(was) { none } else { ModelOverride { first: was, second: name } }
+      })
+
+      removals = removed.map(file => ModelChange { verb: "remove", file })
+      tries.push(ModelRun { start, changes: arrivals + removals, overrides })
+    }
+  }
+
+  tries
 }

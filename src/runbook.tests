@@ -1,0 +1,92 @@
+import ./job_parser
+import ./nights
+import ./script as scripts
+
+fn book_for(job_text: Str, script_text: Str = "") -> Text {
+  job = job_parser.parse(job_text)
+  describe(job, of(job, scripts.parse(script_text, job)))
+}
+
+// Follows each printed plan as an operator would, and returns how many there were.
+fn replay_plans(job_text: Str, script_text: Str) -> Int {
+  job = job_parser.parse(job_text)
+  normally = script_text.lines().filter(line => line.starts_with("normally ")).join("\n")
+  book = book_for(job_text, script_text)
+  var replayed = 0
+  for entry in "\n{book}".split_text("\nIf ").list()[1..] {
+    (heading, some(plan)) = entry.cut('\n') else panic("an entry has a line below its heading")
+    if plan.contains("No safe restart") { continue }
+
+    words = heading.words().list()
+    scripted = scripts.parse("{normally}\nstep {words[0]} crashes\n{plan}", job)
+    verdict = audit.of(job, rehearsal.rehearse(job, scripted)).verdict()
+    expect (entry, audit_report.headline(verdict)) == (entry, words[2].trim_suffix("."))
+
+    for change in scripted.restarts[0].changes.filter(each => each.kind is :remove) {
+      expect not job.existing.has(change.file)
+      expect not script_text.lines().has("arrive {change.file}")
+    }
+
+    replayed += 1
+  }
+
+  replayed
+}
+
+test "a printed plan gets its verdict, and removes nothing that was declared or has arrived" {
+  var replayed = 0
+  for seed in 0..4000 {
+    night = nights.random_night(u64(seed))
+    replayed += replay_plans(night.job_text(), night.script_text()) catch rehearsal.BrokenJob(_) {
+      0
+    }
+  }
+
+  expect replayed >= 1000
+}
+
+test "a plan spares a declared file that a step made again, and an output that an arrival replaced" {
+  job =
+    "file OLD\nstep drop\ndelete OLD\nstep a\ncreate OLD on crash keep\ncreate NEW on crash keep"
+  expect book_for(job).ends_with("If a crashes: SAFE\n  restart from drop\n  remove NEW\n")
+  expect book_for(job, "restart from a\narrive NEW").ends_with(
+    "If a crashes: UNFINISHED. Step a can't start: OLD already exists.\n  No safe restart was found.\n"
+  )
+}
+
+test "a plan has the arrivals of every restart in order, and then its removals by name and number" {
+  job = """
+    group G keep 9 has 8
+    step a
+      create Z on crash keep
+      create G(+2) on crash keep
+      create G(+1) on crash keep
+    """
+
+  expect book_for(job, "restart from a\narrive Y\nremove NONE\nrestart from a\narrive X\narrive Y")
+    == """
+      If a crashes: SAFE
+        restart from a
+        arrive Y
+        arrive X
+        arrive Y
+        remove G#9
+        remove G#10
+        remove Z
+
+      """
+}
+
+test "a name that would mean nothing is overridden, but not one that meant nothing in run 1" {
+  job = """
+    group G keep 9 has 1
+    step drop
+      delete G(0)
+    step again
+      delete G(-1)
+      create G(+1)
+      delete G(0)
+    """
+
+  expect book_for(job).ends_with("  restart from again\n  use G#2 for G(+1)\n  use G#1 for G(0)\n")
+}
