@@ -234,6 +234,9 @@ fn excess_kind(expected: Copies, actual: Copies) -> FaultKind? {
 fn faults_in(place: Place, should_hold: Contents, holds: Contents) -> List<Fault> {
   claim if result.is_empty() { holds_right_inputs(should_hold, holds) }
 
+  // A run book judges thousands of restarts, and most of each one's results are right.
+  if holds == should_hold { return [] }
+
   var faults = List<Fault>()
   inputs = contents.inputs_of_either(should_hold, holds)
   for at, input in inputs {

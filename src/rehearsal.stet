@@ -149,7 +149,7 @@ pub fn rehearse(job: Job, script: Script) -> Rehearsal {
   Rehearsal { clean, first, restarts }
 }
 
-fn play(job: Job, script: Script, attempt: Attempt, number: Int, edit world: World) -> Played {
+pub fn play(job: Job, script: Script, attempt: Attempt, number: Int, edit world: World) -> Played {
   claim if succeeds {
     is_play_of(result, job, script, attempt, number, old world) and identical(result.world, world)
   }

@@ -1,10 +1,11 @@
 // Crashes each step in turn, and searches for the best restart.
 
+import parallel
 import ./audit { Verdict }
 import ./audit_report
 import ./files { File, Generations, Name, Overrides }
 import ./job { Job }
-import ./rehearsal { Played }
+import ./rehearsal
 import ./script { Attempt, Change, Script }
 import ./survey
 import ./world { Outcome, World }
@@ -16,35 +17,45 @@ pub fn of(job: Job, scripted: Script) -> List<Advice> {
   arrivals =
     scripted.restarts.flat_map(each => each.changes.filter(change => change.kind is :arrive))
   clean = rehearsal.rehearse(job, Script { normal: scripted.normal }).clean
-  var book = List<Advice>()
+  var running = List<Size>()
   for at, ending in clean.run.endings {
-    if ending is :ran(_, _) { book.push(advise(job, scripted.normal, arrivals, at)) }
+    if ending is :ran(_, _) { running.push(at) }
   }
 
-  book
+  parallel.map(running, at => advise(job, scripted.normal, arrivals, at))
 }
 
+// The verdict comes from a whole rehearsal of the plan, so it owes nothing to the search's
+// shortcuts.
 fn advise(job: Job, normal: Map<Text, Outcome>, arrivals: [Change], crashed: Size) -> Advice {
   step = job.steps[crashed].name
   crash = Attempt { outcomes: Map.of_pairs([(step, Outcome.crashes)]) }
-  var trial = Script { normal, first: crash }
-  first = rehearsal.rehearse(job, trial).first
-  var best: Advice? = none
-  for start in reverse 0..crashed + 1 {
-    for plan in plans_from(job, first, arrivals, start) {
-      trial.restarts = [plan]
-      played = rehearsal.rehearse(job, trial)
-      findings = audit.of(job, played)
-      verdict = findings.verdict()
-      if best is some(earlier) and rank(earlier.verdict) <= rank(verdict) { continue }
+  var trial = Script { normal, first: crash, restarts: [Attempt { changes: arrivals }] }
+  plan = best_plan(job, trial, arrivals, crashed)
+  trial.restarts = [plan]
+  played = rehearsal.rehearse(job, trial)
+  findings = audit.of(job, played)
+  Advice { step, plan, verdict: findings.verdict(), reason: survey.reason(job, played, findings) }
+}
 
-      advice = Advice { step, plan, verdict, reason: survey.reason(job, played, findings) }
-      if verdict is :safe { return advice }
-      best = advice
+// All the tries have the same arrivals as `trial`, so they can share its clean night and its run 1.
+fn best_plan(job: Job, trial: Script, arrivals: [Change], crashed: Size) -> Attempt {
+  var played = rehearsal.rehearse(job, trial), best: (Attempt, Verdict)? = none
+  var waiting = copy played.first.world
+  rehearsal.make_changes(arrivals, 2, edit waiting)
+  for start in reverse 0..crashed + 1 {
+    for plan in plans_from(job, start, arrivals, played.first.run.meanings.generations, waiting) {
+      var world = copy played.first.world
+      played.restarts = [rehearsal.play(job, trial, plan, 2, edit world)]
+      verdict = audit.of(job, played).verdict()
+      if verdict is :safe { return plan }
+      if best is some((_, earlier)) and rank(earlier) <= rank(verdict) { continue }
+
+      best = (plan, verdict)
     }
   }
 
-  best else panic("the crashed step is always tried")
+  (best else panic("the crashed step is always tried")).0
 }
 
 table rank(verdict: Verdict) -> Int {
@@ -54,19 +65,29 @@ table rank(verdict: Verdict) -> Int {
   :unfinished => 4
 }
 
-// Returns the try without removals, and then the one with them, if there are any.
-fn plans_from(job: Job, first: Played, arrivals: [Change], start: Size) -> List<Attempt> {
-  var world = first.world
-  rehearsal.make_changes(arrivals, 2, edit world)
-  meant = first.run.meanings.generations
-  keeping = Attempt { start, changes: arrivals, overrides: overrides_for(job, start, meant, world) }
+// Returns the try without removals, and then the one with them, if there are any. `world` is what
+// run 1 left, once the files have arrived.
+fn plans_from(
+  job: Job,
+  start: Size,
+  arrivals: [Change],
+  first: Generations,
+  world: World,
+) -> List<Attempt> {
+  overrides = overrides_for(job, start, first, world.generations())
+  keeping = Attempt { start, changes: arrivals, overrides }
+  outputs = Set.of(outputs_from(job, start, world))
+  if outputs.is_empty() { return [keeping] }
 
-  removals = outputs_from(job, start, world).map(file => Change { kind: :remove, file, line: 0 })
-  if removals.is_empty() { return [keeping] }
+  removals = outputs.keys().map(file => Change { kind: :remove, file, line: 0 })
+  left = Generations.among(world.files.keys().filter(file => not outputs.has(file)))
+  removing = Attempt {
+    start,
+    changes: arrivals + removals,
+    overrides: overrides_for(job, start, first, left),
+  }
 
-  rehearsal.make_changes(removals, 2, edit world)
-  overrides = overrides_for(job, start, meant, world)
-  [keeping, Attempt { start, changes: arrivals + removals, overrides }]
+  [keeping, removing]
 }
 
 // Returns the undeclared files that a step from `start` down was the last to write.
@@ -81,8 +102,7 @@ fn outputs_from(job: Job, start: Size, world: World) -> List<File> {
 }
 
 // Points each name that has moved back at the generation that it meant in run 1.
-fn overrides_for(job: Job, start: Size, first: Generations, world: World) -> Overrides {
-  now = world.generations()
+fn overrides_for(job: Job, start: Size, first: Generations, now: Generations) -> Overrides {
   var overrides = Map<Name, Name>()
   for name in job.relative_names(start) {
     if first.resolve(name) is [was] and now.resolve(name) != [was] { overrides[name] = :exact(was) }

@@ -49,3 +49,18 @@ expect_unsafe job script
 [ "$(grep -c ' was lost\.$' out)" = 20000 ]
 [ "$(grep -c ' is in F[0-9]* twice, ' out)" = 20000 ]
 [ "$(grep -c ' is in what was sent to D[0-9]* once, ' out)" = 20000 ]
+
+# No restart is safe in this job, so its run book makes every try. Each step passes on all the inputs
+# so far, and leaves files to remove.
+awk 'BEGIN {
+  for (n = 1; n <= 60; n++) {
+    print "group IN" n " keep 3 has 1\ngroup OUT" n " keep 3 has 1"
+    print "step s" n "\nread IN" n "(0)\ncreate OUT" n "(+1) on crash keep\nsend BANK"
+    if (n > 1) print "read OUT" n - 1 "(+1)"
+  }
+}' > job
+began=$(date +%s)
+expect_unsafe job --runbook
+[ $(($(date +%s) - began)) -lt 30 ]
+[ "$(grep -c '^If s[0-9]* crashes: UNSAFE\. Processed twice: ' out)" = 60 ]
+[ "$(grep -c '^  No safe restart was found\.$' out)" = 60 ]
