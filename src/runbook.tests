@@ -90,3 +90,19 @@ test "a name that would mean nothing is overridden, but not one that meant nothi
 
   expect book_for(job).ends_with("  restart from again\n  use G#2 for G(+1)\n  use G#1 for G(0)\n")
 }
+
+test "a plan can be followed even if it names a generation past 999,999,999" {
+  job = """
+    group G keep 9 has 999999999
+    step a
+      create G(+1)
+      create G(+999999999) on crash keep
+    step b
+      consult G(+1)
+    """
+
+  book = book_for(job)
+  expect book.contains("  remove G#1999999998\n")
+    and book.contains("  use G#1000000000 for G(+1)\n")
+  expect replay_plans(job, "") == 2
+}

@@ -1,6 +1,6 @@
 // A script says how each run's steps end, and what happens between the runs.
 
-import ./files { File, Name, Overrides }
+import ./files { File, Generations, Name, Overrides }
 import ./job { Job }
 import ./source { Line }
 import ./world { Outcome }
@@ -101,8 +101,13 @@ fn Script.check_has_restart(self, line: Line) {
 
 fn Script.add_change(edit self, line: Line, job: Job, kind: ChangeKind, word: Str) {
   @check_has_restart(line)
-  :exact(file) = line.file_name(word, job.group_limits)
-    else fail line.mistake("relative names belong to a run, so give a number, as in SALES#42")
+  name = match kind {
+    :arrive => line.file_name(word, job.group_limits)
+    :remove => name_in_repair(line, job, word)
+  }
+
+  :exact(file) =
+    name else fail line.mistake("relative names belong to a run, so give a number, as in SALES#42")
   if file is :temporary(_) {
     fail line.mistake("there are no temporary files between runs")
   }
@@ -124,7 +129,7 @@ fn Script.add_override(
     else fail line.mistake("only a name such as SALES(0) can be overridden, and not `{second}`")
   if not relative_names.has(name) { fail line.mistake("no step of the job has {name}") }
 
-  substitute = line.file_name(first, job.group_limits)
+  substitute = name_in_repair(line, job, first)
   if not is_one_generation_of(group, substitute) {
     fail line.mistake("expected one generation of {group}, but found `{first}`")
   }
@@ -132,6 +137,16 @@ fn Script.add_override(
   edit overrides = @latest().overrides
   if overrides.has(name) { fail line.mistake("{name} already has an override here") }
   overrides[name] = substitute
+}
+
+// Run 1 can count on past the highest number that may be written, and a run book's plan has to be
+// able to name that generation.
+fn name_in_repair(line: Line, job: Job, word: Str) -> Name {
+  line.file_name(word, job.group_limits) catch mistake {
+    first = Generations.among(job.existing)
+    meant = job.relative_names().keys().flat_map(name => first.resolve(name))
+    Name.exact(meant.first_where(file => "{file}" == word) else fail mistake)
+  }
 }
 
 fn is_one_generation_of(group: Str, name: Name) -> Bool {

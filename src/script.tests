@@ -94,3 +94,9 @@ test "an override needs a restart, which has just one for each name" {
     == "3: G(0) already has an override here"
   expect mistake_in("restart from a\nuse G#1 as G(0)").ends_with(" or `use NAME for NAME`")
 }
+
+test "a number past the limit is still a mistake, unless a repair needs it" {
+  job = job_parser.parse("group G keep 2 has 999999999\nstep a\ncreate G(+1)")
+  line = each("remove G#1000000001", "use G#1000000001 for G(+1)", "arrive G#1000000000")
+  expect parse("restart from a\n{line}", job) fails source.Mistake { line: 2, .. }
+}
