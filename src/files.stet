@@ -121,6 +121,11 @@ pub data Meanings { generations: Generations, overrides: Overrides = Map() }
 
 // The name that's used in another's place keeps its usual meaning, so overrides never chain.
 pub fn Meanings.resolve(self, name: Name) -> List<File> {
+  claim match @overrides.get(name) {
+    some(substitute) => result == @generations.resolve(substitute)
+    none => result == @generations.resolve(name)
+  }
+
   @generations.resolve(@overrides.get(name) else name)
 }
 

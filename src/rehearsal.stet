@@ -132,6 +132,15 @@ pub fn rehearse(job: Job, script: Script) -> Rehearsal {
       }
   }
 
+  // An override reaches neither the clean night nor any run but its own.
+  claim if succeeds {
+    result.clean.run.meanings.overrides.is_empty()
+      and identical(result.first.run.meanings.overrides, script.first.overrides)
+      and every at, played in result.restarts {
+        identical(played.run.meanings.overrides, script.restarts[at].overrides)
+      }
+  }
+
   clean = clean_night(job, script)
   var world = World.before(job)
   first = play(job, script, script.first, 1, edit world)

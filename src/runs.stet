@@ -1,7 +1,7 @@
 // One run of a job: which steps run, and what is left at the end.
 
 import ./conditions { Codes, Condition, ReturnCode, Subject, is_met }
-import ./files { File, Generations, Meanings, Overrides, count_newer }
+import ./files { File, Generations, Meanings, Name, Overrides, count_newer }
 import ./job { Job, Step }
 import ./world {
   Binding, Obstacle, Outcome, World, are_files_of, are_in_order, are_resolved_by, can_start,
@@ -123,6 +123,13 @@ spec fn has_returned(ending: Ending, code: Int) -> Bool {
   ending is :ran(:returns(returned), _) and returned == code
 }
 
+spec fn has_used(run: Run, name: Name, file: File) -> Bool {
+  any ending in run.endings {
+    ending is :ran(_, bindings)
+      and any binding in bindings { binding.use.name == name and binding.file == file }
+  }
+}
+
 pub fn perform(job: Job, plan: Plan, number: Int, edit world: World) -> Run {
   claim result.endings.size == job.steps.size
 
@@ -130,6 +137,13 @@ pub fn perform(job: Job, plan: Plan, number: Int, edit world: World) -> Run {
   spec at_start = Meanings { generations: (old world).generations(), overrides: plan.overrides }
   claim every ending in result.endings {
     if ending is :ran(_, bindings) { are_resolved_by(bindings, at_start) }
+  }
+
+  // No two steps get different files for one overridden name.
+  claim every name, substitute in plan.overrides {
+    substitute is :all(_) or every one: File, other: File {
+      if has_used(result, name, one) and has_used(result, name, other) { one == other }
+    }
   }
 
   // The steps before the restart point are skipped.
