@@ -82,7 +82,7 @@ spec fn last_arrival(restarts: [Attempt], file: File) -> Int? {
   last_arrival(restarts[..restarts.size - 1], file)
 }
 
-spec fn is_arriving(changes: [Change], file: File) -> Bool {
+pub spec fn is_arriving(changes: [Change], file: File) -> Bool {
   any change in changes { change.kind is :arrive and change.file == file }
 }
 
@@ -171,6 +171,13 @@ pub fn play(job: Job, script: Script, attempt: Attempt, number: Int, edit world:
 // Makes the changes that come before the run with this number.
 pub fn make_changes(changes: [Change], number: Int, edit world: World) {
   claim if succeeds { has_changed(old world, world, changes, number) }
+
+  // No step counts as the writer of a file that has just arrived.
+  claim if succeeds {
+    every change in changes {
+      world.files.get(change.file)?.origin is not some(:written(_))
+    }
+  }
 
   for at, change in changes {
     invariant has_changed(old world, world, changes[..at], number)

@@ -5,7 +5,7 @@ import ./audit { Verdict }
 import ./audit_report
 import ./files { File, Generations, Name, Overrides }
 import ./job { Job }
-import ./rehearsal
+import ./rehearsal { is_arriving }
 import ./script { Attempt, Change, Script }
 import ./survey
 import ./world { Outcome, World }
@@ -13,7 +13,24 @@ import ./world { Outcome, World }
 // The best restart that was found for a crash in this step.
 pub data Advice { step: Text, plan: Attempt, verdict: Verdict, reason: Text }
 
+spec fn are_arrivals(changes: [Change]) -> Bool {
+  every change in changes { change.kind is :arrive }
+}
+
+// Whether a plan spares the files that were there when the night began, and those that arrive.
+spec fn spares_inputs(plan: Attempt, job: Job) -> Bool {
+  every change in plan.changes {
+    if change.kind is :remove {
+      not job.existing.has(change.file) and not is_arriving(plan.changes, change.file)
+    }
+  }
+}
+
 pub fn of(job: Job, scripted: Script) -> List<Advice> {
+  claim if succeeds {
+    every advice in result { spares_inputs(advice.plan, job) }
+  }
+
   arrivals =
     scripted.restarts.flat_map(each => each.changes.filter(change => change.kind is :arrive))
   clean = rehearsal.rehearse(job, Script { normal: scripted.normal }).clean
@@ -28,6 +45,15 @@ pub fn of(job: Job, scripted: Script) -> List<Advice> {
 // The verdict comes from a whole rehearsal of the plan, so it owes nothing to the search's
 // shortcuts.
 fn advise(job: Job, normal: Map<Text, Outcome>, arrivals: [Change], crashed: Size) -> Advice {
+  // Following the plan gets just the verdict that it's listed under.
+  claim if succeeds {
+    first = Attempt { outcomes: Map.of_pairs([(result.step, Outcome.crashes)]) }
+    followed = Script { normal, first, restarts: [result.plan] }
+    audit.of(job, rehearsal.rehearse(job, followed)).verdict() == result.verdict
+  }
+
+  claim if succeeds and are_arrivals(arrivals) { spares_inputs(result.plan, job) }
+
   step = job.steps[crashed].name
   crash = Attempt { outcomes: Map.of_pairs([(step, Outcome.crashes)]) }
   var trial = Script { normal, first: crash, restarts: [Attempt { changes: arrivals }] }
@@ -40,6 +66,8 @@ fn advise(job: Job, normal: Map<Text, Outcome>, arrivals: [Change], crashed: Siz
 
 // All the tries have the same arrivals as `trial`, so they can share its clean night and its run 1.
 fn best_plan(job: Job, trial: Script, arrivals: [Change], crashed: Size) -> Attempt {
+  claim if succeeds and are_arrivals(arrivals) { spares_inputs(result, job) }
+
   var played = rehearsal.rehearse(job, trial), best: (Attempt, Verdict)? = none
   var waiting = copy played.first.world
   rehearsal.make_changes(arrivals, 2, edit waiting)
@@ -74,6 +102,12 @@ fn plans_from(
   first: Generations,
   world: World,
 ) -> List<Attempt> {
+  claim if every change in arrivals {
+    change.kind is :arrive and world.files.get(change.file)?.origin is not some(:written(_))
+  } {
+    every plan in result { spares_inputs(plan, job) }
+  }
+
   overrides = overrides_for(job, start, first, world.generations())
   keeping = Attempt { start, changes: arrivals, overrides }
   outputs = Set.of(outputs_from(job, start, world))
@@ -92,6 +126,10 @@ fn plans_from(
 
 // Returns the undeclared files that a step from `start` down was the last to write.
 fn outputs_from(job: Job, start: Size, world: World) -> List<File> {
+  claim every file in result {
+    not job.existing.has(file) and world.files.get(file)?.origin is some(:written(_))
+  }
+
   repeated = Set.of(job.steps[start..].map(step => step.name))
   declared = Set.of(job.existing)
   world.file_list().filter(file => {
