@@ -200,6 +200,9 @@ The entry is the first try with the best verdict, in the order SAFE, DIFFERS, UN
 **The search tries only these repairs.** So "No safe restart was found" doesn't mean that there is
 none. Removing just some of those files, another override or a second restart might still work.
 
+The number of tries grows with the square of the number of steps. A job of 60 steps, with a few
+files in each, takes seconds even if nothing is safe.
+
 ## What's proved and what's tested
 
 The proofs start from a job and a script that have been read, with every procedure expanded, and
@@ -210,6 +213,9 @@ stop before the report is worded. They hold for any such job and script that get
 - **Names.** Each of a step's lines uses just the files that its name meant when that run began.
   `(0)` is the newest of those, `(-N)` has exactly N newer ones, and `(+N)` is numbered N past the
   newest.
+- **Overrides.** An overridden name means what its first name would have meant, without any
+  overrides, when that run began. No two of the run's steps get different files for it. A run has just
+  its own overrides, and the clean night has none.
 - **Which steps run.** A step runs exactly when it's at or below the restart point, no earlier step
   of that run was unable to start, its crash policy and all of its conditions allow it, and it has
   the files that it needs and none that it would create. It then ends as its run's line says, or
@@ -238,18 +244,26 @@ stop before the report is worded. They hold for any such job and script that get
   any file or delivery.
 - **A night with no differences** has faults only in its results. So looking for lost arrivals, and
   for inputs in other places, never keeps a night from being SAFE.
+- **A run book's plans.** An entry's verdict is that of a rehearsal in which its step crashes and its
+  plan is the only restart. A plan never removes a file that the job declares, or one that arrives in
+  that plan.
 
 Only tested:
-- Reading jobs and scripts, expanding procedures, and refusing mistakes.
+- Reading jobs and scripts, expanding procedures, and refusing mistakes, such as an override of
+  `(all)` or with another group's name.
 - That a sound job and script get a verdict at all, and that a good restart is called SAFE.
 - The list of faults and its order, and that a night with only differences isn't called UNSAFE.
 - That the report says what happened, including why a step was skipped or couldn't start.
+- Which crashes a run book covers, that it uses the script's `normally` and `arrive` lines, that its
+  search finds the first best try, and that a printed plan reads back as the same plan.
 - The command line, the rest of `--from` and `--survey`, and the exit codes.
 
 4,000 random nights are compared with a separate, plain model, for each step's ending, each file's
 contents, the faults and the verdict. They have nested procedures, compound conditions, two groups,
 three destinations, default and chosen fates, `normally`, `arrive` and `remove` lines, and up to five
 runs. 400 of them also go through the whole command, alone, with `--from` and with `--survey`, to
-compare the printed endings, files, fates and verdicts, and the exit code. Error messages and the
-reports' wording have example tests. Scripts run the built program on jobs of up to
-200,000 steps, and on a restart that loses 20,000 arrivals.
+compare the printed endings, files, fates and verdicts, and the exit code. All of those are compared
+again with random overrides. The run books of 1,000 nights are compared with the model's, and the
+printed plans of 4,000 are read back as scripts and rehearsed. Error messages and the reports' wording
+have example tests. Scripts run the built program on jobs of up to 200,000 steps, on a restart that
+loses 20,000 arrivals, and on the run book of a 60-step job in which nothing is safe.
