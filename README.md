@@ -211,8 +211,8 @@ stop before the report is worded. They hold for any such job and script that get
   restart with what the run before it left, as changed by its `arrive` and `remove` lines in order.
   Choosing a restart point moves the last restart, or adds the first, and changes nothing else.
 - **Names.** Each of a step's lines uses just the files that its name meant when that run began.
-  `(0)` is the newest of those, `(-N)` has exactly N newer ones, and `(+N)` is numbered N past the
-  newest.
+  Unless it's overridden, `(0)` is the newest generation, `(-N)` has exactly N newer ones, and `(+N)`
+  is numbered N past the newest.
 - **Overrides.** An overridden name means what its first name would have meant, without any
   overrides, when that run began. No two of the run's steps get different files for it. A run has just
   its own overrides, and the clean night has none.
