@@ -1,7 +1,12 @@
 # Notes
 
 ## Open questions
-None.
+- **Should an alert be able to carry real data?** The ticket on paging excuses whatever an
+  `only after crash` step sends. But such a step can also `read PAYMENTS` and `send BANK`, and rules 6
+  and 7 forbid calling that safe. So the rules win in just two cases, which are judged as before: the
+  step sends an input file, or it sends data that a clean night sends to the same destination. An alert
+  that only needs to look at a file can `consult` it. To excuse more, the language would need a way to
+  tell a pager from a bank.
 
 ## Rules that must always hold
 1. A relative name such as `LEDGER(0)` or `LEDGER(+1)` means the same file from the start of a run
@@ -23,6 +28,9 @@ None.
 11. A run book's plan, put in a script below the same `normally` lines and `step STEP crashes`, gets
     exactly the verdict that's printed above it.
 12. A plan never removes a file that was there when the night began, or one that has just arrived.
+13. Alerts make no difference to the answers for a job with no `only after crash` step.
+14. Adding a last step that has just `only after crash` and `send PAGER` never changes the verdict of
+    a script.
 
 ## Other rules
 - Inputs are measured against a clean night, which is the same job run once from the top with no
@@ -35,7 +43,12 @@ None.
   react to the code, so a last step that returns 12 can end a SAFE night.
 - A job's size has no limit, since a team writes its own jobs.
 - In each section of the report, the results' faults come first. Then come lost arrivals or other
-  files by name, and then other destinations in the order of their first delivery.
+  files by name, and then other destinations in the order of their first delivery, even if that
+  was an alert.
+- Only a `send` line sends an alert. What an `only after crash` step processes without sending or
+  writing it still counts, and so does its data if another kind of step sends that on.
+- A fault's count of copies leaves out the alerts, so it can be lower than under "Delivered so far".
+- A SAFE night says "apart from alerts" if an `only after crash` step sent anything in any run.
 - A group's surplus generations are deleted when a run ends, even after a crash, and never earlier.
 - `(-1)` counts back through the generations that exist, so it passes over a gap in their numbers.
 - `(+1)` is one more than the newest number, or 1 in an empty group, so a deleted number is reused.
