@@ -5,8 +5,17 @@ spec fn World.count_in(self, file: File, input: Input, extent: Extent) -> Int {
   if @files.get(file) is some(entry) { entry.contents.count(input, extent) } else { 0 }
 }
 
+spec fn count_at(
+  sent: Map<Destination, Contents>,
+  destination: Destination,
+  input: Input,
+  extent: Extent,
+) -> Int {
+  if sent.get(destination) is some(held) { held.count(input, extent) } else { 0 }
+}
+
 spec fn World.count_sent(self, destination: Destination, input: Input, extent: Extent) -> Int {
-  if @sent.get(destination) is some(held) { held.count(input, extent) } else { 0 }
+  count_at(@sent, destination, input, extent)
 }
 
 // The copies of an input in all that a step reads. A step that reads nothing is an input itself.

@@ -31,6 +31,10 @@ pub data Step {
   sends_to: List<Text> = [],
 }
 
+pub fn Step.sends_alerts(self) -> Bool {
+  @crash_policy is :only_after_crash and not @sends_to.is_empty()
+}
+
 // Whether a step runs once an earlier step of the same run has crashed.
 pub type CrashPolicy = unless_crashed | even_after_crash | only_after_crash
 

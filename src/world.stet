@@ -26,7 +26,11 @@ pub Destination is Shown {
   }
 }
 
-pub data World { files: Map<File, Entry> = Map(), sent: Map<Destination, Contents> = Map() }
+pub data World {
+  files: Map<File, Entry> = Map(),
+  sent: Map<Destination, Contents> = Map(),
+  alerts: Map<Destination, Contents> = Map(),  // the part of `sent` that was sent as alerts
+}
 
 pub fn World.before(job: Job) -> World {
   // The night begins with just the declared files, each of which is one whole input.
@@ -179,7 +183,10 @@ pub fn World.execute(edit self, step: Step, bindings: [Binding], outcome: Outcom
   taken_in = @intake(step, bindings)
   output = if crashed { taken_in.cut_short() } else { taken_in }
 
-  @deliver(destinations(step), output)
+  recipients = destinations(step)
+  deliver(edit @sent, recipients, output)
+  if step.sends_alerts() { deliver(edit @alerts, recipients, output) }
+
   @write_files(bindings, output, :written(Writer { step: step.name, run, crashed }))
   @delete_files(bindings, outcome)
 }
@@ -206,21 +213,21 @@ fn World.intake(self, step: Step, bindings: [Binding]) -> Contents {
   taken_in
 }
 
-fn World.deliver(edit self, recipients: [Destination], output: Contents) {
+fn deliver(edit sent: Map<Destination, Contents>, recipients: [Destination], output: Contents) {
   claim every destination: Destination, input: Input, extent: Extent {
-    @count_sent(destination, input, extent)
-      == (old self).count_sent(destination, input, extent)
+    count_at(sent, destination, input, extent)
+      == count_at(old sent, destination, input, extent)
         + recipients.count_of(destination) * output.count(input, extent)
   }
 
   for at, recipient in recipients {
     invariant every destination: Destination, input: Input, extent: Extent {
-      @count_sent(destination, input, extent)
-        == (old self).count_sent(destination, input, extent)
+      count_at(sent, destination, input, extent)
+        == count_at(old sent, destination, input, extent)
           + recipients[..at].count_of(destination) * output.count(input, extent)
     }
 
-    @sent.get_or_insert(recipient, Contents {}).add(output)
+    sent.get_or_insert(recipient, Contents {}).add(output)
   }
 }
 

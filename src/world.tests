@@ -1,12 +1,17 @@
 import ./contents { Copies }
-import ./job { Access }
+import ./job { Access, CrashPolicy }
 
 fn named(access: Access, name: Str) -> Use { Use(access, :exact(:plain(name))) }
 
 // Runs one step in a world that has the files IN and OLD.
-fn after(file_uses: List<Use>, outcome: Outcome, sends_to: List<Text> = []) -> World {
+fn after(
+  file_uses: List<Use>,
+  outcome: Outcome,
+  sends_to: List<Text> = [],
+  crash_policy: CrashPolicy = :unless_crashed,
+) -> World {
   var world = World.before(Job { existing: [:plain("IN"), :plain("OLD")] })
-  step = Step { name: "s", file_uses, sends_to }
+  step = Step { name: "s", crash_policy, file_uses, sends_to }
   world.execute(step, world.bind(step, Meanings { generations: world.generations() }), outcome, 1)
   world
 }
@@ -72,6 +77,17 @@ test "each of a step's destinations gets one copy" {
   input = Contents.only(:initial(:plain("IN")))
   expect after([named(:read, "IN")], :returns(0), ["BANK", "TAX"]).sent
     == Map.of_pairs([(Destination.named("BANK"), input), (Destination.named("TAX"), input)])
+}
+
+test "what a step that runs only after a crash sends is also recorded as alerts" {
+  world = after([], each(:returns(0), :crashes), ["PAGER", "OPS", "PAGER"], :only_after_crash)
+  expect world.alerts.size == 2 and world.alerts == world.sent
+}
+
+test "no other step sends an alert, and nor does one that only reads" {
+  expect after([], :returns(0), ["PAGER"], each(:unless_crashed, :even_after_crash)).alerts
+    .is_empty()
+  expect after([named(:read, "IN")], :returns(0), [], :only_after_crash).alerts.is_empty()
 }
 
 test "a step can't start without its inputs, or if a file that it creates is there" {
