@@ -1,5 +1,6 @@
 // Judges a rehearsal by comparing what it left with what a clean night leaves.
 
+import ./alerts
 import ./contents { Contents, Copies, Input }
 import ./files { File, Generations, Name, count_newer }
 import ./job { Job }
@@ -300,7 +301,7 @@ fn delivery_faults(expected: World, actual: World) -> List<Fault> {
 
   var faults = List<Fault>()
   for destination, should_hold in expected.sent {
-    holds = actual.sent.get(destination) else Contents {}
+    holds = alerts.counted(actual, destination, should_hold)
     faults.append(faults_in(:sent(destination), should_hold, holds))
   }
 
@@ -444,7 +445,10 @@ fn difference_in(file: File, entry: Entry, expected: World) -> Difference? {
 }
 
 fn unplanned_deliveries(expected: World, actual: World) -> List<Difference> {
-  unplanned = actual.sent.keys().filter(destination => not expected.sent.has(destination))
+  unplanned = actual.sent.keys().filter(destination => {
+    not expected.sent.has(destination) and not alerts.got_only_alerts(actual, destination)
+  })
+
   unplanned.map(destination => Difference.unplanned(destination))
 }
 

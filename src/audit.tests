@@ -88,7 +88,7 @@ test "deleting an input that nobody processed is never safe" {
 }
 
 test "a delivery that a clean night doesn't make is a difference" {
-  job = "step work\nstep page\nonly after crash\nsend PAGER"
+  job = "step work\nstep page\neven after crash\nunless work.rc = 0\nsend PAGER"
   expect judge(job, "step work crashes\nrestart from work")
     == ["differs", "unplanned(what was sent to PAGER)"]
 }

@@ -23,14 +23,14 @@ test "a result that was never made" {
 }
 
 test "a delivery that was only made because of the crash" {
-  expect findings("step a\nstep b\nonly after crash\nsend PAGER", "step a crashes\nrestart from a")
-    == """
-      Differences from a clean night
-        A clean night has none of what was sent to PAGER.
+  job = "step a\nstep b\neven after crash\nunless a.rc = 0\nsend PAGER"
+  expect findings(job, "step a crashes\nrestart from a") == """
+    Differences from a clean night
+      A clean night has none of what was sent to PAGER.
 
-      DIFFERS: the results have the right inputs, but the night differs in other ways.
+    DIFFERS: the results have the right inputs, but the night differs in other ways.
 
-      """
+    """
 }
 
 test "an input that took another's place" {
@@ -178,7 +178,7 @@ test "the results' faults come first, then other files by name, then destination
     """)
 }
 
-test "an alert and a dump that only consult are just differences" {
+test "a dump that only consults is just a difference, and its alert is none" {
   job = """
     file SALES
     group DUMP keep 3 has 1
@@ -195,7 +195,6 @@ test "an alert and a dump that only consult are just differences" {
   expect findings(job, "step post crashes\nrestart from post") == """
     Differences from a clean night
       DUMP#2 is left over.
-      A clean night has none of what was sent to PAGER.
 
     DIFFERS: the results have the right inputs, but the night differs in other ways.
 

@@ -81,6 +81,8 @@ pub fn Contents.copies_of(self, input: Input) -> Copies {
   @copies.get(input) else Copies.of(0)
 }
 
+pub fn Contents.is_empty(self) -> Bool { @copies.all((_, held) => held.total().is_zero()) }
+
 pub fn Contents.inputs(self) -> List<Input> { in_order(@copies.keys()) }
 
 // Returns the arrived files of which there is a whole copy here.
@@ -117,6 +119,20 @@ pub fn Contents.add(edit self, more: Contents) {
 
     edit held = @copies.get_or_insert(input, Copies.of(0))
     held = Copies { whole: held.whole.add(added.whole), partial: held.partial.add(added.partial) }
+  }
+}
+
+// Takes back some copies that were added.
+pub fn Contents.subtract(edit self, input: Input, added: Copies) {
+  held = @copies_of(input)
+  (some(whole), some(partial)) = (
+    held.whole.checked_sub(added.whole),
+    held.partial.checked_sub(added.partial),
+  ) else panic("only copies that were added are taken back")
+  if whole.is_zero() and partial.is_zero() {
+    @copies.swap_remove(input)
+  } else {
+    @copies[input] = Copies { whole, partial }
   }
 }
 

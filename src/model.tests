@@ -63,6 +63,7 @@ type Bag = List<(Text, Bool)>
 data State {
   places: Map<Text, Bag>,            // the destinations as well as the files
   writers: Map<Text, Text> = Map(),  // the step that was the last to write each place
+  alerts: List<(Text, Bag)> = [],    // each `send` of a step that runs only after a crash
   finished: Set<Text> = Set(),
   diary: List<Text> = [],
 }
@@ -132,7 +133,12 @@ fn State.work(edit self, step: ModelStep, at_start: [Text], crashes: Bool) {
     @write(step, meaning(clause.name, at_start)[0], bag, clause.verb == "append")
   }
 
-  for destination in step.destinations { @write(step, "what was sent to {destination}", bag, true) }
+  for destination in step.destinations {
+    place = "what was sent to {destination}"
+    @write(step, place, bag, true)
+    if step.policy == "only" { @alerts.push((place, bag)) }
+  }
+
   if step.destinations.is_empty() and outputs.is_empty() and inputs.size > 0 {
     @write(step, "what step {step.name} processed", bag, true)
   }
@@ -325,6 +331,19 @@ fn State.lost_arrivals(self, clean: State) -> List<Text> {
     .map(input => "missed {input} anywhere")
 }
 
+// Unsends each alert, apart from any input file in it, and what a clean night sends there too.
+fn State.forget_alerts(edit self, clean: State) {
+  for (place, bag) in @alerts {
+    planned = inputs_of(clean.places.get(place) else [])
+    edit held = @places[place]
+    for item in bag {
+      if item.0.starts_with("the data from step ") and not planned.has(item.0) {
+        _ = held.remove(held.find(item) else panic("an alert was delivered"))
+      }
+    }
+  }
+}
+
 pub fn account(night: Night) -> Account {
   var clean = State.at_dusk(), state = State.at_dusk(), lines = List<Text>(), failed = false
   if clean.run(night, ModelRun {}).has("blocked") { return Account { verdict: "broken" } }
@@ -346,6 +365,7 @@ pub fn account(night: Night) -> Account {
   }
 
   clean.tidy(night)
+  state.forget_alerts(clean)
   results = results_of(produced, clean)
   result_faults = state.result_faults(results)
   faults =

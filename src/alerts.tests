@@ -1,0 +1,111 @@
+import ./audit
+import ./audit_report
+import ./job_parser
+import ./rehearsal
+import ./script
+
+// Returns the lines of the findings, with just the first word of the verdict.
+fn findings(job_text: Str, script_text: Str) -> List<Text> {
+  job = job_parser.parse(job_text)
+  text =
+    audit_report.describe(audit.of(job, rehearsal.rehearse(job, script.parse(script_text, job))))
+  text.lines().filter(line => not line.is_empty()).map(line => line.cut(':').0.trim())
+}
+
+// Returns a job whose steps `pay` and `rescue` have these lines. LIST holds no input file.
+fn job_with(pay: Str, rescue: Str) -> Text {
+  """
+    file SALES
+    step list
+      create LIST
+    step work
+    step pay
+      {pay}
+    step rescue
+      only after crash
+      {rescue}
+    step close
+    """
+}
+
+const crash = "step work crashes\nrestart from work\n"
+
+test "an alert is excused wherever it goes, however often, and even if its step crashes" {
+  job = job_with(
+    each("", "send OPS", "read SALES\nsend OPS"),
+    each("", "consult SALES\n", "read LIST\n") + "send OPS\nsend OPS",
+  )
+  expect findings(job, crash + each("", crash, "step rescue crashes\n" + crash)) == ["SAFE"]
+}
+
+test "an input file counts, even if a step sends it only after a crash" {
+  expect findings(job_with("", "read SALES\nread LIST\nsend BANK"), crash) == [
+    "Processed by mistake",
+    "SALES is in what was sent to BANK once, and it shouldn't be there.",
+    "Differences from a clean night",
+    "A clean night has none of what was sent to BANK.",
+    "UNSAFE",
+  ]
+
+  expect findings(job_with("send BANK", "read SALES\nread LIST\nsend BANK"), crash) == [
+    "Processed by mistake",
+    "SALES is in what was sent to BANK once, and it shouldn't be there.",
+    "UNSAFE",
+  ]
+}
+
+test "so does a payment that a clean night makes too, whatever it was made from" {
+  (file, input) = each(("SALES", "SALES"), ("LIST", "the data from step list"))
+  job = job_with("read {file}\nsend BANK", "read {file}\nsend BANK")
+  expect findings(job, crash) == [
+    "Processed twice",
+    "{input} is in what was sent to BANK twice, and it should be there once.",
+    "UNSAFE",
+  ]
+
+  // It was paid once, so it isn't missed either.
+  expect findings(job, "step work crashes\nrestart from close") == [
+    "Differences from a clean night",
+    "Step work never finished.",
+    "Step pay never finished.",
+    "DIFFERS",
+  ]
+}
+
+test "an alert doesn't hide the same data from another step" {
+  resend =
+    "read LIST\nsend OPS\nstep again\neven after crash\nunless work.rc = 0\nread LIST\nsend OPS"
+  expect findings(job_with("", resend), crash) == [
+    "Differences from a clean night",
+    "A clean night has none of what was sent to OPS.",
+    "DIFFERS",
+  ]
+  expect findings(job_with("send OPS", resend), crash) == [
+    "Processed by mistake",
+    "the data from step list is in what was sent to OPS once, and it shouldn't be there.",
+    "UNSAFE",
+  ]
+}
+
+test "a dump is no alert if another kind of step sends it on" {
+  forward = "create &dump\nstep mail\neven after crash\nunless work.rc = 0\nread &dump\nsend OPS"
+  expect findings(job_with("", forward), crash) == [
+    "Differences from a clean night",
+    "A clean night has none of what was sent to OPS.",
+    "DIFFERS",
+  ]
+}
+
+test "a step that only reads sends no alert" {
+  expect findings(job_with("", "read LIST"), crash) == [
+    "Differences from a clean night",
+    "A clean night has none of what step rescue processed.",
+    "DIFFERS",
+  ]
+}
+
+test "a step's own line decides whether it sends alerts, and not its call's" {
+  (own, call, verdict) = each(("only", "even", "SAFE"), ("even", "only", "UNSAFE"))
+  job = "procedure tell\nstep page\n{own} after crash\nsend OPS\nend\nstep work\ncall tell\n{call} after crash"
+  expect findings(job, crash).last() == verdict
+}
