@@ -7,7 +7,12 @@ import ./job { Job }
 import ./rehearsal { CleanNight, Rehearsal }
 import ./world { Destination, Entry, World }
 
-pub data Audit { faults: List<Fault>, differences: List<Difference>, has_finished: Bool }
+pub data Audit {
+  faults: List<Fault>,
+  differences: List<Difference>,
+  has_finished: Bool,
+  has_alerts: Bool,
+}
 
 pub data Fault { kind: FaultKind, input: Input, evidence: Evidence }
 
@@ -213,7 +218,12 @@ pub fn of(job: Job, rehearsal: Rehearsal) -> Audit {
   differences = file_differences(expected, actual)
     + unplanned_deliveries(expected, actual)
     + unfinished_steps(job, rehearsal)
-  Audit { faults, differences, has_finished: rehearsal.last().run.health is :sound }
+  Audit {
+    faults,
+    differences,
+    has_finished: rehearsal.last().run.health is :sound,
+    has_alerts: not actual.alerts.is_empty(),
+  }
 }
 
 // A partial copy can't make up for a missing one, but does count as an extra one. So two partial

@@ -12,7 +12,7 @@ pub fn describe(audit: Audit) -> Text {
 
   differences = audit.differences.map(difference => difference_text(difference))
   text.add(section("Differences from a clean night", differences))
-  text + "{headline(audit.verdict())}: {explanation(audit.verdict())}\n"
+  text + "{headline(audit.verdict())}: {explanation(audit.verdict(), audit.has_alerts)}\n"
 }
 
 fn section(title: Str, lines: [Text]) -> Text {
@@ -57,9 +57,10 @@ pub table headline(verdict: Verdict) -> Str {
   :unfinished => "UNFINISHED"
 }
 
-table explanation(verdict: Verdict) -> Str {
-  :safe       => "the files and deliveries are those of a clean night."
-  :differs    => "the results have the right inputs, but the night differs in other ways."
-  :unsafe     => "an input was missed, or processed twice or by mistake."
-  :unfinished => "the last run failed, so the job needs another restart."
+table explanation(verdict: Verdict, has_alerts: Bool) -> Str {
+  :safe       | false => "the files and deliveries are those of a clean night."
+  :safe       | true  => "apart from alerts, the files and deliveries are those of a clean night."
+  :differs    | _     => "the results have the right inputs, but the night differs in other ways."
+  :unsafe     | _     => "an input was missed, or processed twice or by mistake."
+  :unfinished | _     => "the last run failed, so the job needs another restart."
 }
