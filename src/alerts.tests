@@ -1,7 +1,9 @@
 import ./audit
 import ./audit_report
 import ./job_parser
+import ./nights
 import ./rehearsal
+import ./runbook
 import ./script
 
 // Returns the lines of the findings, with just the first word of the verdict.
@@ -108,4 +110,23 @@ test "a step's own line decides whether it sends alerts, and not its call's" {
   (own, call, verdict) = each(("only", "even", "SAFE"), ("even", "only", "UNSAFE"))
   job = "procedure tell\nstep page\n{own} after crash\nsend OPS\nend\nstep work\ncall tell\n{call} after crash"
   expect findings(job, crash).last() == verdict
+}
+
+// Returns the script's verdict and the job's run book, or else why each is refused.
+fn answers(job_text: Str, script_text: Str) -> (Text, Text) {
+  job = job_parser.parse(job_text)
+  scripted = script.parse(script_text, job)
+  verdict: Text = audit.of(job, rehearsal.rehearse(job, scripted)).verdict().name catch e { "{e}" }
+  (verdict, runbook.describe(job, runbook.of(job, scripted)) catch e { "{e}" })
+}
+
+test "adding an alert to the end of a job changes no script's verdict, and no run book" {
+  destination = each("PAGER", "BANK")  // Only BANK is used by the jobs themselves.
+  for seed in 0..2000 {
+    for night in [nights.overridden_night(u64(seed)), nights.alerting_night(u64(seed))] {
+      paging = night.job_text() + "step page\nonly after crash\nsend {destination}"
+      expect (seed, answers(paging, night.script_text()))
+        == (seed, answers(night.job_text(), night.script_text()))
+    }
+  }
 }

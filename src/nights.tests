@@ -90,6 +90,36 @@ pub fn overridden_night(seed: u64) -> Night {
   night
 }
 
+// Returns a random night with a first step that makes a note, and two last steps that may send it.
+// The very last runs only after a crash.
+pub fn alerting_night(seed: u64) -> Night {
+  var night = random_night(seed), rng = random.new(~seed)
+  note = Clause { verb: "replace", name: "NOTE", on_return: none, on_crash: none }
+  night.steps.insert(0, ModelStep { name: "note", guards: [], policy: "-", clauses: [note] })
+  for (name, policy) in [("tell", pick(edit rng, "- even only")), ("alert", "only")] {
+    clauses = List.filled_by(rng.below(3), _ => Clause {
+      ..note,
+      verb: "read",
+      name: pick(edit rng, "NOTE NOTE NOTE A"),
+    })
+
+    destinations = List.filled_by(rng.below(3), _ => pick(edit rng, "BANK TAX POST"))
+    night.steps.push(ModelStep { name, guards: [], policy, clauses, destinations })
+  }
+
+  // Few random scripts end well, so half of them are replaced by one early crash.
+  if rng.below(2) == 0 {
+    night.runs = [ModelRun { outcomes: Map.of_pairs([("note", -1)]) }]
+  }
+
+  for edit run in night.runs {
+    if rng.below(4) == 0 { run.outcomes["alert"] = -1 }
+  }
+
+  night.runs.push(ModelRun { start: pick_number(edit rng, "0 0 1 2") })
+  night
+}
+
 pub fn Night.step_names(self) -> List<Text> { names_in(@steps, @procedures) }
 
 // Returns the night that `--from` asks for.

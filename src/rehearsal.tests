@@ -79,7 +79,8 @@ test "random jobs and scripts agree with the model" {
 
 // The seeds above never change, so this is the test that `stet test --for` can take further.
 test "any other night agrees with the model" (seed: u64) {
-  night = each(nights.random_night(seed), nights.overridden_night(seed))
+  night =
+    each(nights.random_night(seed), nights.overridden_night(seed), nights.alerting_night(seed))
   expected = model.account(night)
   expect account(night.job_text(), night.script_text()) == expected.facts + [expected.verdict]
 }
@@ -96,6 +97,24 @@ test "random nights with overrides agree with the model" {
 
   // The comparison shows little unless the overrides often matter.
   expect changed >= 100
+}
+
+test "random nights with alerts agree with the model" {
+  var verdicts = Map<Text, Int>()
+  for seed in 0..4000 {
+    night = nights.alerting_night(u64(seed))
+    expected = model.account(night)
+    actual = account(night.job_text(), night.script_text())
+    expect (seed, actual) == (seed, expected.facts + [expected.verdict])
+    if expected.facts.any(fact => fact.contains("from step alert")) {
+      verdicts.increment(expected.verdict)
+    }
+  }
+
+  // The comparison shows little unless an alert often goes out, on every kind of night.
+  for verdict in ["safe", "differs", "unsafe", "unfinished"] {
+    expect (verdict, (verdicts.get(verdict) else 0) >= 20) == (verdict, true)
+  }
 }
 
 test "a night with two pushed-out results of one name agrees with the model" {
