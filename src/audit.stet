@@ -1,6 +1,6 @@
 // Judges a rehearsal by comparing what it left with what a clean night leaves.
 
-import ./alerts
+import ./alerts { can_be_excused, count_unexcused, is_all_excused }
 import ./contents { Contents, Copies, Input }
 import ./files { File, Generations, Name, count_newer }
 import ./job { Job }
@@ -67,8 +67,35 @@ spec fn has_same_files(expected: World, actual: World) -> Bool {
 
 spec fn has_right_deliveries(expected: World, actual: World) -> Bool {
   every destination, should_hold in expected.sent {
-    holds_right_inputs(should_hold, actual.sent.get(destination) else Contents {})
+    every input: Input {
+      whole = count_unexcused(actual, destination, should_hold, input, :whole)
+      partial = count_unexcused(actual, destination, should_hold, input, :partial)
+      whole >= should_hold.count(input, :whole)
+        and whole + partial <= should_hold.count(input, :whole) + should_hold.count(input, :partial)
+    }
   }
+}
+
+// Each input that a clean night delivers got there just as often, whichever steps sent it.
+spec fn has_paid_once(expected: World, actual: World) -> Bool {
+  every destination, should_hold in expected.sent {
+    holds = actual.sent.get(destination) else Contents {}
+    every input: Input {
+      if should_hold.count(input, :whole) > 0 {
+        is_right(should_hold.copies_of(input), holds.copies_of(input))
+      }
+    }
+  }
+}
+
+// Whether a fault is about something that a destination got only as excused alerts.
+spec fn blames_alert(fault: Fault, expected: World, actual: World) -> Bool {
+  fault.evidence is :miscount(:sent(destination), _, _)
+    and can_be_excused(fault.input, expected.sent.get(destination) else Contents {})
+    and actual.count_sent(destination, fault.input, :whole)
+      == actual.count_alerts(destination, fault.input, :whole)
+    and actual.count_sent(destination, fault.input, :partial)
+      == actual.count_alerts(destination, fault.input, :partial)
 }
 
 // Whether a file of the rehearsal is where the next job would look for this one of a clean night.
@@ -156,13 +183,14 @@ spec fn has_kept_arrivals(expected: World, actual: World) -> Bool {
 
 pub fn of(job: Job, rehearsal: Rehearsal) -> Audit {
   // A safe rehearsal finished, left just the files of a clean night with the same inputs in them,
-  // and delivered each input neither less nor more often, and nowhere else.
+  // and delivered each input neither less nor more often, and nowhere else, apart from alerts.
   claim if result.verdict() is :safe {
     rehearsal.last().run.health is :sound
       and has_same_files(rehearsal.clean.world, rehearsal.last().world)
       and has_right_deliveries(rehearsal.clean.world, rehearsal.last().world)
       and every destination, _ in rehearsal.last().world.sent {
         rehearsal.clean.world.sent.has(destination)
+          or is_all_excused(rehearsal.last().world, destination)
       }
   }
 
@@ -204,9 +232,31 @@ pub fn of(job: Job, rehearsal: Rehearsal) -> Audit {
     has_kept_arrivals(rehearsal.clean.world, rehearsal.last().world)
   }
 
+  // No step can repeat one of a clean night's deliveries by passing it off as an alert.
+  claim if result.verdict() is :safe | :differs {
+    has_paid_once(rehearsal.clean.world, rehearsal.last().world)
+  }
+
+  // An excused alert is neither a fault nor a difference.
+  claim every fault in result.faults {
+    not blames_alert(fault, rehearsal.clean.world, rehearsal.last().world)
+  }
+
+  claim every difference in result.differences {
+    if difference is :unplanned(destination) {
+      not is_all_excused(rehearsal.last().world, destination)
+    }
+  }
+
   // Only its results can keep a night that has no differences from being safe.
   claim if result.differences.is_empty() {
     result.faults == result_faults(rehearsal.clean, rehearsal.last().world)
+  } by {
+    prove has_same_files(rehearsal.clean.world, rehearsal.last().world)
+    prove has_kept_arrivals(rehearsal.clean.world, rehearsal.last().world)
+    prove every destination, holds in rehearsal.last().world.sent {
+      rehearsal.clean.world.sent.has(destination) or has_no_extra_files(Contents {}, holds)
+    }
   }
 
   expected = rehearsal.clean.world
@@ -244,6 +294,11 @@ fn excess_kind(expected: Copies, actual: Copies) -> FaultKind? {
 
 fn faults_in(place: Place, should_hold: Contents, holds: Contents) -> List<Fault> {
   claim if result.is_empty() { holds_right_inputs(should_hold, holds) }
+  claim every fault in result {
+    fault.evidence is :miscount(found_in, _, _)
+      and found_in == place
+      and not is_right(should_hold.copies_of(fault.input), holds.copies_of(fault.input))
+  }
 
   // A run book judges thousands of restarts, and most of each one's results are right.
   if holds == should_hold { return [] }
@@ -265,11 +320,18 @@ fn faults_in(place: Place, should_hold: Contents, holds: Contents) -> List<Fault
 }
 
 fn result_faults(clean: CleanNight, actual: World) -> List<Fault> {
+  claim if result.is_empty() {
+    has_right_results(clean, actual) and has_right_deliveries(clean.world, actual)
+  }
+
+  claim every fault in result { not blames_alert(fault, clean.world, actual) }
+
   file_faults(clean, actual) + delivery_faults(clean.world, actual)
 }
 
 fn file_faults(clean: CleanNight, actual: World) -> List<Fault> {
   claim if result.is_empty() { has_right_results(clean, actual) }
+  claim every fault in result { fault.evidence is :miscount(:file(_, _), _, _) }
 
   clean_generations = clean.world.generations()
   generations = actual.generations()
@@ -308,6 +370,7 @@ fn name_for_next_job(file: File, generations: Generations) -> Name {
 
 fn delivery_faults(expected: World, actual: World) -> List<Fault> {
   claim if result.is_empty() { has_right_deliveries(expected, actual) }
+  claim every fault in result { not blames_alert(fault, expected, actual) }
 
   var faults = List<Fault>()
   for destination, should_hold in expected.sent {
@@ -321,6 +384,7 @@ fn delivery_faults(expected: World, actual: World) -> List<Fault> {
 // Where there is no result, nothing can be missed, and an alert or a dump is no fault.
 fn extras_in(place: Place, should_hold: Contents, holds: Contents) -> List<Fault> {
   claim result.is_empty() == has_no_extra_files(should_hold, holds)
+  claim every fault in result { fault.input is not :made_by(_) }
 
   holds.inputs().filter_map(input => {
     if input is :made_by(_) { return none }
@@ -336,6 +400,7 @@ fn extras_in(place: Place, should_hold: Contents, holds: Contents) -> List<Fault
 fn extra_postings(clean: CleanNight, actual: World) -> List<Fault> {
   claim if result.is_empty() { has_no_extra_postings(clean, actual) }
   claim if has_same_files(clean.world, actual) { result.is_empty() }
+  claim every fault in result { fault.input is not :made_by(_) }
 
   clean_generations = clean.world.generations()
   generations = actual.generations()
@@ -404,6 +469,8 @@ fn extra_deliveries(expected: World, actual: World) -> List<Fault> {
     expected.sent.has(destination) or has_no_extra_files(Contents {}, holds)
   }
 
+  claim every fault in result { fault.input is not :made_by(_) }
+
   var faults = List<Fault>()
   for destination, holds in actual.sent {
     if not expected.sent.has(destination) {
@@ -416,6 +483,7 @@ fn extra_deliveries(expected: World, actual: World) -> List<Fault> {
 
 fn lost_arrivals(expected: World, actual: World) -> List<Fault> {
   claim result.is_empty() == has_kept_arrivals(expected, actual)
+  claim every fault in result { fault.evidence is :no_whole_copy }
 
   surviving = surviving_arrivals(actual)
   retained = expected.file_list().flat_map(file => expected.files[file].contents.whole_arrivals())
@@ -442,6 +510,7 @@ fn surviving_arrivals(world: World) -> Set<Input> {
 
 fn file_differences(expected: World, actual: World) -> List<Difference> {
   claim if result.is_empty() { has_same_files(expected, actual) }
+  claim every difference in result { difference is not :unplanned(_) }
 
   retained =
     actual.file_list().filter_map(file => difference_in(file, actual.files[file], expected))
@@ -455,6 +524,14 @@ fn difference_in(file: File, entry: Entry, expected: World) -> Difference? {
 }
 
 fn unplanned_deliveries(expected: World, actual: World) -> List<Difference> {
+  claim result.is_empty() == every destination, _ in actual.sent {
+    expected.sent.has(destination) or is_all_excused(actual, destination)
+  }
+
+  claim every difference in result {
+    difference is :unplanned(destination) and not is_all_excused(actual, destination)
+  }
+
   unplanned = actual.sent.keys().filter(destination => {
     not expected.sent.has(destination) and not alerts.got_only_alerts(actual, destination)
   })

@@ -81,7 +81,11 @@ pub fn Contents.copies_of(self, input: Input) -> Copies {
   @copies.get(input) else Copies.of(0)
 }
 
-pub fn Contents.is_empty(self) -> Bool { @copies.all((_, held) => held.total().is_zero()) }
+pub fn Contents.is_empty(self) -> Bool {
+  claim result == every input: Input { @count(input, :whole) == 0 and @count(input, :partial) == 0 }
+
+  @copies.all((_, held) => held.total().is_zero())
+}
 
 pub fn Contents.inputs(self) -> List<Input> { in_order(@copies.keys()) }
 
@@ -124,6 +128,12 @@ pub fn Contents.add(edit self, more: Contents) {
 
 // Takes back some copies that were added.
 pub fn Contents.subtract(edit self, input: Input, added: Copies) {
+  claim every other: Input, extent: Extent {
+    taken = if extent is :whole { added.whole.value() } else { added.partial.value() }
+    @count(other, extent)
+      == (old self).count(other, extent) - if other == input { taken } else { 0 }
+  }
+
   held = @copies_of(input)
   (some(whole), some(partial)) = (
     held.whole.checked_sub(added.whole),

@@ -14,8 +14,17 @@ spec fn count_at(
   if sent.get(destination) is some(held) { held.count(input, extent) } else { 0 }
 }
 
-spec fn World.count_sent(self, destination: Destination, input: Input, extent: Extent) -> Int {
+pub spec fn World.count_sent(self, destination: Destination, input: Input, extent: Extent) -> Int {
   count_at(@sent, destination, input, extent)
+}
+
+pub spec fn World.count_alerts(
+  self,
+  destination: Destination,
+  input: Input,
+  extent: Extent,
+) -> Int {
+  count_at(@alerts, destination, input, extent)
 }
 
 // The copies of an input in all that a step reads. A step that reads nothing is an input itself.
@@ -103,4 +112,17 @@ pub spec fn has_passed_on(
           before.count_output(step, bindings, outcome, input, extent),
         )
     }
+}
+
+// The alerts gain just what a step delivers by its `send` lines, if it runs only after a crash.
+pub spec fn has_noted_alerts(before: World, after: World, step: Step) -> Bool {
+  if step.crash_policy is not :only_after_crash or step.sends_to.is_empty() {
+    return identical(after.alerts, before.alerts)
+  }
+
+  every destination: Destination, input: Input, extent: Extent {
+    after.count_alerts(destination, input, extent) - before.count_alerts(destination, input, extent)
+      == after.count_sent(destination, input, extent)
+        - before.count_sent(destination, input, extent)
+  }
 }

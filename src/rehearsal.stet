@@ -3,7 +3,7 @@
 import ./contents { Contents, Extent, Input }
 import ./files { File }
 import ./job { Job }
-import ./runs { Plan, Run, is_run_of, is_tidied }
+import ./runs { Plan, Run, has_no_alert_steps, is_run_of, is_tidied }
 import ./script { Attempt, Change, ChangeKind, Script }
 import ./source { Mistake }
 import ./world { Entry, Obstacle, World }
@@ -36,18 +36,20 @@ pub data BrokenJob { step: Text, obstacle: Obstacle }
 
 // The last line that names a file decides whether it's there, and other files are left alone.
 spec fn has_changed(before: World, after: World, changes: [Change], number: Int) -> Bool {
-  identical(after.sent, before.sent) and every file: File {
-    match last_change(changes, file) {
-      some(:arrive) => after.files.get(file) is some(entry)
-        and entry.origin == :arrived(number)
-        and every input: Input, extent: Extent {
-          entry.contents.count(input, extent)
-            == Int(input == :arrived(file, number) and extent is :whole)
-        }
-      some(:remove) => not after.files.has(file)
-      none => identical(after.files.get(file), before.files.get(file))
+  identical(after.sent, before.sent)
+    and identical(after.alerts, before.alerts)
+    and every file: File {
+      match last_change(changes, file) {
+        some(:arrive) => after.files.get(file) is some(entry)
+          and entry.origin == :arrived(number)
+          and every input: Input, extent: Extent {
+            entry.contents.count(input, extent)
+              == Int(input == :arrived(file, number) and extent is :whole)
+          }
+        some(:remove) => not after.files.has(file)
+        none => identical(after.files.get(file), before.files.get(file))
+      }
     }
-  }
 }
 
 spec fn last_change(changes: [Change], file: File) -> ChangeKind? {
@@ -141,12 +143,16 @@ pub fn rehearse(job: Job, script: Script) -> Rehearsal {
       }
   }
 
+  // Only a step that runs only after a crash can get anything excused.
+  claim if succeeds and has_no_alert_steps(job) { result.last().world.alerts.is_empty() }
+
   clean = clean_night(job, script)
   var world = World.before(job)
   first = play(job, script, script.first, 1, edit world)
   var restarts = List<Played>()
   for index, attempt in script.restarts {
     invariant restarts.size == index and identical(world, (restarts.last() else first).world)
+    invariant if has_no_alert_steps(job) { world.alerts.is_empty() }
     invariant every at, played in restarts {
       previous = if at == 0 { first } else { restarts[at - 1] }
       is_play_of(played, job, script, script.restarts[at], at + 2, previous.world)
@@ -162,6 +168,8 @@ pub fn play(job: Job, script: Script, attempt: Attempt, number: Int, edit world:
   claim if succeeds {
     is_play_of(result, job, script, attempt, number, old world) and identical(result.world, world)
   }
+
+  claim if succeeds and has_no_alert_steps(job) { identical(world.alerts, (old world).alerts) }
 
   make_changes(attempt.changes, number, edit world)
   run = runs.perform(job, plan_for(script, attempt), number, edit world)

@@ -5,7 +5,7 @@ import ./files { File, Generations, Meanings, Name, Overrides, count_newer }
 import ./job { Job, Step }
 import ./world {
   Binding, Obstacle, Outcome, World, are_files_of, are_in_order, are_resolved_by, can_start,
-  has_met_fates, has_passed_on,
+  has_met_fates, has_noted_alerts, has_passed_on,
 }
 
 // `start` is the position of the first step to run. A step with no outcome here returns 0.
@@ -82,6 +82,7 @@ spec fn has_effects_of(ending: Ending, step: Step, before: Stage, after: Stage) 
     :blocked(_) => identical(after, Stage { ..before, health: :stopped })
     :ran(outcome, bindings) => has_met_fates(before.world, after.world, bindings, outcome)
       and has_passed_on(before.world, after.world, step, bindings, outcome)
+      and has_noted_alerts(before.world, after.world, step)
       and match outcome {
         :crashes => after.health is :crashed and identical(after.codes, before.codes)
         :returns(code) => after.health == before.health and every name: Text {
@@ -130,6 +131,10 @@ spec fn has_used(run: Run, name: Name, file: File) -> Bool {
   }
 }
 
+pub spec fn has_no_alert_steps(job: Job) -> Bool {
+  every step in job.steps { step.crash_policy is not :only_after_crash }
+}
+
 pub fn perform(job: Job, plan: Plan, number: Int, edit world: World) -> Run {
   claim result.endings.size == job.steps.size
 
@@ -169,6 +174,7 @@ pub fn perform(job: Job, plan: Plan, number: Int, edit world: World) -> Run {
     }
   }
 
+  claim if has_no_alert_steps(job) { identical(world.alerts, (old world).alerts) }
   claim is_run_of(result, job, plan, old world, world)
 
   meanings = Meanings { generations: world.generations(), overrides: plan.overrides }
@@ -179,7 +185,13 @@ pub fn perform(job: Job, plan: Plan, number: Int, edit world: World) -> Run {
     invariant identical(run.stages[at], run.stage(world))
     invariant (run.health is :sound) == every ending in run.endings { not is_failure(ending) }
     invariant is_opening(run.stages[0], old world)
+    invariant if has_no_alert_steps(job) { identical(world.alerts, (old world).alerts) }
     invariant every done in 0..at { has_taken(run, job, plan, done) }
+    invariant every name, code in run.codes {
+      any done in 0..at {
+        job.steps[done].name == name and has_returned(run.endings[done], code)
+      }
+    }
 
     outcome = plan.outcomes.get(step.name) else :returns(0)
     ending = run.take_step(step, outcome, edit world)
@@ -246,13 +258,15 @@ spec fn is_surplus(file: File, job: Job, files: [File]) -> Bool {
 
 // The temporary files and surplus generations are gone, and all else is as it was.
 pub spec fn is_tidied(job: Job, before: World, after: World) -> Bool {
-  identical(after.sent, before.sent) and every file: File {
-    if file is :temporary(_) or is_surplus(file, job, before.files.keys()) {
-      not after.files.has(file)
-    } else {
-      identical(after.files.get(file), before.files.get(file))
+  identical(after.sent, before.sent)
+    and identical(after.alerts, before.alerts)
+    and every file: File {
+      if file is :temporary(_) or is_surplus(file, job, before.files.keys()) {
+        not after.files.has(file)
+      } else {
+        identical(after.files.get(file), before.files.get(file))
+      }
     }
-  }
 }
 
 // Old generations go only now, so that no relative name loses its file in the middle of a run.

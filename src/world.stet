@@ -34,7 +34,7 @@ pub data World {
 
 pub fn World.before(job: Job) -> World {
   // The night begins with just the declared files, each of which is one whole input.
-  claim result.sent.is_empty()
+  claim result.sent.is_empty() and result.alerts.is_empty()
   claim every file: File { result.files.has(file) == job.existing.has(file) }
   claim every file in job.existing {
     every input: Input, extent: Extent {
@@ -178,6 +178,7 @@ pub spec fn has_met_fates(
 pub fn World.execute(edit self, step: Step, bindings: [Binding], outcome: Outcome, run: Int) {
   claim has_met_fates(old self, self, bindings, outcome)
   claim has_passed_on(old self, self, step, bindings, outcome)
+  claim has_noted_alerts(old self, self, step)
 
   crashed = outcome is :crashes
   taken_in = @intake(step, bindings)
