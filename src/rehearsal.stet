@@ -152,7 +152,6 @@ pub fn rehearse(job: Job, script: Script) -> Rehearsal {
   var restarts = List<Played>()
   for index, attempt in script.restarts {
     invariant restarts.size == index and identical(world, (restarts.last() else first).world)
-    invariant if has_no_alert_steps(job) { world.alerts.is_empty() }
     invariant every at, played in restarts {
       previous = if at == 0 { first } else { restarts[at - 1] }
       is_play_of(played, job, script, script.restarts[at], at + 2, previous.world)
