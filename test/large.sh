@@ -64,3 +64,12 @@ expect_unsafe job --runbook
 [ $(($(date +%s) - began)) -lt 30 ]
 [ "$(grep -c '^If s[0-9]* crashes: UNSAFE\. Processed twice: ' out)" = 60 ]
 [ "$(grep -c '^  No safe restart was found\.$' out)" = 60 ]
+
+# A crash sets off 200,000 alerts, and half of them go where a clean night sends something too.
+awk 'BEGIN {
+  print "step work\nstep done\nsend OPS"
+  for (n = 1; n <= 200000; n++) print "step s" n "\nonly after crash\nsend " (n % 2 ? "OPS" : "D" n)
+}' > job
+printf 'step work crashes\nrestart from work\n' > script
+"$PROGRAM" job script > out
+tail -n 1 out | grep -q '^SAFE: apart from alerts, '
