@@ -96,6 +96,7 @@ are `=`, `!=`, `<`, `<=`, `>` and `>=`, and `and` binds tighter than `or`.
 A step that was skipped or crashed has no return code, and nor does one above the restart point.
 **Any test of a missing code is false.** After a crash, the only steps that run are those that say
 `even after crash` or `only after crash`. Conditions below a `call` apply to each of its steps.
+What an `only after crash` step sends is an [alert](#alerts).
 
 ## Scripts
 
@@ -148,9 +149,8 @@ partial copies. Nothing counts as missed there.
   retains a generation, if the name isn't a result's, and a step of the rehearsal wrote the file that
   the name now means.
 
-That has two limits. The data from a step that reads nothing never counts in these places, so an
-alert or a dump that only consults is just a difference. So is any other left-over file, whatever it
-holds.
+That has two limits. The data from a step that reads nothing never counts in these places, so a
+dump that only consults is just a difference. So is any other left-over file, whatever it holds.
 
 An arrival that a clean night retains is *lost*, and counts as missed, if no retained file and no
 delivery holds a whole copy of it at the end. That's so whether a step, a group's limit or a `remove`
@@ -158,7 +158,7 @@ line took it.
 
 | Verdict | Meaning | Exit code |
 |-|-|-|
-| SAFE | The results have the right inputs, and the files and deliveries are those of a clean night. | 0 |
+| SAFE | The results have the right inputs, and the files and deliveries are those of a clean night, apart from alerts. | 0 |
 | DIFFERS | No input is at fault, but a file is left over, gone or changed, an extra delivery was made, or a step never finished. | 1 |
 | UNSAFE | An arrival was lost, or an input is missing from a result, or is in a result or one of the places above too often or by mistake. | 1 |
 | UNFINISHED | In the last run, a step crashed or couldn't start. | 1 |
@@ -170,6 +170,29 @@ its code.
 Otherwise they exit with 1. Exit code 2 means that there is no verdict, because of a mistake in the
 command line, the job or the script, or a failed read or write.
 If the report's reader closes the pipe early, as `head` does, the command ends quietly with 141.
+
+### Alerts
+
+    step alert
+      only after crash
+      send PAGER
+
+A step that runs `only after crash`, by its own line or its call's, is expected to send alerts, and
+they don't count against the night. That's so whether or not a clean night uses the destination,
+however often the alert was sent, and even if its step crashed too. `--survey` and `--runbook` judge
+in the same way. Each run still shows the `send` line, and has the alert under "Delivered so far", but
+it's neither a fault nor a difference. If the night is SAFE, the report ends:
+
+    SAFE: apart from alerts, the files and deliveries are those of a clean night.
+
+The files that such a step leaves, such as a dump, still count. So does all that other steps send,
+even to the alert's destination, and that includes steps that run `even after crash`.
+
+**Real data is never excused,** since a recovery step could otherwise pay the bank twice on a SAFE
+night. These count like any other delivery, even from an `only after crash` step:
+- An input file, which is one that was there at the start or arrived later, whatever files it has
+  passed through. If an alert only needs to look at one, write `consult` and not `read`.
+- The data from a step that reads nothing, if a clean night sends that data to the same destination.
 
 ## The run book
 
@@ -235,9 +258,13 @@ stop before the report is worded. They hold for any such job and script that get
   each file's last arrival, unless its group's limit pushes it out.
 - **The verdict** is UNFINISHED exactly when a step of the last run crashed or couldn't start. It's
   SAFE only if that run left just the clean night's files with the same count of each input, no
-  input was delivered less or more often or anywhere else, and each step that returns on a clean
-  night returned in some run. A wrong count in one of a clean night's deliveries or result files is
-  never SAFE or just DIFFERS, whatever arrives.
+  input was delivered less or more often or anywhere else, apart from excused alerts, and each step
+  that returns on a clean night returned in some run. Any other wrong count in one of a clean night's
+  deliveries or result files is never SAFE or just DIFFERS, whatever arrives.
+- **Alerts.** The copies that are recorded as alerts are just those that `only after crash` steps
+  send, so a job with no such step has none. No fault names what a destination got only as excused
+  alerts, and a destination that got nothing else is no difference. An input that a clean night
+  delivers has to get there just as often on a SAFE or DIFFERS night, whichever steps send it.
 - **Extra inputs.** A night is never SAFE or DIFFERS if any destination got an input file more often
   than on a clean night, or if a step left one too often in one of the other files listed above.
 - **Lost arrivals.** Nor is it if an arrival that the clean night retains has no whole copy left in
@@ -253,7 +280,9 @@ Only tested:
   `(all)` or with another group's name.
 - That a sound job and script get a verdict at all, and that a good restart is called SAFE.
 - The list of faults and its order, and that a night with only differences isn't called UNSAFE.
-- That the report says what happened, including why a step was skipped or couldn't start.
+- That adding an alert to the end of a job changes no verdict and no run book.
+- That the report says what happened, including why a step was skipped or couldn't start, and whether
+  an alert was sent.
 - Which crashes a run book covers, that it uses the script's `normally` and `arrive` lines, that its
   search finds the first best try, and that a printed plan reads back as the same plan.
 - The command line, the rest of `--from` and `--survey`, and the exit codes.
@@ -263,7 +292,9 @@ contents, the faults and the verdict. They have nested procedures, compound cond
 three destinations, default and chosen fates, `normally`, `arrive` and `remove` lines, and up to five
 runs. 400 of them also go through the whole command, alone, with `--from` and with `--survey`, to
 compare the printed endings, files, fates and verdicts, and the exit code. All of those are compared
-again with random overrides. The run books of 1,000 nights are compared with the model's, and the
-printed plans of 4,000 are read back as scripts and rehearsed. Error messages and the reports' wording
-have example tests. Scripts run the built program on jobs of up to 200,000 steps, on a restart that
-loses 20,000 arrivals, and on the run book of a 60-step job in which nothing is safe.
+again with random overrides. Another 4,000 nights that end with an alert are compared with the model,
+and 4,000 are judged with and without an added one. The run books of 1,000 nights are compared with the
+model's, and the printed plans of 4,000 are read back as scripts and rehearsed. Error messages and the
+reports' wording have example tests. Scripts run the built program on jobs of up to 200,000 steps, on
+as many alerts, on a restart that loses 20,000 arrivals, and on the run book of a 60-step job in which
+nothing is safe.
