@@ -262,9 +262,9 @@ stop before the report is worded. They hold for any such job and script that get
   that returns on a clean night returned in some run. Any other wrong count in one of a clean night's
   deliveries or result files is never SAFE or just DIFFERS, whatever arrives.
 - **Alerts.** The copies that are recorded as alerts are just those that `only after crash` steps
-  send, so a job with no such step has none. No fault names what a destination got only as excused
-  alerts, and a destination that got nothing else is no difference. An input that a clean night
-  delivers has to get there just as often on a SAFE or DIFFERS night, whichever steps send it.
+  send, so a job with no such step has none. A destination is never faulted for what it got only as
+  excused alerts, and isn't a difference if it got nothing else. An input that a clean night delivers
+  has to get there just as often on a SAFE or DIFFERS night, whichever steps send it.
 - **Extra inputs.** A night is never SAFE or DIFFERS if any destination got an input file more often
   than on a clean night, or if a step left one too often in one of the other files listed above.
 - **Lost arrivals.** Nor is it if an arrival that the clean night retains has no whole copy left in
