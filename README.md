@@ -188,11 +188,13 @@ it's neither a fault nor a difference. If the night is SAFE, the report ends:
 The files that such a step leaves, such as a dump, still count. So does all that other steps send,
 even to the alert's destination, and that includes steps that run `even after crash`.
 
-**Real data is never excused,** since a recovery step could otherwise pay the bank twice on a SAFE
-night. These count like any other delivery, even from an `only after crash` step:
+**Two kinds of data are never excused,** since a recovery step could otherwise pay the bank twice on
+a SAFE night. These count like any other delivery, even from an `only after crash` step:
 - An input file, which is one that was there at the start or arrived later, whatever files it has
   passed through. If an alert only needs to look at one, write `consult` and not `read`.
 - The data from a step that reads nothing, if a clean night sends that data to the same destination.
+
+All else that such a step sends is an *excused alert*, even if it's really a payment.
 
 ## The run book
 
@@ -246,34 +248,43 @@ stop before the report is worded. They hold for any such job and script that get
   highest code that a step has in this run.
 - **Skipped steps.** A step that is skipped or can't start changes no file, sends nothing and gets no
   return code.
-- **Fates.** The ending that's recorded for a step is the one whose fates were applied. A file is
-  deleted if any of the step's lines says so for that ending. Otherwise it's there if the step wrote
-  it, and every other file is untouched. The default fates are those in the table above.
+- **Fates.** A file is deleted if any of a step's lines says so for the way that the step ended.
+  Otherwise it's there if the step wrote it, and every other file is untouched. The default fates are
+  those in [the table](#a-steps-files).
 - **Counting.** Every copy of an input that a step reads goes into each file that it writes, and
-  once to each `send` line's destination. After a crash, those copies are all partial.
+  once to each `send` line's destination. If the step crashes, those copies are all partial.
 - **The end of a run** deletes just the temporary files, and the generations that have at least as
   many newer ones as their group keeps. So it never costs a group its newest.
 - **The clean night's results** come from one run from the top, with the declared files and the
   `normally` codes, in which no step was unable to start. That night then retains a whole copy of
   each file's last arrival, unless its group's limit pushes it out.
-- **The verdict** is UNFINISHED exactly when a step of the last run crashed or couldn't start. It's
-  SAFE only if that run left just the clean night's files with the same count of each input, no
-  input was delivered less or more often or anywhere else, apart from excused alerts, and each step
-  that returns on a clean night returned in some run. Any other wrong count in one of a clean night's
-  deliveries or result files is never SAFE or just DIFFERS, whatever arrives.
-- **Alerts.** The copies that are recorded as alerts are just those that `only after crash` steps
-  send, so a job with no such step has none. A destination is never faulted for what it got only as
-  excused alerts, and isn't a difference if it got nothing else. An input that a clean night delivers
-  has to get there just as often on a SAFE or DIFFERS night, whichever steps send it.
-- **Extra inputs.** A night is never SAFE or DIFFERS if any destination got an input file more often
-  than on a clean night, or if a step left one too often in one of the other files listed above.
-- **Lost arrivals.** Nor is it if an arrival that the clean night retains has no whole copy left in
-  any file or delivery.
-- **A night with no differences** has faults only in its results. So looking for lost arrivals, and
-  for inputs in other places, never keeps a night from being SAFE.
+- **UNFINISHED** is the verdict exactly when a step of the last run crashed or couldn't start.
+- **SAFE** is the verdict only if all of these are true:
+  - The last run left just the clean night's files, with the same count of each input.
+  - Each destination got each input just as often as on a clean night, apart from excused alerts.
+  - Each step that returns on a clean night returned in some run.
+- **A night is never SAFE or DIFFERS** if any of these is true:
+  - One of the clean night's result files or deliveries has the wrong count of an input, apart from
+    excused alerts. That's so whatever arrives.
+  - An input that a clean night sends to a destination got there more or less often, whichever steps
+    sent it.
+  - Any destination got an input file more often than on a clean night.
+  - A step left an input file too often in one of the other files that [the verdict](#the-verdict)
+    checks.
+  - An arrival that the clean night retains has no whole copy left in any file or delivery.
+- **A night with no differences** can be UNSAFE only because of a fault in its results.
+- **Alerts.** Only what an `only after crash` step sends can be excused. A destination is never
+  faulted for data that it got only as excused alerts, and isn't a difference if it got nothing else.
 - **A run book's plans.** An entry's verdict is that of a rehearsal in which its step crashes and its
-  plan is the only restart. A plan never removes a file that the job declares, or one that arrives in
-  that plan.
+  plan is the only restart. A plan's `remove` lines never name a file that the job declares, or one
+  that arrives in that plan. The restarted steps can still delete such a file.
+
+Those rules leave two gaps, even on a SAFE night:
+- The data from a step that reads nothing isn't an input file. An `only after crash` step can send it
+  any number of times, wherever a clean night doesn't send it. So to guard a payment, have it come from
+  a file that the job declares and a step reads.
+- No rule compares what a step consults. A restart can consult another generation than a clean night
+  does.
 
 Only tested:
 - Reading jobs and scripts, expanding procedures, and refusing mistakes, such as an override of
