@@ -27,7 +27,27 @@ pub spec fn World.count_alerts(
   count_at(@alerts, destination, input, extent)
 }
 
-// The copies of an input in all that a step reads. A step that reads nothing is an input itself.
+spec fn is_same_file_or_group(one: Name, other: Name) -> Bool {
+  match one {
+    :relative(group, _) | :all(group) | :exact(:generation(group, _)) => match other {
+      :relative(name, _) | :all(name) | :exact(:generation(name, _)) => name == group
+      :exact(_) => false
+    }
+    :exact(_) => other == one
+  }
+}
+
+// Whether a step writes to the one file or group that all of its `read` lines name.
+spec fn rewrites_all_it_reads(step: Step) -> Bool {
+  any written in step.file_uses {
+    written.access is :create | :append | :replace and every use in step.file_uses {
+      if use.access is :read { is_same_file_or_group(use.name, written.name) }
+    }
+  }
+}
+
+// The copies of an input that a step takes in. A step that reads nothing is an input itself, and so
+// is an update, whose work would otherwise leave no trace.
 spec fn World.count_read(
   self,
   step: Step,
@@ -35,11 +55,11 @@ spec fn World.count_read(
   input: Input,
   extent: Extent,
 ) -> Int {
-  if every use in step.file_uses { use.access is not :read } {
-    return Int(input == :made_by(step.name) and extent is :whole)
-  }
+  own = Int(input == :made_by(step.name) and extent is :whole)
+  if every use in step.file_uses { use.access is not :read } { return own }
 
-  bindings.sum(each => if each.use.access is :read {
+  is_update = step.crash_policy is not :only_after_crash and rewrites_all_it_reads(step)
+  (if is_update { own } else { 0 }) + bindings.sum(each => if each.use.access is :read {
     @count_in(each.file, input, extent)
   } else {
     0

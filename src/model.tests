@@ -125,10 +125,14 @@ fn State.work(edit self, step: ModelStep, at_start: [Text], crashes: Bool) {
   inputs =
     step.clauses.filter(each => each.verb == "read").flat_map(each => meaning(each.name, at_start))
   var bag: Bag = inputs.flat_map(file => @places[file])
-  if inputs.is_empty() { bag.push(("the data from step {step.name}", true)) }
+  outputs = step.clauses.filter(each => each.verb is "create" | "append" | "replace")
+  sources = Set.of(inputs.map(file => file.cut('#').0))
+  is_update = step.policy != "only"
+    and sources.size == 1
+    and outputs.any(clause => sources.has(meaning(clause.name, at_start)[0].cut('#').0))
+  if inputs.is_empty() or is_update { bag.push(("the data from step {step.name}", true)) }
   for edit item in bag { item.1 = item.1 and not crashes }
 
-  outputs = step.clauses.filter(each => each.verb is "create" | "append" | "replace")
   for clause in outputs {
     @write(step, meaning(clause.name, at_start)[0], bag, clause.verb == "append")
   }

@@ -120,6 +120,61 @@ pub fn alerting_night(seed: u64) -> Night {
   night
 }
 
+// Returns a night that mostly finishes, and whose steps share a few files and destinations, so that
+// one miscount often decides the verdict. Some steps depend on the code of the first, `check`.
+pub fn crowded_night(seed: u64) -> Night {
+  var rng = random.new(seed)
+  var steps: List<ModelStep> = [ModelStep { name: "check", guards: [], policy: "-" }]
+  for at in 0..2 + rng.below(3) { steps.push(crowded_step(edit rng, "s{at}")) }
+  steps.insert(1 + rng.below(steps.size), ModelStep { name: "wait", guards: [], policy: "-" })
+
+  names = steps.map(step => step.name)
+  crashed = pick(edit rng, "wait wait wait wait {names.join(" ")}")
+  first = ModelRun { outcomes: Map.of_pairs([(crashed, -1)]) }
+  restarts = List.filled_by(pick_number(edit rng, "1 1 1 2"), _ => ModelRun {
+    start: rng.below(names.size),
+    changes: List.filled_by(pick_number(edit rng, "0 0 1"), _ => ModelChange {
+      verb: "arrive",
+      file: pick(edit rng, "A G#5 H#10"),
+    }),
+  })
+
+  Night {
+    limits: Map.of_pairs([("G", 4), ("H", 2)]),
+    procedures: [],
+    steps,
+    normal: random_outcomes(edit rng, ["check"], "- - - 8"),
+    runs: [first] + restarts,
+  }
+}
+
+fn crowded_step(edit rng: random.Rng, name: Str) -> ModelStep {
+  var step = ModelStep { name, guards: [], policy: pick(edit rng, "- - - - - even only") }
+  if rng.below(2) == 0 {
+    (word, sign) = if rng.below(2) == 0 { ("when", "=") } else { ("unless", ">") }
+    step.guards.push(Guard { word, alternatives: [[Check { subject: "check", sign, value: "0" }]] })
+  }
+
+  for (verb, files) in [
+    ("consult", "- - - - - A G(0) H(0) H(all)"),
+    ("consult", "- - - - - - - A H(0)"),
+    ("read", "- - A A A A A G(0) G(all)"),
+    ("read", "- - - - - - - - - A G#4 G(-1)"),
+    (pick(edit rng, "replace replace append"), "- - - - A A B G(0) G(+1)"),
+  ] {
+    file = pick(edit rng, files)
+    if file != "-" {
+      step.clauses.push(Clause { verb, name: file, on_return: none, on_crash: none })
+    }
+  }
+
+  step.destinations = List.filled_by(pick_number(edit rng, "0 0 0 1 1 1 1 2"), _ => {
+    pick(edit rng, "BANK BANK BANK TAX")
+  })
+
+  step
+}
+
 pub fn Night.step_names(self) -> List<Text> { names_in(@steps, @procedures) }
 
 // Returns the night that `--from` asks for.

@@ -79,8 +79,13 @@ test "random jobs and scripts agree with the model" {
 
 // The seeds above never change, so this is the test that `stet test --for` can take further.
 test "any other night agrees with the model" (seed: u64) {
-  night =
-    each(nights.random_night(seed), nights.overridden_night(seed), nights.alerting_night(seed))
+  night = each(
+    nights.random_night(seed),
+    nights.overridden_night(seed),
+    nights.alerting_night(seed),
+    nights.crowded_night(seed),
+  )
+
   expected = model.account(night)
   expect account(night.job_text(), night.script_text()) == expected.facts + [expected.verdict]
 }
@@ -114,6 +119,32 @@ test "random nights with alerts agree with the model" {
   // The comparison shows little unless an alert often goes out, on every kind of night.
   for verdict in ["safe", "differs", "unsafe", "unfinished"] {
     expect (verdict, (verdicts.get(verdict) else 0) >= 20) == (verdict, true)
+  }
+}
+
+// Returns whether a fault is about the data from a step that reads, which has to be an update.
+fn blames_update(fault: Str, night: nights.Night) -> Bool {
+  night.steps.any(step => {
+    step.clauses.any(clause => clause.verb == "read") and fault.contains("from step {step.name} ")
+  })
+}
+
+test "crowded nights agree with the model" {
+  var causes = Map<Text, Int>()
+  for seed in 0..8000 {
+    night = nights.crowded_night(u64(seed))
+    expected = model.account(night)
+    actual = account(night.job_text(), night.script_text())
+    expect (seed, actual) == (seed, expected.facts + [expected.verdict])
+    if expected.verdict != "unsafe" { continue }
+
+    faults = expected.facts.filter(fact => fact.cut(' ').0 is "missed" | "twice" | "unexpected")
+    if faults.all(fault => blames_update(fault, night)) { causes.increment("update") }
+  }
+
+  // The comparison shows little unless each of these is often all that's wrong with a night.
+  for cause in ["update"] {
+    expect (cause, (causes.get(cause) else 0) >= 20) == (cause, true)
   }
 }
 
