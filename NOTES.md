@@ -60,6 +60,8 @@
   one destination deliver two.
 - A step that reads, but neither writes nor sends, counts as delivering its input. To model a check
   that is harmless to repeat, use `consult`.
+- A step is an update by the names in its lines, so a temporary file can be updated, and reading the
+  one file twice changes nothing. A `delete` line isn't a write.
 - A partial copy of an input never makes up for a whole one, and does count as an extra one.
 - A result that is a generation is compared by the relative name that the next job would use. So a
   rerun that leaves a spare generation behind a correct current one is DIFFERS, and not UNSAFE.

@@ -136,8 +136,8 @@ which the verdict finds results, ignore them. `--from` and `--survey` keep them.
 ## The verdict
 
 An *input* is a file that was there at the start or arrived later, or the data from a step that
-reads nothing. nightbatch counts how many times each input flows into each file and delivery. Then
-it compares the end of the last run with a *clean night*: one run from the top with the `normally`
+reads nothing or is an [update](#updates). nightbatch counts how many times each input flows into
+each file and delivery. Then it compares the end of the last run with a *clean night*: one run from the top with the `normally`
 codes, after which the same files arrive. The *results* are that night's deliveries, and the files
 that its run writes and retains. If an arrival overwrites one of those, or pushes it out of its
 group, its inputs are missed.
@@ -170,6 +170,21 @@ its code.
 Otherwise they exit with 1. Exit code 2 means that there is no verdict, because of a mistake in the
 command line, the job or the script, or a failed read or write.
 If the report's reader closes the pipe early, as `head` does, the command ends quietly with 141.
+
+### Updates
+
+    step interest
+      consult RATES
+      read MASTER
+      replace MASTER
+
+A step is an *update* if all that it reads is one file, or generations of one group, and it also
+writes to that file or group. An `only after crash` step is never one. To all that it writes and sends,
+an update adds one copy of "the data from step interest", which is shown and counted like that of a
+step that reads nothing. So a restart that applies it twice, or skips it after a restore, is UNSAFE.
+
+That has two limits. A sort in place counts too, though it's harmless to repeat. And an update that's
+split over two steps, such as one that writes a work file and one that copies it back, isn't seen.
 
 ### Alerts
 
@@ -252,7 +267,8 @@ stop before the report is worded. They hold for any such job and script that get
   Otherwise it's there if the step wrote it, and every other file is untouched. The default fates are
   those in [the table](#a-steps-files).
 - **Counting.** Every copy of an input that a step reads goes into each file that it writes, and
-  once to each `send` line's destination. If the step crashes, those copies are all partial.
+  once to each `send` line's destination. So does one copy of its own data, exactly when it reads
+  nothing or is an update. If the step crashes, those copies are all partial.
 - **The end of a run** deletes just the temporary files, and the generations that have at least as
   many newer ones as their group keeps. So it never costs a group its newest.
 - **The clean night's results** come from one run from the top, with the declared files and the

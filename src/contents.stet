@@ -8,7 +8,7 @@ import ./files { File }
 pub type Input =
   | initial(File)
   | arrived(File, before_run: Int)
-  | made_by(step: Text)  // a step that reads nothing
+  | made_by(step: Text)  // a step that reads nothing, or an update
 
 pub Input is Shown {
   fn text(self) -> Text {

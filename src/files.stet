@@ -36,6 +36,14 @@ pub Name is Shown {
   }
 }
 
+// Returns `(all)` of the group for any name of a generation, and any other name as it is.
+pub fn Name.file_or_group(self) -> Name {
+  match self {
+    :relative(group, _) | :exact(:generation(group, _)) => :all(group)
+    :exact(_) | :all(_) => self
+  }
+}
+
 // The generations that existed at one moment, which fixes what each relative name means.
 pub type Generations { numbers: Map<Text, List<Int>> }
 

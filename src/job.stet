@@ -35,6 +35,16 @@ pub fn Step.sends_alerts(self) -> Bool {
   @crash_policy is :only_after_crash and not @sends_to.is_empty()
 }
 
+// An update reads just one file or group, and writes to it too.
+pub fn Step.is_update(self) -> Bool {
+  if @crash_policy is :only_after_crash { return false }
+
+  first = @file_uses.first_where(use => use.access is :read) else return false
+  source = first.name.file_or_group()
+  @file_uses.all(use => use.access is not :read or use.name.file_or_group() == source)
+    and @file_uses.any(use => use.access.writes and use.name.file_or_group() == source)
+}
+
 // Whether a step runs once an earlier step of the same run has crashed.
 pub type CrashPolicy = unless_crashed | even_after_crash | only_after_crash
 

@@ -199,7 +199,7 @@ fn World.intake(self, step: Step, bindings: [Binding]) -> Contents {
 
   if not reads_anything(step) { return Contents.only(:made_by(step.name)) }
 
-  var taken_in = Contents {}
+  var taken_in = if step.is_update() { Contents.only(:made_by(step.name)) } else { Contents {} }
   for at, binding in bindings {
     invariant every input: Input, extent: Extent {
       taken_in.count(input, extent) == @count_read(step, bindings[..at], input, extent)

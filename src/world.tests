@@ -99,3 +99,23 @@ test "a step can't start without its inputs, or if a file that it creates is the
 test "deleting what isn't there does nothing" {
   expect after([named(:delete, "NONE"), Use(:delete, :all("G"))], :returns(0)).names() == "IN OLD"
 }
+
+test "an update adds one copy of its own data to all that it writes and sends" {
+  file_uses: List<Use> = List.filled(each(1, 2), named(:read, "OLD"))
+    + [named(:consult, "IN"), named(each(:append, :replace), "OLD")]
+  (outcome, copies) = each((Outcome.returns(0), Copies.of(1)), (Outcome.crashes, Copies.of(0, 1)))
+  world = after(file_uses, outcome, ["BANK"], each(:unless_crashed, :even_after_crash))
+  expect world.files[:plain("OLD")].contents.copies_of(:made_by("s")) == copies
+  expect world.sent[:named("BANK")].copies_of(:made_by("s")) == copies
+}
+
+test "a step is no update if it reads another file too, only deletes, or runs only after a crash" {
+  (last, policy) = each(
+    ([named(:replace, "OLD"), named(:read, "IN")], CrashPolicy.unless_crashed),
+    ([named(:delete, "OLD"), named(:replace, "IN")], CrashPolicy.unless_crashed),
+    ([named(:replace, "OLD"), named(:create, "OUT")], CrashPolicy.only_after_crash),
+  )
+
+  world = after([named(:read, "OLD"), last[0], last[1]], :returns(0), ["BANK"], policy)
+  expect world.sent[:named("BANK")].copies_of(:made_by("s")) == Copies.of(0)
+}
