@@ -1264,3 +1264,62 @@ test "--runbook repeats an update that a restore has undone" with scenarios {
     expect run_command("job --runbook") == CommandResult { stdout }
   })
 }
+
+test "a double payment and a missed one don't cancel out" with scenarios {
+  with_tool(() => {
+    job = """
+      file MASTER
+      step check
+      step suppliers
+        read MASTER
+        send BANK
+      step wait
+      step staff
+        when check.rc = 0
+        read MASTER
+        send BANK
+      """
+
+    write_file("job", job)
+    write_file("script", "step wait crashes\nrestart from suppliers")
+    stdout = """
+      Run 1
+        check      returned 0
+        suppliers  returned 0
+            read     MASTER  kept
+            send     BANK
+        wait       CRASHED
+        staff      skipped: an earlier step crashed
+        Retained files
+            MASTER  unchanged
+        Delivered so far
+            what was sent to BANK: MASTER
+
+      Run 2, restarted from suppliers
+        check      skipped: before the restart point
+        suppliers  returned 0
+            read     MASTER  kept
+            send     BANK
+        wait       returned 0
+        staff      skipped: it runs when check.rc = 0, but check has no return code
+        Retained files
+            MASTER  unchanged
+        Delivered so far
+            what was sent to BANK: MASTER twice
+
+      Missed
+        MASTER never reached what step staff sent to BANK.
+
+      Processed twice
+        MASTER is in what step suppliers sent to BANK twice, and it should be there once.
+
+      Differences from a clean night
+        Step staff never finished.
+
+      UNSAFE: an input was missed, or processed twice or by mistake.
+
+      """
+
+    expect run_command("job script") == CommandResult { exit_code: 1, stdout }
+  })
+}
