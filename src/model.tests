@@ -60,10 +60,13 @@ fn steps_for(night: Night, run: ModelRun) -> List<ModelStep> {
 // Each item is an input's name and whether this copy of it is whole.
 type Bag = List<(Text, Bool)>
 
+data Send { step: Text, destination: Text, bag: Bag }
+
 data State {
   places: Map<Text, Bag>,            // the destinations as well as the files
   writers: Map<Text, Text> = Map(),  // the step that was the last to write each place
   alerts: List<(Text, Bag)> = [],    // each `send` of a step that runs only after a crash
+  sends: List<Send> = [],
   finished: Set<Text> = Set(),
   diary: List<Text> = [],
 }
@@ -140,6 +143,7 @@ fn State.work(edit self, step: ModelStep, at_start: [Text], crashes: Bool) {
   for destination in step.destinations {
     place = "what was sent to {destination}"
     @write(step, place, bag, true)
+    @sends.push(Send { step: step.name, destination, bag })
     if step.policy == "only" { @alerts.push((place, bag)) }
   }
 
@@ -295,17 +299,26 @@ fn extras(name: Str, wanted: Bag, found: Bag) -> List<Text> {
   })
 }
 
-fn State.result_faults(self, results: Results) -> List<Text> {
-  var faults = List<Text>()
-  for (name, wanted) in results {
-    found = @holding(name)
-    for input in inputs_of(wanted) {
-      if tally(found, input, true) < tally(wanted, input, true) {
-        faults.push("missed {input} in {name}")
-      }
-    }
+fn miscounts(name: Str, wanted: Bag, found: Bag) -> List<Text> {
+  missed = inputs_of(wanted).filter(input => tally(found, input, true) < tally(wanted, input, true))
+  missed.map(input => "missed {input} in {name}") + extras(name, wanted, found)
+}
 
-    faults.append(extras(name, wanted, found))
+fn State.sent_by(self, step: Str, destination: Str) -> Bag {
+  @sends
+    .filter(send => send.step == step and send.destination == destination)
+    .flat_map(send => send.bag)
+}
+
+fn State.result_faults(self, results: Results, clean: State) -> List<Text> {
+  var faults = results.flat_map(((name, wanted)) => miscounts(name, wanted, @holding(name)))
+  senders = Set.of(clean.sends.map(send => (send.step, send.destination)))
+  for (step, destination) in senders {
+    is_shared = senders.any(other => other.1 == destination and other.0 != step)
+    if is_shared and not faults.any(fault => fault.ends_with(" was sent to {destination}")) {
+      name = "what step {step} sent to {destination}"
+      faults.append(miscounts(name, clean.sent_by(step, destination), @sent_by(step, destination)))
+    }
   }
 
   faults
@@ -371,7 +384,7 @@ pub fn account(night: Night) -> Account {
   clean.tidy(night)
   state.forget_alerts(clean)
   results = results_of(produced, clean)
-  result_faults = state.result_faults(results)
+  result_faults = state.result_faults(results, clean)
   faults =
     (result_faults + state.other_faults(results, clean) + state.lost_arrivals(clean)).sorted()
 

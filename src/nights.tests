@@ -126,11 +126,21 @@ pub fn crowded_night(seed: u64) -> Night {
   var rng = random.new(seed)
   var steps: List<ModelStep> = [ModelStep { name: "check", guards: [], policy: "-" }]
   for at in 0..2 + rng.below(3) { steps.push(crowded_step(edit rng, "s{at}")) }
+
+  // Steps that do the same work can stand in for each other in a total.
+  if rng.below(2) == 0 {
+    first = copy steps[1]
+    for edit step in steps[2..] {
+      step.clauses = first.clauses
+      step.destinations = first.destinations
+    }
+  }
+
   steps.insert(1 + rng.below(steps.size), ModelStep { name: "wait", guards: [], policy: "-" })
 
   names = steps.map(step => step.name)
   crashed = pick(edit rng, "wait wait wait wait {names.join(" ")}")
-  first = ModelRun { outcomes: Map.of_pairs([(crashed, -1)]) }
+  crash = ModelRun { outcomes: Map.of_pairs([(crashed, -1)]) }
   restarts = List.filled_by(pick_number(edit rng, "1 1 1 2"), _ => ModelRun {
     start: rng.below(names.size),
     changes: List.filled_by(pick_number(edit rng, "0 0 1"), _ => ModelChange {
@@ -144,7 +154,7 @@ pub fn crowded_night(seed: u64) -> Night {
     procedures: [],
     steps,
     normal: random_outcomes(edit rng, ["check"], "- - - 8"),
-    runs: [first] + restarts,
+    runs: [crash] + restarts,
   }
 }
 
