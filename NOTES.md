@@ -47,6 +47,8 @@
   was an alert.
 - Only a `send` line sends an alert. What an `only after crash` step processes without sending or
   writing it still counts, and so does its data if another kind of step sends that on.
+- Two `send` lines of one step don't make it several steps. A destination with just one sender on a
+  clean night is compared only in total, so a recovery step that pays in its place is no fault.
 - A fault's count of copies leaves out the alerts, so it can be lower than under "Delivered so far".
 - A SAFE night says "apart from alerts" if an `only after crash` step sent anything in any run.
 - A group's surplus generations are deleted when a run ends, even after a crash, and never earlier.

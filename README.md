@@ -142,6 +142,11 @@ codes, after which the same files arrive. The *results* are that night's deliver
 that its run writes and retains. If an arrival overwrites one of those, or pushes it out of its
 group, its inputs are missed.
 
+Where several steps send to a destination on a clean night, what each of them sent there is a result
+too, as in `what step staff sent to BANK`. So a double payment and a missed one don't cancel out. These
+are compared only if the destination has no fault in total, and are listed in its place, in the job's
+order. Files are still compared only in total, whichever steps wrote them.
+
 An input is also a fault if it's in one of these places more often than on a clean night, counting
 partial copies. Nothing counts as missed there.
 - Each destination that a clean night doesn't use, including what a step that only reads processed.

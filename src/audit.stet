@@ -27,7 +27,10 @@ pub table FaultKind | title: Str {
 
 // Somewhere that inputs are counted. A generation goes by the relative name that the next job
 // would use for it, and `found` is the file that this name means after the rehearsal.
-pub type Place = file(Name, found: File?) | sent(Destination)
+pub type Place =
+  | file(Name, found: File?)
+  | sent(Destination)
+  | sent_by(step: Text, destination: Text)
 
 pub type Difference =
   | left_over(File)
@@ -85,6 +88,20 @@ spec fn has_paid_once(expected: World, actual: World) -> Bool {
         is_right(should_hold.copies_of(input), holds.copies_of(input))
       }
     }
+  }
+}
+
+// Each step that shares a destination with another on a clean night sent it just what it should.
+spec fn has_right_senders(expected: World, actual: World) -> Bool {
+  every destination, _ in expected.sent {
+    if destination is :named(name) { has_right_senders_to(name, expected, actual) }
+  }
+}
+
+spec fn has_right_senders_to(destination: Text, expected: World, actual: World) -> Bool {
+  senders = expected.senders.get(destination) else return true
+  senders.size < 2 or every step, should_hold in senders {
+    holds_right_inputs(should_hold, actual.senders.get(destination)?.get(step) else Contents {})
   }
 }
 
@@ -237,6 +254,11 @@ pub fn of(job: Job, rehearsal: Rehearsal) -> Audit {
     has_paid_once(rehearsal.clean.world, rehearsal.last().world)
   }
 
+  // Nor can one step's extra delivery make up for another's missing one.
+  claim if result.verdict() is :safe | :differs {
+    has_right_senders(rehearsal.clean.world, rehearsal.last().world)
+  }
+
   // An excused alert is neither a fault nor a difference.
   claim every fault in result.faults {
     not blames_alert(fault, rehearsal.clean.world, rehearsal.last().world)
@@ -321,7 +343,9 @@ fn faults_in(place: Place, should_hold: Contents, holds: Contents) -> List<Fault
 
 fn result_faults(clean: CleanNight, actual: World) -> List<Fault> {
   claim if result.is_empty() {
-    has_right_results(clean, actual) and has_right_deliveries(clean.world, actual)
+    has_right_results(clean, actual)
+      and has_right_deliveries(clean.world, actual)
+      and has_right_senders(clean.world, actual)
   }
 
   claim every fault in result { not blames_alert(fault, clean.world, actual) }
@@ -369,13 +393,38 @@ fn name_for_next_job(file: File, generations: Generations) -> Name {
 }
 
 fn delivery_faults(expected: World, actual: World) -> List<Fault> {
-  claim if result.is_empty() { has_right_deliveries(expected, actual) }
+  claim if result.is_empty() {
+    has_right_deliveries(expected, actual) and has_right_senders(expected, actual)
+  }
+
   claim every fault in result { not blames_alert(fault, expected, actual) }
 
   var faults = List<Fault>()
   for destination, should_hold in expected.sent {
     holds = alerts.counted(actual, destination, should_hold)
-    faults.append(faults_in(:sent(destination), should_hold, holds))
+    in_total = faults_in(:sent(destination), should_hold, holds)
+    if in_total.is_empty() and destination is :named(name) {
+      faults.append(sender_faults(name, expected, actual))
+    } else {
+      faults.append(in_total)
+    }
+  }
+
+  faults
+}
+
+// A right total can hide one step that sent too much and another that sent too little.
+fn sender_faults(destination: Text, expected: World, actual: World) -> List<Fault> {
+  claim if result.is_empty() { has_right_senders_to(destination, expected, actual) }
+  claim every fault in result { fault.evidence is :miscount(:sent_by(_, _), _, _) }
+
+  senders = expected.senders.get(destination) else return []
+  if senders.size < 2 { return [] }
+
+  var faults = List<Fault>()
+  for step, should_hold in senders {
+    holds = actual.senders.get(destination)?.get(step) else Contents {}
+    faults.append(faults_in(:sent_by(step, destination), should_hold, holds))
   }
 
   faults

@@ -24,6 +24,7 @@ fn judge(job_text: Str, script_text: Str) -> List<Text> {
     place = match fault.evidence {
       :miscount(:file(name, _), _, _) => "in {name}"
       :miscount(:sent(destination), _, _) => "in {destination}"
+      :miscount(:sent_by(step, destination), _, _) => "from {step} to {destination}"
       :no_whole_copy => "anywhere"
     }
 
@@ -170,4 +171,42 @@ test "an arrival that a clean night doesn't retain either isn't lost" {
 test "a lost arrival doesn't make an unfinished night UNSAFE" {
   expect judge("step a", "restart from a\narrive IN\nremove IN\nstep a crashes")
     == ["unfinished", "missed IN (arrived before run 2) anywhere", "lost(IN)"]
+}
+
+test "the senders' faults take their destination's place, unless its total is at fault" {
+  job = """
+    file A
+    step check
+    step z
+      read A
+      send BANK
+      send TAX
+      send POST
+    step wait
+    step y
+      when check.rc = 0
+      read A
+      send BANK
+      send TAX
+      send TAX
+      send POST
+    """
+
+  expect judge(job, "step wait crashes\nrestart from z") == [
+    "unsafe",
+    "twice A from z to BANK",
+    "missed A from y to BANK",
+    "missed A in what was sent to TAX",
+    "twice A from z to POST",
+    "missed A from y to POST",
+    `never_finished("y")`,
+  ]
+}
+
+test "a recovery step can stand in for a destination's only sender, but not for one of several" {
+  paying = "file A\nstep wait\nstep pay\nread A\nsend BANK\n"
+  rest = "step rescue\nonly after crash\nread A\nsend BANK\nstep close\n"
+  runs = "step wait crashes\nrestart from close"
+  expect judge(paying + rest, runs)[0] == "differs"
+  expect judge(paying + rest + "send BANK", runs)[..2] == ["unsafe", "missed A from pay to BANK"]
 }

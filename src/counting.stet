@@ -27,6 +27,17 @@ pub spec fn World.count_alerts(
   count_at(@alerts, destination, input, extent)
 }
 
+spec fn count_from(
+  senders: Map<Text, Senders>,
+  destination: Text,
+  sender: Text,
+  input: Input,
+  extent: Extent,
+) -> Int {
+  sent = senders.get(destination) else return 0
+  if sent.get(sender) is some(held) { held.count(input, extent) } else { 0 }
+}
+
 spec fn is_same_file_or_group(one: Name, other: Name) -> Bool {
   match one {
     :relative(group, _) | :all(group) | :exact(:generation(group, _)) => match other {
@@ -144,5 +155,21 @@ pub spec fn has_noted_alerts(before: World, after: World, step: Step) -> Bool {
     after.count_alerts(destination, input, extent) - before.count_alerts(destination, input, extent)
       == after.count_sent(destination, input, extent)
         - before.count_sent(destination, input, extent)
+  }
+}
+
+// A step's output is put down to that step, once for each `send`, and to no other.
+pub spec fn has_noted_sender(
+  before: World,
+  after: World,
+  step: Step,
+  bindings: [Binding],
+  outcome: Outcome,
+) -> Bool {
+  every destination: Text, sender: Text, input: Input, extent: Extent {
+    output = before.count_output(step, bindings, outcome, input, extent)
+    count_from(after.senders, destination, sender, input, extent)
+      == count_from(before.senders, destination, sender, input, extent)
+        + if sender == step.name { step.sends_to.count_of(destination) * output } else { 0 }
   }
 }

@@ -6,7 +6,7 @@ import ./job { Job }
 import ./runs { Plan, Run, has_no_alert_steps, is_run_of, is_tidied }
 import ./script { Attempt, Change, ChangeKind, Script }
 import ./source { Mistake }
-import ./world { Entry, Obstacle, World }
+import ./world { Entry, Obstacle, World, has_same_history }
 
 // A run, and the world as that run left it.
 pub data Played { attempt: Attempt, run: Run, world: World }
@@ -36,20 +36,18 @@ pub data BrokenJob { step: Text, obstacle: Obstacle }
 
 // The last line that names a file decides whether it's there, and other files are left alone.
 spec fn has_changed(before: World, after: World, changes: [Change], number: Int) -> Bool {
-  identical(after.sent, before.sent)
-    and identical(after.alerts, before.alerts)
-    and every file: File {
-      match last_change(changes, file) {
-        some(:arrive) => after.files.get(file) is some(entry)
-          and entry.origin == :arrived(number)
-          and every input: Input, extent: Extent {
-            entry.contents.count(input, extent)
-              == Int(input == :arrived(file, number) and extent is :whole)
-          }
-        some(:remove) => not after.files.has(file)
-        none => identical(after.files.get(file), before.files.get(file))
-      }
+  has_same_history(before, after) and every file: File {
+    match last_change(changes, file) {
+      some(:arrive) => after.files.get(file) is some(entry)
+        and entry.origin == :arrived(number)
+        and every input: Input, extent: Extent {
+          entry.contents.count(input, extent)
+            == Int(input == :arrived(file, number) and extent is :whole)
+        }
+      some(:remove) => not after.files.has(file)
+      none => identical(after.files.get(file), before.files.get(file))
     }
+  }
 }
 
 spec fn last_change(changes: [Change], file: File) -> ChangeKind? {
@@ -118,7 +116,7 @@ pub fn rehearse(job: Job, script: Script) -> Rehearsal {
   // Nothing in the script but its `normally` lines can change what the results should be.
   claim if succeeds {
     is_clean_run(result.clean, job, script)
-      and identical(result.clean.world.sent, result.clean.produced.sent)
+      and has_same_history(result.clean.produced, result.clean.world)
   }
 
   // No arrival is left out of the clean night, so none can be lost unnoticed.
@@ -214,7 +212,7 @@ fn plan_for(script: Script, attempt: Attempt) -> Plan {
 
 fn clean_night(job: Job, script: Script) -> CleanNight {
   claim if succeeds {
-    is_clean_run(result, job, script) and identical(result.world.sent, result.produced.sent)
+    is_clean_run(result, job, script) and has_same_history(result.produced, result.world)
   }
 
   claim if succeeds { has_arrivals(result, job, script) }

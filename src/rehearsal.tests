@@ -186,6 +186,8 @@ fn account(job_text: Str, script_text: Str) -> List<Text> {
   faults = findings.faults.map(fault => match fault.evidence {
     :miscount(:file(name, _), _, _) => "{fault.kind.name} {fault.input} in {name}"
     :miscount(:sent(destination), _, _) => "{fault.kind.name} {fault.input} in {destination}"
+    :miscount(:sent_by(step, destination), _, _) =>
+      "{fault.kind.name} {fault.input} in what step {step} sent to {destination}"
     :no_whole_copy => "{fault.kind.name} {fault.input} anywhere"
   })
 

@@ -5,7 +5,7 @@ import ./files { File, Generations, Meanings, Name, Overrides, count_newer }
 import ./job { Job, Step }
 import ./world {
   Binding, Obstacle, Outcome, World, are_files_of, are_in_order, are_resolved_by, can_start,
-  has_met_fates, has_noted_alerts, has_passed_on,
+  has_met_fates, has_noted_alerts, has_noted_sender, has_passed_on, has_same_history,
 }
 
 // `start` is the position of the first step to run. A step with no outcome here returns 0.
@@ -83,6 +83,7 @@ spec fn has_effects_of(ending: Ending, step: Step, before: Stage, after: Stage) 
     :ran(outcome, bindings) => has_met_fates(before.world, after.world, bindings, outcome)
       and has_passed_on(before.world, after.world, step, bindings, outcome)
       and has_noted_alerts(before.world, after.world, step)
+      and has_noted_sender(before.world, after.world, step, bindings, outcome)
       and match outcome {
         :crashes => after.health is :crashed and identical(after.codes, before.codes)
         :returns(code) => after.health == before.health and every name: Text {
@@ -258,15 +259,13 @@ spec fn is_surplus(file: File, job: Job, files: [File]) -> Bool {
 
 // The temporary files and surplus generations are gone, and all else is as it was.
 pub spec fn is_tidied(job: Job, before: World, after: World) -> Bool {
-  identical(after.sent, before.sent)
-    and identical(after.alerts, before.alerts)
-    and every file: File {
-      if file is :temporary(_) or is_surplus(file, job, before.files.keys()) {
-        not after.files.has(file)
-      } else {
-        identical(after.files.get(file), before.files.get(file))
-      }
+  has_same_history(before, after) and every file: File {
+    if file is :temporary(_) or is_surplus(file, job, before.files.keys()) {
+      not after.files.has(file)
+    } else {
+      identical(after.files.get(file), before.files.get(file))
     }
+  }
 }
 
 // Old generations go only now, so that no relative name loses its file in the middle of a run.

@@ -30,11 +30,20 @@ pub data World {
   files: Map<File, Entry> = Map(),
   sent: Map<Destination, Contents> = Map(),
   alerts: Map<Destination, Contents> = Map(),  // the part of `sent` that was sent as alerts
+  senders: Map<Text, Senders> = Map(),         // who sent what to each named destination
+}
+
+// What each step has sent to one destination, in the order of their first sends.
+pub type Senders = Map<Text, Contents>
+
+// Whether two worlds differ only in their files.
+pub spec fn has_same_history(before: World, after: World) -> Bool {
+  identical(after, World { ..before, files: after.files })
 }
 
 pub fn World.before(job: Job) -> World {
   // The night begins with just the declared files, each of which is one whole input.
-  claim result.sent.is_empty() and result.alerts.is_empty()
+  claim result.sent.is_empty() and result.alerts.is_empty() and result.senders.is_empty()
   claim every file: File { result.files.has(file) == job.existing.has(file) }
   claim every file in job.existing {
     every input: Input, extent: Extent {
@@ -179,6 +188,7 @@ pub fn World.execute(edit self, step: Step, bindings: [Binding], outcome: Outcom
   claim has_met_fates(old self, self, bindings, outcome)
   claim has_passed_on(old self, self, step, bindings, outcome)
   claim has_noted_alerts(old self, self, step)
+  claim has_noted_sender(old self, self, step, bindings, outcome)
 
   crashed = outcome is :crashes
   taken_in = @intake(step, bindings)
@@ -187,6 +197,7 @@ pub fn World.execute(edit self, step: Step, bindings: [Binding], outcome: Outcom
   recipients = destinations(step)
   deliver(edit @sent, recipients, output)
   if step.sends_alerts() { deliver(edit @alerts, recipients, output) }
+  note_sender(edit @senders, step, output)
 
   @write_files(bindings, output, :written(Writer { step: step.name, run, crashed }))
   @delete_files(bindings, outcome)
@@ -229,6 +240,32 @@ fn deliver(edit sent: Map<Destination, Contents>, recipients: [Destination], out
     }
 
     sent.get_or_insert(recipient, Contents {}).add(output)
+  }
+}
+
+fn note_sender(edit senders: Map<Text, Senders>, step: Step, output: Contents) {
+  claim every destination: Text, sender: Text, input: Input, extent: Extent {
+    count_from(senders, destination, sender, input, extent)
+      == count_from(old senders, destination, sender, input, extent)
+        + if sender == step.name {
+          step.sends_to.count_of(destination) * output.count(input, extent)
+        } else {
+          0
+        }
+  }
+
+  for at, name in step.sends_to {
+    invariant every destination: Text, sender: Text, input: Input, extent: Extent {
+      count_from(senders, destination, sender, input, extent)
+        == count_from(old senders, destination, sender, input, extent)
+          + if sender == step.name {
+            step.sends_to[..at].count_of(destination) * output.count(input, extent)
+          } else {
+            0
+          }
+    }
+
+    senders.get_or_insert(name, Map()).get_or_insert(step.name, Contents {}).add(output)
   }
 }
 
