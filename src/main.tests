@@ -1323,3 +1323,75 @@ test "a double payment and a missed one don't cancel out" with scenarios {
     expect run_command("job script") == CommandResult { exit_code: 1, stdout }
   })
 }
+
+test "a withheld payment is no alert, even if it came from a step that reads nothing"
+    with scenarios {
+  with_tool(() => {
+    job = """
+      step unload
+        create PAYMENTS
+      step check
+      step pay
+        when check.rc <= 4
+        read PAYMENTS
+        send BANK
+      step rescue
+        only after crash
+        read PAYMENTS
+        send BANK
+      """
+
+    write_file("job", job)
+    write_file(
+      "script",
+      "normally check returns 8\nstep check crashes\nrestart from check\nstep check crashes\nrestart from check",
+    )
+    stdout = """
+      Run 1
+        unload  returned 0
+            create   PAYMENTS  kept
+        check   CRASHED
+        pay     skipped: an earlier step crashed
+        rescue  returned 0
+            read     PAYMENTS  kept
+            send     BANK
+        Retained files
+            PAYMENTS  holds the data from step unload
+        Delivered so far
+            what was sent to BANK: the data from step unload
+
+      Run 2, restarted from check
+        unload  skipped: before the restart point
+        check   CRASHED
+        pay     skipped: an earlier step crashed
+        rescue  returned 0
+            read     PAYMENTS  kept     written by unload in run 1
+            send     BANK
+        Retained files
+            PAYMENTS  holds the data from step unload
+        Delivered so far
+            what was sent to BANK: the data from step unload twice
+
+      Run 3, restarted from check
+        unload  skipped: before the restart point
+        check   returned 8
+        pay     skipped: it runs when check.rc <= 4, but check returned 8
+        rescue  skipped: it runs only after a crash
+        Retained files
+            PAYMENTS  holds the data from step unload
+        Delivered so far
+            what was sent to BANK: the data from step unload twice
+
+      Processed by mistake
+        the data from step unload is in what was sent to BANK twice, and it shouldn't be there.
+
+      Differences from a clean night
+        A clean night has none of what was sent to BANK.
+
+      UNSAFE: an input was missed, or processed twice or by mistake.
+
+      """
+
+    expect run_command("job script") == CommandResult { exit_code: 1, stdout }
+  })
+}
