@@ -1,56 +1,67 @@
 // Sets aside the alerts that don't count against a night.
 //
-// A step that runs only after a crash can send real data too, such as a payment. So what it sends
-// is excused only if that's no input file, and nothing that a clean night sends to the same place.
+// A step that runs only after a crash can send real data too, such as a payment, and that is never
+// excused.
 
 import ./contents { Contents, Extent, Input }
+import ./rehearsal { CleanNight }
 import ./world { Destination, World }
 
-pub spec fn can_be_excused(input: Input, should_hold: Contents) -> Bool {
-  input is :made_by(_)
-    and should_hold.count(input, :whole) + should_hold.count(input, :partial) == 0
+// Real data is an input file, or the data from a step that returns on a clean night.
+pub spec fn is_real_data(input: Input, clean: CleanNight) -> Bool {
+  match input {
+    :initial(_) | :arrived(_, _) => true
+    :made_by(step) => clean.run.codes.has(step)
+  }
+}
+
+// A clean night sends only real data. Nothing proves that, so the counts are tested too.
+pub spec fn can_be_excused(input: Input, destination: Destination, clean: CleanNight) -> Bool {
+  not is_real_data(input, clean)
+    and clean.world.count_sent(destination, input, :whole) == 0
+    and clean.world.count_sent(destination, input, :partial) == 0
 }
 
 // The copies of an input that a destination got, apart from those that are excused.
 pub spec fn count_unexcused(
+  clean: CleanNight,
   actual: World,
   destination: Destination,
-  should_hold: Contents,
   input: Input,
   extent: Extent,
 ) -> Int {
   actual.count_sent(destination, input, extent)
-    - if can_be_excused(input, should_hold) {
+    - if can_be_excused(input, destination, clean) {
       actual.count_alerts(destination, input, extent)
     } else {
       0
     }
 }
 
-// Whether a destination that a clean night doesn't use got nothing that counts.
-pub spec fn is_all_excused(actual: World, destination: Destination) -> Bool {
+// Whether a destination got alerts, and nothing that counts.
+pub spec fn is_all_excused(clean: CleanNight, actual: World, destination: Destination) -> Bool {
   actual.alerts.has(destination) and every input: Input {
-    count_unexcused(actual, destination, Contents {}, input, :whole) == 0
-      and count_unexcused(actual, destination, Contents {}, input, :partial) == 0
+    count_unexcused(clean, actual, destination, input, :whole) == 0
+      and count_unexcused(clean, actual, destination, input, :partial) == 0
   }
 }
 
-// Returns what counts of a destination's deliveries. `should_hold` is what a clean night sends
-// there.
-pub fn counted(actual: World, destination: Destination, should_hold: Contents) -> Contents {
+// Returns what counts of a destination's deliveries.
+pub fn counted(clean: CleanNight, actual: World, destination: Destination) -> Contents {
   claim every input: Input, extent: Extent {
-    result.count(input, extent) == count_unexcused(actual, destination, should_hold, input, extent)
+    result.count(input, extent) == count_unexcused(clean, actual, destination, input, extent)
   }
 
   var holds = actual.sent.get(destination) else Contents {}
   alerts = actual.alerts.get(destination) else return holds
+  should_hold = clean.world.sent.get(destination) else Contents {}
   for input, copies in alerts.copies {
     invariant every other: Input, extent: Extent {
       holds.count(other, extent)
         == if _rest.has(other) {
           actual.count_sent(destination, other, extent)
         } else {
-          count_unexcused(actual, destination, should_hold, other, extent)
+          count_unexcused(clean, actual, destination, other, extent)
         }
     }
 
@@ -62,10 +73,9 @@ pub fn counted(actual: World, destination: Destination, should_hold: Contents) -
   holds
 }
 
-// Returns whether a destination that a clean night doesn't use got excused alerts, and nothing
-// else.
-pub fn got_only_alerts(actual: World, destination: Destination) -> Bool {
-  claim result == is_all_excused(actual, destination)
+// Returns whether a destination got excused alerts, and nothing else.
+pub fn got_only_alerts(clean: CleanNight, actual: World, destination: Destination) -> Bool {
+  claim result == is_all_excused(clean, actual, destination)
 
-  actual.alerts.has(destination) and counted(actual, destination, Contents {}).is_empty()
+  actual.alerts.has(destination) and counted(clean, actual, destination).is_empty()
 }

@@ -1,6 +1,6 @@
 // Judges a rehearsal by comparing what it left with what a clean night leaves.
 
-import ./alerts { can_be_excused, count_unexcused, is_all_excused }
+import ./alerts { can_be_excused, count_unexcused, is_all_excused, is_real_data }
 import ./contents { Contents, Copies, Input }
 import ./files { File, Generations, Name, count_newer }
 import ./job { Job }
@@ -68,11 +68,11 @@ spec fn has_same_files(expected: World, actual: World) -> Bool {
     }
 }
 
-spec fn has_right_deliveries(expected: World, actual: World) -> Bool {
-  every destination, should_hold in expected.sent {
+spec fn has_right_deliveries(clean: CleanNight, actual: World) -> Bool {
+  every destination, should_hold in clean.world.sent {
     every input: Input {
-      whole = count_unexcused(actual, destination, should_hold, input, :whole)
-      partial = count_unexcused(actual, destination, should_hold, input, :partial)
+      whole = count_unexcused(clean, actual, destination, input, :whole)
+      partial = count_unexcused(clean, actual, destination, input, :partial)
       whole >= should_hold.count(input, :whole)
         and whole + partial <= should_hold.count(input, :whole) + should_hold.count(input, :partial)
     }
@@ -106,9 +106,9 @@ spec fn has_right_senders_to(destination: Text, expected: World, actual: World) 
 }
 
 // Whether a fault is about something that a destination got only as excused alerts.
-spec fn blames_alert(fault: Fault, expected: World, actual: World) -> Bool {
+spec fn blames_alert(fault: Fault, clean: CleanNight, actual: World) -> Bool {
   fault.evidence is :miscount(:sent(destination), _, _)
-    and can_be_excused(fault.input, expected.sent.get(destination) else Contents {})
+    and can_be_excused(fault.input, destination, clean)
     and actual.count_sent(destination, fault.input, :whole)
       == actual.count_alerts(destination, fault.input, :whole)
     and actual.count_sent(destination, fault.input, :partial)
@@ -141,18 +141,18 @@ spec fn has_right_results(clean: CleanNight, actual: World) -> Bool {
   }
 }
 
-// The data from a step that reads nothing isn't an input file, so there can be any amount of it.
-spec fn has_no_extra_files(should_hold: Contents, holds: Contents) -> Bool {
+// There can be any amount of data that isn't real, such as a dump.
+spec fn has_no_extra_data(clean: CleanNight, should_hold: Contents, holds: Contents) -> Bool {
   every input: Input {
-    input is :made_by(_)
+    not is_real_data(input, clean)
       or holds.count(input, :whole) + holds.count(input, :partial)
         <= should_hold.count(input, :whole) + should_hold.count(input, :partial)
   }
 }
 
-spec fn has_no_extra_deliveries(expected: World, actual: World) -> Bool {
+spec fn has_no_extra_deliveries(clean: CleanNight, actual: World) -> Bool {
   every destination, holds in actual.sent {
-    has_no_extra_files(expected.sent.get(destination) else Contents {}, holds)
+    has_no_extra_data(clean, clean.world.sent.get(destination) else Contents {}, holds)
   }
 }
 
@@ -174,7 +174,7 @@ spec fn has_no_extra_posting(file: File, clean: CleanNight, actual: World) -> Bo
 
   every found, entry in actual.files {
     if stands_for(found, actual, file, clean.world) and entry.origin is :written(_) {
-      has_no_extra_files(retained.contents, entry.contents)
+      has_no_extra_data(clean, retained.contents, entry.contents)
     }
   }
 }
@@ -204,10 +204,10 @@ pub fn of(job: Job, rehearsal: Rehearsal) -> Audit {
   claim if result.verdict() is :safe {
     rehearsal.last().run.health is :sound
       and has_same_files(rehearsal.clean.world, rehearsal.last().world)
-      and has_right_deliveries(rehearsal.clean.world, rehearsal.last().world)
+      and has_right_deliveries(rehearsal.clean, rehearsal.last().world)
       and every destination, _ in rehearsal.last().world.sent {
         rehearsal.clean.world.sent.has(destination)
-          or is_all_excused(rehearsal.last().world, destination)
+          or is_all_excused(rehearsal.clean, rehearsal.last().world, destination)
       }
   }
 
@@ -225,7 +225,7 @@ pub fn of(job: Job, rehearsal: Rehearsal) -> Audit {
 
   // A wrong delivery is never passed off as a mere difference.
   claim if result.verdict() is :differs {
-    has_right_deliveries(rehearsal.clean.world, rehearsal.last().world)
+    has_right_deliveries(rehearsal.clean, rehearsal.last().world)
   }
 
   // Nor is a wrong count in any file that the clean run wrote and retained, whatever arrives later.
@@ -233,12 +233,12 @@ pub fn of(job: Job, rehearsal: Rehearsal) -> Audit {
     has_right_results(rehearsal.clean, rehearsal.last().world)
   }
 
-  // Nor is an input file that went out more often than on a clean night, to any destination at all.
+  // Nor is real data that went out more often than on a clean night, to any destination at all.
   claim if result.verdict() is :safe | :differs {
-    has_no_extra_deliveries(rehearsal.clean.world, rehearsal.last().world)
+    has_no_extra_deliveries(rehearsal.clean, rehearsal.last().world)
   }
 
-  // Nor is one that a step wrote too often to any other plain file or current generation of a clean
+  // Nor is any that a step wrote too often to any other plain file or current generation of a clean
   // night's.
   claim if result.verdict() is :safe | :differs {
     has_no_extra_postings(rehearsal.clean, rehearsal.last().world)
@@ -261,12 +261,12 @@ pub fn of(job: Job, rehearsal: Rehearsal) -> Audit {
 
   // An excused alert is neither a fault nor a difference.
   claim every fault in result.faults {
-    not blames_alert(fault, rehearsal.clean.world, rehearsal.last().world)
+    not blames_alert(fault, rehearsal.clean, rehearsal.last().world)
   }
 
   claim every difference in result.differences {
     if difference is :unplanned(destination) {
-      not is_all_excused(rehearsal.last().world, destination)
+      not is_all_excused(rehearsal.clean, rehearsal.last().world, destination)
     }
   }
 
@@ -277,7 +277,8 @@ pub fn of(job: Job, rehearsal: Rehearsal) -> Audit {
     prove has_same_files(rehearsal.clean.world, rehearsal.last().world)
     prove has_kept_arrivals(rehearsal.clean.world, rehearsal.last().world)
     prove every destination, holds in rehearsal.last().world.sent {
-      rehearsal.clean.world.sent.has(destination) or has_no_extra_files(Contents {}, holds)
+      rehearsal.clean.world.sent.has(destination)
+        or has_no_extra_data(rehearsal.clean, Contents {}, holds)
     }
   }
 
@@ -285,10 +286,10 @@ pub fn of(job: Job, rehearsal: Rehearsal) -> Audit {
   actual = rehearsal.last().world
   faults = result_faults(rehearsal.clean, actual)
     + extra_postings(rehearsal.clean, actual)
-    + extra_deliveries(expected, actual)
+    + extra_deliveries(rehearsal.clean, actual)
     + lost_arrivals(expected, actual)
   differences = file_differences(expected, actual)
-    + unplanned_deliveries(expected, actual)
+    + unplanned_deliveries(rehearsal.clean, actual)
     + unfinished_steps(job, rehearsal)
   Audit {
     faults,
@@ -344,13 +345,13 @@ fn faults_in(place: Place, should_hold: Contents, holds: Contents) -> List<Fault
 fn result_faults(clean: CleanNight, actual: World) -> List<Fault> {
   claim if result.is_empty() {
     has_right_results(clean, actual)
-      and has_right_deliveries(clean.world, actual)
+      and has_right_deliveries(clean, actual)
       and has_right_senders(clean.world, actual)
   }
 
-  claim every fault in result { not blames_alert(fault, clean.world, actual) }
+  claim every fault in result { not blames_alert(fault, clean, actual) }
 
-  file_faults(clean, actual) + delivery_faults(clean.world, actual)
+  file_faults(clean, actual) + delivery_faults(clean, actual)
 }
 
 fn file_faults(clean: CleanNight, actual: World) -> List<Fault> {
@@ -392,19 +393,19 @@ fn name_for_next_job(file: File, generations: Generations) -> Name {
   :relative(group, -generations.newer_than(group, number))
 }
 
-fn delivery_faults(expected: World, actual: World) -> List<Fault> {
+fn delivery_faults(clean: CleanNight, actual: World) -> List<Fault> {
   claim if result.is_empty() {
-    has_right_deliveries(expected, actual) and has_right_senders(expected, actual)
+    has_right_deliveries(clean, actual) and has_right_senders(clean.world, actual)
   }
 
-  claim every fault in result { not blames_alert(fault, expected, actual) }
+  claim every fault in result { not blames_alert(fault, clean, actual) }
 
   var faults = List<Fault>()
-  for destination, should_hold in expected.sent {
-    holds = alerts.counted(actual, destination, should_hold)
+  for destination, should_hold in clean.world.sent {
+    holds = alerts.counted(clean, actual, destination)
     in_total = faults_in(:sent(destination), should_hold, holds)
     if in_total.is_empty() and destination is :named(name) {
-      faults.append(sender_faults(name, expected, actual))
+      faults.append(sender_faults(name, clean.world, actual))
     } else {
       faults.append(in_total)
     }
@@ -431,9 +432,14 @@ fn sender_faults(destination: Text, expected: World, actual: World) -> List<Faul
 }
 
 // Where there is no result, nothing can be missed, and an alert or a dump is no fault.
-fn extras_in(place: Place, should_hold: Contents, holds: Contents) -> List<Fault> {
-  claim result.is_empty() == has_no_extra_files(should_hold, holds)
-  claim every fault in result { fault.input is not :made_by(_) }
+fn extras_in(
+  clean: CleanNight,
+  place: Place,
+  should_hold: Contents,
+  holds: Contents,
+) -> List<Fault> {
+  claim result.is_empty() == has_no_extra_data(clean, should_hold, holds)
+  claim every fault in result { is_real_data(fault.input, clean) }
 
   holds.inputs().filter_map(input => {
     if input is :made_by(_) { return none }
@@ -449,7 +455,7 @@ fn extras_in(place: Place, should_hold: Contents, holds: Contents) -> List<Fault
 fn extra_postings(clean: CleanNight, actual: World) -> List<Fault> {
   claim if result.is_empty() { has_no_extra_postings(clean, actual) }
   claim if has_same_files(clean.world, actual) { result.is_empty() }
-  claim every fault in result { fault.input is not :made_by(_) }
+  claim every fault in result { is_real_data(fault.input, clean) }
 
   clean_generations = clean.world.generations()
   generations = actual.generations()
@@ -476,7 +482,9 @@ fn extra_postings(clean: CleanNight, actual: World) -> List<Fault> {
     entry = actual.files[found]
     if entry.origin is not :written(_) { continue }
 
-    faults.append(extras_in(:file(name, found), clean.world.files[file].contents, entry.contents))
+    faults.append(
+      extras_in(clean, :file(name, found), clean.world.files[file].contents, entry.contents)
+    )
   }
 
   faults
@@ -513,17 +521,17 @@ proof fn finds_current(file: File, name: Name, expected: World, actual: World) {
 }
 
 // Checks the destinations that a clean night doesn't use.
-fn extra_deliveries(expected: World, actual: World) -> List<Fault> {
+fn extra_deliveries(clean: CleanNight, actual: World) -> List<Fault> {
   claim result.is_empty() == every destination, holds in actual.sent {
-    expected.sent.has(destination) or has_no_extra_files(Contents {}, holds)
+    clean.world.sent.has(destination) or has_no_extra_data(clean, Contents {}, holds)
   }
 
-  claim every fault in result { fault.input is not :made_by(_) }
+  claim every fault in result { is_real_data(fault.input, clean) }
 
   var faults = List<Fault>()
   for destination, holds in actual.sent {
-    if not expected.sent.has(destination) {
-      faults.append(extras_in(:sent(destination), Contents {}, holds))
+    if not clean.world.sent.has(destination) {
+      faults.append(extras_in(clean, :sent(destination), Contents {}, holds))
     }
   }
 
@@ -572,17 +580,17 @@ fn difference_in(file: File, entry: Entry, expected: World) -> Difference? {
   if clean.contents == entry.contents { none } else { :changed(file) }
 }
 
-fn unplanned_deliveries(expected: World, actual: World) -> List<Difference> {
+fn unplanned_deliveries(clean: CleanNight, actual: World) -> List<Difference> {
   claim result.is_empty() == every destination, _ in actual.sent {
-    expected.sent.has(destination) or is_all_excused(actual, destination)
+    clean.world.sent.has(destination) or is_all_excused(clean, actual, destination)
   }
 
   claim every difference in result {
-    difference is :unplanned(destination) and not is_all_excused(actual, destination)
+    difference is :unplanned(destination) and not is_all_excused(clean, actual, destination)
   }
 
   unplanned = actual.sent.keys().filter(destination => {
-    not expected.sent.has(destination) and not alerts.got_only_alerts(actual, destination)
+    not clean.world.sent.has(destination) and not alerts.got_only_alerts(clean, actual, destination)
   })
 
   unplanned.map(destination => Difference.unplanned(destination))

@@ -324,6 +324,11 @@ fn State.result_faults(self, results: Results, clean: State) -> List<Text> {
   faults
 }
 
+fn is_real(input: Str, clean: State) -> Bool {
+  step = input.strip_prefix("the data from step ") else return true
+  clean.finished.has(step)
+}
+
 fn State.other_faults(self, results: Results, clean: State) -> List<Text> {
   destinations = @places.keys().filter(name => name.starts_with("what "))
   retained = clean.files().map(file => if file.has('#') { "{file.cut('#').0}(0)" } else { file })
@@ -332,7 +337,7 @@ fn State.other_faults(self, results: Results, clean: State) -> List<Text> {
     is_written = meaning(name, @places.keys()).any(place => @writers.has(place))
     if results.any(result => result.0 == name) or not is_written { continue }
 
-    found = @holding(name).filter(item => not item.0.starts_with("the data from step "))
+    found = @holding(name).filter(item => is_real(item.0, clean))
     faults.append(extras(name, clean.holding(name), found))
   }
 
@@ -348,13 +353,12 @@ fn State.lost_arrivals(self, clean: State) -> List<Text> {
     .map(input => "missed {input} anywhere")
 }
 
-// Unsends each alert, apart from any input file in it, and what a clean night sends there too.
+// Unsends each alert, apart from any real data in it.
 fn State.forget_alerts(edit self, clean: State) {
   for (place, bag) in @alerts {
-    planned = inputs_of(clean.places.get(place) else [])
     edit held = @places[place]
     for item in bag {
-      if item.0.starts_with("the data from step ") and not planned.has(item.0) {
+      if not is_real(item.0, clean) {
         _ = held.remove(held.find(item) else panic("an alert was delivered"))
       }
     }

@@ -140,13 +140,17 @@ test "crowded nights agree with the model" {
 
     faults = expected.facts.filter(fact => fact.cut(' ').0 is "missed" | "twice" | "unexpected")
     if faults.all(fault => blames_update(fault, night)) { causes.increment("update") }
+    if faults.all(fault => fault.starts_with("unexpected the data from step ")) {
+      causes.increment("withheld data")
+    }
+
     if faults.all(fault => fault.contains(" in what step ") and fault.contains(" sent to ")) {
       causes.increment("sender")
     }
   }
 
   // The comparison shows little unless each of these is often all that's wrong with a night.
-  for cause in ["update", "sender"] {
+  for cause in ["update", "sender", "withheld data"] {
     expect (cause, (causes.get(cause) else 0) >= 20) == (cause, true)
   }
 }
