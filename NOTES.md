@@ -1,12 +1,7 @@
 # Notes
 
 ## Open questions
-- **Should an alert be able to carry real data?** The ticket on paging excuses whatever an
-  `only after crash` step sends. But such a step can also `read PAYMENTS` and `send BANK`, and rules 6
-  and 7 forbid calling that safe. So the rules win in just two cases, which are judged as before: the
-  step sends an input file, or it sends data that a clean night sends to the same destination. An alert
-  that only needs to look at a file can `consult` it. To excuse more, the language would need a way to
-  tell a pager from a bank.
+None.
 
 ## Rules that must always hold
 1. A relative name such as `LEDGER(0)` or `LEDGER(+1)` means the same file from the start of a run
@@ -19,8 +14,9 @@
    restart point.
 5. A temporary file never outlives its run.
 6. A restart is never called safe if an input was missed or processed twice.
-7. A night is never SAFE or DIFFERS if a destination got an input file more often than on a clean
-   night, even a destination that a clean night doesn't use.
+7. A night is never SAFE or DIFFERS if a destination got real data more often than on a clean
+   night, even as an alert, and even a destination that a clean night doesn't use. Real data is an
+   input file, or the data from a step that returns on a clean night.
 8. A night is never SAFE or DIFFERS if an arrival that a clean night retains has left no whole copy
    anywhere.
 9. Only a fault in its results can keep a finished night with no differences from being SAFE.

@@ -154,8 +154,9 @@ partial copies. Nothing counts as missed there.
   retains a generation, if the name isn't a result's, and a step of the rehearsal wrote the file that
   the name now means.
 
-That has two limits. The data from a step that reads nothing never counts in these places, so a
-dump that only consults is just a difference. So is any other left-over file, whatever it holds.
+That has two limits. Only *real data* counts in these places, which is an input file, or the data from
+a step that returns on a clean night. So a dump that only consults is just a difference. So is any
+other left-over file, whatever it holds.
 
 An arrival that a clean night retains is *lost*, and counts as missed, if no retained file and no
 delivery holds a whole copy of it at the end. That's so whether a step, a group's limit or a `remove`
@@ -208,13 +209,14 @@ it's neither a fault nor a difference. If the night is SAFE, the report ends:
 The files that such a step leaves, such as a dump, still count. So does all that other steps send,
 even to the alert's destination, and that includes steps that run `even after crash`.
 
-**Two kinds of data are never excused,** since a recovery step could otherwise pay the bank twice on
-a SAFE night. These count like any other delivery, even from an `only after crash` step:
-- An input file, which is one that was there at the start or arrived later, whatever files it has
-  passed through. If an alert only needs to look at one, write `consult` and not `read`.
-- The data from a step that reads nothing, if a clean night sends that data to the same destination.
+**An alert never excuses real data,** since a recovery step could otherwise pay the bank twice on a
+SAFE night. These count like any other delivery, even from an `only after crash` step, whatever files
+they have passed through:
+- An input file, which is one that was there at the start or arrived later.
+- The data from a step that returns on a clean night.
 
-All else that such a step sends is an *excused alert*, even if it's really a payment.
+So an alert that only looks at a file should `consult` it, and not `read` it. What's left is the data
+from steps that a clean night skips, such as the alert's own, and sending that is an *excused alert*.
 
 ## The run book
 
@@ -289,8 +291,8 @@ stop before the report is worded. They hold for any such job and script that get
     excused alerts. That's so whatever arrives.
   - An input that a clean night sends to a destination got there more or less often, whichever steps
     sent it.
-  - Any destination got an input file more often than on a clean night.
-  - A step left an input file too often in one of the other files that [the verdict](#the-verdict)
+  - Any destination got real data more often than on a clean night.
+  - A step left real data too often in one of the other files that [the verdict](#the-verdict)
     checks.
   - An arrival that the clean night retains has no whole copy left in any file or delivery.
 - **A night with no differences** can be UNSAFE only because of a fault in its results.
@@ -301,9 +303,9 @@ stop before the report is worded. They hold for any such job and script that get
   that arrives in that plan. The restarted steps can still delete such a file.
 
 Those rules leave two gaps, even on a SAFE night:
-- The data from a step that reads nothing isn't an input file. An `only after crash` step can send it
-  any number of times, wherever a clean night doesn't send it. So to guard a payment, have it come from
-  a file that the job declares and a step reads.
+- The data from a step that a clean night skips isn't real data, so an `only after crash` step can send
+  it any number of times. To guard a payment, have it come from a file that the job declares, or from a
+  step that returns on a clean night.
 - No rule compares what a step consults. A restart can consult another generation than a clean night
   does.
 

@@ -15,7 +15,8 @@ pub spec fn is_real_data(input: Input, clean: CleanNight) -> Bool {
   }
 }
 
-// A clean night sends only real data. Nothing proves that, so the counts are tested too.
+// What a clean night sends to the same place is real data anyway, but ruling it out by its count
+// too lets the verdict prove that each of those payments is made once.
 pub spec fn can_be_excused(input: Input, destination: Destination, clean: CleanNight) -> Bool {
   not is_real_data(input, clean)
     and clean.world.count_sent(destination, input, :whole) == 0
@@ -65,7 +66,7 @@ pub fn counted(clean: CleanNight, actual: World, destination: Destination) -> Co
         }
     }
 
-    if input is :made_by(_) and should_hold.copies_of(input).total().is_zero() {
+    if clean.never_makes(input) and should_hold.copies_of(input).total().is_zero() {
       holds.subtract(input, copies)
     }
   }

@@ -14,7 +14,8 @@ fn findings(job_text: Str, script_text: Str) -> List<Text> {
   text.lines().filter(line => not line.is_empty()).map(line => line.cut(':').0.trim())
 }
 
-// Returns a job whose steps `pay` and `rescue` have these lines. LIST holds no input file.
+// Returns a job whose steps `pay` and `rescue` have these lines. Neither LIST nor &note holds an
+// input file, but a clean night makes LIST, so that's real data.
 fn job_with(pay: Str, rescue: Str) -> Text {
   """
     file SALES
@@ -23,6 +24,9 @@ fn job_with(pay: Str, rescue: Str) -> Text {
     step work
     step pay
       {pay}
+    step note
+      only after crash
+      create &note
     step rescue
       only after crash
       {rescue}
@@ -35,23 +39,24 @@ const crash = "step work crashes\nrestart from work\n"
 test "an alert is excused wherever it goes, however often, and even if its step crashes" {
   job = job_with(
     each("", "send OPS", "read SALES\nsend OPS"),
-    each("", "consult SALES\n", "read LIST\n") + "send OPS\nsend OPS",
+    each("", "consult SALES\n", "read &note\n") + "send OPS\nsend OPS",
   )
   expect findings(job, crash + each("", crash, "step rescue crashes\n" + crash)) == ["SAFE"]
 }
 
-test "an input file counts, even if a step sends it only after a crash" {
-  expect findings(job_with("", "read SALES\nread LIST\nsend BANK"), crash) == [
+test "real data counts, even if a step sends it only after a crash" {
+  (file, input) = each(("SALES", "SALES"), ("LIST", "the data from step list"))
+  expect findings(job_with("", "read {file}\nread &note\nsend BANK"), crash) == [
     "Processed by mistake",
-    "SALES is in what was sent to BANK once, and it shouldn't be there.",
+    "{input} is in what was sent to BANK once, and it shouldn't be there.",
     "Differences from a clean night",
     "A clean night has none of what was sent to BANK.",
     "UNSAFE",
   ]
 
-  expect findings(job_with("send BANK", "read SALES\nread LIST\nsend BANK"), crash) == [
+  expect findings(job_with("send BANK", "read {file}\nread &note\nsend BANK"), crash) == [
     "Processed by mistake",
-    "SALES is in what was sent to BANK once, and it shouldn't be there.",
+    "{input} is in what was sent to BANK once, and it shouldn't be there.",
     "UNSAFE",
   ]
 }
@@ -76,7 +81,7 @@ test "so does a payment that a clean night makes too, whatever it was made from"
 
 test "an alert doesn't hide the same data from another step" {
   resend =
-    "read LIST\nsend OPS\nstep again\neven after crash\nunless work.rc = 0\nread LIST\nsend OPS"
+    "read &note\nsend OPS\nstep again\neven after crash\nunless work.rc = 0\nread &note\nsend OPS"
   expect findings(job_with("", resend), crash) == [
     "Differences from a clean night",
     "A clean night has none of what was sent to OPS.",
@@ -84,7 +89,7 @@ test "an alert doesn't hide the same data from another step" {
   ]
   expect findings(job_with("send OPS", resend), crash) == [
     "Processed by mistake",
-    "the data from step list is in what was sent to OPS once, and it shouldn't be there.",
+    "the data from step note is in what was sent to OPS once, and it shouldn't be there.",
     "UNSAFE",
   ]
 }
@@ -99,10 +104,18 @@ test "a dump is no alert if another kind of step sends it on" {
 }
 
 test "a step that only reads sends no alert" {
-  expect findings(job_with("", "read LIST"), crash) == [
+  expect findings(job_with("", "read &note"), crash) == [
     "Differences from a clean night",
     "A clean night has none of what step rescue processed.",
     "DIFFERS",
+  ]
+}
+
+test "the data from a step that a clean night runs is a fault wherever an extra input file is" {
+  (line, place) = each(("append SALES", "SALES"), ("", "what step rescue processed"))
+  expect findings(job_with("", "read LIST\n{line}"), crash)[..2] == [
+    "Processed by mistake",
+    "the data from step list is in {place} once, and it shouldn't be there.",
   ]
 }
 

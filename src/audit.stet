@@ -442,7 +442,7 @@ fn extras_in(
   claim every fault in result { is_real_data(fault.input, clean) }
 
   holds.inputs().filter_map(input => {
-    if input is :made_by(_) { return none }
+    if clean.never_makes(input) { return none }
 
     expected = should_hold.copies_of(input)
     actual = holds.copies_of(input)

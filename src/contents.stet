@@ -87,7 +87,11 @@ pub fn Contents.is_empty(self) -> Bool {
   @copies.all((_, held) => held.total().is_zero())
 }
 
-pub fn Contents.inputs(self) -> List<Input> { in_order(@copies.keys()) }
+pub fn Contents.inputs(self) -> List<Input> {
+  claim every input, _ in @copies { result.has(input) }
+
+  in_order(@copies.keys())
+}
 
 // Returns the arrived files of which there is a whole copy here.
 pub fn Contents.whole_arrivals(self) -> List<Input> {

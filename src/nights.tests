@@ -91,11 +91,17 @@ pub fn overridden_night(seed: u64) -> Night {
 }
 
 // Returns a random night with a first step that makes a note, and two last steps that may send it.
-// The very last runs only after a crash.
+// The very last runs only after a crash. In half of the nights, a crash has the note rewritten
+// first, so that it's no real data, and that may leave a dump.
 pub fn alerting_night(seed: u64) -> Night {
   var night = random_night(seed), rng = random.new(~seed)
   note = Clause { verb: "replace", name: "NOTE", on_return: none, on_crash: none }
   night.steps.insert(0, ModelStep { name: "note", guards: [], policy: "-", clauses: [note] })
+  if rng.below(2) == 0 {
+    clauses: List<Clause> = [note, Clause { ..note, name: pick(edit rng, "NOTE DUMP") }]
+    night.steps.push(ModelStep { name: "rewrite", guards: [], policy: "only", clauses })
+  }
+
   for (name, policy) in [("tell", pick(edit rng, "- even only")), ("alert", "only")] {
     clauses = List.filled_by(rng.below(3), _ => Clause {
       ..note,

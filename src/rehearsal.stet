@@ -31,6 +31,12 @@ pub data CleanNight {
   world: World,     // once the script's files have arrived
 }
 
+// Returns whether this is the data from a step that a clean night skips, such as an alert or a
+// dump.
+pub fn CleanNight.never_makes(self, input: Input) -> Bool {
+  input is :made_by(step) and not @run.codes.has(step)
+}
+
 // The job can't get through a clean night, so there is nothing to compare a restart with.
 pub data BrokenJob { step: Text, obstacle: Obstacle }
 
