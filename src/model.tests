@@ -67,6 +67,7 @@ data State {
   writers: Map<Text, Text> = Map(),  // the step that was the last to write each place
   alerts: List<(Text, Bag)> = [],    // each `send` of a step that runs only after a crash
   sends: List<Send> = [],
+  consults: List<(Text, Bag)> = [],  // each time that a step with work to do returned
   finished: Set<Text> = Set(),
   diary: List<Text> = [],
 }
@@ -135,6 +136,12 @@ fn State.work(edit self, step: ModelStep, at_start: [Text], crashes: Bool) {
     and outputs.any(clause => sources.has(meaning(clause.name, at_start)[0].cut('#').0))
   if inputs.is_empty() or is_update { bag.push(("the data from step {step.name}", true)) }
   for edit item in bag { item.1 = item.1 and not crashes }
+
+  if not crashes and inputs.size + outputs.size + step.destinations.size > 0 {
+    tables = step.clauses.filter(each => each.verb == "consult")
+    files = tables.flat_map(each => meaning(each.name, at_start))
+    @consults.push((step.name, files.flat_map(file => @places[file])))
+  }
 
   for clause in outputs {
     @write(step, meaning(clause.name, at_start)[0], bag, clause.verb == "append")
@@ -319,6 +326,11 @@ fn State.result_faults(self, results: Results, clean: State) -> List<Text> {
       name = "what step {step} sent to {destination}"
       faults.append(miscounts(name, clean.sent_by(step, destination), @sent_by(step, destination)))
     }
+  }
+
+  for (step, wanted) in clean.consults {
+    latest = @consults.last_where(each => each.0 == step) else continue
+    faults.append(miscounts("what step {step} consulted", wanted, latest.1))
   }
 
   faults

@@ -140,6 +140,7 @@ test "crowded nights agree with the model" {
 
     faults = expected.facts.filter(fact => fact.cut(' ').0 is "missed" | "twice" | "unexpected")
     if faults.all(fault => blames_update(fault, night)) { causes.increment("update") }
+    if faults.all(fault => fault.ends_with(" consulted")) { causes.increment("consult") }
     if faults.all(fault => fault.starts_with("unexpected the data from step ")) {
       causes.increment("withheld data")
     }
@@ -150,7 +151,7 @@ test "crowded nights agree with the model" {
   }
 
   // The comparison shows little unless each of these is often all that's wrong with a night.
-  for cause in ["update", "sender", "withheld data"] {
+  for cause in ["update", "sender", "withheld data", "consult"] {
     expect (cause, (causes.get(cause) else 0) >= 20) == (cause, true)
   }
 }
