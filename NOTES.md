@@ -38,9 +38,9 @@ None.
 - A high return code is a normal ending. The step's files are treated that way, and only conditions
   react to the code, so a last step that returns 12 can end a SAFE night.
 - A job's size has no limit, since a team writes its own jobs.
-- In each section of the report, the results' faults come first. Then come lost arrivals or other
-  files by name, and then other destinations in the order of their first delivery, even if that
-  was an alert.
+- In each section of the report, the results' faults come first: files, deliveries, and what steps
+  consulted. Then come lost arrivals or other files by name, and then other destinations in the order
+  of their first delivery, even if that was an alert.
 - Only a `send` line sends an alert. What an `only after crash` step processes without sending or
   writing it still counts, and so does its data if another kind of step sends that on.
 - Two `send` lines of one step don't make it several steps. A destination with just one sender on a
@@ -60,6 +60,8 @@ None.
   that is harmless to repeat, use `consult`.
 - A step is an update by the names in its lines, so a temporary file can be updated, and reading the
   one file twice changes nothing. A `delete` line isn't a write.
+- A step that only consults and deletes is a mere check. Having been consulted doesn't keep an arrival
+  from being lost.
 - A partial copy of an input never makes up for a whole one, and does count as an extra one.
 - A result that is a generation is compared by the relative name that the next job would use. So a
   rerun that leaves a spare generation behind a correct current one is DIFFERS, and not UNSAFE.

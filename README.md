@@ -70,7 +70,7 @@ which the new ledger has become `LEDGER(0)`. A script can [override](#overrides)
 | Line | Meaning | If the step returns | If it crashes |
 |-|-|-|-|
 | `read F` | F has to exist, and its data flows into all that the step writes and sends. | keep | keep |
-| `consult F` | F has to exist, but its data isn't followed, as for a table of rates. | keep | keep |
+| `consult F` | F has to exist, as for a table of rates. Its data flows nowhere, but [is compared](#the-verdict). | keep | keep |
 | `create F` | F mustn't exist yet. | keep | delete |
 | `append F` | Adds to F, or creates it. | keep | keep |
 | `replace F` | Overwrites F, or creates it. | keep | keep |
@@ -146,6 +146,11 @@ Where several steps send to a destination on a clean night, what each of them se
 too, as in `what step staff sent to BANK`. So a double payment and a missed one don't cancel out. These
 are compared only if the destination has no fault in total, and are listed in its place, in the job's
 order. Files are still compared only in total, whichever steps wrote them.
+
+What a step consults is a result as well, as in `what step post consulted`. That's the sum of the inputs
+that its `consult` lines' files held when it started, in the last run in which it returned. It's left out
+for a step that never returned, one that a clean night skips, and one that neither reads, writes nor
+sends, so a mere check is harmless. These faults follow the other results', in the job's order.
 
 An input is also a fault if it's in one of these places more often than on a clean night, counting
 partial copies. Nothing counts as missed there.
@@ -306,8 +311,8 @@ Those rules leave two gaps, even on a SAFE night:
 - The data from a step that a clean night skips isn't real data, so an `only after crash` step can send
   it any number of times. To guard a payment, have it come from a file that the job declares, or from a
   step that returns on a clean night.
-- No rule compares what a step consults. A restart can consult another generation than a clean night
-  does.
+- What a step consults is compared only for the last run in which it returned, and never for a mere
+  check, even if later steps depend on its code.
 
 Only tested:
 - Reading jobs and scripts, expanding procedures, and refusing mistakes, such as an override of

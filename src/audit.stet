@@ -31,6 +31,7 @@ pub type Place =
   | file(Name, found: File?)
   | sent(Destination)
   | sent_by(step: Text, destination: Text)
+  | consulted_by(step: Text)
 
 pub type Difference =
   | left_over(File)
@@ -102,6 +103,13 @@ spec fn has_right_senders_to(destination: Text, expected: World, actual: World) 
   senders = expected.senders.get(destination) else return true
   senders.size < 2 or every step, should_hold in senders {
     holds_right_inputs(should_hold, actual.senders.get(destination)?.get(step) else Contents {})
+  }
+}
+
+// A step that never returned has no record, and nor has one that a clean night skips.
+spec fn has_right_consults(expected: World, actual: World) -> Bool {
+  every step, should_hold in expected.consulted {
+    if actual.consulted.get(step) is some(holds) { holds_right_inputs(should_hold, holds) }
   }
 }
 
@@ -259,6 +267,11 @@ pub fn of(job: Job, rehearsal: Rehearsal) -> Audit {
     has_right_senders(rehearsal.clean.world, rehearsal.last().world)
   }
 
+  // Nor can a step's work rest on other files than those that it consults on a clean night.
+  claim if result.verdict() is :safe | :differs {
+    has_right_consults(rehearsal.clean.world, rehearsal.last().world)
+  }
+
   // An excused alert is neither a fault nor a difference.
   claim every fault in result.faults {
     not blames_alert(fault, rehearsal.clean, rehearsal.last().world)
@@ -347,11 +360,12 @@ fn result_faults(clean: CleanNight, actual: World) -> List<Fault> {
     has_right_results(clean, actual)
       and has_right_deliveries(clean, actual)
       and has_right_senders(clean.world, actual)
+      and has_right_consults(clean.world, actual)
   }
 
   claim every fault in result { not blames_alert(fault, clean, actual) }
 
-  file_faults(clean, actual) + delivery_faults(clean, actual)
+  file_faults(clean, actual) + delivery_faults(clean, actual) + consult_faults(clean.world, actual)
 }
 
 fn file_faults(clean: CleanNight, actual: World) -> List<Fault> {
@@ -426,6 +440,19 @@ fn sender_faults(destination: Text, expected: World, actual: World) -> List<Faul
   for step, should_hold in senders {
     holds = actual.senders.get(destination)?.get(step) else Contents {}
     faults.append(faults_in(:sent_by(step, destination), should_hold, holds))
+  }
+
+  faults
+}
+
+fn consult_faults(expected: World, actual: World) -> List<Fault> {
+  claim if result.is_empty() { has_right_consults(expected, actual) }
+  claim every fault in result { fault.evidence is :miscount(:consulted_by(_), _, _) }
+
+  var faults = List<Fault>()
+  for step, should_hold in expected.consulted {
+    holds = actual.consulted.get(step) else continue
+    faults.append(faults_in(:consulted_by(step), should_hold, holds))
   }
 
   faults

@@ -25,6 +25,7 @@ fn judge(job_text: Str, script_text: Str) -> List<Text> {
       :miscount(:file(name, _), _, _) => "in {name}"
       :miscount(:sent(destination), _, _) => "in {destination}"
       :miscount(:sent_by(step, destination), _, _) => "from {step} to {destination}"
+      :miscount(:consulted_by(step), _, _) => "for {step}"
       :no_whole_copy => "anywhere"
     }
 
@@ -209,4 +210,61 @@ test "a recovery step can stand in for a destination's only sender, but not for 
   runs = "step wait crashes\nrestart from close"
   expect judge(paying + rest, runs)[0] == "differs"
   expect judge(paying + rest + "send BANK", runs)[..2] == ["unsafe", "missed A from pay to BANK"]
+}
+
+// Judges a job in which `price` consults RATES, and has these other lines.
+fn priced(lines: Str, script_text: Str) -> List<Text> {
+  job = "file RATES\nfile IN\nstep wait\nstep price\nconsult RATES\n{lines}\nstep close"
+  judge(job, script_text)
+}
+
+test "what a step consults counts if it reads, writes or sends, and not if it's a mere check" {
+  late = "step wait crashes\nrestart from wait\narrive RATES"
+  expect priced(each("read IN", "create OUT", "append IN", "send BANK"), late)
+    == ["unsafe", "missed RATES for price", "unexpected RATES (arrived before run 2) for price"]
+  expect priced(each("", "delete IN"), late) == ["safe"]
+}
+
+test "only the last run in which a step returned counts, and only if a clean night runs it" {
+  again = "restart from price\narrive RATES\n"
+  expect priced("replace OUT", again)[0] == "unsafe"
+  expect priced("replace &out", again + "step price crashes\nrestart from close") == ["safe"]
+  expect priced("replace &out", "step price crashes\nrestart from close\narrive RATES")
+    == ["differs", `never_finished("price")`]
+  expect priced("unless wait.rc = 0\nreplace &out", again) == ["safe"]
+}
+
+test "a step consults its files as they were when it started" {
+  expect priced("replace RATES", "restart from price")
+    == ["unsafe", "missed RATES for price", "unexpected the data from step price for price"]
+}
+
+test "consulting an arrival doesn't save it from being lost" {
+  expect priced("delete RATES\nreplace OUT", "restart from price\narrive RATES")
+    .has("missed RATES (arrived before run 2) anywhere")
+}
+
+test "what steps consulted follows the other results, in the job's order, and precedes other places" {
+  job = """
+    file IN
+    file LOG
+    step wait
+    step z
+      consult IN
+      replace &z
+    step y
+      consult IN
+      read IN
+      replace OUT
+      send BANK
+    step x
+      unless wait.rc = 0
+      read IN
+      append LOG
+    """
+
+  lines = judge(job, "step wait crashes\nrestart from y\narrive IN\nrestart from z")
+  arrival = "unexpected IN (arrived before run 2) "
+  expect lines.filter_map(line => line.strip_prefix(arrival))
+    == ["in OUT", "in what was sent to BANK", "for z", "for y", "in LOG"]
 }

@@ -38,6 +38,7 @@ fn place_text(place: Place) -> Text {
     :file(name, none) => "{name}, which doesn't exist"
     :sent(destination) => "{destination}"
     :sent_by(step, destination) => "what step {step} sent to {destination}"
+    :consulted_by(step) => "what step {step} consulted"
   }
 }
 

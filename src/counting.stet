@@ -57,6 +57,21 @@ spec fn rewrites_all_it_reads(step: Step) -> Bool {
   }
 }
 
+// The copies of an input in the files that a step has this kind of access to.
+spec fn World.count_for(
+  self,
+  access: Access,
+  bindings: [Binding],
+  input: Input,
+  extent: Extent,
+) -> Int {
+  bindings.sum(each => if each.use.access == access {
+    @count_in(each.file, input, extent)
+  } else {
+    0
+  })
+}
+
 // The copies of an input that a step takes in. A step that reads nothing is an input itself, and so
 // is an update, whose work would otherwise leave no trace.
 spec fn World.count_read(
@@ -70,11 +85,7 @@ spec fn World.count_read(
   if every use in step.file_uses { use.access is not :read } { return own }
 
   is_update = step.crash_policy is not :only_after_crash and rewrites_all_it_reads(step)
-  (if is_update { own } else { 0 }) + bindings.sum(each => if each.use.access is :read {
-    @count_in(each.file, input, extent)
-  } else {
-    0
-  })
+  @count_for(:read, bindings, input, extent) + if is_update { own } else { 0 }
 }
 
 // A step puts out what it read, but after a crash every copy is partial.
@@ -172,4 +183,31 @@ pub spec fn has_noted_sender(
       == count_from(before.senders, destination, sender, input, extent)
         + if sender == step.name { step.sends_to.count_of(destination) * output } else { 0 }
   }
+}
+
+// What a step's `consult` lines held when it started replaces its earlier record, if it returns and
+// is more than a check.
+pub spec fn has_noted_consults(
+  before: World,
+  after: World,
+  step: Step,
+  bindings: [Binding],
+  outcome: Outcome,
+) -> Bool {
+  is_check = step.sends_to.is_empty()
+    and every use in step.file_uses { use.access is :consult | :delete }
+
+  if outcome is :crashes
+      or is_check
+      or (every use in step.file_uses { use.access is not :consult }) {
+    return identical(after.consulted, before.consulted)
+  }
+
+  after.consulted.get(step.name) is some(held)
+    and (every input: Input, extent: Extent {
+      held.count(input, extent) == before.count_for(:consult, bindings, input, extent)
+    })
+    and every other: Text {
+      other == step.name or identical(after.consulted.get(other), before.consulted.get(other))
+    }
 }

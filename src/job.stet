@@ -35,6 +35,12 @@ pub fn Step.sends_alerts(self) -> Bool {
   @crash_policy is :only_after_crash and not @sends_to.is_empty()
 }
 
+// A step that neither reads, writes nor sends is a mere check, so what it consults doesn't matter.
+pub fn Step.depends_on_consults(self) -> Bool {
+  @file_uses.any(use => use.access is :consult)
+    and (@sends_to.size > 0 or @file_uses.any(use => use.access is :read or use.access.writes))
+}
+
 // An update reads just one file or group, and writes to it too.
 pub fn Step.is_update(self) -> Bool {
   if @crash_policy is :only_after_crash { return false }

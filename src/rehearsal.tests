@@ -193,6 +193,8 @@ fn account(job_text: Str, script_text: Str) -> List<Text> {
     :miscount(:sent(destination), _, _) => "{fault.kind.name} {fault.input} in {destination}"
     :miscount(:sent_by(step, destination), _, _) =>
       "{fault.kind.name} {fault.input} in what step {step} sent to {destination}"
+    :miscount(:consulted_by(step), _, _) =>
+      "{fault.kind.name} {fault.input} in what step {step} consulted"
     :no_whole_copy => "{fault.kind.name} {fault.input} anywhere"
   })
 

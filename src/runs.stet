@@ -5,7 +5,8 @@ import ./files { File, Generations, Meanings, Name, Overrides, count_newer }
 import ./job { Job, Step }
 import ./world {
   Binding, Obstacle, Outcome, World, are_files_of, are_in_order, are_resolved_by, can_start,
-  has_met_fates, has_noted_alerts, has_noted_sender, has_passed_on, has_same_history,
+  has_met_fates, has_noted_alerts, has_noted_consults, has_noted_sender, has_passed_on,
+  has_same_history,
 }
 
 // `start` is the position of the first step to run. A step with no outcome here returns 0.
@@ -84,6 +85,7 @@ spec fn has_effects_of(ending: Ending, step: Step, before: Stage, after: Stage) 
       and has_passed_on(before.world, after.world, step, bindings, outcome)
       and has_noted_alerts(before.world, after.world, step)
       and has_noted_sender(before.world, after.world, step, bindings, outcome)
+      and has_noted_consults(before.world, after.world, step, bindings, outcome)
       and match outcome {
         :crashes => after.health is :crashed and identical(after.codes, before.codes)
         :returns(code) => after.health == before.health and every name: Text {

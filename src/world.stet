@@ -31,6 +31,7 @@ pub data World {
   sent: Map<Destination, Contents> = Map(),
   alerts: Map<Destination, Contents> = Map(),  // the part of `sent` that was sent as alerts
   senders: Map<Text, Senders> = Map(),         // who sent what to each named destination
+  consulted: Map<Text, Contents> = Map(),      // what each step consulted when it last returned
 }
 
 // What each step has sent to one destination, in the order of their first sends.
@@ -43,7 +44,8 @@ pub spec fn has_same_history(before: World, after: World) -> Bool {
 
 pub fn World.before(job: Job) -> World {
   // The night begins with just the declared files, each of which is one whole input.
-  claim result.sent.is_empty() and result.alerts.is_empty() and result.senders.is_empty()
+  claim result.sent.is_empty() and result.alerts.is_empty()
+  claim result.senders.is_empty() and result.consulted.is_empty()
   claim every file: File { result.files.has(file) == job.existing.has(file) }
   claim every file in job.existing {
     every input: Input, extent: Extent {
@@ -189,10 +191,15 @@ pub fn World.execute(edit self, step: Step, bindings: [Binding], outcome: Outcom
   claim has_passed_on(old self, self, step, bindings, outcome)
   claim has_noted_alerts(old self, self, step)
   claim has_noted_sender(old self, self, step, bindings, outcome)
+  claim has_noted_consults(old self, self, step, bindings, outcome)
 
   crashed = outcome is :crashes
   taken_in = @intake(step, bindings)
   output = if crashed { taken_in.cut_short() } else { taken_in }
+
+  if not crashed and step.depends_on_consults() {
+    @consulted[step.name] = @contents_for(:consult, bindings)
+  }
 
   recipients = destinations(step)
   deliver(edit @sent, recipients, output)
@@ -210,19 +217,30 @@ fn World.intake(self, step: Step, bindings: [Binding]) -> Contents {
 
   if not reads_anything(step) { return Contents.only(:made_by(step.name)) }
 
-  var taken_in = if step.is_update() { Contents.only(:made_by(step.name)) } else { Contents {} }
+  var taken_in = @contents_for(:read, bindings)
+  if step.is_update() { taken_in.add(Contents.only(:made_by(step.name))) }
+  taken_in
+}
+
+// Adds up the files that a step reads, or those that it consults.
+fn World.contents_for(self, access: Access, bindings: [Binding]) -> Contents {
+  claim every input: Input, extent: Extent {
+    result.count(input, extent) == @count_for(access, bindings, input, extent)
+  }
+
+  var total = Contents {}
   for at, binding in bindings {
     invariant every input: Input, extent: Extent {
-      taken_in.count(input, extent) == @count_read(step, bindings[..at], input, extent)
+      total.count(input, extent) == @count_for(access, bindings[..at], input, extent)
     }
 
-    if binding.use.access is :read {
+    if binding.use.access == access {
       entry = @files.get(binding.file) else panic("a step only starts if its inputs exist")
-      taken_in.add(entry.contents)
+      total.add(entry.contents)
     }
   }
 
-  taken_in
+  total
 }
 
 fn deliver(edit sent: Map<Destination, Contents>, recipients: [Destination], output: Contents) {
