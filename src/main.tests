@@ -1511,3 +1511,12 @@ test "a mere check can consult anything, and an override gives a step tonight's 
     expect run_command("job script") == CommandResult { stdout }
   })
 }
+
+test "a misspelt arrival is a mistake, in every kind of report" with scenarios {
+  with_tool(() => {
+    write_file("job", "file SALES\nstep post\n  read SALES\n  create TOTALS\n")
+    write_file("script", "step post crashes\nrestart from post\n  arrive SALSE\n")
+    expect run_command("job script" + each("", " --from post", " --survey", " --runbook"))
+      == refusal("script:3: the job has no file `SALSE`")
+  })
+}
