@@ -262,7 +262,7 @@ test "--survey's verdicts and exit code agree with the model" with scenarios {
       write_file("job", night.job_text())
       write_file("script", night.script_text())
       result = run_command("job script --survey")
-      if rows.any(row => row.ends_with(" broken") or row.ends_with(" nothing to remove")) {
+      if rows.any(row => row.cut(' ').1 is some("broken" | "nothing to remove" | "stray arrival")) {
         expect (seed, result.exit_code, result.stdout) == (seed, 2, "")
         continue
       }
@@ -313,7 +313,7 @@ fn night_for(seed: Int, has_overrides: Bool) -> Night {
 fn expected_gist(night: Night) -> List<Text> {
   account = model.account(night)
   match account.verdict {
-    "broken" | "nothing to remove" => ["exit 2"]
+    "broken" | "nothing to remove" | "stray arrival" => ["exit 2"]
     "safe" => account.diary + ["safe", "exit 0"]
     else => account.diary + [account.verdict, "exit 1"]
   }

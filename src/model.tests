@@ -377,7 +377,20 @@ fn State.forget_alerts(edit self, clean: State) {
   }
 }
 
+// Returns whether a plain file arrives that the job neither declares nor has in a step.
+pub fn has_stray_arrival(night: Night) -> Bool {
+  named = flatten(night.steps, night).flat_map(step => step.clauses.map(clause => clause.name))
+  night.runs.flat_map(run => run.changes).any(change => {
+    change.verb == "arrive"
+      and not change.file.has('#')
+      and not State.at_dusk().places.has(change.file)
+      and not named.has(change.file)
+  })
+}
+
 pub fn account(night: Night) -> Account {
+  if has_stray_arrival(night) { return Account { verdict: "stray arrival" } }
+
   var clean = State.at_dusk(), state = State.at_dusk(), lines = List<Text>(), failed = false
   if clean.run(night, ModelRun {}).has("blocked") { return Account { verdict: "broken" } }
 
@@ -419,8 +432,10 @@ pub fn account(night: Night) -> Account {
   Account { verdict, facts: lines + faults, diary: state.diary }
 }
 
-// Returns the run book's lines, without the reasons, or none if the job is broken.
+// Returns the run book's lines, without the reasons, or none if the job or the script is refused.
 pub fn run_book(night: Night) -> List<Text>? {
+  if has_stray_arrival(night) { return none }
+
   var clean = State.at_dusk()
   endings = clean.run(night, ModelRun {})
   if endings.has("blocked") { return none }

@@ -72,7 +72,9 @@ test "random jobs and scripts agree with the model" {
   }
 
   // The comparison shows little unless every kind of night comes up often.
-  for verdict in ["safe", "differs", "unsafe", "unfinished", "broken", "nothing to remove"] {
+  for verdict in [
+    "safe", "differs", "unsafe", "unfinished", "broken", "nothing to remove", "stray arrival",
+  ] {
     expect (verdicts.get(verdict) else 0) >= 100
   }
 }
@@ -169,6 +171,7 @@ fn account(job_text: Str, script_text: Str) -> List<Text> {
     return match e {
       BrokenJob(_) => ["broken"]
       Mistake(mistake) if mistake.message.contains(" to remove ") => ["nothing to remove"]
+      Mistake(mistake) if mistake.message.contains(" has no file ") => ["stray arrival"]
       Mistake(mistake) => [mistake.message]
     }
   }
