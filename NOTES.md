@@ -67,6 +67,8 @@ None.
   rerun that leaves a spare generation behind a correct current one is DIFFERS, and not UNSAFE.
 - A file that arrives replaces any file of the same name. Removing a file that isn't there is a
   mistake in the script.
+- Any line of a step, even `delete`, lets its plain file arrive, and so does a step that's skipped. A
+  procedure that is never called doesn't. Any generation of a declared group can arrive.
 - A scripted outcome for a step that doesn't run is ignored. The full report says so for a `step`
   line, but not for a `normally` line, and `--survey` never does.
 - If an override's first name means no generation, then nor does its second. An exact generation

@@ -110,7 +110,8 @@ What an `only after crash` step sends is an [alert](#alerts).
 The lines above the first `restart from` describe the first run, and each restart's lines describe
 its own run. There can be any number of restarts. `arrive` and `remove` happen just before that
 restart, in the order of their lines. A step returns 0 unless its run or a `normally` line says
-otherwise.
+otherwise. A plain file can arrive only if the job declares it or has it in a step, so a misspelt
+name is a mistake in the script, also with `--runbook`.
 
 ### Overrides
 

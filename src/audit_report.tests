@@ -283,7 +283,7 @@ test "lost arrivals follow the results' missed inputs, by name and not by when t
       remove A
     """
 
-  expect findings(clearing, runs).starts_with("""
+  expect findings("file A\n" + clearing, runs).starts_with("""
     Missed
       TX#1 is in MASTER once in part, and it should be there once.
       TX#2 is in MASTER once in part, and it should be there once.

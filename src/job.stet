@@ -23,6 +23,18 @@ pub fn Job.relative_names(self, start: Size = 0) -> Set<Name> {
   names
 }
 
+// Returns the files that the job declares, and those that a step has by their exact names.
+pub fn Job.named_files(self) -> Set<File> {
+  var named = Set.of(@existing)
+  for step in @steps {
+    for use in step.file_uses {
+      if use.name is :exact(file) { named.add(file) }
+    }
+  }
+
+  named
+}
+
 pub data Step {
   name: Text,
   conditions: List<Condition> = [],

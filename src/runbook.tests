@@ -1,4 +1,5 @@
 import ./job_parser
+import ./model
 import ./nights
 import ./script as scripts
 
@@ -37,6 +38,8 @@ test "a printed plan gets its verdict, and removes nothing that was declared or 
   var replayed = 0
   for seed in 0..4000 {
     night = nights.random_night(u64(seed))
+    if model.has_stray_arrival(night) { continue }
+
     replayed += replay_plans(night.job_text(), night.script_text()) catch rehearsal.BrokenJob(_) {
       0
     }
@@ -56,6 +59,8 @@ test "a plan spares a declared file that a step made again, and an output that a
 
 test "a plan has the arrivals of every restart in order, and then its removals by name and number" {
   job = """
+    file X
+    file Y
     group G keep 9 has 8
     step a
       create Z on crash keep

@@ -43,6 +43,7 @@ pub fn Script.restart_from(edit self, start: Size) {
 pub fn parse(text: Str, job: Job) -> Script {
   var script = Script {}
   relative_names = job.relative_names()
+  named_files = job.named_files()
   for line in source.lines_of(text) {
     match line.words {
       ["normally", step, "returns", code] =>
@@ -58,8 +59,8 @@ pub fn parse(text: Str, job: Job) -> Script {
         set_outcome(edit script.latest().outcomes, line, job, step, :crashes)
       ["restart", "from", step] =>
         script.restarts.push(Attempt { start: position(line, job, step) })
-      ["arrive", file] => script.add_change(line, job, :arrive, file)
-      ["remove", file] => script.add_change(line, job, :remove, file)
+      ["arrive", file] => script.add_change(line, job, named_files, :arrive, file)
+      ["remove", file] => script.add_change(line, job, named_files, :remove, file)
       ["use", first, "for", second] => script.add_override(line, job, relative_names, first, second)
       else => fail line.mistake(
         "expected `step STEP crashes`, `step STEP returns CODE`, `normally STEP returns CODE`, "
@@ -99,7 +100,14 @@ fn Script.check_has_restart(self, line: Line) {
   }
 }
 
-fn Script.add_change(edit self, line: Line, job: Job, kind: ChangeKind, word: Str) {
+fn Script.add_change(
+  edit self,
+  line: Line,
+  job: Job,
+  named_files: Set<File>,
+  kind: ChangeKind,
+  word: Str,
+) {
   @check_has_restart(line)
   name = match kind {
     :arrive => line.file_name(word, job.group_limits)
@@ -110,6 +118,10 @@ fn Script.add_change(edit self, line: Line, job: Job, kind: ChangeKind, word: St
     name else fail line.mistake("relative names belong to a run, so give a number, as in SALES#42")
   if file is :temporary(_) {
     fail line.mistake("there are no temporary files between runs")
+  }
+
+  if kind is :arrive and file is :plain(_) and not named_files.has(file) {
+    fail line.mistake("the job has no file `{file}`")
   }
 
   @latest().changes.push(Change { kind, file, line: line.number })

@@ -100,3 +100,26 @@ test "a number past the limit is still a mistake, unless a repair needs it" {
   line = each("remove G#1000000001", "use G#1000000001 for G(+1)", "arrive G#1000000000")
   expect parse("restart from a\n{line}", job) fails source.Mistake { line: 2, .. }
 }
+
+test "a plain file can arrive only if the job declares it, or one of its steps has it" {
+  job = job_parser.parse("""
+    file DECLARED
+    group G keep 2
+    procedure clear name
+      step a
+        delete $name
+        create &WORK
+    end
+    procedure uncalled
+      step b
+        read SPARE
+    end
+    call clear name=PASSED
+    """)
+
+  arriving = each("DECLARED", "PASSED", "G#7")
+  expect parse("restart from clear.a\narrive {arriving}", job).restarts[0].changes.size == 1
+
+  stray = each("declared", "WORK", "SPARE")
+  expect parse("restart from clear.a\narrive {stray}", job) fails source.Mistake { line: 2, .. }
+}
