@@ -102,7 +102,7 @@ spec fn has_right_senders(expected: World, actual: World) -> Bool {
 spec fn has_right_senders_to(destination: Text, expected: World, actual: World) -> Bool {
   senders = expected.senders.get(destination) else return true
   senders.size < 2 or every step, should_hold in senders {
-    holds_right_inputs(should_hold, actual.senders.get(destination)?.get(step) else Contents {})
+    holds_right_inputs(should_hold, actual.sent_by(step, destination))
   }
 }
 
@@ -438,7 +438,7 @@ fn sender_faults(destination: Text, expected: World, actual: World) -> List<Faul
 
   var faults = List<Fault>()
   for step, should_hold in senders {
-    holds = actual.senders.get(destination)?.get(step) else Contents {}
+    holds = actual.sent_by(step, destination)
     faults.append(faults_in(:sent_by(step, destination), should_hold, holds))
   }
 

@@ -26,16 +26,18 @@ pub Destination is Shown {
   }
 }
 
+// A world is copied for each run and each try of a run book. Each step has its own entries in the
+// last two fields, so those are frozen, and the copies share them.
 pub data World {
   files: Map<File, Entry> = Map(),
   sent: Map<Destination, Contents> = Map(),
-  alerts: Map<Destination, Contents> = Map(),  // the part of `sent` that was sent as alerts
-  senders: Map<Text, Senders> = Map(),         // who sent what to each named destination
-  consulted: Map<Text, Contents> = Map(),      // what each step consulted when it last returned
+  alerts: Map<Destination, Contents> = Map(),      // the part of `sent` that was sent as alerts
+  senders: Map<Text, Senders> = Map(),             // who sent what to each named destination
+  consulted: Map<Text, Frozen<Contents>> = Map(),  // what each step consulted when it last returned
 }
 
 // What each step has sent to one destination, in the order of their first sends.
-pub type Senders = Map<Text, Contents>
+pub type Senders = Map<Text, Frozen<Contents>>
 
 // Whether two worlds differ only in their files.
 pub spec fn has_same_history(before: World, after: World) -> Bool {
@@ -65,6 +67,15 @@ pub fn World.file_list(self) -> List<File> {
   claim every file, _ in @files { result.has(file) }
 
   @files.keys().sorted_by(file => file.sort_key())
+}
+
+pub fn World.sent_by(self, step: Str, destination: Str) -> Contents {
+  claim every input: Input, extent: Extent {
+    result.count(input, extent) == count_from(@senders, destination, step, input, extent)
+  }
+
+  held = @senders.get(destination)?.get(step) else return Contents {}
+  held.value
 }
 
 pub fn World.generations(self) -> Generations {
@@ -198,7 +209,7 @@ pub fn World.execute(edit self, step: Step, bindings: [Binding], outcome: Outcom
   output = if crashed { taken_in.cut_short() } else { taken_in }
 
   if not crashed and step.depends_on_consults() {
-    @consulted[step.name] = @contents_for(:consult, bindings)
+    @consulted[step.name] = Frozen.of(@contents_for(:consult, bindings))
   }
 
   recipients = destinations(step)
@@ -283,7 +294,8 @@ fn note_sender(edit senders: Map<Text, Senders>, step: Step, output: Contents) {
           }
     }
 
-    senders.get_or_insert(name, Map()).get_or_insert(step.name, Contents {}).add(output)
+    edit sent = senders.get_or_insert(name, Map()).get_or_insert(step.name, Frozen.of(Contents {}))
+    sent.edit_value(held => held.add(output))
   }
 }
 
