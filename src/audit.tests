@@ -271,3 +271,19 @@ test "what steps consulted follows the other results, in the job's order, and pr
   expect lines.filter_map(line => line.strip_prefix(arrival))
     == ["in OUT", "in what was sent to BANK", "for z", "for y", "in LOG"]
 }
+
+test "with no script, or just `normally` lines, a valid job is SAFE" {
+  var judged = 0
+  for seed in 0..2000 {
+    for night in [nights.random_night(u64(seed)), nights.crowded_night(u64(seed))] {
+      normally = nights.Night { ..night, runs: [] }.script_text()
+      for script_text in ["", normally] {
+        lines = judge(night.job_text(), script_text) catch rehearsal.BrokenJob(_) { continue }
+        expect (seed, lines) == (seed, ["safe"])
+        judged += 1
+      }
+    }
+  }
+
+  expect judged >= 4000
+}

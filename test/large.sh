@@ -73,3 +73,24 @@ awk 'BEGIN {
 printf 'step work crashes\nrestart from work\n' > script
 "$PROGRAM" job script > out
 tail -n 1 out | grep -q '^SAFE: apart from alerts, '
+
+# 50,000 steps each consult the rates and pay the bank. New rates arrive, and the restart repeats the
+# first half of the steps and skips the second, so the bank's total is right.
+awk 'BEGIN {
+  print "file MASTER\nfile RATES\nstep check"
+  for (n = 1; n <= 50000; n++) {
+    if (n == 25001) print "step wait"
+    print "step s" n "\nconsult RATES\nread MASTER\nsend BANK"
+    if (n > 25000) print "when check.rc = 0"
+  }
+}' > job
+printf 'step wait crashes\nrestart from s1\narrive RATES\n' > script
+expect_unsafe job script
+[ "$(grep -c '^  MASTER is in what step s[0-9]* sent to BANK twice, ' out)" = 25000 ]
+[ "$(grep -c '^  MASTER never reached what step s[0-9]* sent to BANK\.$' out)" = 25000 ]
+[ "$(grep -c '^  RATES never reached what step s[0-9]* consulted\.$' out)" = 25000 ]
+
+# A restart repeats 2,000 updates of one file.
+awk 'BEGIN { print "file M"; for (n = 1; n <= 2000; n++) print "step s" n "\nread M\nreplace M" }' > job
+expect_unsafe job --from s1
+[ "$(grep -c '^  the data from step s[0-9]* is in M twice, ' out)" = 2000 ]
