@@ -1,7 +1,9 @@
 # Notes
 
 ## Open questions
-None.
+- **Should an update that a clean night withholds be UNSAFE?** If a clean night skips `interest` and a
+  restart runs it, its data isn't real data. So unless that reaches a result, the night is only DIFFERS,
+  with `MASTER has different contents`. To call it UNSAFE, an update's data would always have to be real.
 
 ## Rules that must always hold
 1. A relative name such as `LEDGER(0)` or `LEDGER(+1)` means the same file from the start of a run
@@ -27,6 +29,10 @@ None.
 13. Alerts make no difference to the answers for a job with no `only after crash` step.
 14. Adding a last step that has just `only after crash` and `send PAGER` never changes the verdict of
     a script.
+15. A night is never SAFE or DIFFERS if one of its results has the wrong count of an input. That
+    includes what each of several steps sent to one destination, and what a step consulted.
+16. A new kind of input or result only adds faults. It never makes an UNSAFE night SAFE or DIFFERS.
+17. With no script, a valid job is SAFE.
 
 ## Other rules
 - Inputs are measured against a clean night, which is the same job run once from the top with no

@@ -47,7 +47,9 @@ Each line is a few words. Indentation means nothing, capitals matter, and a word
 | `call prepare as east region=EAST` | The procedure's steps, named `east.check` and so on. Without `as`, they take the procedure's name. |
 
 A job's size has no limit, since a team writes its own jobs. Procedures that call each other many
-times can expand until memory runs out, so don't run a job from someone you don't trust.
+times can expand until memory runs out, so don't run a job from someone you don't trust. The work
+grows with the square of the steps if thousands of them update one file, or each consult or send a file
+with thousands of inputs: 2,500 of the latter take about 2 seconds and 1.3 GB.
 
 ### File names
 
@@ -138,10 +140,10 @@ which the verdict finds results, ignore them. `--from` and `--survey` keep them.
 
 An *input* is a file that was there at the start or arrived later, or the data from a step that
 reads nothing or is an [update](#updates). nightbatch counts how many times each input flows into
-each file and delivery. Then it compares the end of the last run with a *clean night*: one run from the top with the `normally`
-codes, after which the same files arrive. The *results* are that night's deliveries, and the files
-that its run writes and retains. If an arrival overwrites one of those, or pushes it out of its
-group, its inputs are missed.
+each file and delivery. Then it compares the end of the last run with a *clean night*: one run from
+the top with the `normally` codes, after which the same files arrive. The *results* are that night's
+deliveries, and the files that its run writes and retains. If an arrival overwrites one of those, or
+pushes it out of its group, its inputs are missed.
 
 Where several steps send to a destination on a clean night, what each of them sent there is a result
 too, as in `what step staff sent to BANK`. So a double payment and a missed one don't cancel out. These
@@ -280,8 +282,9 @@ stop before the report is worded. They hold for any such job and script that get
   Otherwise it's there if the step wrote it, and every other file is untouched. The default fates are
   those in [the table](#a-steps-files).
 - **Counting.** Every copy of an input that a step reads goes into each file that it writes, and
-  once to each `send` line's destination. So does one copy of its own data, exactly when it reads
-  nothing or is an update. If the step crashes, those copies are all partial.
+  once to each `send` line's destination. So does one new copy of its own data, exactly when it reads
+  nothing or is an update. If the step crashes, those copies are all partial. What it sends is put down
+  to that step, and to no other.
 - **The end of a run** deletes just the temporary files, and the generations that have at least as
   many newer ones as their group keeps. So it never costs a group its newest.
 - **The clean night's results** come from one run from the top, with the declared files and the
@@ -297,28 +300,37 @@ stop before the report is worded. They hold for any such job and script that get
     excused alerts. That's so whatever arrives.
   - An input that a clean night sends to a destination got there more or less often, whichever steps
     sent it.
+  - Several steps send to a destination on a clean night, and one of them sent it an input more or
+    less often.
+  - A step that's more than a check returns on a clean night, and consulted other inputs, or other
+    counts of them, in the last run in which it returned.
   - Any destination got real data more often than on a clean night.
   - A step left real data too often in one of the other files that [the verdict](#the-verdict)
     checks.
   - An arrival that the clean night retains has no whole copy left in any file or delivery.
 - **A night with no differences** can be UNSAFE only because of a fault in its results.
-- **Alerts.** Only what an `only after crash` step sends can be excused. A destination is never
-  faulted for data that it got only as excused alerts, and isn't a difference if it got nothing else.
+- **Alerts.** Only what an `only after crash` step sends can be excused, and never real data. A
+  destination's total is never faulted for data that it got only as excused alerts, and it isn't a
+  difference if it got nothing else.
 - **A run book's plans.** An entry's verdict is that of a rehearsal in which its step crashes and its
   plan is the only restart. A plan's `remove` lines never name a file that the job declares, or one
   that arrives in that plan. The restarted steps can still delete such a file.
 
-Those rules leave two gaps, even on a SAFE night:
+Those rules leave these gaps, even on a SAFE night:
 - The data from a step that a clean night skips isn't real data, so an `only after crash` step can send
   it any number of times. To guard a payment, have it come from a file that the job declares, or from a
   step that returns on a clean night.
 - What a step consults is compared only for the last run in which it returned, and never for a mere
   check, even if later steps depend on its code.
+- An update that's split over two steps isn't seen, so it can be repeated or lost.
+- Files are compared only in total. If two steps append the same input to one file, repeating one can
+  make up for losing the other's copy.
 
 Only tested:
 - Reading jobs and scripts, expanding procedures, and refusing mistakes, such as an override of
-  `(all)` or with another group's name.
-- That a sound job and script get a verdict at all, and that a good restart is called SAFE.
+  `(all)` or a misspelt arrival.
+- That a sound job and script get a verdict at all, and that a good restart is called SAFE, as is a
+  valid job with no script.
 - The list of faults and its order, and that a night with only differences isn't called UNSAFE.
 - That adding an alert to the end of a job changes no verdict and no run book.
 - That the report says what happened, including why a step was skipped or couldn't start, and whether
@@ -333,8 +345,9 @@ three destinations, default and chosen fates, `normally`, `arrive` and `remove` 
 runs. 400 of them also go through the whole command, alone, with `--from` and with `--survey`, to
 compare the printed endings, files, fates and verdicts, and the exit code. All of those are compared
 again with random overrides. Another 4,000 nights that end with an alert are compared with the model,
-and 4,000 are judged with and without an added one. The run books of 1,000 nights are compared with the
-model's, and the printed plans of 4,000 are read back as scripts and rehearsed. Error messages and the
-reports' wording have example tests. Scripts run the built program on jobs of up to 200,000 steps, on
-as many alerts, on a restart that loses 20,000 arrivals, and on the run book of a 60-step job in which
-nothing is safe.
+and so are 8,000 whose steps update, consult and send the same few files. About 4,000 are judged with
+and without an added alert. The run books of 1,000 nights are compared with the model's, and the printed
+plans of about 4,000 are read back as scripts and rehearsed. Error messages and the reports' wording have
+example tests. Scripts run the built program on jobs of up to 200,000 steps, on as many alerts, on 50,000
+steps that consult and pay, on 2,000 updates of one file, on a restart that loses 20,000 arrivals, and on
+the run book of a 60-step job in which nothing is safe.
