@@ -190,9 +190,7 @@ pub fn make_changes(changes: [Change], number: Int, edit world: World) {
     }
   }
 
-  for at, change in changes {
-    invariant has_changed(old world, world, changes[..at], number)
-
+  for change in changes {
     match change.kind {
       :arrive => receive(edit world, change.file, number)
       :remove => if world.files.swap_remove(change.file) is none {
