@@ -46,11 +46,6 @@ Each line is a few words. Indentation means nothing, capitals matter, and a word
 | `procedure prepare region limit=4` … `end` | Steps and calls to reuse. Their lines can hold `$region` or `${region}`. `limit` has a default. |
 | `call prepare as east region=EAST` | The procedure's steps, named `east.check` and so on. Without `as`, they take the procedure's name. |
 
-A job's size has no limit, since a team writes its own jobs. Procedures that call each other many
-times can expand until memory runs out, so don't run a job from someone you don't trust. The work
-grows with the square of the steps if thousands of them update one file, or each consult or send a file
-with thousands of inputs: 2,500 of the latter take about 2 seconds and 1.3 GB.
-
 ### File names
 
 | Name | Meaning |
@@ -96,9 +91,12 @@ earlier step's return code, from 0 to 4095, and `maxrc` is the highest so far in
 are `=`, `!=`, `<`, `<=`, `>` and `>=`, and `and` binds tighter than `or`.
 
 A step that was skipped or crashed has no return code, and nor does one above the restart point.
-**Any test of a missing code is false.** After a crash, the only steps that run are those that say
-`even after crash` or `only after crash`. Conditions below a `call` apply to each of its steps.
-What an `only after crash` step sends is an [alert](#alerts).
+**Any test of a missing code is false.** So after a restart past `sort`, `when sort.rc <= 4` skips its
+step, and `unless sort.rc > 4` runs it.
+
+After a crash, the only steps that run are those that say `even after crash` or `only after crash`.
+What an `only after crash` step sends is an [alert](#alerts). Conditions below a `call` apply to each
+of its steps, and so does an `after crash` line, unless the step has its own.
 
 ## Scripts
 
@@ -143,12 +141,13 @@ reads nothing or is an [update](#updates). nightbatch counts how many times each
 each file and delivery. Then it compares the end of the last run with a *clean night*: one run from
 the top with the `normally` codes, after which the same files arrive. The *results* are that night's
 deliveries, and the files that its run writes and retains. If an arrival overwrites one of those, or
-pushes it out of its group, its inputs are missed.
+pushes it out of its group, its inputs are missed. Reading a file again does no harm if the first
+attempt's output was thrown away.
 
 Where several steps send to a destination on a clean night, what each of them sent there is a result
 too, as in `what step staff sent to BANK`. So a double payment and a missed one don't cancel out. These
 are compared only if the destination has no fault in total, and are listed in its place, in the job's
-order. Files are still compared only in total, whichever steps wrote them.
+order.
 
 What a step consults is a result as well, as in `what step post consulted`. That's the sum of the inputs
 that its `consult` lines' files held when it started, in the last run in which it returned. It's left out
@@ -162,9 +161,8 @@ partial copies. Nothing counts as missed there.
   retains a generation, if the name isn't a result's, and a step of the rehearsal wrote the file that
   the name now means.
 
-That has two limits. Only *real data* counts in these places, which is an input file, or the data from
-a step that returns on a clean night. So a dump that only consults is just a difference. So is any
-other left-over file, whatever it holds.
+Only *real data* counts in these places, which is an input file, or the data from a step that returns
+on a clean night. So a dump that only consults is just a difference.
 
 An arrival that a clean night retains is *lost*, and counts as missed, if no retained file and no
 delivery holds a whole copy of it at the end. That's so whether a step, a group's limit or a `remove`
@@ -176,9 +174,6 @@ line took it.
 | DIFFERS | No input is at fault, but a file is left over, gone or changed, an extra delivery was made, or a step never finished. | 1 |
 | UNSAFE | An arrival was lost, or an input is missing from a result, or is in a result or one of the places above too often or by mistake. | 1 |
 | UNFINISHED | In the last run, a step crashed or couldn't start. | 1 |
-
-A high return code is a normal ending, so SAFE trusts the output of a step that returned, whatever
-its code.
 
 `--survey` exits with 0 if any step is a safe restart point, and `--runbook` if every entry is SAFE.
 Otherwise they exit with 1. Exit code 2 means that there is no verdict, because of a mistake in the
@@ -196,9 +191,6 @@ A step is an *update* if all that it reads is one file, or generations of one gr
 writes to that file or group. An `only after crash` step is never one. To all that it writes and sends,
 an update adds one copy of "the data from step interest", which is shown and counted like that of a
 step that reads nothing. So a restart that applies it twice, or skips it after a restore, is UNSAFE.
-
-That has two limits. A sort in place counts too, though it's harmless to repeat. And an update that's
-split over two steps, such as one that writes a work file and one that copies it back, isn't seen.
 
 ### Alerts
 
@@ -252,11 +244,53 @@ and then from each one above it, going upward. Each is tried without removals, a
   now mean another or none, with run 1's generation. `(all)` can't be overridden.
 
 The entry is the first try with the best verdict, in the order SAFE, DIFFERS, UNSAFE, UNFINISHED.
-**The search tries only these repairs.** So "No safe restart was found" doesn't mean that there is
-none. Removing just some of those files, another override or a second restart might still work.
 
-The number of tries grows with the square of the number of steps. A job of 60 steps, with a few
-files in each, takes seconds even if nothing is safe.
+## Limits
+
+A SAFE night can still hide these things:
+- A high return code is a normal ending, and only conditions react to it. So SAFE trusts the output of
+  a step that returned, whatever its code, even a last step that returns 12.
+- An update that's split over two steps, such as one that writes a work file and one that copies it
+  back, isn't seen. So it can be repeated or lost.
+- Files are compared only in total. If two steps append the same input to one file, repeating one can
+  make up for losing the other's copy.
+- What a step consults is compared only for the last run in which it returned, and never for a mere
+  check, even if later steps depend on its code.
+- The data from a step that a clean night skips isn't real data, so an `only after crash` step can send
+  it any number of times. To guard a payment, have it come from a file that the job declares, or from a
+  step that returns on a clean night.
+- An arrival that a later arrival destroys isn't reported, since a clean night loses it too.
+- A step's own `after crash` line wins over its call's. So a step that says `even after crash` runs on
+  a good night, even if its call says `only after crash`.
+
+Some harm is only DIFFERS:
+- An update that a clean night withholds and a restart runs is only DIFFERS, unless its data reaches a
+  result.
+- Deleting an unread input that was there at the start can be only DIFFERS.
+- A left-over file is just a difference, whatever it holds, unless it's in one of the places that
+  [the verdict](#the-verdict) checks.
+
+Some harmless restarts are UNSAFE:
+- A sort in place counts as an update, though it's harmless to repeat.
+- An arrival that displaces a result makes its inputs missed, even if it's a restored backup. A script
+  has no `restore` line.
+
+`--survey` and `--runbook` can mislead:
+- A job in which no step runs passes both. Every restart point is SAFE, the run book is empty, and the
+  exit code is 0.
+- With no crash in the script, `--survey` calls a last alert step a safe restart point, since
+  restarting there runs nothing.
+- A run book tries only [its own repairs](#the-run-book), so "No safe restart was found" doesn't mean
+  that there is none. Removing just some of those files, another override or a second restart might
+  still work.
+
+Large jobs cost time and memory:
+- A job's size has no limit, since a team writes its own jobs. Procedures that call each other many
+  times can expand until memory runs out, so don't run a job from someone you don't trust.
+- The work grows with the square of the steps if thousands of them update one file, or each consult or
+  send a file with thousands of inputs. For 2,500 of the latter, it's about 2 seconds and 1.3 GB.
+- A run book's time grows with about the fourth power of the steps, and with long histories of
+  generations. If nothing is safe, 60 steps take about 0.5 seconds, and 120 take about 8.
 
 ## What's proved and what's tested
 
@@ -315,16 +349,6 @@ stop before the report is worded. They hold for any such job and script that get
 - **A run book's plans.** An entry's verdict is that of a rehearsal in which its step crashes and its
   plan is the only restart. A plan's `remove` lines never name a file that the job declares, or one
   that arrives in that plan. The restarted steps can still delete such a file.
-
-Those rules leave these gaps, even on a SAFE night:
-- The data from a step that a clean night skips isn't real data, so an `only after crash` step can send
-  it any number of times. To guard a payment, have it come from a file that the job declares, or from a
-  step that returns on a clean night.
-- What a step consults is compared only for the last run in which it returned, and never for a mere
-  check, even if later steps depend on its code.
-- An update that's split over two steps isn't seen, so it can be repeated or lost.
-- Files are compared only in total. If two steps append the same input to one file, repeating one can
-  make up for losing the other's copy.
 
 Only tested:
 - Reading jobs and scripts, expanding procedures, and refusing mistakes, such as an override of
