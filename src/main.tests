@@ -1,8 +1,9 @@
 // Tests the command line: its options, its refusals and its exit codes. main_comparisons.tests
-// compares the command with the model.
+// compares the command with the model, and transcripts/ has its whole reports.
 import server/scenarios { CommandResult, run_command, write_file }
+import ./transcripts/overrides { comparing }
 
-const night_job: [u8] = embed "../examples/night.job"
+pub const night_job: [u8] = embed "../examples/night.job"
 const posted_twice: [u8] = embed "../examples/posted-twice.script"
 const repaired: [u8] = embed "../examples/repaired.script"
 const late_restart: [u8] = embed "../examples/late-restart.script"
@@ -21,43 +22,20 @@ pub fn with_tool(scene: fn()) {
   scenarios.run(main, autostart: false, files: files, scene)
 }
 
-fn refusal(message: Str) -> CommandResult {
-  CommandResult { exit_code: 2, stderr: "nightbatch: {message}\n" }
+// Runs the command once, on a job and perhaps a script.
+pub fn nightbatch(job: [u8], script: Str? = none, options: Str = "") -> CommandResult {
+  var result = CommandResult {}
+  with_tool(() => {
+    write_file("job", job)
+    if script is some(text) { write_file("script", text) }
+    result = run_command(if script is none { "job {options}" } else { "job script {options}" })
+  })
+
+  result
 }
 
-test "a whole report" with scenarios {
-  with_tool(() => {
-    write_file("job", "file IN\nfile OUT\nstep add\nread IN\nappend OUT")
-    write_file("script", "step add crashes")
-    stdout = """
-      Run 1
-        add  CRASHED
-            read     IN   kept
-            append   OUT  kept
-        Retained files
-            IN   unchanged
-            OUT  holds IN once in part, OUT
-
-      Run 2, restarted from add
-        add  returned 0
-            read     IN   kept
-            append   OUT  kept     left by the crash of add in run 1
-        Retained files
-            IN   unchanged
-            OUT  holds IN once in full and once in part, OUT
-
-      Processed twice
-        IN is in OUT once in full and once in part, and it should be there once.
-
-      Differences from a clean night
-        OUT has different contents.
-
-      UNSAFE: an input was missed, or processed twice or by mistake.
-
-      """
-
-    expect run_command("job script --from add") == CommandResult { exit_code: 1, stdout }
-  })
+fn refusal(message: Str) -> CommandResult {
+  CommandResult { exit_code: 2, stderr: "nightbatch: {message}\n" }
 }
 
 test "a clean night and a repaired restart are safe" with scenarios {
@@ -167,28 +145,6 @@ test "--survey names an arrival that a restart would lose" with scenarios {
   })
 }
 
-test "each restart compares its names with run 1, and credits only earlier runs" with scenarios {
-  with_tool(() => {
-    write_file(
-      "job",
-      "group G keep 9 has 1\nstep a\nread G(0)\ncreate G(+1)\nstep b\nconsult G(+1)",
-    )
-    write_file("script", "restart from a\nrestart from a")
-    lines = run_command("job script").stdout.lines().filter(line => line.contains(" kept"))
-    expect lines.map(line => line.trim()) == [
-      "read     G(0) = G#1   kept",
-      "create   G(+1) = G#2  kept",
-      "consult  G(+1) = G#2  kept",
-      "read     G(0) = G#2   kept     was G#1 in run 1; written by a in run 1",
-      "create   G(+1) = G#3  kept     was G#2 in run 1",
-      "consult  G(+1) = G#3  kept     was G#2 in run 1",
-      "read     G(0) = G#3   kept     was G#1 in run 1; written by a in run 2",
-      "create   G(+1) = G#4  kept     was G#2 in run 1",
-      "consult  G(+1) = G#4  kept     was G#2 in run 1",
-    ]
-  })
-}
-
 test "only SAFE exits with 0" with scenarios {
   with_tool(() => {
     (script_text, verdict, exit_code) = each(
@@ -238,176 +194,6 @@ test "a comment doesn't swallow a script whose lines end in CR, or in a mainfram
     lines = ["# Pays twice.", "step extract crashes", "restart from east.check"]
     write_file("script", lines.join(each("\r", "\u{85}")))
     expect run_command("night script") == run_command("night twice")
-  })
-}
-
-const comparing = """
-  group SALES keep 3 has 41
-  group LEDGER keep 3 has 6 7
-  step post
-    read SALES(current)
-    read LEDGER(current)
-    create LEDGER(next)
-  step compare
-    consult LEDGER(current)
-    read LEDGER(next)
-    create CHANGES
-  """
-
-test "overrides are listed and marked, and don't chain" with scenarios {
-  with_tool(() => {
-    write_file("job", comparing)
-    write_file(
-      "script",
-      """
-        step compare crashes
-        restart from compare
-          use LEDGER(current) for LEDGER(next)
-          use LEDGER(previous) for LEDGER(0)
-        """,
-    )
-
-    stdout = """
-      Run 1
-        post     returned 0
-            read     SALES(0) = SALES#41    kept
-            read     LEDGER(0) = LEDGER#7   kept
-            create   LEDGER(+1) = LEDGER#8  kept
-        compare  CRASHED
-            consult  LEDGER(0) = LEDGER#7   kept
-            read     LEDGER(+1) = LEDGER#8  kept
-            create   CHANGES                deleted
-        Retained files
-            LEDGER#6  unchanged
-            LEDGER#7  unchanged
-            LEDGER#8  holds LEDGER#7, SALES#41
-            SALES#41  unchanged
-
-      Run 2, restarted from compare
-        LEDGER(0) is used for LEDGER(+1).
-        LEDGER(-1) is used for LEDGER(0).
-        post     skipped: before the restart point
-        compare  returned 0
-            consult  LEDGER(0) = LEDGER#7   kept     overridden
-            read     LEDGER(+1) = LEDGER#8  kept     overridden; written by post in run 1
-            create   CHANGES                kept
-        Retained files
-            CHANGES   holds LEDGER#7, SALES#41
-            LEDGER#6  unchanged
-            LEDGER#7  unchanged
-            LEDGER#8  holds LEDGER#7, SALES#41
-            SALES#41  unchanged
-
-      SAFE: the files and deliveries are those of a clean night.
-
-      """
-
-    expect run_command("job script") == CommandResult { stdout }
-  })
-}
-
-test "an override doesn't reach the next restart" with scenarios {
-  with_tool(() => {
-    write_file("job", comparing)
-    write_file(
-      "script",
-      """
-        step post crashes
-        restart from post
-          use SALES#41 for SALES(0)
-          arrive SALES#42
-          step post crashes
-        restart from post
-        """,
-    )
-
-    stdout = """
-      Run 1
-        post     CRASHED
-            read     SALES(0) = SALES#41    kept
-            read     LEDGER(0) = LEDGER#7   kept
-            create   LEDGER(+1) = LEDGER#8  deleted
-        compare  skipped: an earlier step crashed
-        Retained files
-            LEDGER#6  unchanged
-            LEDGER#7  unchanged
-            SALES#41  unchanged
-
-      Run 2, restarted from post
-        Beforehand, SALES#42 arrived.
-        SALES#41 is used for SALES(0).
-        post     CRASHED
-            read     SALES(0) = SALES#41    kept     overridden
-            read     LEDGER(0) = LEDGER#7   kept
-            create   LEDGER(+1) = LEDGER#8  deleted
-        compare  skipped: an earlier step crashed
-        Retained files
-            LEDGER#6  unchanged
-            LEDGER#7  unchanged
-            SALES#41  unchanged
-            SALES#42  arrived before run 2
-
-      Run 3, restarted from post
-        post     returned 0
-            read     SALES(0) = SALES#42    kept     was SALES#41 in run 1; arrived before run 2
-            read     LEDGER(0) = LEDGER#7   kept
-            create   LEDGER(+1) = LEDGER#8  kept
-        compare  returned 0
-            consult  LEDGER(0) = LEDGER#7   kept
-            read     LEDGER(+1) = LEDGER#8  kept
-            create   CHANGES                kept
-        Retained files
-            CHANGES   holds LEDGER#7, SALES#42 (arrived before run 2)
-            LEDGER#6  unchanged
-            LEDGER#7  unchanged
-            LEDGER#8  holds LEDGER#7, SALES#42 (arrived before run 2)
-            SALES#41  unchanged
-            SALES#42  arrived before run 2
-
-      Missed
-        SALES#41 never reached CHANGES.
-        SALES#41 never reached LEDGER(0) = LEDGER#8.
-
-      Processed by mistake
-        SALES#42 (arrived before run 2) is in CHANGES once, and it shouldn't be there.
-        SALES#42 (arrived before run 2) is in LEDGER(0) = LEDGER#8 once, and it shouldn't be there.
-
-      Differences from a clean night
-        CHANGES has different contents.
-        LEDGER#8 has different contents.
-
-      UNSAFE: an input was missed, or processed twice or by mistake.
-
-      """
-
-    expect run_command("job script") == CommandResult { exit_code: 1, stdout }
-  })
-}
-
-test "--survey keeps the overrides" with scenarios {
-  with_tool(() => {
-    write_file(
-      "script",
-      """
-        step extract crashes
-        restart from east.check
-          use LEDGER#8 for LEDGER(+1)
-        """,
-    )
-
-    stdout = """
-      Restart from
-        east.check  UNFINISHED  Step post can't start: LEDGER(+1) = LEDGER#8 already exists.
-        east.sort   UNFINISHED  Step post can't start: LEDGER(+1) = LEDGER#8 already exists.
-        west.check  UNFINISHED  Step post can't start: LEDGER(+1) = LEDGER#8 already exists.
-        west.sort   UNFINISHED  Step post can't start: &sales doesn't exist.
-        post        UNFINISHED  Step post can't start: &sales doesn't exist.
-        extract     SAFE
-        pay         UNFINISHED  Step pay can't start: PAYMENTS doesn't exist.
-
-      """
-
-    expect run_command("night script --survey") == CommandResult { stdout }
   })
 }
 
