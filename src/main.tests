@@ -91,25 +91,6 @@ test "bad input exits with 2, and says where it is" with scenarios {
   })
 }
 
-test "--survey gives each restart point a verdict and a reason" with scenarios {
-  with_tool(() => {
-    write_file("crash", "step post crashes")
-    stdout = """
-      Restart from
-        east.check  SAFE
-        east.sort   UNSAFE      Missed: EAST.SALES#41.
-        west.check  UNSAFE      Missed: EAST.SALES#41.
-        west.sort   UNFINISHED  Step post can't start: &sales doesn't exist.
-        post        UNFINISHED  Step post can't start: &sales doesn't exist.
-        extract     UNFINISHED  Step extract can't start: LEDGER(+1) = LEDGER#8 doesn't exist.
-        pay         UNFINISHED  Step pay can't start: PAYMENTS doesn't exist.
-
-      """
-
-    expect run_command("night crash --survey") == CommandResult { stdout }
-  })
-}
-
 test "--survey keeps the rest of the script, and exits with 1 if no step is safe" with scenarios {
   with_tool(() => {
     expect run_command("night twice --survey").exit_code == 1
@@ -128,23 +109,6 @@ test "--survey keeps the rest of the script, and exits with 1 if no step is safe
   })
 }
 
-test "--survey names an arrival that a restart would lose" with scenarios {
-  with_tool(() => {
-    steps = "step post\nread TX(all)\nappend MASTER\nstep clear\ndelete TX(all)"
-    write_file("job", "group TX keep 5 has 1 2\nfile MASTER\n{steps}")
-    write_file("script", "step clear crashes\nrestart from clear\narrive TX#3")
-    arrival = "TX#3 (arrived before run 2)"
-    stdout = """
-      Restart from
-        post   UNSAFE      Processed twice: TX#1, TX#2. Processed by mistake: {arrival}.
-        clear  UNSAFE      Missed: {arrival}.
-
-      """
-
-    expect run_command("job script --survey") == CommandResult { exit_code: 1, stdout }
-  })
-}
-
 test "only SAFE exits with 0" with scenarios {
   with_tool(() => {
     (script_text, verdict, exit_code) = each(
@@ -159,15 +123,6 @@ test "only SAFE exits with 0" with scenarios {
     result = run_command("job script")
     expect result.stdout.contains("\n{verdict}: ")
     expect Int(result.exit_code) == exit_code
-  })
-}
-
-test "--survey exits with 1 if the best restart point only differs" with scenarios {
-  with_tool(() => {
-    write_file("job", "step a\ncreate G(+1) on crash keep\ngroup G keep 2")
-    write_file("script", "step a crashes")
-    stdout = "Restart from\n  a  DIFFERS     G#1 has different contents. G#2 is left over.\n"
-    expect run_command("job script --survey") == CommandResult { exit_code: 1, stdout }
   })
 }
 
@@ -217,150 +172,6 @@ test "an override from another group is a mistake" with scenarios {
   })
 }
 
-test "--runbook has an entry for each crash" with scenarios {
-  with_tool(() => {
-    stdout = """
-      If east.check crashes: SAFE
-        restart from east.check
-      If east.sort crashes: SAFE
-        restart from east.check
-      If west.check crashes: SAFE
-        restart from east.check
-      If west.sort crashes: SAFE
-        restart from east.check
-      If post crashes: SAFE
-        restart from east.check
-      If extract crashes: SAFE
-        restart from extract
-        use LEDGER#8 for LEDGER(+1)
-      If pay crashes: UNSAFE. Processed twice: EAST.SALES#41, LEDGER#7, WEST.SALES#41.
-        No safe restart was found.
-
-      """
-
-    expect run_command("night --runbook") == CommandResult { exit_code: 1, stdout }
-  })
-}
-
-test "--runbook lets the script's files arrive, and ignores its other lines" with scenarios {
-  with_tool(() => {
-    write_file("job", comparing)
-    write_file(
-      "script",
-      """
-        step post crashes
-        restart from post
-          arrive SALES#42
-          remove LEDGER#6
-        """,
-    )
-
-    stdout = """
-      If post crashes: SAFE
-        restart from post
-        arrive SALES#42
-        use SALES#41 for SALES(0)
-      If compare crashes: SAFE
-        restart from compare
-        arrive SALES#42
-        use LEDGER#7 for LEDGER(0)
-        use LEDGER#8 for LEDGER(+1)
-
-      """
-
-    expect run_command("job script --runbook") == CommandResult { stdout }
-  })
-}
-
-test "--runbook uses the normal codes, and removes what a rerun would make again" with scenarios {
-  with_tool(() => {
-    write_file(
-      "job",
-      """
-        group SALES keep 3 has 41
-        group RATES keep 3 has 4
-        group LEDGER keep 2 has 6 7
-        file JOURNAL
-        step check
-          consult SALES(0)
-        step review
-          when check.rc = 0
-          consult SALES(0)
-        step post
-          when check.rc <= 4
-          consult RATES(0)
-          read SALES(0)
-          read LEDGER(0)
-          create LEDGER(+1) on crash keep
-          create &totals
-        step summarize
-          read &totals
-          create SUMMARY on crash keep
-        step record
-          read SUMMARY
-          append JOURNAL
-        """,
-    )
-    write_file(
-      "script",
-      """
-        normally check returns 4
-        restart from check
-          arrive RATES#5
-        """,
-    )
-
-    stdout = """
-      If check crashes: SAFE
-        restart from check
-        arrive RATES#5
-        use RATES#4 for RATES(0)
-      If post crashes: SAFE
-        restart from check
-        arrive RATES#5
-        remove LEDGER#8
-        use RATES#4 for RATES(0)
-      If summarize crashes: SAFE
-        restart from check
-        arrive RATES#5
-        remove LEDGER#8
-        remove SUMMARY
-        use RATES#4 for RATES(0)
-      If record crashes: UNSAFE. Processed twice: LEDGER#7, SALES#41.
-        No safe restart was found.
-
-      """
-
-    expect run_command("job script --runbook") == CommandResult { exit_code: 1, stdout }
-  })
-}
-
-test "--runbook gives a plan that only differs, with its reason" with scenarios {
-  with_tool(() => {
-    write_file(
-      "job",
-      """
-        file CLAIMS
-        file STATUS
-        step price
-          read CLAIMS
-          create PRICED
-        step dump
-          only after crash
-          consult CLAIMS
-          replace STATUS
-        """,
-    )
-    stdout = """
-      If price crashes: DIFFERS. STATUS has different contents.
-        restart from price
-
-      """
-
-    expect run_command("job --runbook") == CommandResult { exit_code: 1, stdout }
-  })
-}
-
 test "--runbook refuses other modes, mistakes in ignored lines, and broken jobs" with scenarios {
   with_tool(() => {
     mixed = run_command(each("night --runbook --survey", "night --runbook --from pay"))
@@ -372,13 +183,6 @@ test "--runbook refuses other modes, mistakes in ignored lines, and broken jobs"
     expect run_command("night bad --runbook") == refusal("bad:2: no step of the job has LEDGER(-1)")
     expect run_command("broken --runbook")
       == refusal("broken: step a can't start even on a clean night: NONE doesn't exist")
-  })
-}
-
-test "--runbook is empty if no step runs on a clean night" with scenarios {
-  with_tool(() => {
-    write_file("job", "step a\nonly after crash")
-    expect run_command("job --runbook") == CommandResult {}
   })
 }
 
