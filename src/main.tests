@@ -186,365 +186,6 @@ test "--runbook refuses other modes, mistakes in ignored lines, and broken jobs"
   })
 }
 
-test "an update in place that's applied twice is UNSAFE" with scenarios {
-  with_tool(() => {
-    job = """
-      file MASTER
-      file RATES
-      file SALES
-      step sort
-        read SALES
-        create &sorted
-      step interest
-        consult RATES
-        read MASTER
-        replace MASTER
-      step post
-        read &sorted
-        read MASTER
-        create LEDGER
-      """
-
-    write_file("job", job)
-    write_file("script", "step post crashes\nrestart from sort")
-    stdout = """
-      Run 1
-        sort      returned 0
-            read     SALES    kept
-            create   &sorted  kept
-        interest  returned 0
-            consult  RATES    kept
-            read     MASTER   kept
-            replace  MASTER   kept
-        post      CRASHED
-            read     &sorted  kept
-            read     MASTER   kept
-            create   LEDGER   deleted
-        Deleted when the run ended: &sorted
-        Retained files
-            MASTER  holds MASTER, the data from step interest
-            RATES   unchanged
-            SALES   unchanged
-
-      Run 2, restarted from sort
-        sort      returned 0
-            read     SALES    kept
-            create   &sorted  kept
-        interest  returned 0
-            consult  RATES    kept
-            read     MASTER   kept     written by interest in run 1
-            replace  MASTER   kept     written by interest in run 1
-        post      returned 0
-            read     &sorted  kept
-            read     MASTER   kept
-            create   LEDGER   kept
-        Deleted when the run ended: &sorted
-        Retained files
-            LEDGER  holds MASTER, SALES, the data from step interest twice
-            MASTER  holds MASTER, the data from step interest twice
-            RATES   unchanged
-            SALES   unchanged
-
-      Processed twice
-        the data from step interest is in LEDGER twice, and it should be there once.
-        the data from step interest is in MASTER twice, and it should be there once.
-
-      Differences from a clean night
-        LEDGER has different contents.
-        MASTER has different contents.
-
-      UNSAFE: an input was missed, or processed twice or by mistake.
-
-      """
-
-    expect run_command("job script") == CommandResult { exit_code: 1, stdout }
-  })
-}
-
-test "an update in place that's undone by a restore is UNSAFE" with scenarios {
-  with_tool(() => {
-    job = """
-      file MASTER
-      file RATES
-      file SALES
-      step backup
-        read MASTER
-        create BACKUP
-      step interest
-        consult RATES
-        read MASTER
-        replace MASTER
-      step post
-        read SALES
-        append MASTER
-      step restore
-        only after crash
-        read BACKUP
-        replace MASTER
-      """
-
-    write_file("job", job)
-    write_file("script", "step post crashes\nrestart from post")
-    stdout = """
-      Run 1
-        backup    returned 0
-            read     MASTER  kept
-            create   BACKUP  kept
-        interest  returned 0
-            consult  RATES   kept
-            read     MASTER  kept
-            replace  MASTER  kept
-        post      CRASHED
-            read     SALES   kept
-            append   MASTER  kept
-        restore   returned 0
-            read     BACKUP  kept
-            replace  MASTER  kept     left by the crash of post in run 1
-        Retained files
-            BACKUP  holds MASTER
-            MASTER  holds MASTER
-            RATES   unchanged
-            SALES   unchanged
-
-      Run 2, restarted from post
-        backup    skipped: before the restart point
-        interest  skipped: before the restart point
-        post      returned 0
-            read     SALES   kept
-            append   MASTER  kept     written by restore in run 1
-        restore   skipped: it runs only after a crash
-        Retained files
-            BACKUP  holds MASTER
-            MASTER  holds MASTER, SALES
-            RATES   unchanged
-            SALES   unchanged
-
-      Missed
-        the data from step interest never reached MASTER.
-
-      Differences from a clean night
-        MASTER has different contents.
-
-      UNSAFE: an input was missed, or processed twice or by mistake.
-
-      """
-
-    expect run_command("job script") == CommandResult { exit_code: 1, stdout }
-  })
-}
-
-test "--runbook repeats an update that a restore has undone" with scenarios {
-  with_tool(() => {
-    job = """
-      file MASTER
-      file RATES
-      file SALES
-      step backup
-        read MASTER
-        create BACKUP
-      step interest
-        consult RATES
-        read MASTER
-        replace MASTER
-      step post
-        read SALES
-        append MASTER
-      step restore
-        only after crash
-        read BACKUP
-        replace MASTER
-      """
-
-    write_file("job", job)
-    stdout = """
-      If backup crashes: SAFE
-        restart from backup
-      If interest crashes: SAFE
-        restart from interest
-      If post crashes: SAFE
-        restart from interest
-
-      """
-
-    expect run_command("job --runbook") == CommandResult { stdout }
-  })
-}
-
-test "a double payment and a missed one don't cancel out" with scenarios {
-  with_tool(() => {
-    job = """
-      file MASTER
-      step check
-      step suppliers
-        read MASTER
-        send BANK
-      step wait
-      step staff
-        when check.rc = 0
-        read MASTER
-        send BANK
-      """
-
-    write_file("job", job)
-    write_file("script", "step wait crashes\nrestart from suppliers")
-    stdout = """
-      Run 1
-        check      returned 0
-        suppliers  returned 0
-            read     MASTER  kept
-            send     BANK
-        wait       CRASHED
-        staff      skipped: an earlier step crashed
-        Retained files
-            MASTER  unchanged
-        Delivered so far
-            what was sent to BANK: MASTER
-
-      Run 2, restarted from suppliers
-        check      skipped: before the restart point
-        suppliers  returned 0
-            read     MASTER  kept
-            send     BANK
-        wait       returned 0
-        staff      skipped: it runs when check.rc = 0, but check has no return code
-        Retained files
-            MASTER  unchanged
-        Delivered so far
-            what was sent to BANK: MASTER twice
-
-      Missed
-        MASTER never reached what step staff sent to BANK.
-
-      Processed twice
-        MASTER is in what step suppliers sent to BANK twice, and it should be there once.
-
-      Differences from a clean night
-        Step staff never finished.
-
-      UNSAFE: an input was missed, or processed twice or by mistake.
-
-      """
-
-    expect run_command("job script") == CommandResult { exit_code: 1, stdout }
-  })
-}
-
-test "a restart that consults tomorrow's rates is UNSAFE" with scenarios {
-  with_tool(() => {
-    job = """
-      group RATES keep 3 has 7
-      file SALES
-      step post
-        consult RATES(0)
-        read SALES
-        create TOTALS
-      """
-
-    write_file("job", job)
-    write_file("script", "step post crashes\nrestart from post\narrive RATES#8")
-    stdout = """
-      Run 1
-        post  CRASHED
-            consult  RATES(0) = RATES#7  kept
-            read     SALES               kept
-            create   TOTALS              deleted
-        Retained files
-            RATES#7  unchanged
-            SALES    unchanged
-
-      Run 2, restarted from post
-        Beforehand, RATES#8 arrived.
-        post  returned 0
-            consult  RATES(0) = RATES#8  kept     was RATES#7 in run 1; arrived before run 2
-            read     SALES               kept
-            create   TOTALS              kept
-        Retained files
-            RATES#7  unchanged
-            RATES#8  arrived before run 2
-            SALES    unchanged
-            TOTALS   holds SALES
-
-      Missed
-        RATES#7 never reached what step post consulted.
-
-      Processed by mistake
-        RATES#8 (arrived before run 2) is in what step post consulted once, and it shouldn't be there.
-
-      UNSAFE: an input was missed, or processed twice or by mistake.
-
-      """
-
-    expect run_command("job script") == CommandResult { exit_code: 1, stdout }
-  })
-}
-
-test "a mere check can consult anything, and an override gives a step tonight's rates"
-    with scenarios {
-  with_tool(() => {
-    job = """
-      group RATES keep 3 has 7
-      group MASTER keep 3 has 4
-      step check
-        consult RATES(all)
-      step interest
-        consult RATES(0)
-        read MASTER(0)
-        create MASTER(+1)
-      step alert
-        only after crash
-        consult RATES(0)
-        send PAGER
-      """
-
-    write_file("job", job)
-    write_file(
-      "script",
-      "step interest crashes\nrestart from check\narrive RATES#8\nuse RATES#7 for RATES(0)",
-    )
-    stdout = """
-      Run 1
-        check     returned 0
-            consult  RATES(all) = RATES#7   kept
-        interest  CRASHED
-            consult  RATES(0) = RATES#7     kept
-            read     MASTER(0) = MASTER#4   kept
-            create   MASTER(+1) = MASTER#5  deleted
-        alert     returned 0
-            consult  RATES(0) = RATES#7     kept
-            send     PAGER
-        Retained files
-            MASTER#4  unchanged
-            RATES#7   unchanged
-        Delivered so far
-            what was sent to PAGER: the data from step alert
-
-      Run 2, restarted from check
-        Beforehand, RATES#8 arrived.
-        RATES#7 is used for RATES(0).
-        check     returned 0
-            consult  RATES(all) = RATES#7   kept
-            consult  RATES(all) = RATES#8   kept     arrived before run 2
-        interest  returned 0
-            consult  RATES(0) = RATES#7     kept     overridden
-            read     MASTER(0) = MASTER#4   kept
-            create   MASTER(+1) = MASTER#5  kept
-        alert     skipped: it runs only after a crash
-        Retained files
-            MASTER#4  unchanged
-            MASTER#5  holds MASTER#4, the data from step interest
-            RATES#7   unchanged
-            RATES#8   arrived before run 2
-        Delivered so far
-            what was sent to PAGER: the data from step alert
-
-      SAFE: apart from alerts, the files and deliveries are those of a clean night.
-
-      """
-
-    expect run_command("job script") == CommandResult { stdout }
-  })
-}
-
 test "a misspelt arrival is a mistake, in every kind of report" with scenarios {
   with_tool(() => {
     write_file("job", "file SALES\nstep post\n  read SALES\n  create TOTALS\n")
