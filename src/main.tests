@@ -1,7 +1,8 @@
 // Tests the command line: its options, its refusals and its exit codes. main_comparisons.tests
 // compares the command with the model, and transcripts/ has its whole reports.
 import server/scenarios { CommandResult, run_command, write_file }
-import ./transcripts/overrides { comparing }
+
+with scenarios
 
 pub const night_job: [u8] = embed "../examples/night.job"
 const posted_twice: [u8] = embed "../examples/posted-twice.script"
@@ -34,11 +35,11 @@ pub fn nightbatch(job: [u8], script: Str? = none, options: Str = "") -> CommandR
   result
 }
 
-fn refusal(message: Str) -> CommandResult {
+pub fn refusal(message: Str) -> CommandResult {
   CommandResult { exit_code: 2, stderr: "nightbatch: {message}\n" }
 }
 
-test "a clean night and a repaired restart are safe" with scenarios {
+test "a clean night and a repaired restart are safe" {
   with_tool(() => {
     result = run_command(each("night", "night repaired"))
     expect result.exit_code == 0
@@ -48,7 +49,7 @@ test "a clean night and a repaired restart are safe" with scenarios {
   })
 }
 
-test "rerunning the example from the top pays twice" with scenarios {
+test "rerunning the example from the top pays twice" {
   with_tool(() => {
     result = run_command("night twice")
     expect result.exit_code == 1
@@ -58,7 +59,7 @@ test "rerunning the example from the top pays twice" with scenarios {
   })
 }
 
-test "--from moves the restart, and LEDGER(next) no longer means the new ledger" with scenarios {
+test "--from moves the restart, and LEDGER(next) no longer means the new ledger" {
   with_tool(() => {
     report = run_command("night twice --from extract").stdout
     expect report.contains("CAN'T START: LEDGER(+1) = LEDGER#9 doesn't exist\n")
@@ -66,7 +67,7 @@ test "--from moves the restart, and LEDGER(next) no longer means the new ledger"
   })
 }
 
-test "a late restart misses tonight's sales and takes tomorrow's" with scenarios {
+test "a late restart misses tonight's sales and takes tomorrow's" {
   with_tool(() => {
     report = run_command("night late").stdout
     expect report.contains("Missed\n  EAST.SALES#41 never reached LEDGER(0) = LEDGER#8.\n")
@@ -74,7 +75,7 @@ test "a late restart misses tonight's sales and takes tomorrow's" with scenarios
   })
 }
 
-test "bad input exits with 2, and says where it is" with scenarios {
+test "bad input exits with 2, and says where it is" {
   with_tool(() => {
     write_file("bad", "\nstep nobody crashes")
     write_file("broken", "step a\nread NONE")
@@ -91,7 +92,7 @@ test "bad input exits with 2, and says where it is" with scenarios {
   })
 }
 
-test "--survey keeps the rest of the script, and exits with 1 if no step is safe" with scenarios {
+test "--survey keeps the rest of the script, and exits with 1 if no step is safe" {
   with_tool(() => {
     expect run_command("night twice --survey").exit_code == 1
     expect run_command("night repaired --survey").exit_code == 0
@@ -109,24 +110,20 @@ test "--survey keeps the rest of the script, and exits with 1 if no step is safe
   })
 }
 
-test "only SAFE exits with 0" with scenarios {
-  with_tool(() => {
-    (script_text, verdict, exit_code) = each(
-      ("step a crashes\nrestart from a", "SAFE", 0),
-      ("step a crashes\nrestart from b", "DIFFERS", 1),
-      ("restart from b", "UNSAFE", 1),
-      ("step b crashes", "UNFINISHED", 1),
-    )
+test "only SAFE exits with 0" {
+  (script_text, verdict, exit_code) = each(
+    ("step a crashes\nrestart from a", "SAFE", 0),
+    ("step a crashes\nrestart from b", "DIFFERS", 1),
+    ("restart from b", "UNSAFE", 1),
+    ("step b crashes", "UNFINISHED", 1),
+  )
 
-    write_file("job", "step a\nstep b\nsend BANK")
-    write_file("script", script_text)
-    result = run_command("job script")
-    expect result.stdout.contains("\n{verdict}: ")
-    expect Int(result.exit_code) == exit_code
-  })
+  result = nightbatch("step a\nstep b\nsend BANK", script_text)
+  expect result.stdout.contains("\n{verdict}: ")
+  expect Int(result.exit_code) == exit_code
 }
 
-test "--from and --survey move the last of several restarts" with scenarios {
+test "--from and --survey move the last of several restarts" {
   with_tool(() => {
     write_file("job", "step a\nsend BANK\nstep b\nstep c")
     write_file("script", "step b crashes\nrestart from b\nstep c crashes\nrestart from a")
@@ -143,8 +140,7 @@ test "--from and --survey move the last of several restarts" with scenarios {
   })
 }
 
-test "a comment doesn't swallow a script whose lines end in CR, or in a mainframe's NEL"
-    with scenarios {
+test "a comment doesn't swallow a script whose lines end in CR, or in a mainframe's NEL" {
   with_tool(() => {
     lines = ["# Pays twice.", "step extract crashes", "restart from east.check"]
     write_file("script", lines.join(each("\r", "\u{85}")))
@@ -152,7 +148,7 @@ test "a comment doesn't swallow a script whose lines end in CR, or in a mainfram
   })
 }
 
-test "--from keeps the overrides, which can repair the example's crash" with scenarios {
+test "--from keeps the overrides, which can repair the example's crash" {
   with_tool(() => {
     expect run_command("night overridden").exit_code == 0
     expect run_command("night overridden --from east.check").stdout
@@ -160,19 +156,7 @@ test "--from keeps the overrides, which can repair the example's crash" with sce
   })
 }
 
-test "an override from another group is a mistake" with scenarios {
-  with_tool(() => {
-    write_file("job", comparing)
-    write_file(
-      "script",
-      "step compare crashes\nrestart from compare\n  use SALES(0) for LEDGER(+1)",
-    )
-    expect run_command("job script")
-      == refusal("script:3: expected one generation of LEDGER, but found `SALES(0)`")
-  })
-}
-
-test "--runbook refuses other modes, mistakes in ignored lines, and broken jobs" with scenarios {
+test "--runbook refuses other modes, mistakes in ignored lines, and broken jobs" {
   with_tool(() => {
     mixed = run_command(each("night --runbook --survey", "night --runbook --from pay"))
     expect (mixed.exit_code, mixed.stdout) == (2, "")
@@ -186,11 +170,9 @@ test "--runbook refuses other modes, mistakes in ignored lines, and broken jobs"
   })
 }
 
-test "a misspelt arrival is a mistake, in every kind of report" with scenarios {
-  with_tool(() => {
-    write_file("job", "file SALES\nstep post\n  read SALES\n  create TOTALS\n")
-    write_file("script", "step post crashes\nrestart from post\n  arrive SALSE\n")
-    expect run_command("job script" + each("", " --from post", " --survey", " --runbook"))
-      == refusal("script:3: the job has no file `SALSE`")
-  })
+test "a misspelt arrival is a mistake, in every kind of report" {
+  job = "file SALES\nstep post\n  read SALES\n  create TOTALS\n"
+  script_text = "step post crashes\nrestart from post\n  arrive SALSE\n"
+  expect nightbatch(job, script_text, each("", "--from post", "--survey", "--runbook"))
+    == refusal("script:3: the job has no file `SALSE`")
 }

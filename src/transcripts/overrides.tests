@@ -1,6 +1,6 @@
 // Reports of restarts that override a name.
 import server/scenarios { CommandResult }
-import ../main { night_job, nightbatch }
+import ../main { night_job, nightbatch, refusal }
 
 with scenarios
 
@@ -155,4 +155,10 @@ test "--survey keeps the overrides" {
     """
 
   expect nightbatch(night_job, script, "--survey") == CommandResult { stdout }
+}
+
+test "an override from another group is a mistake" {
+  script = "step compare crashes\nrestart from compare\n  use SALES(0) for LEDGER(+1)"
+  expect nightbatch(comparing, script)
+    == refusal("script:3: expected one generation of LEDGER, but found `SALES(0)`")
 }
