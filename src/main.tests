@@ -176,3 +176,10 @@ test "a misspelt arrival is a mistake, in every kind of report" {
   expect nightbatch(job, script_text, each("", "--from post", "--survey", "--runbook"))
     == refusal("script:3: the job has no file `SALSE`")
 }
+
+test "a job that needs a generation that its group lacks is refused" {
+  job = "group SALES keep 3 has 41\nstep post\n  read SALES(previous)\n  create TOTALS\n"
+  expect nightbatch(job) == refusal(
+    "job: step post can't start even on a clean night: there is no generation for SALES(-1)"
+  )
+}

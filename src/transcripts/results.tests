@@ -165,3 +165,100 @@ test "a mere check can consult anything, and an override gives a step tonight's 
 
   expect nightbatch(job, script) == CommandResult { stdout }
 }
+
+test "the faults of senders and consults precede a lost arrival and a stray delivery" {
+  job = """
+    file MASTER
+    file RATES
+    file CLAIMS
+    file NOTICE
+    step check
+    step suppliers
+      consult RATES
+      read MASTER
+      send BANK
+    step wait
+    step staff
+      when check.rc = 0
+      read MASTER
+      send BANK
+    step refund
+      unless check.rc = 0
+      read CLAIMS
+      send POST
+    step clear
+      delete NOTICE
+    """
+
+  script = """
+    step wait crashes
+    restart from suppliers
+      arrive RATES
+      arrive NOTICE
+    """
+
+  stdout = """
+    Run 1
+      check      returned 0
+      suppliers  returned 0
+          consult  RATES   kept
+          read     MASTER  kept
+          send     BANK
+      wait       CRASHED
+      staff      skipped: an earlier step crashed
+      refund     skipped: an earlier step crashed
+      clear      skipped: an earlier step crashed
+      Retained files
+          CLAIMS  unchanged
+          MASTER  unchanged
+          NOTICE  unchanged
+          RATES   unchanged
+      Delivered so far
+          what was sent to BANK: MASTER
+
+    Run 2, restarted from suppliers
+      Beforehand, RATES arrived.
+      Beforehand, NOTICE arrived.
+      check      skipped: before the restart point
+      suppliers  returned 0
+          consult  RATES   kept     arrived before run 2
+          read     MASTER  kept
+          send     BANK
+      wait       returned 0
+      staff      skipped: it runs when check.rc = 0, but check has no return code
+      refund     returned 0
+          read     CLAIMS  kept
+          send     POST
+      clear      returned 0
+          delete   NOTICE  deleted  arrived before run 2
+      Retained files
+          CLAIMS  unchanged
+          MASTER  unchanged
+          RATES   arrived before run 2
+      Delivered so far
+          what was sent to BANK: MASTER twice
+          what was sent to POST: CLAIMS
+
+    Missed
+      MASTER never reached what step staff sent to BANK.
+      RATES never reached what step suppliers consulted.
+      NOTICE (arrived before run 2) was lost.
+
+    Processed twice
+      MASTER is in what step suppliers sent to BANK twice, and it should be there once.
+
+    Processed by mistake
+      RATES (arrived before run 2) is in what step suppliers consulted once, and it shouldn't be there.
+      CLAIMS is in what was sent to POST once, and it shouldn't be there.
+
+    Differences from a clean night
+      NOTICE should exist, and doesn't.
+      A clean night has none of what was sent to POST.
+      Step staff never finished.
+
+    UNSAFE: an input was missed, or processed twice or by mistake.
+
+    """
+
+  expect nightbatch(job, script) == CommandResult { exit_code: 1, stdout }
+}

@@ -53,3 +53,62 @@ test "each restart compares its names with run 1, and credits only earlier runs"
     "consult  G(+1) = G#4  kept     was G#2 in run 1",
   ]
 }
+
+test "a restart that lacks a temporary file can't start, and that stops every later step" {
+  job = """
+    group SALES keep 3 has 38 41
+    step sort
+      consult SALES(previous)
+      read SALES(current)
+      create &sorted
+    step post
+      read &sorted then delete
+      create TOTALS on crash keep
+    step alert
+      even after crash
+    """
+
+  script = """
+    step post crashes
+    restart from sort
+      remove TOTALS
+    """
+
+  stdout = """
+    Run 1
+      sort   returned 0
+          consult  SALES(-1) = SALES#38  kept
+          read     SALES(0) = SALES#41   kept
+          create   &sorted               kept
+      post   CRASHED
+          read     &sorted               kept
+          create   TOTALS                kept
+      alert  returned 0
+      Deleted when the run ended: &sorted
+      Retained files
+          SALES#38  unchanged
+          SALES#41  unchanged
+          TOTALS    holds SALES#41 once in part
+
+    Run 2, restarted from post
+      Beforehand, TOTALS was removed.
+      sort   skipped: before the restart point
+      post   CAN'T START: &sorted doesn't exist
+      alert  skipped: an earlier step couldn't start
+      Retained files
+          SALES#38  unchanged
+          SALES#41  unchanged
+
+    Missed
+      SALES#41 never reached TOTALS, which doesn't exist.
+
+    Differences from a clean night
+      TOTALS should exist, and doesn't.
+      Step post never finished.
+
+    UNFINISHED: the last run failed, so the job needs another restart.
+
+    """
+
+  expect nightbatch(job, script, "--from post") == CommandResult { exit_code: 1, stdout }
+}
