@@ -1,17 +1,10 @@
-import ./audit
-import ./audit_report
-import ./job_parser
 import ./model
 import ./nights
-import ./rehearsal
-import ./runbook
-import ./script
+import ./trials
 
 // Returns the lines of the findings, with just the first word of the verdict.
-fn findings(job_text: Str, script_text: Str) -> List<Text> {
-  job = job_parser.parse(job_text)
-  text =
-    audit_report.describe(audit.of(job, rehearsal.rehearse(job, script.parse(script_text, job))))
+fn gist(job_text: Str, script_text: Str) -> List<Text> {
+  text = trials.findings(job_text, script_text)
   text.lines().filter(line => not line.is_empty()).map(line => line.cut(':').0.trim())
 }
 
@@ -42,12 +35,12 @@ test "an alert is excused wherever it goes, however often, and even if its step 
     each("", "send OPS", "read SALES\nsend OPS"),
     each("", "consult SALES\n", "read &note\n") + "send OPS\nsend OPS",
   )
-  expect findings(job, crash + each("", crash, "step rescue crashes\n" + crash)) == ["SAFE"]
+  expect gist(job, crash + each("", crash, "step rescue crashes\n" + crash)) == ["SAFE"]
 }
 
 test "real data counts, even if a step sends it only after a crash" {
   (file, input) = each(("SALES", "SALES"), ("LIST", "the data from step list"))
-  expect findings(job_with("", "read {file}\nread &note\nsend BANK"), crash) == [
+  expect gist(job_with("", "read {file}\nread &note\nsend BANK"), crash) == [
     "Processed by mistake",
     "{input} is in what was sent to BANK once, and it shouldn't be there.",
     "Differences from a clean night",
@@ -55,7 +48,7 @@ test "real data counts, even if a step sends it only after a crash" {
     "UNSAFE",
   ]
 
-  expect findings(job_with("send BANK", "read {file}\nread &note\nsend BANK"), crash) == [
+  expect gist(job_with("send BANK", "read {file}\nread &note\nsend BANK"), crash) == [
     "Processed by mistake",
     "{input} is in what was sent to BANK once, and it shouldn't be there.",
     "UNSAFE",
@@ -65,14 +58,14 @@ test "real data counts, even if a step sends it only after a crash" {
 test "so does a payment that a clean night makes too, whatever it was made from" {
   (file, input) = each(("SALES", "SALES"), ("LIST", "the data from step list"))
   job = job_with("read {file}\nsend BANK", "read {file}\nsend BANK")
-  expect findings(job, crash) == [
+  expect gist(job, crash) == [
     "Processed twice",
     "{input} is in what was sent to BANK twice, and it should be there once.",
     "UNSAFE",
   ]
 
   // It was paid once, so it isn't missed either.
-  expect findings(job, "step work crashes\nrestart from close") == [
+  expect gist(job, "step work crashes\nrestart from close") == [
     "Differences from a clean night",
     "Step work never finished.",
     "Step pay never finished.",
@@ -83,12 +76,12 @@ test "so does a payment that a clean night makes too, whatever it was made from"
 test "an alert doesn't hide the same data from another step" {
   resend =
     "read &note\nsend OPS\nstep again\neven after crash\nunless work.rc = 0\nread &note\nsend OPS"
-  expect findings(job_with("", resend), crash) == [
+  expect gist(job_with("", resend), crash) == [
     "Differences from a clean night",
     "A clean night has none of what was sent to OPS.",
     "DIFFERS",
   ]
-  expect findings(job_with("send OPS", resend), crash) == [
+  expect gist(job_with("send OPS", resend), crash) == [
     "Processed by mistake",
     "the data from step note is in what was sent to OPS once, and it shouldn't be there.",
     "UNSAFE",
@@ -97,7 +90,7 @@ test "an alert doesn't hide the same data from another step" {
 
 test "a dump is no alert if another kind of step sends it on" {
   forward = "create &dump\nstep mail\neven after crash\nunless work.rc = 0\nread &dump\nsend OPS"
-  expect findings(job_with("", forward), crash) == [
+  expect gist(job_with("", forward), crash) == [
     "Differences from a clean night",
     "A clean night has none of what was sent to OPS.",
     "DIFFERS",
@@ -105,7 +98,7 @@ test "a dump is no alert if another kind of step sends it on" {
 }
 
 test "a step that only reads sends no alert" {
-  expect findings(job_with("", "read &note"), crash) == [
+  expect gist(job_with("", "read &note"), crash) == [
     "Differences from a clean night",
     "A clean night has none of what step rescue processed.",
     "DIFFERS",
@@ -114,7 +107,7 @@ test "a step that only reads sends no alert" {
 
 test "the data from a step that a clean night runs is a fault wherever an extra input file is" {
   (line, place) = each(("append SALES", "SALES"), ("", "what step rescue processed"))
-  expect findings(job_with("", "read LIST\n{line}"), crash)[..2] == [
+  expect gist(job_with("", "read LIST\n{line}"), crash)[..2] == [
     "Processed by mistake",
     "the data from step list is in {place} once, and it shouldn't be there.",
   ]
@@ -123,15 +116,13 @@ test "the data from a step that a clean night runs is a fault wherever an extra 
 test "a step's own line decides whether it sends alerts, and not its call's" {
   (own, call, verdict) = each(("only", "even", "SAFE"), ("even", "only", "UNSAFE"))
   job = "procedure tell\nstep page\n{own} after crash\nsend OPS\nend\nstep work\ncall tell\n{call} after crash"
-  expect findings(job, crash).last() == verdict
+  expect gist(job, crash).last() == verdict
 }
 
 // Returns the script's verdict and the job's run book, or else why each is refused.
 fn answers(job_text: Str, script_text: Str) -> (Text, Text) {
-  job = job_parser.parse(job_text)
-  scripted = script.parse(script_text, job)
-  verdict: Text = audit.of(job, rehearsal.rehearse(job, scripted)).verdict().name catch e { "{e}" }
-  (verdict, runbook.describe(job, runbook.of(job, scripted)) catch e { "{e}" })
+  verdict: Text = trials.of(job_text, script_text).audit().verdict().name catch e { "{e}" }
+  (verdict, trials.run_book(job_text, script_text) catch e { "{e}" })
 }
 
 test "adding an alert to the end of a job changes no script's verdict, and no run book" {

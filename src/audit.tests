@@ -2,6 +2,7 @@ import ./job_parser
 import ./model
 import ./nights
 import ./script { Script }
+import ./trials
 
 const posting = """
   group IN keep 9 has 1
@@ -18,22 +19,9 @@ const posting = """
 
 // Returns the verdict, and then each fault and difference.
 fn judge(job_text: Str, script_text: Str) -> List<Text> {
-  job = job_parser.parse(job_text)
-  audit = of(job, rehearsal.rehearse(job, script.parse(script_text, job)))
-  var lines: List<Text> = [audit.verdict().name]
-  for fault in audit.faults {
-    place = match fault.evidence {
-      :miscount(:file(name, _), _, _) => "in {name}"
-      :miscount(:sent(destination), _, _) => "in {destination}"
-      :miscount(:sent_by(step, destination), _, _) => "from {step} to {destination}"
-      :miscount(:consulted_by(step), _, _) => "for {step}"
-      :no_whole_copy => "anywhere"
-    }
-
-    lines.push("{fault.kind.name} {fault.input} {place}")
-  }
-
-  lines + audit.differences.map(difference => "{difference}")
+  audit = trials.of(job_text, script_text).audit()
+  verdict: List<Text> = [audit.verdict().name]
+  verdict + audit.faults.map(trials.fault_line) + audit.differences.map(each => "{each}")
 }
 
 test "reading an input again is harmless if the first attempt left nothing" {
@@ -198,11 +186,11 @@ test "the senders' faults take their destination's place, unless its total is at
 
   expect judge(job, "step wait crashes\nrestart from z") == [
     "unsafe",
-    "twice A from z to BANK",
-    "missed A from y to BANK",
+    "twice A in what step z sent to BANK",
+    "missed A in what step y sent to BANK",
     "missed A in what was sent to TAX",
-    "twice A from z to POST",
-    "missed A from y to POST",
+    "twice A in what step z sent to POST",
+    "missed A in what step y sent to POST",
     `never_finished("y")`,
   ]
 }
@@ -212,7 +200,8 @@ test "a recovery step can stand in for a destination's only sender, but not for 
   rest = "step rescue\nonly after crash\nread A\nsend BANK\nstep close\n"
   runs = "step wait crashes\nrestart from close"
   expect judge(paying + rest, runs)[0] == "differs"
-  expect judge(paying + rest + "send BANK", runs)[..2] == ["unsafe", "missed A from pay to BANK"]
+  expect judge(paying + rest + "send BANK", runs)[..2]
+    == ["unsafe", "missed A in what step pay sent to BANK"]
 }
 
 // Judges a job in which `price` consults RATES, and has these other lines.
@@ -223,8 +212,11 @@ fn priced(lines: Str, script_text: Str) -> List<Text> {
 
 test "what a step consults counts if it reads, writes or sends, and not if it's a mere check" {
   late = "step wait crashes\nrestart from wait\narrive RATES"
-  expect priced(each("read IN", "create OUT", "append IN", "send BANK"), late)
-    == ["unsafe", "missed RATES for price", "unexpected RATES (arrived before run 2) for price"]
+  expect priced(each("read IN", "create OUT", "append IN", "send BANK"), late) == [
+    "unsafe",
+    "missed RATES in what step price consulted",
+    "unexpected RATES (arrived before run 2) in what step price consulted",
+  ]
   expect priced(each("", "delete IN"), late) == ["safe"]
 }
 
@@ -238,8 +230,11 @@ test "only the last run in which a step returned counts, and only if a clean nig
 }
 
 test "a step consults its files as they were when it started" {
-  expect priced("replace RATES", "restart from price")
-    == ["unsafe", "missed RATES for price", "unexpected the data from step price for price"]
+  expect priced("replace RATES", "restart from price") == [
+    "unsafe",
+    "missed RATES in what step price consulted",
+    "unexpected the data from step price in what step price consulted",
+  ]
 }
 
 test "consulting an arrival doesn't save it from being lost" {
@@ -268,8 +263,13 @@ test "what steps consulted follows the other results, in the job's order, and pr
 
   lines = judge(job, "step wait crashes\nrestart from y\narrive IN\nrestart from z")
   arrival = "unexpected IN (arrived before run 2) "
-  expect lines.filter_map(line => line.strip_prefix(arrival))
-    == ["in OUT", "in what was sent to BANK", "for z", "for y", "in LOG"]
+  expect lines.filter_map(line => line.strip_prefix(arrival)) == [
+    "in OUT",
+    "in what was sent to BANK",
+    "in what step z consulted",
+    "in what step y consulted",
+    "in LOG",
+  ]
 }
 
 test "with no script, or just `normally` lines, a valid job is SAFE" {

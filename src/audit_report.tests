@@ -1,11 +1,4 @@
-import ./job_parser
-import ./rehearsal
-import ./script
-
-fn findings(job_text: Str, script_text: Str) -> Text {
-  job = job_parser.parse(job_text)
-  describe(audit.of(job, rehearsal.rehearse(job, script.parse(script_text, job))))
-}
+import ./trials { findings }
 
 test "a result that was never made" {
   expect findings("file IN\nstep a\nread IN\ncreate OUT\nstep b", "step a crashes\nrestart from b")

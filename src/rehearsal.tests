@@ -1,8 +1,6 @@
-import ./audit
-import ./job_parser
 import ./model
 import ./nights
-import ./script as scripts
+import ./trials
 
 const posting = """
   group IN keep 2 has 1 2
@@ -14,8 +12,7 @@ const posting = """
   """
 
 fn rehearsal_of(script_text: Str, job_text: Str = posting) -> Rehearsal {
-  job = job_parser.parse(job_text)
-  rehearse(job, scripts.parse(script_text, job))
+  trials.of(job_text, script_text).played
 }
 
 fn holdings(world: World) -> Text {
@@ -166,8 +163,7 @@ test "a night with two pushed-out results of one name agrees with the model" {
 
 // Puts the real program's results in the form of the model's facts and verdict.
 fn account(job_text: Str, script_text: Str) -> List<Text> {
-  job = job_parser.parse(job_text)
-  night = rehearse(job, scripts.parse(script_text, job)) catch e {
+  trial = trials.of(job_text, script_text) catch e {
     return match e {
       BrokenJob(_) => ["broken"]
       Mistake(mistake) if mistake.message.contains(" to remove ") => ["nothing to remove"]
@@ -177,7 +173,7 @@ fn account(job_text: Str, script_text: Str) -> List<Text> {
   }
 
   var lines = List<Text>()
-  for played in [night.first] + night.restarts {
+  for played in [trial.played.first] + trial.played.restarts {
     lines.append(played.run.endings.map(ending => match ending {
       :ran(:returns(code), _) => "returned {code}"
       :ran(:crashes, _) => "crashed"
@@ -190,18 +186,8 @@ fn account(job_text: Str, script_text: Str) -> List<Text> {
     lines.append((stored + sent).flat_map(each => each).sorted())
   }
 
-  findings = audit.of(job, night)
-  faults = findings.faults.map(fault => match fault.evidence {
-    :miscount(:file(name, _), _, _) => "{fault.kind.name} {fault.input} in {name}"
-    :miscount(:sent(destination), _, _) => "{fault.kind.name} {fault.input} in {destination}"
-    :miscount(:sent_by(step, destination), _, _) =>
-      "{fault.kind.name} {fault.input} in what step {step} sent to {destination}"
-    :miscount(:consulted_by(step), _, _) =>
-      "{fault.kind.name} {fault.input} in what step {step} consulted"
-    :no_whole_copy => "{fault.kind.name} {fault.input} anywhere"
-  })
-
-  lines + faults.sorted() + ["{findings.verdict().name}"]
+  audit = trial.audit()
+  lines + audit.faults.map(trials.fault_line).sorted() + ["{audit.verdict().name}"]
 }
 
 fn counts(place: Str, held: Contents) -> List<Text> {

@@ -1,10 +1,8 @@
-import ./job_parser
-import ./script
+import ./trials
 
 fn last_run(job_text: Str, script_text: Str) -> Text {
-  job = job_parser.parse(job_text)
-  played = rehearsal.rehearse(job, script.parse(script_text, job))
-  describe(job, played.last(), played.first.run.meanings.generations)
+  trial = trials.of(job_text, script_text)
+  describe(trial.job, trial.played.last(), trial.played.first.run.meanings.generations)
 }
 
 test "a restart shows the names that moved, and the partial file that it reads" {

@@ -1,30 +1,23 @@
-import ./job_parser
 import ./model
 import ./nights
-import ./script as scripts
-
-fn book_for(job_text: Str, script_text: Str = "") -> Text {
-  job = job_parser.parse(job_text)
-  describe(job, of(job, scripts.parse(script_text, job)))
-}
+import ./trials { run_book }
 
 // Follows each printed plan as an operator would, and returns how many there were.
 fn replay_plans(job_text: Str, script_text: Str) -> Int {
-  job = job_parser.parse(job_text)
   normally = script_text.lines().filter(line => line.starts_with("normally ")).join("\n")
-  book = book_for(job_text, script_text)
+  book = run_book(job_text, script_text)
   var replayed = 0
   for entry in "\n{book}".split_text("\nIf ").list()[1..] {
     (heading, some(plan)) = entry.cut('\n') else panic("an entry has a line below its heading")
     if plan.contains("No safe restart") { continue }
 
     words = heading.words().list()
-    scripted = scripts.parse("{normally}\nstep {words[0]} crashes\n{plan}", job)
-    verdict = audit.of(job, rehearsal.rehearse(job, scripted)).verdict()
+    followed = trials.of(job_text, "{normally}\nstep {words[0]} crashes\n{plan}")
+    verdict = followed.audit().verdict()
     expect (entry, audit_report.headline(verdict)) == (entry, words[2].trim_suffix("."))
 
-    for change in scripted.restarts[0].changes.filter(each => each.kind is :remove) {
-      expect not job.existing.has(change.file)
+    for change in followed.script.restarts[0].changes.filter(each => each.kind is :remove) {
+      expect not followed.job.existing.has(change.file)
       expect not script_text.lines().has("arrive {change.file}")
     }
 
@@ -51,8 +44,8 @@ test "a printed plan gets its verdict, and removes nothing that was declared or 
 test "a plan spares a declared file that a step made again, and an output that an arrival replaced" {
   job =
     "file OLD\nstep drop\ndelete OLD\nstep a\ncreate OLD on crash keep\ncreate NEW on crash keep"
-  expect book_for(job).ends_with("If a crashes: SAFE\n  restart from drop\n  remove NEW\n")
-  expect book_for(job, "restart from a\narrive NEW").ends_with(
+  expect run_book(job).ends_with("If a crashes: SAFE\n  restart from drop\n  remove NEW\n")
+  expect run_book(job, "restart from a\narrive NEW").ends_with(
     "If a crashes: UNFINISHED. Step a can't start: OLD already exists.\n  No safe restart was found.\n"
   )
 }
@@ -68,7 +61,7 @@ test "a plan has the arrivals of every restart in order, and then its removals b
       create G(+1) on crash keep
     """
 
-  expect book_for(job, "restart from a\narrive Y\nremove NONE\nrestart from a\narrive X\narrive Y")
+  expect run_book(job, "restart from a\narrive Y\nremove NONE\nrestart from a\narrive X\narrive Y")
     == """
       If a crashes: SAFE
         restart from a
@@ -93,7 +86,7 @@ test "a name that would mean nothing is overridden, but not one that meant nothi
       delete G(0)
     """
 
-  expect book_for(job).ends_with("  restart from again\n  use G#2 for G(+1)\n  use G#1 for G(0)\n")
+  expect run_book(job).ends_with("  restart from again\n  use G#2 for G(+1)\n  use G#1 for G(0)\n")
 }
 
 test "a plan can be followed even if it names a generation past 999,999,999" {
@@ -106,7 +99,7 @@ test "a plan can be followed even if it names a generation past 999,999,999" {
       consult G(+1)
     """
 
-  book = book_for(job)
+  book = run_book(job)
   expect book.contains("  remove G#1999999998\n")
     and book.contains("  use G#1000000000 for G(+1)\n")
   expect replay_plans(job, "") == 2
