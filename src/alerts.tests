@@ -1,4 +1,3 @@
-import ./model
 import ./nights
 import ./trials
 
@@ -129,8 +128,6 @@ test "adding an alert to the end of a job changes no script's verdict, and no ru
   destination = each("PAGER", "BANK")  // Only BANK is used by the jobs themselves.
   for seed in 0..2000 {
     for night in [nights.overridden_night(u64(seed)), nights.alerting_night(u64(seed))] {
-      if model.has_stray_arrival(night) { continue }
-
       paging = night.job_text() + "step page\nonly after crash\nsend {destination}"
       expect (seed, answers(paging, night.script_text()))
         == (seed, answers(night.job_text(), night.script_text()))

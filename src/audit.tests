@@ -1,4 +1,3 @@
-import ./job_parser
 import ./model
 import ./nights
 import ./script { Script }
@@ -114,17 +113,16 @@ test "whatever arrives, a SAFE or DIFFERS night still holds all that an undistur
   var judged = 0
   for seed in 0..4000 {
     night = nights.random_night(u64(seed))
-    if model.has_stray_arrival(night) { continue }
+    trial = trials.of(night.job_text(), night.script_text()) catch _ {
+      expect model.account(night) fails _  // Only a night that's rightly refused is passed over.
+      continue
+    }
 
-    job = job_parser.parse(night.job_text())
-    scripted = script.parse(night.script_text(), job)
-    played = rehearsal.rehearse(job, scripted) catch _ { continue }  // It has no verdict.
-    if of(job, played).verdict() is :unsafe | :unfinished { continue }
+    if trial.audit().verdict() is :unsafe | :unfinished { continue }
 
-    held = played.last().world.files.map((_, entry) => entry.contents)
-    for file, entry in rehearsal.rehearse(job, Script {
-      normal: scripted.normal,
-    }).first.world.files {
+    held = trial.played.last().world.files.map((_, entry) => entry.contents)
+    undisturbed = rehearsal.rehearse(trial.job, Script { normal: trial.script.normal })
+    for file, entry in undisturbed.first.world.files {
       if entry.origin is not :written(_) { continue }
       expect (seed, file, held.has(entry.contents)) == (seed, file, true)
       judged += 1

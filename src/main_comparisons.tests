@@ -11,8 +11,7 @@ test "the report and the exit code agree with the model, with and without --from
     has_overrides = each(false, true)
     for seed in 0..400 {
       night = night_for(seed, has_overrides)
-      write_file("job", night.job_text())
-      write_file("script", night.script_text())
+      write_night(night)
       expect (seed, gist_of(run_command("job script"))) == (seed, expected_gist(night))
 
       names = night.step_names()
@@ -28,15 +27,9 @@ test "--survey's verdicts and exit code agree with the model" {
     has_overrides = each(false, true)
     for seed in 0..400 {
       night = night_for(seed, has_overrides)
-      var rows = List<Text>()
-      for start, name in night.step_names() {
-        rows.push("{name} {model.account(night.restarted_from(start)).verdict}")
-      }
-
-      write_file("job", night.job_text())
-      write_file("script", night.script_text())
+      write_night(night)
       result = run_command("job script --survey")
-      if rows.any(row => row.cut(' ').1 is some("broken" | "nothing to remove" | "stray arrival")) {
+      rows = expected_rows(night) catch _ {
         expect (seed, result.exit_code, result.stdout) == (seed, 2, "")
         continue
       }
@@ -54,10 +47,9 @@ test "--runbook's entries and exit code agree with the model" {
     var printed = List<Text>()
     for seed in 0..1000 {
       night = nights.overridden_night(u64(seed))
-      write_file("job", night.job_text())
-      write_file("script", night.script_text())
+      write_night(night)
       result = run_command("job script --runbook")
-      book = model.run_book(night) else {
+      book = model.run_book(night) catch _ {
         expect (seed, result.exit_code, result.stdout) == (seed, 2, "")
         continue
       }
@@ -84,13 +76,24 @@ fn night_for(seed: Int, has_overrides: Bool) -> Night {
   if has_overrides { nights.overridden_night(u64(seed)) } else { nights.random_night(u64(seed)) }
 }
 
-fn expected_gist(night: Night) -> List<Text> {
-  account = model.account(night)
-  match account.verdict {
-    "broken" | "nothing to remove" | "stray arrival" => ["exit 2"]
-    "safe" => account.diary + ["safe", "exit 0"]
-    else => account.diary + [account.verdict, "exit 1"]
+fn write_night(night: Night) {
+  write_file("job", night.job_text())
+  write_file("script", night.script_text())
+}
+
+// Returns each step's name, with the verdict for restarting from it.
+fn expected_rows(night: Night) -> List<Text> {
+  var rows = List<Text>()
+  for start, name in night.step_names() {
+    rows.push("{name} {model.account(night.restarted_from(start)).verdict}")
   }
+
+  rows
+}
+
+fn expected_gist(night: Night) -> List<Text> {
+  account = model.account(night) catch _ { return ["exit 2"] }
+  account.diary + [account.verdict, if account.verdict == "safe" { "exit 0" } else { "exit 1" }]
 }
 
 // Reads a report back into the form of the model's diary, and adds the verdict and the exit code.

@@ -73,10 +73,13 @@ data State {
 }
 
 pub data Account {
-  verdict: Text,           // or why there is none
-  facts: List<Text> = [],  // each run's endings and what it left, and then the faults
-  diary: List<Text> = [],  // what the report should say of each run's steps and files
+  verdict: Text,
+  facts: List<Text>,  // each run's endings and what it left, and then the faults
+  diary: List<Text>,  // what the report should say of each run's steps and files
 }
+
+// Why a night gets no account, or no run book.
+pub type Refusal = stray_arrival | broken_job | nothing_to_remove
 
 fn State.at_dusk() -> State {
   var places = Map<Text, Bag>()
@@ -378,7 +381,7 @@ fn State.forget_alerts(edit self, clean: State) {
 }
 
 // Returns whether a plain file arrives that the job neither declares nor has in a step.
-pub fn has_stray_arrival(night: Night) -> Bool {
+fn has_stray_arrival(night: Night) -> Bool {
   named = flatten(night.steps, night).flat_map(step => step.clauses.map(clause => clause.name))
   night.runs.flat_map(run => run.changes).any(change => {
     change.verb == "arrive"
@@ -389,10 +392,10 @@ pub fn has_stray_arrival(night: Night) -> Bool {
 }
 
 pub fn account(night: Night) -> Account {
-  if has_stray_arrival(night) { return Account { verdict: "stray arrival" } }
+  if has_stray_arrival(night) { fail Refusal.stray_arrival }
 
   var clean = State.at_dusk(), state = State.at_dusk(), lines = List<Text>(), failed = false
-  if clean.run(night, ModelRun {}).has("blocked") { return Account { verdict: "broken" } }
+  if clean.run(night, ModelRun {}).has("blocked") { fail Refusal.broken_job }
 
   produced = copy clean
   for index, run in night.runs {
@@ -401,7 +404,7 @@ pub fn account(night: Night) -> Account {
         clean.receive(change.file, index + 1)
         state.receive(change.file, index + 1)
       } else if state.places.swap_remove(change.file) is none {
-        return Account { verdict: "nothing to remove" }
+        fail Refusal.nothing_to_remove
       }
     }
 
@@ -432,13 +435,13 @@ pub fn account(night: Night) -> Account {
   Account { verdict, facts: lines + faults, diary: state.diary }
 }
 
-// Returns the run book's lines, without the reasons, or none if the job or the script is refused.
-pub fn run_book(night: Night) -> List<Text>? {
-  if has_stray_arrival(night) { return none }
+// Returns the run book's lines, without the reasons.
+pub fn run_book(night: Night) -> List<Text> {
+  if has_stray_arrival(night) { fail Refusal.stray_arrival }
 
   var clean = State.at_dusk()
   endings = clean.run(night, ModelRun {})
-  if endings.has("blocked") { return none }
+  if endings.has("blocked") { fail Refusal.broken_job }
 
   names = flatten(night.steps, night).map(step => step.name)
   var lines = List<Text>()

@@ -31,9 +31,8 @@ test "a printed plan gets its verdict, and removes nothing that was declared or 
   var replayed = 0
   for seed in 0..4000 {
     night = nights.random_night(u64(seed))
-    if model.has_stray_arrival(night) { continue }
-
-    replayed += replay_plans(night.job_text(), night.script_text()) catch rehearsal.BrokenJob(_) {
+    replayed += replay_plans(night.job_text(), night.script_text()) catch _ {
+      expect model.run_book(night) fails _  // Only a night that's rightly refused is passed over.
       0
     }
   }
