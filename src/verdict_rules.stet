@@ -1,0 +1,166 @@
+// The rules of the verdict, which audit.stet is proved to follow. They never run. Keep them apart
+// from the code that they check, however alike the two look.
+
+import ./alerts { can_be_excused, count_unexcused, is_real_data }
+import ./audit { Fault }
+import ./contents { Contents, Copies, Input }
+import ./files { File, count_newer }
+import ./rehearsal { CleanNight }
+import ./world { World }
+
+// No whole copy is missing, and there is no extra copy, whole or partial.
+pub spec fn is_right(expected: Copies, actual: Copies) -> Bool {
+  actual.whole.value() >= expected.whole.value()
+    and actual.whole.value() + actual.partial.value()
+      <= expected.whole.value() + expected.partial.value()
+}
+
+pub spec fn holds_right_inputs(should_hold: Contents, holds: Contents) -> Bool {
+  every input: Input {
+    is_right(should_hold.copies_of(input), holds.copies_of(input))
+  }
+}
+
+pub spec fn has_same_files(expected: World, actual: World) -> Bool {
+  (every file, _ in expected.files { actual.files.has(file) })
+    and every file, entry in actual.files {
+      expected.files.get(file) is some(clean) and clean.contents == entry.contents
+    }
+}
+
+pub spec fn has_right_deliveries(clean: CleanNight, actual: World) -> Bool {
+  every destination, should_hold in clean.world.sent {
+    every input: Input {
+      whole = count_unexcused(clean, actual, destination, input, :whole)
+      partial = count_unexcused(clean, actual, destination, input, :partial)
+      whole >= should_hold.count(input, :whole)
+        and whole + partial <= should_hold.count(input, :whole) + should_hold.count(input, :partial)
+    }
+  }
+}
+
+// Each input that a clean night delivers got there just as often, whichever steps sent it.
+pub spec fn has_paid_once(expected: World, actual: World) -> Bool {
+  every destination, should_hold in expected.sent {
+    holds = actual.sent.get(destination) else Contents {}
+    every input: Input {
+      if should_hold.count(input, :whole) > 0 {
+        is_right(should_hold.copies_of(input), holds.copies_of(input))
+      }
+    }
+  }
+}
+
+// Each step that shares a destination with another on a clean night sent it just what it should.
+pub spec fn has_right_senders(expected: World, actual: World) -> Bool {
+  every destination, _ in expected.sent {
+    if destination is :named(name) { has_right_senders_to(name, expected, actual) }
+  }
+}
+
+pub spec fn has_right_senders_to(destination: Text, expected: World, actual: World) -> Bool {
+  senders = expected.senders.get(destination) else return true
+  senders.size < 2 or every step, should_hold in senders {
+    holds_right_inputs(should_hold, actual.sent_by(step, destination))
+  }
+}
+
+// A step that never returned has no record, and nor has one that a clean night skips.
+pub spec fn has_right_consults(expected: World, actual: World) -> Bool {
+  every step, should_hold in expected.consulted {
+    if actual.consulted.get(step) is some(holds) { holds_right_inputs(should_hold, holds) }
+  }
+}
+
+// Whether a fault is about something that a destination got only as excused alerts.
+pub spec fn blames_alert(fault: Fault, clean: CleanNight, actual: World) -> Bool {
+  fault.evidence is :miscount(:sent(destination), _, _)
+    and can_be_excused(fault.input, destination, clean)
+    and actual.count_sent(destination, fault.input, :whole)
+      == actual.count_alerts(destination, fault.input, :whole)
+    and actual.count_sent(destination, fault.input, :partial)
+      == actual.count_alerts(destination, fault.input, :partial)
+}
+
+// Whether a file of the rehearsal is where the next job would look for this one of a clean night.
+pub spec fn stands_for(file: File, actual: World, result: File, expected: World) -> Bool {
+  :generation(group, number) = result else return file == result
+  file is :generation(name, other)
+    and name == group
+    and count_newer(actual.files.keys(), group, other)
+      == count_newer(expected.files.keys(), group, number)
+}
+
+pub spec fn has_right_result(
+  file: File,
+  should_hold: Contents,
+  expected: World,
+  actual: World,
+) -> Bool {
+  holds_right_inputs(should_hold, Contents {}) or any found, entry in actual.files {
+    stands_for(found, actual, file, expected) and holds_right_inputs(should_hold, entry.contents)
+  }
+}
+
+pub spec fn has_right_results(clean: CleanNight, actual: World) -> Bool {
+  every file, entry in clean.produced.files {
+    if entry.origin is :written(_) { has_right_result(file, entry.contents, clean.world, actual) }
+  }
+}
+
+// There can be any amount of data that isn't real, such as a dump.
+pub spec fn has_no_extra_data(clean: CleanNight, should_hold: Contents, holds: Contents) -> Bool {
+  every input: Input {
+    not is_real_data(input, clean)
+      or holds.count(input, :whole) + holds.count(input, :partial)
+        <= should_hold.count(input, :whole) + should_hold.count(input, :partial)
+  }
+}
+
+pub spec fn has_no_extra_deliveries(clean: CleanNight, actual: World) -> Bool {
+  every destination, holds in actual.sent {
+    has_no_extra_data(clean, clean.world.sent.get(destination) else Contents {}, holds)
+  }
+}
+
+pub spec fn is_current(file: File, world: World) -> Bool {
+  :generation(group, number) = file else return true
+  count_newer(world.files.keys(), group, number) == 0
+}
+
+// Whether the name of this file of a clean night is also the name of one of its results.
+pub spec fn has_result_name(file: File, clean: CleanNight) -> Bool {
+  any result, entry in clean.produced.files {
+    entry.origin is :written(_) and stands_for(file, clean.world, result, clean.world)
+  }
+}
+
+pub spec fn has_no_extra_posting(file: File, clean: CleanNight, actual: World) -> Bool {
+  retained = clean.world.files.get(file) else return true
+  if not is_current(file, clean.world) or has_result_name(file, clean) { return true }
+
+  every found, entry in actual.files {
+    if stands_for(found, actual, file, clean.world) and entry.origin is :written(_) {
+      has_no_extra_data(clean, retained.contents, entry.contents)
+    }
+  }
+}
+
+pub spec fn has_no_extra_postings(clean: CleanNight, actual: World) -> Bool {
+  every file, _ in clean.world.files { has_no_extra_posting(file, clean, actual) }
+}
+
+pub spec fn has_whole_copy(world: World, input: Input) -> Bool {
+  (any _, entry in world.files { entry.contents.count(input, :whole) > 0 })
+    or any _, held in world.sent { held.count(input, :whole) > 0 }
+}
+
+pub spec fn has_kept_arrivals(expected: World, actual: World) -> Bool {
+  every _, entry in expected.files {
+    every input: Input {
+      if input is :arrived(_, _) and entry.contents.count(input, :whole) > 0 {
+        has_whole_copy(actual, input)
+      }
+    }
+  }
+}
