@@ -1,17 +1,16 @@
 // Judges a rehearsal by comparing what it left with what a clean night leaves.
 
-import ./alerts { is_all_excused, is_real_data }
-import ./contents { Contents, Copies, Input }
-import ./files { File, Generations, Name, count_newer }
+import ./alerts { is_all_excused }
+import ./contents { Contents }
+import ./differences { Difference, find_differences }
+import ./faults { Fault, find_faults, result_faults }
 import ./job { Job }
-import ./rehearsal { CleanNight, Rehearsal }
+import ./rehearsal { Rehearsal }
 import ./verdict_rules {
-  blames_alert, has_kept_arrivals, has_no_extra_data, has_no_extra_deliveries, has_no_extra_posting,
-  has_no_extra_postings, has_paid_once, has_result_name, has_right_consults, has_right_deliveries,
-  has_right_result, has_right_results, has_right_senders, has_right_senders_to, has_same_files,
-  has_whole_copy, holds_right_inputs, is_current, is_right, stands_for,
+  blames_alert, has_kept_arrivals, has_no_extra_data, has_no_extra_deliveries,
+  has_no_extra_postings, has_paid_once, has_right_consults, has_right_deliveries, has_right_results,
+  has_right_senders, has_same_files,
 }
-import ./world { Destination, Entry, World }
 
 pub data Audit {
   faults: List<Fault>,
@@ -19,32 +18,6 @@ pub data Audit {
   has_finished: Bool,
   has_alerts: Bool,
 }
-
-pub data Fault { kind: FaultKind, input: Input, evidence: Evidence }
-
-// An input reached a place the wrong number of times, or has no whole copy left anywhere.
-pub type Evidence = miscount(Place, expected: Copies, actual: Copies) | no_whole_copy
-
-pub table FaultKind | title: Str {
-  missed            | "Missed"
-  twice             | "Processed twice"
-  unexpected        | "Processed by mistake"
-}
-
-// Somewhere that inputs are counted. A generation goes by the relative name that the next job
-// would use for it, and `found` is the file that this name means after the rehearsal.
-pub type Place =
-  | file(Name, found: File?)
-  | sent(Destination)
-  | sent_by(step: Text, destination: Text)
-  | consulted_by(step: Text)
-
-pub type Difference =
-  | left_over(File)
-  | lost(File)
-  | changed(File)
-  | unplanned(Destination)
-  | never_finished(step: Text)
 
 pub type Verdict = safe | differs | unsafe | unfinished
 
@@ -144,339 +117,11 @@ pub fn of(job: Job, rehearsal: Rehearsal) -> Audit {
     }
   }
 
-  expected = rehearsal.clean.world
   actual = rehearsal.last().world
-  faults = result_faults(rehearsal.clean, actual)
-    + extra_postings(rehearsal.clean, actual)
-    + extra_deliveries(rehearsal.clean, actual)
-    + lost_arrivals(expected, actual)
-  differences = file_differences(expected, actual)
-    + unplanned_deliveries(rehearsal.clean, actual)
-    + unfinished_steps(job, rehearsal)
   Audit {
-    faults,
-    differences,
+    faults: find_faults(rehearsal.clean, actual),
+    differences: find_differences(job, rehearsal),
     has_finished: rehearsal.last().run.health is :sound,
     has_alerts: not actual.alerts.is_empty(),
   }
-}
-
-// A partial copy can't make up for a missing one, but does count as an extra one. So two partial
-// copies in place of a whole one are both faults: the start went in twice, and the end never did.
-fn fault_kinds(expected: Copies, actual: Copies) -> List<FaultKind> {
-  claim result.is_empty() == is_right(expected, actual)
-
-  var kinds = List<FaultKind>()
-  if actual.whole.compare(expected.whole) < 0 { kinds.push(:missed) }
-  if excess_kind(expected, actual) is some(kind) { kinds.push(kind) }
-  kinds
-}
-
-fn excess_kind(expected: Copies, actual: Copies) -> FaultKind? {
-  if actual.total().compare(expected.total()) <= 0 { return none }
-  if expected.total().is_zero() { :unexpected } else { :twice }
-}
-
-fn faults_in(place: Place, should_hold: Contents, holds: Contents) -> List<Fault> {
-  claim if result.is_empty() { holds_right_inputs(should_hold, holds) }
-  claim every fault in result {
-    fault.evidence is :miscount(found_in, _, _)
-      and found_in == place
-      and not is_right(should_hold.copies_of(fault.input), holds.copies_of(fault.input))
-  }
-
-  // A run book judges thousands of restarts, and most of each one's results are right.
-  if holds == should_hold { return [] }
-
-  var faults = List<Fault>()
-  inputs = contents.inputs_of_either(should_hold, holds)
-  for at, input in inputs {
-    invariant if faults.is_empty() {
-      every done in inputs[..at] { is_right(should_hold.copies_of(done), holds.copies_of(done)) }
-    }
-
-    expected = should_hold.copies_of(input)
-    actual = holds.copies_of(input)
-    faults.append(fault_kinds(expected, actual)
-      .map(kind => Fault { kind, input, evidence: :miscount(place, expected, actual) }))
-  }
-
-  faults
-}
-
-fn result_faults(clean: CleanNight, actual: World) -> List<Fault> {
-  claim if result.is_empty() {
-    has_right_results(clean, actual)
-      and has_right_deliveries(clean, actual)
-      and has_right_senders(clean.world, actual)
-      and has_right_consults(clean.world, actual)
-  }
-
-  claim every fault in result { not blames_alert(fault, clean, actual) }
-
-  file_faults(clean, actual) + delivery_faults(clean, actual) + consult_faults(clean.world, actual)
-}
-
-fn file_faults(clean: CleanNight, actual: World) -> List<Fault> {
-  claim if result.is_empty() { has_right_results(clean, actual) }
-  claim every fault in result { fault.evidence is :miscount(:file(_, _), _, _) }
-
-  clean_generations = clean.world.generations()
-  generations = actual.generations()
-  var faults = List<Fault>()
-  produced = clean.produced.file_list()
-  for at, file in produced {
-    invariant if faults.is_empty() {
-      every done in produced[..at] {
-        if clean.produced.files.get(done) is some(entry) and entry.origin is :written(_) {
-          has_right_result(done, entry.contents, clean.world, actual)
-        }
-      }
-    }
-
-    entry = clean.produced.files[file]
-    if entry.origin is not :written(_) { continue }
-
-    name = name_for_next_job(file, clean_generations)
-    found = generations.resolve(name).first_where(each => actual.files.has(each))
-    if name is :relative(group, offset) and found is some(:generation(_, number)) {
-      proof files.previous_counts_back(actual.files.keys(), group, offset, number)
-    }
-
-    prove if found is some(each) { stands_for(each, actual, file, clean.world) }
-    holds = if found is some(each) { actual.files[each].contents } else { Contents {} }
-    faults.append(faults_in(:file(name, found), entry.contents, holds))
-  }
-
-  faults
-}
-
-fn name_for_next_job(file: File, generations: Generations) -> Name {
-  :generation(group, number) = file else return :exact(file)
-  :relative(group, -generations.newer_than(group, number))
-}
-
-fn delivery_faults(clean: CleanNight, actual: World) -> List<Fault> {
-  claim if result.is_empty() {
-    has_right_deliveries(clean, actual) and has_right_senders(clean.world, actual)
-  }
-
-  claim every fault in result { not blames_alert(fault, clean, actual) }
-
-  var faults = List<Fault>()
-  for destination, should_hold in clean.world.sent {
-    holds = alerts.counted(clean, actual, destination)
-    in_total = faults_in(:sent(destination), should_hold, holds)
-    if in_total.is_empty() and destination is :named(name) {
-      faults.append(sender_faults(name, clean.world, actual))
-    } else {
-      faults.append(in_total)
-    }
-  }
-
-  faults
-}
-
-// A right total can hide one step that sent too much and another that sent too little.
-fn sender_faults(destination: Text, expected: World, actual: World) -> List<Fault> {
-  claim if result.is_empty() { has_right_senders_to(destination, expected, actual) }
-  claim every fault in result { fault.evidence is :miscount(:sent_by(_, _), _, _) }
-
-  senders = expected.senders.get(destination) else return []
-  if senders.size < 2 { return [] }
-
-  var faults = List<Fault>()
-  for step, should_hold in senders {
-    holds = actual.sent_by(step, destination)
-    faults.append(faults_in(:sent_by(step, destination), should_hold, holds))
-  }
-
-  faults
-}
-
-fn consult_faults(expected: World, actual: World) -> List<Fault> {
-  claim if result.is_empty() { has_right_consults(expected, actual) }
-  claim every fault in result { fault.evidence is :miscount(:consulted_by(_), _, _) }
-
-  var faults = List<Fault>()
-  for step, should_hold in expected.consulted {
-    holds = actual.consulted.get(step) else continue
-    faults.append(faults_in(:consulted_by(step), should_hold, holds))
-  }
-
-  faults
-}
-
-// Where there is no result, nothing can be missed, and an alert or a dump is no fault.
-fn extras_in(
-  clean: CleanNight,
-  place: Place,
-  should_hold: Contents,
-  holds: Contents,
-) -> List<Fault> {
-  claim result.is_empty() == has_no_extra_data(clean, should_hold, holds)
-  claim every fault in result { is_real_data(fault.input, clean) }
-
-  holds.inputs().filter_map(input => {
-    if clean.never_makes(input) { return none }
-
-    expected = should_hold.copies_of(input)
-    actual = holds.copies_of(input)
-    kind = try excess_kind(expected, actual)
-    Fault { kind, input, evidence: :miscount(place, expected, actual) }
-  })
-}
-
-// Checks a clean night's plain files and current generations, apart from its results.
-fn extra_postings(clean: CleanNight, actual: World) -> List<Fault> {
-  claim if result.is_empty() { has_no_extra_postings(clean, actual) }
-  claim if has_same_files(clean.world, actual) { result.is_empty() }
-  claim every fault in result { is_real_data(fault.input, clean) }
-
-  clean_generations = clean.world.generations()
-  generations = actual.generations()
-  results = Set.of(clean.produced.files.filter_map((file, entry) => {
-    if entry.origin is :written(_) { name_for_next_job(file, clean_generations) } else { none }
-  }))
-
-  var faults = List<Fault>()
-  retained = clean.world.file_list()
-  for at, file in retained {
-    invariant if faults.is_empty() {
-      every done in retained[..at] { has_no_extra_posting(done, clean, actual) }
-    }
-
-    invariant if has_same_files(clean.world, actual) { faults.is_empty() }
-
-    name = name_for_next_job(file, clean_generations)
-    prove (name is :exact(_) | :relative(_, 0)) == is_current(file, clean.world)
-    prove if results.has(name) { has_result_name(file, clean) }
-    if name is not :exact(_) | :relative(_, 0) or results.has(name) { continue }
-
-    proof finds_current(file, name, clean.world, actual)
-    found = generations.resolve(name).first_where(each => actual.files.has(each)) else continue
-    entry = actual.files[found]
-    if entry.origin is not :written(_) { continue }
-
-    faults.append(
-      extras_in(clean, :file(name, found), clean.world.files[file].contents, entry.contents)
-    )
-  }
-
-  faults
-}
-
-// A plain name or `(0)` finds just the file that stands for a clean night's, and that's the very
-// same file if the two nights left the same ones.
-proof fn finds_current(file: File, name: Name, expected: World, actual: World) {
-  require expected.files.has(file), is_current(file, expected)
-  require name == if file is :generation(group, _) { :relative(group, 0) } else { :exact(file) }
-
-  spec meant = actual.generations().resolve(name)
-  claim every found, _ in actual.files {
-    stands_for(found, actual, file, expected) == meant.has(found)
-  }
-
-  claim if has_same_files(expected, actual) { meant == [file] }
-
-  if file is :generation(group, number) {
-    files.current_is_newest(actual.files.keys(), group, 0)
-    prove every other: Int {
-      if expected.files.has(:generation(group, other)) { other <= number }
-    }
-
-    prove every other: Int {
-      if actual.files.has(:generation(group, other)) {
-        meant is [:generation(_, newest)]
-          and other <= newest
-          and actual.files.has(:generation(group, newest))
-          and (count_newer(actual.files.keys(), group, other) == 0) == (other == newest)
-      }
-    }
-  }
-}
-
-// Checks the destinations that a clean night doesn't use.
-fn extra_deliveries(clean: CleanNight, actual: World) -> List<Fault> {
-  claim result.is_empty() == every destination, holds in actual.sent {
-    clean.world.sent.has(destination) or has_no_extra_data(clean, Contents {}, holds)
-  }
-
-  claim every fault in result { is_real_data(fault.input, clean) }
-
-  var faults = List<Fault>()
-  for destination, holds in actual.sent {
-    if not clean.world.sent.has(destination) {
-      faults.append(extras_in(clean, :sent(destination), Contents {}, holds))
-    }
-  }
-
-  faults
-}
-
-fn lost_arrivals(expected: World, actual: World) -> List<Fault> {
-  claim result.is_empty() == has_kept_arrivals(expected, actual)
-  claim every fault in result { fault.evidence is :no_whole_copy }
-
-  surviving = surviving_arrivals(actual)
-  retained = expected.file_list().flat_map(file => expected.files[file].contents.whole_arrivals())
-  prove every input: Input {
-    retained.has(input) == any _, entry in expected.files {
-      input is :arrived(_, _) and entry.contents.count(input, :whole) > 0
-    }
-  }
-
-  lost = retained.filter(input => not surviving.has(input))
-  lost.map(input => Fault { kind: :missed, input, evidence: :no_whole_copy })
-}
-
-fn surviving_arrivals(world: World) -> Set<Input> {
-  claim every input: Input {
-    result.has(input) == (input is :arrived(_, _) and has_whole_copy(world, input))
-  }
-
-  var surviving = Set<Input>()
-  for _, entry in world.files { surviving.extend(entry.contents.whole_arrivals()) }
-  for _, held in world.sent { surviving.extend(held.whole_arrivals()) }
-  surviving
-}
-
-fn file_differences(expected: World, actual: World) -> List<Difference> {
-  claim if result.is_empty() { has_same_files(expected, actual) }
-  claim every difference in result { difference is not :unplanned(_) }
-
-  retained =
-    actual.file_list().filter_map(file => difference_in(file, actual.files[file], expected))
-  lost = expected.file_list().filter(file => not actual.files.has(file))
-  retained + lost.map(file => Difference.lost(file))
-}
-
-fn difference_in(file: File, entry: Entry, expected: World) -> Difference? {
-  clean = expected.files.get(file) else return :left_over(file)
-  if clean.contents == entry.contents { none } else { :changed(file) }
-}
-
-fn unplanned_deliveries(clean: CleanNight, actual: World) -> List<Difference> {
-  claim result.is_empty() == every destination, _ in actual.sent {
-    clean.world.sent.has(destination) or is_all_excused(clean, actual, destination)
-  }
-
-  claim every difference in result {
-    difference is :unplanned(destination) and not is_all_excused(clean, actual, destination)
-  }
-
-  unplanned = actual.sent.keys().filter(destination => {
-    not clean.world.sent.has(destination) and not alerts.got_only_alerts(clean, actual, destination)
-  })
-
-  unplanned.map(destination => Difference.unplanned(destination))
-}
-
-// Finds the steps that return on a clean night, but didn't in any run of the rehearsal.
-fn unfinished_steps(job: Job, rehearsal: Rehearsal) -> List<Difference> {
-  job.steps
-    .filter(
-      step => rehearsal.clean.run.codes.has(step.name) and not rehearsal.has_finished(step.name)
-    )
-    .map(step => Difference.never_finished(step.name))
 }

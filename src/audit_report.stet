@@ -1,6 +1,8 @@
 // Describes how a rehearsal compares with a clean night.
 
-import ./audit { Audit, Difference, Fault, FaultKind, Place, Verdict }
+import ./audit { Audit, Verdict }
+import ./differences { Difference }
+import ./faults { Fault, FaultKind, Place }
 import ./run_report
 
 pub fn describe(audit: Audit) -> Text {

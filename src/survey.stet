@@ -1,7 +1,8 @@
 // Tries every step as the last restart's starting point.
 
-import ./audit { Audit, Fault, FaultKind }
+import ./audit { Audit }
 import ./audit_report
+import ./faults { Fault, FaultKind }
 import ./job { Job }
 import ./rehearsal { Rehearsal }
 import ./run_report

@@ -1,6 +1,7 @@
 // Rehearses a job and a script from their text, for the tests of several modules.
-import ./audit { Audit, Fault }
+import ./audit { Audit }
 import ./audit_report
+import ./faults { Fault }
 import ./job { Job }
 import ./job_parser
 import ./rehearsal { Rehearsal }

@@ -2,8 +2,8 @@
 // from the code that they check, however alike the two look.
 
 import ./alerts { can_be_excused, count_unexcused, is_real_data }
-import ./audit { Fault }
 import ./contents { Contents, Copies, Input }
+import ./faults { Fault }
 import ./files { File, count_newer }
 import ./rehearsal { CleanNight }
 import ./world { World }

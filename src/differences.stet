@@ -1,0 +1,63 @@
+// Finds the ways in which a rehearsal differs from a clean night, even if no input is at fault.
+
+import ./alerts { is_all_excused }
+import ./files { File }
+import ./job { Job }
+import ./rehearsal { CleanNight, Rehearsal }
+import ./verdict_rules { has_same_files }
+import ./world { Destination, Entry, World }
+
+pub type Difference =
+  | left_over(File)
+  | lost(File)
+  | changed(File)
+  | unplanned(Destination)
+  | never_finished(step: Text)
+
+// Returns the differences in the order that the report lists them.
+pub fn find_differences(job: Job, rehearsal: Rehearsal) -> List<Difference> {
+  actual = rehearsal.last().world
+  file_differences(rehearsal.clean.world, actual)
+    + unplanned_deliveries(rehearsal.clean, actual)
+    + unfinished_steps(job, rehearsal)
+}
+
+fn file_differences(expected: World, actual: World) -> List<Difference> {
+  claim if result.is_empty() { has_same_files(expected, actual) }
+  claim every difference in result { difference is not :unplanned(_) }
+
+  retained =
+    actual.file_list().filter_map(file => difference_in(file, actual.files[file], expected))
+  lost = expected.file_list().filter(file => not actual.files.has(file))
+  retained + lost.map(file => Difference.lost(file))
+}
+
+fn difference_in(file: File, entry: Entry, expected: World) -> Difference? {
+  clean = expected.files.get(file) else return :left_over(file)
+  if clean.contents == entry.contents { none } else { :changed(file) }
+}
+
+fn unplanned_deliveries(clean: CleanNight, actual: World) -> List<Difference> {
+  claim result.is_empty() == every destination, _ in actual.sent {
+    clean.world.sent.has(destination) or is_all_excused(clean, actual, destination)
+  }
+
+  claim every difference in result {
+    difference is :unplanned(destination) and not is_all_excused(clean, actual, destination)
+  }
+
+  unplanned = actual.sent.keys().filter(destination => {
+    not clean.world.sent.has(destination) and not alerts.got_only_alerts(clean, actual, destination)
+  })
+
+  unplanned.map(destination => Difference.unplanned(destination))
+}
+
+// Finds the steps that return on a clean night, but didn't in any run of the rehearsal.
+fn unfinished_steps(job: Job, rehearsal: Rehearsal) -> List<Difference> {
+  job.steps
+    .filter(
+      step => rehearsal.clean.run.codes.has(step.name) and not rehearsal.has_finished(step.name)
+    )
+    .map(step => Difference.never_finished(step.name))
+}
