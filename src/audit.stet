@@ -8,8 +8,8 @@ import ./job { Job }
 import ./rehearsal { Rehearsal }
 import ./verdict_rules {
   blames_alert, has_kept_arrivals, has_no_extra_data, has_no_extra_deliveries,
-  has_no_extra_postings, has_paid_once, has_right_consults, has_right_deliveries, has_right_results,
-  has_right_senders, has_same_files,
+  has_no_extra_in_other_files, has_paid_once, has_right_consults, has_right_deliveries,
+  has_right_result_files, has_right_senders, has_same_files,
 }
 
 pub data Audit {
@@ -33,7 +33,7 @@ pub fn of(job: Job, rehearsal: Rehearsal) -> Audit {
   // and delivered each input neither less nor more often, and nowhere else, apart from alerts.
   claim if result.verdict() is :safe {
     rehearsal.last().run.health is :sound
-      and has_same_files(rehearsal.clean.world, rehearsal.last().world)
+      and has_same_files(rehearsal.clean, rehearsal.last().world)
       and has_right_deliveries(rehearsal.clean, rehearsal.last().world)
       and every destination, _ in rehearsal.last().world.sent {
         rehearsal.clean.world.sent.has(destination)
@@ -60,7 +60,7 @@ pub fn of(job: Job, rehearsal: Rehearsal) -> Audit {
 
   // Nor is a wrong count in any file that the clean run wrote and retained, whatever arrives later.
   claim if result.verdict() is :safe | :differs {
-    has_right_results(rehearsal.clean, rehearsal.last().world)
+    has_right_result_files(rehearsal.clean, rehearsal.last().world)
   }
 
   // Nor is real data that went out more often than on a clean night, to any destination at all.
@@ -71,27 +71,27 @@ pub fn of(job: Job, rehearsal: Rehearsal) -> Audit {
   // Nor is any that a step wrote too often to any other plain file or current generation of a clean
   // night's.
   claim if result.verdict() is :safe | :differs {
-    has_no_extra_postings(rehearsal.clean, rehearsal.last().world)
+    has_no_extra_in_other_files(rehearsal.clean, rehearsal.last().world)
   }
 
   // Nor is the loss of every whole copy of an arrival that a clean night retains.
   claim if result.verdict() is :safe | :differs {
-    has_kept_arrivals(rehearsal.clean.world, rehearsal.last().world)
+    has_kept_arrivals(rehearsal.clean, rehearsal.last().world)
   }
 
   // No step can repeat one of a clean night's deliveries by passing it off as an alert.
   claim if result.verdict() is :safe | :differs {
-    has_paid_once(rehearsal.clean.world, rehearsal.last().world)
+    has_paid_once(rehearsal.clean, rehearsal.last().world)
   }
 
   // Nor can one step's extra delivery make up for another's missing one.
   claim if result.verdict() is :safe | :differs {
-    has_right_senders(rehearsal.clean.world, rehearsal.last().world)
+    has_right_senders(rehearsal.clean, rehearsal.last().world)
   }
 
   // Nor can a step's work rest on other files than those that it consults on a clean night.
   claim if result.verdict() is :safe | :differs {
-    has_right_consults(rehearsal.clean.world, rehearsal.last().world)
+    has_right_consults(rehearsal.clean, rehearsal.last().world)
   }
 
   // An excused alert is neither a fault nor a difference.
@@ -109,8 +109,8 @@ pub fn of(job: Job, rehearsal: Rehearsal) -> Audit {
   claim if result.differences.is_empty() {
     result.faults == result_faults(rehearsal.clean, rehearsal.last().world)
   } by {
-    prove has_same_files(rehearsal.clean.world, rehearsal.last().world)
-    prove has_kept_arrivals(rehearsal.clean.world, rehearsal.last().world)
+    prove has_same_files(rehearsal.clean, rehearsal.last().world)
+    prove has_kept_arrivals(rehearsal.clean, rehearsal.last().world)
     prove every destination, holds in rehearsal.last().world.sent {
       rehearsal.clean.world.sent.has(destination)
         or has_no_extra_data(rehearsal.clean, Contents {}, holds)

@@ -22,8 +22,8 @@ fn section(title: Str, lines: [Text]) -> Text {
 }
 
 fn fault_text(fault: Fault) -> Text {
-  :miscount(place, expected, actual) = fault.evidence else return "{fault.input} was lost."
-  if actual.total().is_zero() { return "{fault.input} never reached {place_text(place)}." }
+  :miscount(place, expected, held) = fault.evidence else return "{fault.input} was lost."
+  if held.total().is_zero() { return "{fault.input} never reached {place_text(place)}." }
 
   wanted = if fault.kind is :unexpected {
     "it shouldn't be there"
@@ -31,7 +31,7 @@ fn fault_text(fault: Fault) -> Text {
     "it should be there {expected}"
   }
 
-  "{fault.input} is in {place_text(place)} {actual}, and {wanted}."
+  "{fault.input} is in {place_text(place)} {held}, and {wanted}."
 }
 
 fn place_text(place: Place) -> Text {

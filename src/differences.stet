@@ -17,24 +17,23 @@ pub type Difference =
 // Returns the differences in the order that the report lists them.
 pub fn find_differences(job: Job, rehearsal: Rehearsal) -> List<Difference> {
   actual = rehearsal.last().world
-  file_differences(rehearsal.clean.world, actual)
+  file_differences(rehearsal.clean, actual)
     + unplanned_deliveries(rehearsal.clean, actual)
     + unfinished_steps(job, rehearsal)
 }
 
-fn file_differences(expected: World, actual: World) -> List<Difference> {
-  claim if result.is_empty() { has_same_files(expected, actual) }
+fn file_differences(clean: CleanNight, actual: World) -> List<Difference> {
+  claim if result.is_empty() { has_same_files(clean, actual) }
   claim every difference in result { difference is not :unplanned(_) }
 
-  retained =
-    actual.file_list().filter_map(file => difference_in(file, actual.files[file], expected))
-  lost = expected.file_list().filter(file => not actual.files.has(file))
+  retained = actual.file_list().filter_map(file => difference_in(file, actual.files[file], clean))
+  lost = clean.world.file_list().filter(file => not actual.files.has(file))
   retained + lost.map(file => Difference.lost(file))
 }
 
-fn difference_in(file: File, entry: Entry, expected: World) -> Difference? {
-  clean = expected.files.get(file) else return :left_over(file)
-  if clean.contents == entry.contents { none } else { :changed(file) }
+fn difference_in(file: File, entry: Entry, clean: CleanNight) -> Difference? {
+  planned = clean.world.files.get(file) else return :left_over(file)
+  if planned.contents == entry.contents { none } else { :changed(file) }
 }
 
 fn unplanned_deliveries(clean: CleanNight, actual: World) -> List<Difference> {

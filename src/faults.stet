@@ -5,17 +5,17 @@ import ./contents { Contents, Copies, Input }
 import ./files { File, Generations, Name, count_newer }
 import ./rehearsal { CleanNight }
 import ./verdict_rules {
-  blames_alert, has_kept_arrivals, has_no_extra_data, has_no_extra_posting, has_no_extra_postings,
-  has_result_name, has_right_consults, has_right_deliveries, has_right_result, has_right_results,
-  has_right_senders, has_right_senders_to, has_same_files, has_whole_copy, holds_right_inputs,
-  is_current, is_right, stands_for,
+  blames_alert, has_kept_arrivals, has_no_extra_data, has_no_extra_in_other_file,
+  has_no_extra_in_other_files, has_result_name, has_right_consults, has_right_deliveries,
+  has_right_result_file, has_right_result_files, has_right_senders, has_right_senders_to,
+  has_same_files, has_whole_copy, holds_right_inputs, is_current, is_right, stands_for,
 }
 import ./world { Destination, World }
 
 pub data Fault { kind: FaultKind, input: Input, evidence: Evidence }
 
 // An input reached a place the wrong number of times, or has no whole copy left anywhere.
-pub type Evidence = miscount(Place, expected: Copies, actual: Copies) | no_whole_copy
+pub type Evidence = miscount(Place, expected: Copies, held: Copies) | no_whole_copy
 
 pub table FaultKind | title: Str {
   missed            | "Missed"
@@ -34,24 +34,24 @@ pub type Place =
 // Returns the faults in the order that the report lists those of one kind.
 pub fn find_faults(clean: CleanNight, actual: World) -> List<Fault> {
   result_faults(clean, actual)
-    + extra_postings(clean, actual)
-    + extra_deliveries(clean, actual)
-    + lost_arrivals(clean.world, actual)
+    + other_file_faults(clean, actual)
+    + other_delivery_faults(clean, actual)
+    + lost_arrivals(clean, actual)
 }
 
 // A partial copy can't make up for a missing one, but does count as an extra one. So two partial
 // copies in place of a whole one are both faults: the start went in twice, and the end never did.
-fn fault_kinds(expected: Copies, actual: Copies) -> List<FaultKind> {
-  claim result.is_empty() == is_right(expected, actual)
+fn fault_kinds(expected: Copies, held: Copies) -> List<FaultKind> {
+  claim result.is_empty() == is_right(expected, held)
 
   var kinds = List<FaultKind>()
-  if actual.whole.compare(expected.whole) < 0 { kinds.push(:missed) }
-  if excess_kind(expected, actual) is some(kind) { kinds.push(kind) }
+  if held.whole.compare(expected.whole) < 0 { kinds.push(:missed) }
+  if excess_kind(expected, held) is some(kind) { kinds.push(kind) }
   kinds
 }
 
-fn excess_kind(expected: Copies, actual: Copies) -> FaultKind? {
-  if actual.total().compare(expected.total()) <= 0 { return none }
+fn excess_kind(expected: Copies, held: Copies) -> FaultKind? {
+  if held.total().compare(expected.total()) <= 0 { return none }
   if expected.total().is_zero() { :unexpected } else { :twice }
 }
 
@@ -74,9 +74,9 @@ fn faults_in(place: Place, should_hold: Contents, holds: Contents) -> List<Fault
     }
 
     expected = should_hold.copies_of(input)
-    actual = holds.copies_of(input)
-    faults.append(fault_kinds(expected, actual)
-      .map(kind => Fault { kind, input, evidence: :miscount(place, expected, actual) }))
+    held = holds.copies_of(input)
+    faults.append(fault_kinds(expected, held)
+      .map(kind => Fault { kind, input, evidence: :miscount(place, expected, held) }))
   }
 
   faults
@@ -84,19 +84,19 @@ fn faults_in(place: Place, should_hold: Contents, holds: Contents) -> List<Fault
 
 pub fn result_faults(clean: CleanNight, actual: World) -> List<Fault> {
   claim if result.is_empty() {
-    has_right_results(clean, actual)
+    has_right_result_files(clean, actual)
       and has_right_deliveries(clean, actual)
-      and has_right_senders(clean.world, actual)
-      and has_right_consults(clean.world, actual)
+      and has_right_senders(clean, actual)
+      and has_right_consults(clean, actual)
   }
 
   claim every fault in result { not blames_alert(fault, clean, actual) }
 
-  file_faults(clean, actual) + delivery_faults(clean, actual) + consult_faults(clean.world, actual)
+  file_faults(clean, actual) + delivery_faults(clean, actual) + consult_faults(clean, actual)
 }
 
 fn file_faults(clean: CleanNight, actual: World) -> List<Fault> {
-  claim if result.is_empty() { has_right_results(clean, actual) }
+  claim if result.is_empty() { has_right_result_files(clean, actual) }
   claim every fault in result { fault.evidence is :miscount(:file(_, _), _, _) }
 
   clean_generations = clean.world.generations()
@@ -107,7 +107,7 @@ fn file_faults(clean: CleanNight, actual: World) -> List<Fault> {
     invariant if faults.is_empty() {
       every done in produced[..at] {
         if clean.produced.files.get(done) is some(entry) and entry.origin is :written(_) {
-          has_right_result(done, entry.contents, clean.world, actual)
+          has_right_result_file(done, entry.contents, clean, actual)
         }
       }
     }
@@ -121,7 +121,7 @@ fn file_faults(clean: CleanNight, actual: World) -> List<Fault> {
       proof files.previous_counts_back(actual.files.keys(), group, offset, number)
     }
 
-    prove if found is some(each) { stands_for(each, actual, file, clean.world) }
+    prove if found is some(each) { stands_for(each, actual, file, clean) }
     holds = if found is some(each) { actual.files[each].contents } else { Contents {} }
     faults.append(faults_in(:file(name, found), entry.contents, holds))
   }
@@ -136,7 +136,7 @@ fn name_for_next_job(file: File, generations: Generations) -> Name {
 
 fn delivery_faults(clean: CleanNight, actual: World) -> List<Fault> {
   claim if result.is_empty() {
-    has_right_deliveries(clean, actual) and has_right_senders(clean.world, actual)
+    has_right_deliveries(clean, actual) and has_right_senders(clean, actual)
   }
 
   claim every fault in result { not blames_alert(fault, clean, actual) }
@@ -146,7 +146,7 @@ fn delivery_faults(clean: CleanNight, actual: World) -> List<Fault> {
     holds = alerts.counted(clean, actual, destination)
     in_total = faults_in(:sent(destination), should_hold, holds)
     if in_total.is_empty() and destination is :named(name) {
-      faults.append(sender_faults(name, clean.world, actual))
+      faults.append(sender_faults(name, clean, actual))
     } else {
       faults.append(in_total)
     }
@@ -156,11 +156,11 @@ fn delivery_faults(clean: CleanNight, actual: World) -> List<Fault> {
 }
 
 // A right total can hide one step that sent too much and another that sent too little.
-fn sender_faults(destination: Text, expected: World, actual: World) -> List<Fault> {
-  claim if result.is_empty() { has_right_senders_to(destination, expected, actual) }
+fn sender_faults(destination: Text, clean: CleanNight, actual: World) -> List<Fault> {
+  claim if result.is_empty() { has_right_senders_to(destination, clean, actual) }
   claim every fault in result { fault.evidence is :miscount(:sent_by(_, _), _, _) }
 
-  senders = expected.senders.get(destination) else return []
+  senders = clean.world.senders.get(destination) else return []
   if senders.size < 2 { return [] }
 
   var faults = List<Fault>()
@@ -172,12 +172,12 @@ fn sender_faults(destination: Text, expected: World, actual: World) -> List<Faul
   faults
 }
 
-fn consult_faults(expected: World, actual: World) -> List<Fault> {
-  claim if result.is_empty() { has_right_consults(expected, actual) }
+fn consult_faults(clean: CleanNight, actual: World) -> List<Fault> {
+  claim if result.is_empty() { has_right_consults(clean, actual) }
   claim every fault in result { fault.evidence is :miscount(:consulted_by(_), _, _) }
 
   var faults = List<Fault>()
-  for step, should_hold in expected.consulted {
+  for step, should_hold in clean.world.consulted {
     holds = actual.consulted.get(step) else continue
     faults.append(faults_in(:consulted_by(step), should_hold, holds))
   }
@@ -199,16 +199,16 @@ fn extras_in(
     if clean.never_makes(input) { return none }
 
     expected = should_hold.copies_of(input)
-    actual = holds.copies_of(input)
-    kind = try excess_kind(expected, actual)
-    Fault { kind, input, evidence: :miscount(place, expected, actual) }
+    held = holds.copies_of(input)
+    kind = try excess_kind(expected, held)
+    Fault { kind, input, evidence: :miscount(place, expected, held) }
   })
 }
 
 // Checks a clean night's plain files and current generations, apart from its results.
-fn extra_postings(clean: CleanNight, actual: World) -> List<Fault> {
-  claim if result.is_empty() { has_no_extra_postings(clean, actual) }
-  claim if has_same_files(clean.world, actual) { result.is_empty() }
+fn other_file_faults(clean: CleanNight, actual: World) -> List<Fault> {
+  claim if result.is_empty() { has_no_extra_in_other_files(clean, actual) }
+  claim if has_same_files(clean, actual) { result.is_empty() }
   claim every fault in result { is_real_data(fault.input, clean) }
 
   clean_generations = clean.world.generations()
@@ -221,17 +221,17 @@ fn extra_postings(clean: CleanNight, actual: World) -> List<Fault> {
   retained = clean.world.file_list()
   for at, file in retained {
     invariant if faults.is_empty() {
-      every done in retained[..at] { has_no_extra_posting(done, clean, actual) }
+      every done in retained[..at] { has_no_extra_in_other_file(done, clean, actual) }
     }
 
-    invariant if has_same_files(clean.world, actual) { faults.is_empty() }
+    invariant if has_same_files(clean, actual) { faults.is_empty() }
 
     name = name_for_next_job(file, clean_generations)
     prove (name is :exact(_) | :relative(_, 0)) == is_current(file, clean.world)
     prove if results.has(name) { has_result_name(file, clean) }
     if name is not :exact(_) | :relative(_, 0) or results.has(name) { continue }
 
-    proof finds_current(file, name, clean.world, actual)
+    proof finds_current(file, name, clean, actual)
     found = generations.resolve(name).first_where(each => actual.files.has(each)) else continue
     entry = actual.files[found]
     if entry.origin is not :written(_) { continue }
@@ -246,21 +246,21 @@ fn extra_postings(clean: CleanNight, actual: World) -> List<Fault> {
 
 // A plain name or `(0)` finds just the file that stands for a clean night's, and that's the very
 // same file if the two nights left the same ones.
-proof fn finds_current(file: File, name: Name, expected: World, actual: World) {
-  require expected.files.has(file), is_current(file, expected)
+proof fn finds_current(file: File, name: Name, clean: CleanNight, actual: World) {
+  require clean.world.files.has(file), is_current(file, clean.world)
   require name == if file is :generation(group, _) { :relative(group, 0) } else { :exact(file) }
 
   spec meant = actual.generations().resolve(name)
   claim every found, _ in actual.files {
-    stands_for(found, actual, file, expected) == meant.has(found)
+    stands_for(found, actual, file, clean) == meant.has(found)
   }
 
-  claim if has_same_files(expected, actual) { meant == [file] }
+  claim if has_same_files(clean, actual) { meant == [file] }
 
   if file is :generation(group, number) {
     files.current_is_newest(actual.files.keys(), group, 0)
     prove every other: Int {
-      if expected.files.has(:generation(group, other)) { other <= number }
+      if clean.world.files.has(:generation(group, other)) { other <= number }
     }
 
     prove every other: Int {
@@ -275,7 +275,7 @@ proof fn finds_current(file: File, name: Name, expected: World, actual: World) {
 }
 
 // Checks the destinations that a clean night doesn't use.
-fn extra_deliveries(clean: CleanNight, actual: World) -> List<Fault> {
+fn other_delivery_faults(clean: CleanNight, actual: World) -> List<Fault> {
   claim result.is_empty() == every destination, holds in actual.sent {
     clean.world.sent.has(destination) or has_no_extra_data(clean, Contents {}, holds)
   }
@@ -292,14 +292,15 @@ fn extra_deliveries(clean: CleanNight, actual: World) -> List<Fault> {
   faults
 }
 
-fn lost_arrivals(expected: World, actual: World) -> List<Fault> {
-  claim result.is_empty() == has_kept_arrivals(expected, actual)
+fn lost_arrivals(clean: CleanNight, actual: World) -> List<Fault> {
+  claim result.is_empty() == has_kept_arrivals(clean, actual)
   claim every fault in result { fault.evidence is :no_whole_copy }
 
   surviving = surviving_arrivals(actual)
-  retained = expected.file_list().flat_map(file => expected.files[file].contents.whole_arrivals())
+  retained =
+    clean.world.file_list().flat_map(file => clean.world.files[file].contents.whole_arrivals())
   prove every input: Input {
-    retained.has(input) == any _, entry in expected.files {
+    retained.has(input) == any _, entry in clean.world.files {
       input is :arrived(_, _) and entry.contents.count(input, :whole) > 0
     }
   }

@@ -9,9 +9,9 @@ import ./rehearsal { CleanNight }
 import ./world { World }
 
 // No whole copy is missing, and there is no extra copy, whole or partial.
-pub spec fn is_right(expected: Copies, actual: Copies) -> Bool {
-  actual.whole.value() >= expected.whole.value()
-    and actual.whole.value() + actual.partial.value()
+pub spec fn is_right(expected: Copies, held: Copies) -> Bool {
+  held.whole.value() >= expected.whole.value()
+    and held.whole.value() + held.partial.value()
       <= expected.whole.value() + expected.partial.value()
 }
 
@@ -21,10 +21,10 @@ pub spec fn holds_right_inputs(should_hold: Contents, holds: Contents) -> Bool {
   }
 }
 
-pub spec fn has_same_files(expected: World, actual: World) -> Bool {
-  (every file, _ in expected.files { actual.files.has(file) })
+pub spec fn has_same_files(clean: CleanNight, actual: World) -> Bool {
+  (every file, _ in clean.world.files { actual.files.has(file) })
     and every file, entry in actual.files {
-      expected.files.get(file) is some(clean) and clean.contents == entry.contents
+      clean.world.files.get(file) is some(planned) and planned.contents == entry.contents
     }
 }
 
@@ -40,8 +40,8 @@ pub spec fn has_right_deliveries(clean: CleanNight, actual: World) -> Bool {
 }
 
 // Each input that a clean night delivers got there just as often, whichever steps sent it.
-pub spec fn has_paid_once(expected: World, actual: World) -> Bool {
-  every destination, should_hold in expected.sent {
+pub spec fn has_paid_once(clean: CleanNight, actual: World) -> Bool {
+  every destination, should_hold in clean.world.sent {
     holds = actual.sent.get(destination) else Contents {}
     every input: Input {
       if should_hold.count(input, :whole) > 0 {
@@ -52,22 +52,22 @@ pub spec fn has_paid_once(expected: World, actual: World) -> Bool {
 }
 
 // Each step that shares a destination with another on a clean night sent it just what it should.
-pub spec fn has_right_senders(expected: World, actual: World) -> Bool {
-  every destination, _ in expected.sent {
-    if destination is :named(name) { has_right_senders_to(name, expected, actual) }
+pub spec fn has_right_senders(clean: CleanNight, actual: World) -> Bool {
+  every destination, _ in clean.world.sent {
+    if destination is :named(name) { has_right_senders_to(name, clean, actual) }
   }
 }
 
-pub spec fn has_right_senders_to(destination: Text, expected: World, actual: World) -> Bool {
-  senders = expected.senders.get(destination) else return true
+pub spec fn has_right_senders_to(destination: Text, clean: CleanNight, actual: World) -> Bool {
+  senders = clean.world.senders.get(destination) else return true
   senders.size < 2 or every step, should_hold in senders {
     holds_right_inputs(should_hold, actual.sent_by(step, destination))
   }
 }
 
 // A step that never returned has no record, and nor has one that a clean night skips.
-pub spec fn has_right_consults(expected: World, actual: World) -> Bool {
-  every step, should_hold in expected.consulted {
+pub spec fn has_right_consults(clean: CleanNight, actual: World) -> Bool {
+  every step, should_hold in clean.world.consulted {
     if actual.consulted.get(step) is some(holds) { holds_right_inputs(should_hold, holds) }
   }
 }
@@ -83,28 +83,28 @@ pub spec fn blames_alert(fault: Fault, clean: CleanNight, actual: World) -> Bool
 }
 
 // Whether a file of the rehearsal is where the next job would look for this one of a clean night.
-pub spec fn stands_for(file: File, actual: World, result: File, expected: World) -> Bool {
+pub spec fn stands_for(file: File, actual: World, result: File, clean: CleanNight) -> Bool {
   :generation(group, number) = result else return file == result
   file is :generation(name, other)
     and name == group
     and count_newer(actual.files.keys(), group, other)
-      == count_newer(expected.files.keys(), group, number)
+      == count_newer(clean.world.files.keys(), group, number)
 }
 
-pub spec fn has_right_result(
+pub spec fn has_right_result_file(
   file: File,
   should_hold: Contents,
-  expected: World,
+  clean: CleanNight,
   actual: World,
 ) -> Bool {
   holds_right_inputs(should_hold, Contents {}) or any found, entry in actual.files {
-    stands_for(found, actual, file, expected) and holds_right_inputs(should_hold, entry.contents)
+    stands_for(found, actual, file, clean) and holds_right_inputs(should_hold, entry.contents)
   }
 }
 
-pub spec fn has_right_results(clean: CleanNight, actual: World) -> Bool {
+pub spec fn has_right_result_files(clean: CleanNight, actual: World) -> Bool {
   every file, entry in clean.produced.files {
-    if entry.origin is :written(_) { has_right_result(file, entry.contents, clean.world, actual) }
+    if entry.origin is :written(_) { has_right_result_file(file, entry.contents, clean, actual) }
   }
 }
 
@@ -131,23 +131,24 @@ pub spec fn is_current(file: File, world: World) -> Bool {
 // Whether the name of this file of a clean night is also the name of one of its results.
 pub spec fn has_result_name(file: File, clean: CleanNight) -> Bool {
   any result, entry in clean.produced.files {
-    entry.origin is :written(_) and stands_for(file, clean.world, result, clean.world)
+    entry.origin is :written(_) and stands_for(file, clean.world, result, clean)
   }
 }
 
-pub spec fn has_no_extra_posting(file: File, clean: CleanNight, actual: World) -> Bool {
+// The other files are a clean night's plain files and current generations, apart from its results.
+pub spec fn has_no_extra_in_other_file(file: File, clean: CleanNight, actual: World) -> Bool {
   retained = clean.world.files.get(file) else return true
   if not is_current(file, clean.world) or has_result_name(file, clean) { return true }
 
   every found, entry in actual.files {
-    if stands_for(found, actual, file, clean.world) and entry.origin is :written(_) {
+    if stands_for(found, actual, file, clean) and entry.origin is :written(_) {
       has_no_extra_data(clean, retained.contents, entry.contents)
     }
   }
 }
 
-pub spec fn has_no_extra_postings(clean: CleanNight, actual: World) -> Bool {
-  every file, _ in clean.world.files { has_no_extra_posting(file, clean, actual) }
+pub spec fn has_no_extra_in_other_files(clean: CleanNight, actual: World) -> Bool {
+  every file, _ in clean.world.files { has_no_extra_in_other_file(file, clean, actual) }
 }
 
 pub spec fn has_whole_copy(world: World, input: Input) -> Bool {
@@ -155,8 +156,8 @@ pub spec fn has_whole_copy(world: World, input: Input) -> Bool {
     or any _, held in world.sent { held.count(input, :whole) > 0 }
 }
 
-pub spec fn has_kept_arrivals(expected: World, actual: World) -> Bool {
-  every _, entry in expected.files {
+pub spec fn has_kept_arrivals(clean: CleanNight, actual: World) -> Bool {
+  every _, entry in clean.world.files {
     every input: Input {
       if input is :arrived(_, _) and entry.contents.count(input, :whole) > 0 {
         has_whole_copy(actual, input)
