@@ -4,7 +4,7 @@ import ./alerts { is_all_excused }
 import ./files { File }
 import ./job { Job }
 import ./rehearsal { CleanNight, Rehearsal }
-import ./verdict_rules { has_same_files }
+import ./verdict_rules { has_no_other_destinations, has_same_files }
 import ./world { Destination, Entry, World }
 
 pub type Difference =
@@ -37,10 +37,7 @@ fn difference_in(file: File, entry: Entry, clean: CleanNight) -> Difference? {
 }
 
 fn unplanned_deliveries(clean: CleanNight, actual: World) -> List<Difference> {
-  claim result.is_empty() == every destination, _ in actual.sent {
-    clean.world.sent.has(destination) or is_all_excused(clean, actual, destination)
-  }
-
+  claim result.is_empty() == has_no_other_destinations(clean, actual)
   claim every difference in result {
     difference is :unplanned(destination) and not is_all_excused(clean, actual, destination)
   }

@@ -7,8 +7,9 @@ import ./rehearsal { CleanNight }
 import ./verdict_rules {
   blames_alert, has_kept_arrivals, has_no_extra_data, has_no_extra_in_other_file,
   has_no_extra_in_other_files, has_result_name, has_right_consults, has_right_deliveries,
-  has_right_result_file, has_right_result_files, has_right_senders, has_right_senders_to,
-  has_same_files, has_whole_copy, holds_right_inputs, is_current, is_right, stands_for,
+  has_right_result_file, has_right_result_files, has_right_results, has_right_senders,
+  has_right_senders_to, has_same_files, has_whole_copy, holds_right_inputs, is_current, is_right,
+  stands_for,
 }
 import ./world { Destination, World }
 
@@ -83,13 +84,7 @@ fn faults_in(place: Place, should_hold: Contents, holds: Contents) -> List<Fault
 }
 
 pub fn result_faults(clean: CleanNight, actual: World) -> List<Fault> {
-  claim if result.is_empty() {
-    has_right_result_files(clean, actual)
-      and has_right_deliveries(clean, actual)
-      and has_right_senders(clean, actual)
-      and has_right_consults(clean, actual)
-  }
-
+  claim if result.is_empty() { has_right_results(clean, actual) }
   claim every fault in result { not blames_alert(fault, clean, actual) }
 
   file_faults(clean, actual) + delivery_faults(clean, actual) + consult_faults(clean, actual)

@@ -1,11 +1,12 @@
 // The rules of the verdict, which audit.stet is proved to follow. They never run. Keep them apart
 // from the code that they check, however alike the two look.
 
-import ./alerts { can_be_excused, count_unexcused, is_real_data }
+import ./alerts { can_be_excused, count_unexcused, is_all_excused, is_real_data }
 import ./contents { Contents, Copies, Input }
 import ./faults { Fault }
 import ./files { File, count_newer }
-import ./rehearsal { CleanNight }
+import ./job { Job }
+import ./rehearsal { CleanNight, Rehearsal }
 import ./world { World }
 
 // No whole copy is missing, and there is no extra copy, whole or partial.
@@ -21,11 +22,38 @@ pub spec fn holds_right_inputs(should_hold: Contents, holds: Contents) -> Bool {
   }
 }
 
-pub spec fn has_same_files(clean: CleanNight, actual: World) -> Bool {
-  (every file, _ in clean.world.files { actual.files.has(file) })
-    and every file, entry in actual.files {
-      clean.world.files.get(file) is some(planned) and planned.contents == entry.contents
-    }
+pub spec fn has_right_results(clean: CleanNight, actual: World) -> Bool {
+  has_right_result_files(clean, actual)
+    and has_right_deliveries(clean, actual)
+    and has_right_senders(clean, actual)
+    and has_right_consults(clean, actual)
+}
+
+// Each file that the clean run wrote and retained has the right inputs, whatever arrives later.
+pub spec fn has_right_result_files(clean: CleanNight, actual: World) -> Bool {
+  every file, entry in clean.produced.files {
+    if entry.origin is :written(_) { has_right_result_file(file, entry.contents, clean, actual) }
+  }
+}
+
+pub spec fn has_right_result_file(
+  file: File,
+  should_hold: Contents,
+  clean: CleanNight,
+  actual: World,
+) -> Bool {
+  holds_right_inputs(should_hold, Contents {}) or any found, entry in actual.files {
+    stands_for(found, actual, file, clean) and holds_right_inputs(should_hold, entry.contents)
+  }
+}
+
+// Whether a file of the rehearsal is where the next job would look for this one of a clean night.
+pub spec fn stands_for(file: File, actual: World, result: File, clean: CleanNight) -> Bool {
+  :generation(group, number) = result else return file == result
+  file is :generation(name, other)
+    and name == group
+    and count_newer(actual.files.keys(), group, other)
+      == count_newer(clean.world.files.keys(), group, number)
 }
 
 pub spec fn has_right_deliveries(clean: CleanNight, actual: World) -> Bool {
@@ -35,18 +63,6 @@ pub spec fn has_right_deliveries(clean: CleanNight, actual: World) -> Bool {
       partial = count_unexcused(clean, actual, destination, input, :partial)
       whole >= should_hold.count(input, :whole)
         and whole + partial <= should_hold.count(input, :whole) + should_hold.count(input, :partial)
-    }
-  }
-}
-
-// Each input that a clean night delivers got there just as often, whichever steps sent it.
-pub spec fn has_paid_once(clean: CleanNight, actual: World) -> Bool {
-  every destination, should_hold in clean.world.sent {
-    holds = actual.sent.get(destination) else Contents {}
-    every input: Input {
-      if should_hold.count(input, :whole) > 0 {
-        is_right(should_hold.copies_of(input), holds.copies_of(input))
-      }
     }
   }
 }
@@ -72,39 +88,16 @@ pub spec fn has_right_consults(clean: CleanNight, actual: World) -> Bool {
   }
 }
 
-// Whether a fault is about something that a destination got only as excused alerts.
-pub spec fn blames_alert(fault: Fault, clean: CleanNight, actual: World) -> Bool {
-  fault.evidence is :miscount(:sent(destination), _, _)
-    and can_be_excused(fault.input, destination, clean)
-    and actual.count_sent(destination, fault.input, :whole)
-      == actual.count_alerts(destination, fault.input, :whole)
-    and actual.count_sent(destination, fault.input, :partial)
-      == actual.count_alerts(destination, fault.input, :partial)
-}
-
-// Whether a file of the rehearsal is where the next job would look for this one of a clean night.
-pub spec fn stands_for(file: File, actual: World, result: File, clean: CleanNight) -> Bool {
-  :generation(group, number) = result else return file == result
-  file is :generation(name, other)
-    and name == group
-    and count_newer(actual.files.keys(), group, other)
-      == count_newer(clean.world.files.keys(), group, number)
-}
-
-pub spec fn has_right_result_file(
-  file: File,
-  should_hold: Contents,
-  clean: CleanNight,
-  actual: World,
-) -> Bool {
-  holds_right_inputs(should_hold, Contents {}) or any found, entry in actual.files {
-    stands_for(found, actual, file, clean) and holds_right_inputs(should_hold, entry.contents)
-  }
-}
-
-pub spec fn has_right_result_files(clean: CleanNight, actual: World) -> Bool {
-  every file, entry in clean.produced.files {
-    if entry.origin is :written(_) { has_right_result_file(file, entry.contents, clean, actual) }
+// Each input that a clean night delivers got there just as often, whichever steps sent it. So no
+// step can repeat a payment by passing it off as an alert.
+pub spec fn has_paid_once(clean: CleanNight, actual: World) -> Bool {
+  every destination, should_hold in clean.world.sent {
+    holds = actual.sent.get(destination) else Contents {}
+    every input: Input {
+      if should_hold.count(input, :whole) > 0 {
+        is_right(should_hold.copies_of(input), holds.copies_of(input))
+      }
+    }
   }
 }
 
@@ -117,9 +110,19 @@ pub spec fn has_no_extra_data(clean: CleanNight, should_hold: Contents, holds: C
   }
 }
 
-pub spec fn has_no_extra_deliveries(clean: CleanNight, actual: World) -> Bool {
-  every destination, holds in actual.sent {
-    has_no_extra_data(clean, clean.world.sent.get(destination) else Contents {}, holds)
+// The other files are a clean night's plain files and current generations, apart from its results.
+pub spec fn has_no_extra_in_other_files(clean: CleanNight, actual: World) -> Bool {
+  every file, _ in clean.world.files { has_no_extra_in_other_file(file, clean, actual) }
+}
+
+pub spec fn has_no_extra_in_other_file(file: File, clean: CleanNight, actual: World) -> Bool {
+  retained = clean.world.files.get(file) else return true
+  if not is_current(file, clean.world) or has_result_name(file, clean) { return true }
+
+  every found, entry in actual.files {
+    if stands_for(found, actual, file, clean) and entry.origin is :written(_) {
+      has_no_extra_data(clean, retained.contents, entry.contents)
+    }
   }
 }
 
@@ -135,27 +138,14 @@ pub spec fn has_result_name(file: File, clean: CleanNight) -> Bool {
   }
 }
 
-// The other files are a clean night's plain files and current generations, apart from its results.
-pub spec fn has_no_extra_in_other_file(file: File, clean: CleanNight, actual: World) -> Bool {
-  retained = clean.world.files.get(file) else return true
-  if not is_current(file, clean.world) or has_result_name(file, clean) { return true }
-
-  every found, entry in actual.files {
-    if stands_for(found, actual, file, clean) and entry.origin is :written(_) {
-      has_no_extra_data(clean, retained.contents, entry.contents)
-    }
+// No destination at all got real data more often than on a clean night.
+pub spec fn has_no_extra_deliveries(clean: CleanNight, actual: World) -> Bool {
+  every destination, holds in actual.sent {
+    has_no_extra_data(clean, clean.world.sent.get(destination) else Contents {}, holds)
   }
 }
 
-pub spec fn has_no_extra_in_other_files(clean: CleanNight, actual: World) -> Bool {
-  every file, _ in clean.world.files { has_no_extra_in_other_file(file, clean, actual) }
-}
-
-pub spec fn has_whole_copy(world: World, input: Input) -> Bool {
-  (any _, entry in world.files { entry.contents.count(input, :whole) > 0 })
-    or any _, held in world.sent { held.count(input, :whole) > 0 }
-}
-
+// Each arrival that a clean night retains still has a whole copy somewhere.
 pub spec fn has_kept_arrivals(clean: CleanNight, actual: World) -> Bool {
   every _, entry in clean.world.files {
     every input: Input {
@@ -164,4 +154,42 @@ pub spec fn has_kept_arrivals(clean: CleanNight, actual: World) -> Bool {
       }
     }
   }
+}
+
+pub spec fn has_whole_copy(world: World, input: Input) -> Bool {
+  (any _, entry in world.files { entry.contents.count(input, :whole) > 0 })
+    or any _, held in world.sent { held.count(input, :whole) > 0 }
+}
+
+pub spec fn has_same_files(clean: CleanNight, actual: World) -> Bool {
+  (every file, _ in clean.world.files { actual.files.has(file) })
+    and every file, entry in actual.files {
+      clean.world.files.get(file) is some(planned) and planned.contents == entry.contents
+    }
+}
+
+pub spec fn has_no_other_destinations(clean: CleanNight, actual: World) -> Bool {
+  every destination, _ in actual.sent {
+    clean.world.sent.has(destination) or is_all_excused(clean, actual, destination)
+  }
+}
+
+// Each step that returns on a clean night returned in some run.
+pub spec fn has_finished_steps(job: Job, rehearsal: Rehearsal) -> Bool {
+  every step in job.steps {
+    if rehearsal.clean.run.codes.has(step.name) {
+      rehearsal.first.run.codes.has(step.name)
+        or any played in rehearsal.restarts { played.run.codes.has(step.name) }
+    }
+  }
+}
+
+// Whether a fault is about something that a destination got only as excused alerts.
+pub spec fn blames_alert(fault: Fault, clean: CleanNight, actual: World) -> Bool {
+  fault.evidence is :miscount(:sent(destination), _, _)
+    and can_be_excused(fault.input, destination, clean)
+    and actual.count_sent(destination, fault.input, :whole)
+      == actual.count_alerts(destination, fault.input, :whole)
+    and actual.count_sent(destination, fault.input, :partial)
+      == actual.count_alerts(destination, fault.input, :partial)
 }
