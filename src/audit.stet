@@ -1,6 +1,7 @@
 // Judges a rehearsal by comparing what it left with what a clean night leaves.
 
 import ./alerts { is_all_excused }
+import ./checked_files
 import ./contents { Contents }
 import ./differences { Difference, find_differences }
 import ./faults { Fault, find_faults, result_faults }
@@ -57,7 +58,9 @@ pub fn of(job: Job, rehearsal: Rehearsal) -> Audit {
   }
 
   // Only its results can keep a night that has no differences from being safe.
-  claim if result.differences.is_empty() { result.faults == result_faults(clean, actual) } by {
+  claim if result.differences.is_empty() {
+    result.faults == result_faults(checked_files.of(clean, actual).results, clean, actual)
+  } by {
     prove has_same_files(clean, actual)
     prove has_kept_arrivals(clean, actual)
     prove every destination, holds in actual.sent {

@@ -1,15 +1,15 @@
 // Finds the inputs that were missed, or processed twice or by mistake.
 
 import ./alerts { is_real_data }
+import ./checked_files { CheckedFile, are_other_files, are_result_files }
 import ./contents { Contents, Copies, Input }
-import ./files { File, Generations, Name, count_newer }
+import ./files { File, Name }
 import ./rehearsal { CleanNight }
 import ./verdict_rules {
   blames_alert, has_kept_arrivals, has_no_extra_data, has_no_extra_in_other_file,
-  has_no_extra_in_other_files, has_result_name, has_right_consults, has_right_deliveries,
-  has_right_result_file, has_right_result_files, has_right_results, has_right_senders,
-  has_right_senders_to, has_same_files, has_whole_copy, holds_right_inputs, is_current, is_right,
-  stands_for,
+  has_no_extra_in_other_files, has_right_consults, has_right_deliveries, has_right_result_file,
+  has_right_result_files, has_right_results, has_right_senders, has_right_senders_to,
+  has_same_files, has_whole_copy, holds_right_inputs, is_right,
 }
 import ./world { Destination, World }
 
@@ -34,8 +34,9 @@ pub type Place =
 
 // Returns the faults in the order that the report lists those of one kind.
 pub fn find_faults(clean: CleanNight, actual: World) -> List<Fault> {
-  result_faults(clean, actual)
-    + other_file_faults(clean, actual)
+  checked = checked_files.of(clean, actual)
+  result_faults(checked.results, clean, actual)
+    + other_file_faults(checked.others, clean, actual)
     + other_delivery_faults(clean, actual)
     + lost_arrivals(clean, actual)
 }
@@ -83,50 +84,37 @@ fn faults_in(place: Place, should_hold: Contents, holds: Contents) -> List<Fault
   faults
 }
 
-pub fn result_faults(clean: CleanNight, actual: World) -> List<Fault> {
+pub fn result_faults(results: [CheckedFile], clean: CleanNight, actual: World) -> List<Fault> {
+  proved require are_result_files(results, clean, actual)
   claim if result.is_empty() { has_right_results(clean, actual) }
   claim every fault in result { not blames_alert(fault, clean, actual) }
 
-  file_faults(clean, actual) + delivery_faults(clean, actual) + consult_faults(clean, actual)
+  file_faults(results, clean, actual)
+    + delivery_faults(clean, actual)
+    + consult_faults(clean, actual)
 }
 
-fn file_faults(clean: CleanNight, actual: World) -> List<Fault> {
+fn file_faults(results: [CheckedFile], clean: CleanNight, actual: World) -> List<Fault> {
+  proved require are_result_files(results, clean, actual)
   claim if result.is_empty() { has_right_result_files(clean, actual) }
   claim every fault in result { fault.evidence is :miscount(:file(_, _), _, _) }
 
-  clean_generations = clean.world.generations()
-  generations = actual.generations()
   var faults = List<Fault>()
-  produced = clean.produced.file_list()
-  for at, file in produced {
+  for at, checked in results {
     invariant if faults.is_empty() {
-      every done in produced[..at] {
-        if clean.produced.files.get(done) is some(entry) and entry.origin is :written(_) {
-          has_right_result_file(done, entry.contents, clean, actual)
+      every done in results[..at] {
+        if clean.produced.files.get(done.file) is some(entry) {
+          has_right_result_file(done.file, entry.contents, clean, actual)
         }
       }
     }
 
-    entry = clean.produced.files[file]
-    if entry.origin is not :written(_) { continue }
-
-    name = name_for_next_job(file, clean_generations)
-    found = generations.resolve(name).first_where(each => actual.files.has(each))
-    if name is :relative(group, offset) and found is some(:generation(_, number)) {
-      proof files.previous_counts_back(actual.files.keys(), group, offset, number)
-    }
-
-    prove if found is some(each) { stands_for(each, actual, file, clean) }
-    holds = if found is some(each) { actual.files[each].contents } else { Contents {} }
-    faults.append(faults_in(:file(name, found), entry.contents, holds))
+    should_hold = clean.produced.files[checked.file].contents
+    holds = if checked.found is some(file) { actual.files[file].contents } else { Contents {} }
+    faults.append(faults_in(:file(checked.name, checked.found), should_hold, holds))
   }
 
   faults
-}
-
-fn name_for_next_job(file: File, generations: Generations) -> Name {
-  :generation(group, number) = file else return :exact(file)
-  :relative(group, -generations.newer_than(group, number))
 }
 
 fn delivery_faults(clean: CleanNight, actual: World) -> List<Fault> {
@@ -200,73 +188,30 @@ fn extras_in(
   })
 }
 
-// Checks a clean night's plain files and current generations, apart from its results.
-fn other_file_faults(clean: CleanNight, actual: World) -> List<Fault> {
+// Checks the files that aren't results, if a step wrote them.
+fn other_file_faults(others: [CheckedFile], clean: CleanNight, actual: World) -> List<Fault> {
+  proved require are_other_files(others, clean, actual)
   claim if result.is_empty() { has_no_extra_in_other_files(clean, actual) }
   claim if has_same_files(clean, actual) { result.is_empty() }
   claim every fault in result { is_real_data(fault.input, clean) }
 
-  clean_generations = clean.world.generations()
-  generations = actual.generations()
-  results = Set.of(clean.produced.files.filter_map((file, entry) => {
-    if entry.origin is :written(_) { name_for_next_job(file, clean_generations) } else { none }
-  }))
-
   var faults = List<Fault>()
-  retained = clean.world.file_list()
-  for at, file in retained {
+  for at, checked in others {
     invariant if faults.is_empty() {
-      every done in retained[..at] { has_no_extra_in_other_file(done, clean, actual) }
+      every done in others[..at] { has_no_extra_in_other_file(done.file, clean, actual) }
     }
 
     invariant if has_same_files(clean, actual) { faults.is_empty() }
 
-    name = name_for_next_job(file, clean_generations)
-    prove (name is :exact(_) | :relative(_, 0)) == is_current(file, clean.world)
-    prove if results.has(name) { has_result_name(file, clean) }
-    if name is not :exact(_) | :relative(_, 0) or results.has(name) { continue }
-
-    proof finds_current(file, name, clean, actual)
-    found = generations.resolve(name).first_where(each => actual.files.has(each)) else continue
+    found = checked.found else continue
     entry = actual.files[found]
     if entry.origin is not :written(_) { continue }
 
-    faults.append(
-      extras_in(clean, :file(name, found), clean.world.files[file].contents, entry.contents)
-    )
+    should_hold = clean.world.files[checked.file].contents
+    faults.append(extras_in(clean, :file(checked.name, found), should_hold, entry.contents))
   }
 
   faults
-}
-
-// A plain name or `(0)` finds just the file that stands for a clean night's, and that's the very
-// same file if the two nights left the same ones.
-proof fn finds_current(file: File, name: Name, clean: CleanNight, actual: World) {
-  require clean.world.files.has(file), is_current(file, clean.world)
-  require name == if file is :generation(group, _) { :relative(group, 0) } else { :exact(file) }
-
-  spec meant = actual.generations().resolve(name)
-  claim every found, _ in actual.files {
-    stands_for(found, actual, file, clean) == meant.has(found)
-  }
-
-  claim if has_same_files(clean, actual) { meant == [file] }
-
-  if file is :generation(group, number) {
-    files.current_is_newest(actual.files.keys(), group, 0)
-    prove every other: Int {
-      if clean.world.files.has(:generation(group, other)) { other <= number }
-    }
-
-    prove every other: Int {
-      if actual.files.has(:generation(group, other)) {
-        meant is [:generation(_, newest)]
-          and other <= newest
-          and actual.files.has(:generation(group, newest))
-          and (count_newer(actual.files.keys(), group, other) == 0) == (other == newest)
-      }
-    }
-  }
 }
 
 // Checks the destinations that a clean night doesn't use.
