@@ -43,14 +43,19 @@ pub data Step {
   sends_to: List<Text> = [],
 }
 
-pub fn Step.sends_alerts(self) -> Bool {
-  @crash_policy is :only_after_crash and not @sends_to.is_empty()
-}
+pub fn Step.reads(self) -> Bool { @file_uses.any(use => use.access is :read) }
+
+pub fn Step.writes(self) -> Bool { @file_uses.any(use => use.access.writes) }
+
+pub fn Step.sends(self) -> Bool { not @sends_to.is_empty() }
+
+pub fn Step.only_reads(self) -> Bool { @reads() and not @writes() and not @sends() }
+
+pub fn Step.sends_alerts(self) -> Bool { @crash_policy is :only_after_crash and @sends() }
 
 // A step that neither reads, writes nor sends is a mere check, so what it consults doesn't matter.
 pub fn Step.depends_on_consults(self) -> Bool {
-  @file_uses.any(use => use.access is :consult)
-    and (@sends_to.size > 0 or @file_uses.any(use => use.access is :read or use.access.writes))
+  @file_uses.any(use => use.access is :consult) and (@reads() or @writes() or @sends())
 }
 
 // An update reads just one file or group, and writes to it too.

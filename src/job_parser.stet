@@ -102,7 +102,7 @@ fn Parser.add_call(edit self, block: Block, known: Map<Text, Procedure>, scope: 
   }
 
   call = @step_from(block, word, scope)
-  if call.file_uses.size > 0 or call.sends_to.size > 0 {
+  if call.file_uses.size > 0 or call.sends() {
     fail header.mistake("a call can have conditions, but its files belong in the procedure's steps")
   }
 

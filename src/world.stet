@@ -226,7 +226,7 @@ fn World.intake(self, step: Step, bindings: [Binding]) -> Contents {
     result.count(input, extent) == @count_read(step, bindings, input, extent)
   }
 
-  if not reads_anything(step) { return Contents.only(:made_by(step.name)) }
+  if not step.reads() { return Contents.only(:made_by(step.name)) }
 
   var taken_in = @contents_for(:read, bindings)
   if step.is_update() { taken_in.add(Contents.only(:made_by(step.name))) }
@@ -349,14 +349,11 @@ fn World.delete_files(edit self, bindings: [Binding], outcome: Outcome) {
   }
 }
 
-fn reads_anything(step: Step) -> Bool { step.file_uses.any(use => use.access is :read) }
-
 fn destinations(step: Step) -> List<Destination> {
   claim every destination: Destination {
     result.count_of(destination) == count_deliveries(step, destination)
   }
 
-  has_output = step.sends_to.size > 0 or step.file_uses.any(use => use.access.writes)
-  if reads_anything(step) and not has_output { return [:step(step.name)] }
+  if step.only_reads() { return [:step(step.name)] }
   step.sends_to.map(name => Destination.named(name))
 }
