@@ -41,7 +41,7 @@ pub spec fn count_unexcused(
 
 // Whether a destination got alerts, and nothing that counts.
 pub spec fn is_all_excused(clean: CleanNight, actual: World, destination: Destination) -> Bool {
-  actual.alerts.has(destination) and every input: Input {
+  actual.was_alerted(destination) and every input: Input {
     count_unexcused(clean, actual, destination, input, :whole) == 0
       and count_unexcused(clean, actual, destination, input, :partial) == 0
   }
@@ -53,10 +53,12 @@ pub fn counted(clean: CleanNight, actual: World, destination: Destination) -> Co
     result.count(input, extent) == count_unexcused(clean, actual, destination, input, extent)
   }
 
-  var holds = actual.sent.get(destination) else Contents {}
-  alerts = actual.alerts.get(destination) else return holds
-  should_hold = clean.world.sent.get(destination) else Contents {}
-  for input, copies in alerts.copies {
+  received = actual.sent.get(destination) else return Contents {}
+  if received.alerts.is_empty() { return received.total }
+
+  var holds = received.total
+  should_hold = clean.world.sent.get(destination)?.total else Contents {}
+  for input, copies in received.alerts.copies {
     invariant every other: Input, extent: Extent {
       holds.count(other, extent)
         == if _rest.has(other) {
@@ -78,5 +80,6 @@ pub fn counted(clean: CleanNight, actual: World, destination: Destination) -> Co
 pub fn got_only_alerts(clean: CleanNight, actual: World, destination: Destination) -> Bool {
   claim result == is_all_excused(clean, actual, destination)
 
-  actual.alerts.has(destination) and counted(clean, actual, destination).is_empty()
+  received = actual.sent.get(destination) else return false
+  not received.alerts.is_empty() and counted(clean, actual, destination).is_empty()
 }

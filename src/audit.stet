@@ -63,8 +63,8 @@ pub fn of(job: Job, rehearsal: Rehearsal) -> Audit {
   } by {
     prove has_same_files(clean, actual)
     prove has_kept_arrivals(clean, actual)
-    prove every destination, holds in actual.sent {
-      clean.world.sent.has(destination) or has_no_extra_data(clean, Contents {}, holds)
+    prove every destination, received in actual.sent {
+      clean.world.sent.has(destination) or has_no_extra_data(clean, Contents {}, received.total)
     }
   }
 
@@ -73,6 +73,6 @@ pub fn of(job: Job, rehearsal: Rehearsal) -> Audit {
     faults: find_faults(rehearsal.clean, last.world),
     differences: find_differences(job, rehearsal),
     has_finished: last.run.health is :sound,
-    has_alerts: not last.world.alerts.is_empty(),
+    has_alerts: last.world.has_alerts(),
   }
 }

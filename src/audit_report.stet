@@ -39,7 +39,7 @@ fn place_text(place: Place) -> Text {
     :file(name, some(file)) => run_report.naming(name, file)
     :file(name, none) => "{name}, which doesn't exist"
     :sent(destination) => "{destination}"
-    :sent_by(step, destination) => "what step {step} sent to {destination}"
+    :sent_by(step, destination) => "what step {step} sent to {destination.name()}"
     :consulted_by(step) => "what step {step} consulted"
   }
 }

@@ -5,17 +5,12 @@ spec fn World.count_in(self, file: File, input: Input, extent: Extent) -> Int {
   if @files.get(file) is some(entry) { entry.contents.count(input, extent) } else { 0 }
 }
 
-spec fn count_at(
-  sent: Map<Destination, Contents>,
-  destination: Destination,
-  input: Input,
-  extent: Extent,
-) -> Int {
-  if sent.get(destination) is some(held) { held.count(input, extent) } else { 0 }
+pub spec fn World.deliveries_to(self, destination: Destination) -> Deliveries {
+  if @sent.get(destination) is some(received) { received.value } else { Deliveries {} }
 }
 
 pub spec fn World.count_sent(self, destination: Destination, input: Input, extent: Extent) -> Int {
-  count_at(@sent, destination, input, extent)
+  @deliveries_to(destination).total.count(input, extent)
 }
 
 pub spec fn World.count_alerts(
@@ -24,18 +19,40 @@ pub spec fn World.count_alerts(
   input: Input,
   extent: Extent,
 ) -> Int {
-  count_at(@alerts, destination, input, extent)
+  @deliveries_to(destination).alerts.count(input, extent)
 }
 
-spec fn count_from(
-  senders: Map<Text, Senders>,
-  destination: Text,
-  sender: Text,
-  input: Input,
-  extent: Extent,
-) -> Int {
-  sent = senders.get(destination) else return 0
-  if sent.get(sender) is some(held) { held.count(input, extent) } else { 0 }
+pub spec fn World.was_alerted(self, destination: Destination) -> Bool {
+  any input: Input {
+    @count_alerts(destination, input, :whole) + @count_alerts(destination, input, :partial) > 0
+  }
+}
+
+spec fn Deliveries.count_from(self, sender: Text, input: Input, extent: Extent) -> Int {
+  if @by_step.get(sender) is some(held) { held.count(input, extent) } else { 0 }
+}
+
+// Whether a destination got a step's output just this many times.
+spec fn has_gained(
+  before: Deliveries,
+  after: Deliveries,
+  step: Step,
+  output: Contents,
+  times: Int,
+) -> Bool {
+  is_sent = not step.sends_to.is_empty()
+  is_alert = is_sent and step.crash_policy is :only_after_crash
+  every input: Input, extent: Extent {
+    gain = times * output.count(input, extent)
+    after.total.count(input, extent) == before.total.count(input, extent) + gain
+      and after.alerts.count(input, extent)
+        == before.alerts.count(input, extent) + if is_alert { gain } else { 0 }
+      and every sender: Text {
+        after.count_from(sender, input, extent)
+          == before.count_from(sender, input, extent)
+            + if is_sent and sender == step.name { gain } else { 0 }
+      }
+  }
 }
 
 spec fn is_same_file_or_group(one: Name, other: Name) -> Bool {
@@ -156,10 +173,17 @@ pub spec fn has_passed_on(
     }
 }
 
+pub spec fn has_same_alerts(before: World, after: World) -> Bool {
+  every destination: Destination, input: Input, extent: Extent {
+    after.count_alerts(destination, input, extent)
+      == before.count_alerts(destination, input, extent)
+  }
+}
+
 // The alerts gain just what a step delivers by its `send` lines, if it runs only after a crash.
 pub spec fn has_noted_alerts(before: World, after: World, step: Step) -> Bool {
   if step.crash_policy is not :only_after_crash or step.sends_to.is_empty() {
-    return identical(after.alerts, before.alerts)
+    return has_same_alerts(before, after)
   }
 
   every destination: Destination, input: Input, extent: Extent {
@@ -177,11 +201,12 @@ pub spec fn has_noted_sender(
   bindings: [Binding],
   outcome: Outcome,
 ) -> Bool {
-  every destination: Text, sender: Text, input: Input, extent: Extent {
+  every destination: Destination, sender: Text, input: Input, extent: Extent {
     output = before.count_output(step, bindings, outcome, input, extent)
-    count_from(after.senders, destination, sender, input, extent)
-      == count_from(before.senders, destination, sender, input, extent)
-        + if sender == step.name { step.sends_to.count_of(destination) * output } else { 0 }
+    sends = if destination is :named(name) { step.sends_to.count_of(name) } else { 0 }
+    after.deliveries_to(destination).count_from(sender, input, extent)
+      == before.deliveries_to(destination).count_from(sender, input, extent)
+        + if sender == step.name { sends * output } else { 0 }
   }
 }
 

@@ -11,7 +11,7 @@ import ./verdict_rules {
   has_right_result_files, has_right_results, has_right_senders, has_right_senders_to,
   has_same_files, has_whole_copy, holds_right_inputs, is_right,
 }
-import ./world { Destination, World }
+import ./world { Deliveries, Destination, World }
 
 pub data Fault { kind: FaultKind, input: Input, evidence: Evidence }
 
@@ -29,7 +29,7 @@ pub table FaultKind | title: Str {
 pub type Place =
   | file(Name, found: File?)
   | sent(Destination)
-  | sent_by(step: Text, destination: Text)
+  | sent_by(step: Text, Destination)
   | consulted_by(step: Text)
 
 // Returns the faults in the order that the report lists those of one kind.
@@ -125,29 +125,26 @@ fn delivery_faults(clean: CleanNight, actual: World) -> List<Fault> {
   claim every fault in result { not blames_alert(fault, clean, actual) }
 
   var faults = List<Fault>()
-  for destination, should_hold in clean.world.sent {
+  for destination, planned in clean.world.sent {
     holds = alerts.counted(clean, actual, destination)
-    in_total = faults_in(:sent(destination), should_hold, holds)
-    if in_total.is_empty() and destination is :named(name) {
-      faults.append(sender_faults(name, clean, actual))
-    } else {
-      faults.append(in_total)
-    }
+    in_total = faults_in(:sent(destination), planned.total, holds)
+    faults.append(
+      if in_total.is_empty() { sender_faults(destination, planned, actual) } else { in_total }
+    )
   }
 
   faults
 }
 
 // A right total can hide one step that sent too much and another that sent too little.
-fn sender_faults(destination: Text, clean: CleanNight, actual: World) -> List<Fault> {
-  claim if result.is_empty() { has_right_senders_to(destination, clean, actual) }
+fn sender_faults(destination: Destination, planned: Deliveries, actual: World) -> List<Fault> {
+  claim if result.is_empty() { has_right_senders_to(destination, planned, actual) }
   claim every fault in result { fault.evidence is :miscount(:sent_by(_, _), _, _) }
 
-  senders = clean.world.senders.get(destination) else return []
-  if senders.size < 2 { return [] }
+  if planned.by_step.size < 2 { return [] }
 
   var faults = List<Fault>()
-  for step, should_hold in senders {
+  for step, should_hold in planned.by_step {
     holds = actual.sent_by(step, destination)
     faults.append(faults_in(:sent_by(step, destination), should_hold, holds))
   }
@@ -216,16 +213,16 @@ fn other_file_faults(others: [CheckedFile], clean: CleanNight, actual: World) ->
 
 // Checks the destinations that a clean night doesn't use.
 fn other_delivery_faults(clean: CleanNight, actual: World) -> List<Fault> {
-  claim result.is_empty() == every destination, holds in actual.sent {
-    clean.world.sent.has(destination) or has_no_extra_data(clean, Contents {}, holds)
+  claim result.is_empty() == every destination, received in actual.sent {
+    clean.world.sent.has(destination) or has_no_extra_data(clean, Contents {}, received.total)
   }
 
   claim every fault in result { is_real_data(fault.input, clean) }
 
   var faults = List<Fault>()
-  for destination, holds in actual.sent {
+  for destination, received in actual.sent {
     if not clean.world.sent.has(destination) {
-      faults.append(extras_in(clean, :sent(destination), Contents {}, holds))
+      faults.append(extras_in(clean, :sent(destination), Contents {}, received.total))
     }
   }
 
@@ -256,6 +253,6 @@ fn surviving_arrivals(world: World) -> Set<Input> {
 
   var surviving = Set<Input>()
   for _, entry in world.files { surviving.extend(entry.contents.whole_arrivals()) }
-  for _, held in world.sent { surviving.extend(held.whole_arrivals()) }
+  for _, received in world.sent { surviving.extend(received.total.whole_arrivals()) }
   surviving
 }

@@ -6,7 +6,7 @@ import ./job { Job }
 import ./runs { Plan, Run, has_no_alert_steps, is_run_of, is_tidied }
 import ./script { Attempt, Change, ChangeKind, Script }
 import ./source { Mistake }
-import ./world { Entry, Obstacle, World, has_same_history }
+import ./world { Entry, Obstacle, World, has_same_alerts, has_same_history }
 
 // A run, and the world as that run left it.
 pub data Played { attempt: Attempt, run: Run, world: World }
@@ -148,13 +148,14 @@ pub fn rehearse(job: Job, script: Script) -> Rehearsal {
   }
 
   // Only a step that runs only after a crash can get anything excused.
-  claim if succeeds and has_no_alert_steps(job) { result.last().world.alerts.is_empty() }
+  claim if succeeds and has_no_alert_steps(job) { not result.last().world.has_alerts() }
 
   clean = clean_night(job, script)
   var world = World.before(job)
   first = play(job, script, script.first, 1, edit world)
   var restarts = List<Played>()
   for index, attempt in script.restarts {
+    invariant if has_no_alert_steps(job) { has_same_alerts(World.before(job), world) }
     invariant restarts.size == index and identical(world, (restarts.last() else first).world)
     invariant every at, played in restarts {
       previous = if at == 0 { first } else { restarts[at - 1] }
@@ -172,7 +173,7 @@ pub fn play(job: Job, script: Script, attempt: Attempt, number: Int, edit world:
     is_play_of(result, job, script, attempt, number, old world) and identical(result.world, world)
   }
 
-  claim if succeeds and has_no_alert_steps(job) { identical(world.alerts, (old world).alerts) }
+  claim if succeeds and has_no_alert_steps(job) { has_same_alerts(old world, world) }
 
   make_changes(attempt.changes, number, edit world)
   run = runs.perform(job, plan_for(script, attempt), number, edit world)

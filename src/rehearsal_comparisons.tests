@@ -141,7 +141,7 @@ fn facts_of(played: Played) -> List<Text> {
   })
 
   stored = played.world.files.map((file, entry) => counts("{file}", entry.contents))
-  sent = played.world.sent.map((destination, held) => counts("{destination}", held))
+  sent = played.world.sent.map((destination, received) => counts("{destination}", received.total))
   endings + (stored + sent).flat_map(each => each).sorted()
 }
 

@@ -160,8 +160,8 @@ fn closing_lines(played: Played) -> List<Text> {
   }
 
   if not played.world.sent.is_empty() { lines.push("  Delivered so far") }
-  for destination, delivered in played.world.sent {
-    lines.push("      {destination}: {contents_text(delivered)}")
+  for destination, received in played.world.sent {
+    lines.push("      {destination}: {contents_text(received.total)}")
   }
 
   lines

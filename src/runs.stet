@@ -6,7 +6,7 @@ import ./job { Job, Step }
 import ./world {
   Binding, Obstacle, Outcome, World, are_files_of, are_in_order, are_resolved_by, can_start,
   has_met_fates, has_noted_alerts, has_noted_consults, has_noted_sender, has_passed_on,
-  has_same_history,
+  has_same_alerts, has_same_history,
 }
 
 // `start` is the position of the first step to run. A step with no outcome here returns 0.
@@ -177,7 +177,7 @@ pub fn perform(job: Job, plan: Plan, number: Int, edit world: World) -> Run {
     }
   }
 
-  claim if has_no_alert_steps(job) { identical(world.alerts, (old world).alerts) }
+  claim if has_no_alert_steps(job) { has_same_alerts(old world, world) }
   claim is_run_of(result, job, plan, old world, world)
 
   meanings = Meanings { generations: world.generations(), overrides: plan.overrides }
@@ -188,7 +188,7 @@ pub fn perform(job: Job, plan: Plan, number: Int, edit world: World) -> Run {
     invariant identical(run.stages[at], run.stage(world))
     invariant (run.health is :sound) == every ending in run.endings { not is_failure(ending) }
     invariant is_opening(run.stages[0], old world)
-    invariant if has_no_alert_steps(job) { identical(world.alerts, (old world).alerts) }
+    invariant if has_no_alert_steps(job) { has_same_alerts(old world, world) }
     invariant every done in 0..at { has_taken(run, job, plan, done) }
     invariant every name, code in run.codes {
       any done in 0..at {

@@ -33,7 +33,8 @@ pub fn fault_line(fault: Fault) -> Text {
   place = match fault.evidence {
     :miscount(:file(name, _), _, _) => "in {name}"
     :miscount(:sent(destination), _, _) => "in {destination}"
-    :miscount(:sent_by(step, destination), _, _) => "in what step {step} sent to {destination}"
+    :miscount(:sent_by(step, destination), _, _) =>
+      "in what step {step} sent to {destination.name()}"
     :miscount(:consulted_by(step), _, _) => "in what step {step} consulted"
     :no_whole_copy => "anywhere"
   }

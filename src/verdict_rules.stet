@@ -7,7 +7,7 @@ import ./faults { Fault }
 import ./files { File, count_newer }
 import ./job { Job }
 import ./rehearsal { CleanNight, Rehearsal }
-import ./world { World }
+import ./world { Deliveries, Destination, World }
 
 // No whole copy is missing, and there is no extra copy, whole or partial.
 pub spec fn is_right(expected: Copies, held: Copies) -> Bool {
@@ -57,7 +57,8 @@ pub spec fn stands_for(file: File, actual: World, result: File, clean: CleanNigh
 }
 
 pub spec fn has_right_deliveries(clean: CleanNight, actual: World) -> Bool {
-  every destination, should_hold in clean.world.sent {
+  every destination, planned in clean.world.sent {
+    should_hold = planned.total
     every input: Input {
       whole = count_unexcused(clean, actual, destination, input, :whole)
       partial = count_unexcused(clean, actual, destination, input, :partial)
@@ -69,14 +70,17 @@ pub spec fn has_right_deliveries(clean: CleanNight, actual: World) -> Bool {
 
 // Each step that shares a destination with another on a clean night sent it just what it should.
 pub spec fn has_right_senders(clean: CleanNight, actual: World) -> Bool {
-  every destination, _ in clean.world.sent {
-    if destination is :named(name) { has_right_senders_to(name, clean, actual) }
+  every destination, planned in clean.world.sent {
+    has_right_senders_to(destination, planned, actual)
   }
 }
 
-pub spec fn has_right_senders_to(destination: Text, clean: CleanNight, actual: World) -> Bool {
-  senders = clean.world.senders.get(destination) else return true
-  senders.size < 2 or every step, should_hold in senders {
+pub spec fn has_right_senders_to(
+  destination: Destination,
+  planned: Deliveries,
+  actual: World,
+) -> Bool {
+  planned.by_step.size < 2 or every step, should_hold in planned.by_step {
     holds_right_inputs(should_hold, actual.sent_by(step, destination))
   }
 }
@@ -91,8 +95,9 @@ pub spec fn has_right_consults(clean: CleanNight, actual: World) -> Bool {
 // Each input that a clean night delivers got there just as often, whichever steps sent it. So no
 // step can repeat a payment by passing it off as an alert.
 pub spec fn has_paid_once(clean: CleanNight, actual: World) -> Bool {
-  every destination, should_hold in clean.world.sent {
-    holds = actual.sent.get(destination) else Contents {}
+  every destination, planned in clean.world.sent {
+    should_hold = planned.total
+    holds = actual.deliveries_to(destination).total
     every input: Input {
       if should_hold.count(input, :whole) > 0 {
         is_right(should_hold.copies_of(input), holds.copies_of(input))
@@ -140,8 +145,8 @@ pub spec fn has_result_name(file: File, clean: CleanNight) -> Bool {
 
 // No destination at all got real data more often than on a clean night.
 pub spec fn has_no_extra_deliveries(clean: CleanNight, actual: World) -> Bool {
-  every destination, holds in actual.sent {
-    has_no_extra_data(clean, clean.world.sent.get(destination) else Contents {}, holds)
+  every destination, received in actual.sent {
+    has_no_extra_data(clean, clean.world.deliveries_to(destination).total, received.total)
   }
 }
 
@@ -158,7 +163,7 @@ pub spec fn has_kept_arrivals(clean: CleanNight, actual: World) -> Bool {
 
 pub spec fn has_whole_copy(world: World, input: Input) -> Bool {
   (any _, entry in world.files { entry.contents.count(input, :whole) > 0 })
-    or any _, held in world.sent { held.count(input, :whole) > 0 }
+    or any _, received in world.sent { received.total.count(input, :whole) > 0 }
 }
 
 pub spec fn has_same_files(clean: CleanNight, actual: World) -> Bool {

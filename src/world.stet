@@ -26,18 +26,27 @@ pub Destination is Shown {
   }
 }
 
-// A world is copied for each run and each try of a run book. Each step has its own entries in the
-// last two fields, so those are frozen, and the copies share them.
+// Returns the name of the destination, or of the step that is one.
+pub fn Destination.name(self) -> Str {
+  match self {
+    :named(name) | :step(name) => name
+  }
+}
+
+// A world is copied for each run and each try of a run book. Its records of deliveries and consults
+// are frozen, so that the copies share those that don't change.
 pub data World {
   files: Map<File, Entry> = Map(),
-  sent: Map<Destination, Contents> = Map(),
-  alerts: Map<Destination, Contents> = Map(),      // the part of `sent` that was sent as alerts
-  senders: Map<Text, Senders> = Map(),             // who sent what to each named destination
+  sent: Map<Destination, Frozen<Deliveries>> = Map(),
   consulted: Map<Text, Frozen<Contents>> = Map(),  // what each step consulted when it last returned
 }
 
-// What each step has sent to one destination, in the order of their first sends.
-pub type Senders = Map<Text, Frozen<Contents>>
+// What one destination has received.
+pub data Deliveries {
+  total: Contents = Contents {},
+  alerts: Contents = Contents {},                // the part that was sent as alerts
+  by_step: Map<Text, Frozen<Contents>> = Map(),  // the part from each step's `send` lines
+}
 
 // Whether two worlds differ only in their files.
 pub spec fn has_same_history(before: World, after: World) -> Bool {
@@ -46,8 +55,7 @@ pub spec fn has_same_history(before: World, after: World) -> Bool {
 
 pub fn World.before(job: Job) -> World {
   // The night begins with just the declared files, each of which is one whole input.
-  claim result.sent.is_empty() and result.alerts.is_empty()
-  claim result.senders.is_empty() and result.consulted.is_empty()
+  claim result.sent.is_empty() and result.consulted.is_empty()
   claim every file: File { result.files.has(file) == job.existing.has(file) }
   claim every file in job.existing {
     every input: Input, extent: Extent {
@@ -69,13 +77,19 @@ pub fn World.file_list(self) -> List<File> {
   @files.keys().sorted_by(file => file.sort_key())
 }
 
-pub fn World.sent_by(self, step: Str, destination: Str) -> Contents {
+pub fn World.sent_by(self, step: Str, destination: Destination) -> Contents {
   claim every input: Input, extent: Extent {
-    result.count(input, extent) == count_from(@senders, destination, step, input, extent)
+    result.count(input, extent) == @deliveries_to(destination).count_from(step, input, extent)
   }
 
-  held = @senders.get(destination)?.get(step) else return Contents {}
+  held = @sent.get(destination)?.by_step.get(step) else return Contents {}
   held.value
+}
+
+pub fn World.has_alerts(self) -> Bool {
+  claim result == any destination, _ in @sent { @was_alerted(destination) }
+
+  @sent.any((_, received) => not received.alerts.is_empty())
 }
 
 pub fn World.generations(self) -> Generations {
@@ -212,11 +226,7 @@ pub fn World.execute(edit self, step: Step, bindings: [Binding], outcome: Outcom
     @consulted[step.name] = Frozen.of(@contents_for(:consult, bindings))
   }
 
-  recipients = destinations(step)
-  deliver(edit @sent, recipients, output)
-  if step.sends_alerts() { deliver(edit @alerts, recipients, output) }
-  note_sender(edit @senders, step, output)
-
+  @deliver(step, output)
   @write_files(bindings, output, :written(Writer { step: step.name, run, crashed }))
   @delete_files(bindings, outcome)
 }
@@ -254,48 +264,39 @@ fn World.contents_for(self, access: Access, bindings: [Binding]) -> Contents {
   total
 }
 
-fn deliver(edit sent: Map<Destination, Contents>, recipients: [Destination], output: Contents) {
-  claim every destination: Destination, input: Input, extent: Extent {
-    count_at(sent, destination, input, extent)
-      == count_at(old sent, destination, input, extent)
-        + recipients.count_of(destination) * output.count(input, extent)
+fn World.deliver(edit self, step: Step, output: Contents) {
+  claim every destination: Destination {
+    before = (old self).deliveries_to(destination)
+    has_gained(
+      before,
+      @deliveries_to(destination),
+      step,
+      output,
+      count_deliveries(step, destination),
+    )
   }
 
+  recipients = destinations(step)
   for at, recipient in recipients {
-    invariant every destination: Destination, input: Input, extent: Extent {
-      count_at(sent, destination, input, extent)
-        == count_at(old sent, destination, input, extent)
-          + recipients[..at].count_of(destination) * output.count(input, extent)
+    invariant every destination: Destination {
+      before = (old self).deliveries_to(destination)
+      times = recipients[..at].count_of(destination)
+      has_gained(before, @deliveries_to(destination), step, output, times)
     }
 
-    sent.get_or_insert(recipient, Contents {}).add(output)
+    edit received = @sent.get_or_insert(recipient, Frozen.of(Deliveries {}))
+    received.edit_value(each => each.add(step, output))
   }
 }
 
-fn note_sender(edit senders: Map<Text, Senders>, step: Step, output: Contents) {
-  claim every destination: Text, sender: Text, input: Input, extent: Extent {
-    count_from(senders, destination, sender, input, extent)
-      == count_from(old senders, destination, sender, input, extent)
-        + if sender == step.name {
-          step.sends_to.count_of(destination) * output.count(input, extent)
-        } else {
-          0
-        }
-  }
+fn Deliveries.add(edit self, step: Step, output: Contents) {
+  claim has_gained(old self, self, step, output, 1)
 
-  for at, name in step.sends_to {
-    invariant every destination: Text, sender: Text, input: Input, extent: Extent {
-      count_from(senders, destination, sender, input, extent)
-        == count_from(old senders, destination, sender, input, extent)
-          + if sender == step.name {
-            step.sends_to[..at].count_of(destination) * output.count(input, extent)
-          } else {
-            0
-          }
-    }
-
-    edit sent = senders.get_or_insert(name, Map()).get_or_insert(step.name, Frozen.of(Contents {}))
-    sent.edit_value(held => held.add(output))
+  @total.add(output)
+  if step.sends_alerts() { @alerts.add(output) }
+  if step.sends() {
+    edit share = @by_step.get_or_insert(step.name, Frozen.of(Contents {}))
+    share.edit_value(held => held.add(output))
   }
 }
 

@@ -18,6 +18,10 @@ fn after(
 
 fn World.names(self) -> Text { @files.keys().map(file => "{file}").sorted().join(" ") }
 
+fn World.totals(self) -> Map<Destination, Contents> {
+  Map.of_pairs(@sent.map((destination, received) => (destination, received.total)))
+}
+
 fn World.copies(self, input: Str, name: Str) -> Copies {
   @files[:plain(name)].contents.copies_of(:initial(:plain(input)))
 }
@@ -66,28 +70,29 @@ test "a step that reads nothing is the source of what it writes" {
 
 test "what a step sends, or reads with nowhere to write, is counted even if it crashes" {
   input = Contents.only(:initial(:plain("IN")))
-  expect after([named(:read, "IN")], :crashes, ["BANK"]).sent
+  expect after([named(:read, "IN")], :crashes, ["BANK"]).totals()
     == Map.of_pairs([(Destination.named("BANK"), input.cut_short())])
-  expect after([named(:read, "IN")], :returns(0)).sent
+  expect after([named(:read, "IN")], :returns(0)).totals()
     == Map.of_pairs([(Destination.step("s"), input)])
   expect after([named(:consult, "IN")], :returns(0)).sent.is_empty()
 }
 
 test "each of a step's destinations gets one copy" {
   input = Contents.only(:initial(:plain("IN")))
-  expect after([named(:read, "IN")], :returns(0), ["BANK", "TAX"]).sent
+  expect after([named(:read, "IN")], :returns(0), ["BANK", "TAX"]).totals()
     == Map.of_pairs([(Destination.named("BANK"), input), (Destination.named("TAX"), input)])
 }
 
 test "what a step that runs only after a crash sends is also recorded as alerts" {
   world = after([], each(:returns(0), :crashes), ["PAGER", "OPS", "PAGER"], :only_after_crash)
-  expect world.alerts.size == 2 and world.alerts == world.sent
+  expect world.has_alerts() and world.sent.size == 2
+  expect world.sent.all((_, received) => received.alerts == received.total)
 }
 
 test "no other step sends an alert, and nor does one that only reads" {
-  expect after([], :returns(0), ["PAGER"], each(:unless_crashed, :even_after_crash)).alerts
-    .is_empty()
-  expect after([named(:read, "IN")], :returns(0), [], :only_after_crash).alerts.is_empty()
+  policy: CrashPolicy = each(:unless_crashed, :even_after_crash)
+  expect not after([], :returns(0), ["PAGER"], policy).has_alerts()
+  expect not after([named(:read, "IN")], :returns(0), [], :only_after_crash).has_alerts()
 }
 
 test "a step can't start without its inputs, or if a file that it creates is there" {
@@ -106,7 +111,7 @@ test "an update adds one copy of its own data to all that it writes and sends" {
   (outcome, copies) = each((Outcome.returns(0), Copies.of(1)), (Outcome.crashes, Copies.of(0, 1)))
   world = after(file_uses, outcome, ["BANK"], each(:unless_crashed, :even_after_crash))
   expect world.files[:plain("OLD")].contents.copies_of(:made_by("s")) == copies
-  expect world.sent[:named("BANK")].copies_of(:made_by("s")) == copies
+  expect world.sent[:named("BANK")].total.copies_of(:made_by("s")) == copies
 }
 
 test "a step is no update if it reads another file too, only deletes, or runs only after a crash" {
@@ -117,5 +122,5 @@ test "a step is no update if it reads another file too, only deletes, or runs on
   )
 
   world = after([named(:read, "OLD"), last[0], last[1]], :returns(0), ["BANK"], policy)
-  expect world.sent[:named("BANK")].copies_of(:made_by("s")) == Copies.of(0)
+  expect world.sent[:named("BANK")].total.copies_of(:made_by("s")) == Copies.of(0)
 }
