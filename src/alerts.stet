@@ -4,16 +4,8 @@
 // excused.
 
 import ./contents { Contents, Extent, Input }
-import ./rehearsal { CleanNight }
+import ./rehearsal { CleanNight, is_real_data }
 import ./world { Destination, World }
-
-// Real data is an input file, or the data from a step that returns on a clean night.
-pub spec fn is_real_data(input: Input, clean: CleanNight) -> Bool {
-  match input {
-    :initial(_) | :arrived(_, _) => true
-    :made_by(step) => clean.run.codes.has(step)
-  }
-}
 
 // What a clean night sends to the same place is real data anyway, but ruling it out by its count
 // too lets the verdict prove that each of those payments is made once.
@@ -68,7 +60,7 @@ pub fn counted(clean: CleanNight, actual: World, destination: Destination) -> Co
         }
     }
 
-    if clean.never_makes(input) and should_hold.copies_of(input).total().is_zero() {
+    if not clean.is_real_data(input) and should_hold.copies_of(input).total().is_zero() {
       holds.subtract(input, copies)
     }
   }

@@ -1,10 +1,10 @@
 // Finds the inputs that were missed, or processed twice or by mistake.
 
-import ./alerts { is_real_data }
+import ./alerts
 import ./checked_files { CheckedFile, are_other_files, are_result_files }
 import ./contents { Contents, Copies, Input }
 import ./files { File, Name }
-import ./rehearsal { CleanNight }
+import ./rehearsal { CleanNight, is_real_data }
 import ./verdict_rules {
   blames_alert, has_kept_arrivals, has_no_extra_data, has_no_extra_in_other_file,
   has_no_extra_in_other_files, has_right_consults, has_right_deliveries, has_right_result_file,
@@ -176,7 +176,7 @@ fn extras_in(
   claim every fault in result { is_real_data(fault.input, clean) }
 
   holds.inputs().filter_map(input => {
-    if clean.never_makes(input) { return none }
+    if not clean.is_real_data(input) { return none }
 
     expected = should_hold.copies_of(input)
     held = holds.copies_of(input)

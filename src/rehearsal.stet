@@ -1,4 +1,5 @@
 // Plays a script against a job, and plays a clean night to compare it with.
+part real_data
 
 import ./contents { Contents, Extent, Input }
 import ./files { File }
@@ -29,12 +30,6 @@ pub data CleanNight {
   run: Run,
   produced: World,  // as the run left it
   world: World,     // once the script's files have arrived
-}
-
-// Returns whether this is the data from a step that a clean night skips, such as an alert or a
-// dump.
-pub fn CleanNight.never_makes(self, input: Input) -> Bool {
-  input is :made_by(step) and not @run.codes.has(step)
 }
 
 // The job can't get through a clean night, so there is nothing to compare a restart with.

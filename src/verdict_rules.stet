@@ -1,12 +1,12 @@
 // The rules of the verdict, which audit.stet is proved to follow. They never run. Keep them apart
 // from the code that they check, however alike the two look.
 
-import ./alerts { can_be_excused, count_unexcused, is_all_excused, is_real_data }
+import ./alerts { can_be_excused, count_unexcused, is_all_excused }
 import ./contents { Contents, Copies, Input }
 import ./faults { Fault }
 import ./files { File, count_newer }
 import ./job { Job }
-import ./rehearsal { CleanNight, Rehearsal }
+import ./rehearsal { CleanNight, Rehearsal, is_real_data }
 import ./world { Deliveries, Destination, World }
 
 // No whole copy is missing, and there is no extra copy, whole or partial.
