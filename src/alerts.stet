@@ -7,14 +7,6 @@ import ./contents { Contents, Extent, Input }
 import ./rehearsal { CleanNight, is_real_data }
 import ./world { Destination, World }
 
-// What a clean night sends to the same place is real data anyway, but ruling it out by its count
-// too lets the verdict prove that each of those payments is made once.
-pub spec fn can_be_excused(input: Input, destination: Destination, clean: CleanNight) -> Bool {
-  not is_real_data(input, clean)
-    and clean.world.count_sent(destination, input, :whole) == 0
-    and clean.world.count_sent(destination, input, :partial) == 0
-}
-
 // The copies of an input that a destination got, apart from those that are excused.
 pub spec fn count_unexcused(
   clean: CleanNight,
@@ -24,11 +16,7 @@ pub spec fn count_unexcused(
   extent: Extent,
 ) -> Int {
   actual.count_sent(destination, input, extent)
-    - if can_be_excused(input, destination, clean) {
-      actual.count_alerts(destination, input, extent)
-    } else {
-      0
-    }
+    - if is_real_data(input, clean) { 0 } else { actual.count_alerts(destination, input, extent) }
 }
 
 // Whether a destination got alerts, and nothing that counts.
@@ -49,7 +37,6 @@ pub fn counted(clean: CleanNight, actual: World, destination: Destination) -> Co
   if received.alerts.is_empty() { return received.total }
 
   var holds = received.total
-  should_hold = clean.world.sent.get(destination)?.total else Contents {}
   for input, copies in received.alerts.copies {
     invariant every other: Input, extent: Extent {
       holds.count(other, extent)
@@ -60,9 +47,7 @@ pub fn counted(clean: CleanNight, actual: World, destination: Destination) -> Co
         }
     }
 
-    if not clean.is_real_data(input) and should_hold.copies_of(input).total().is_zero() {
-      holds.subtract(input, copies)
-    }
+    if not clean.is_real_data(input) { holds.subtract(input, copies) }
   }
 
   holds

@@ -136,6 +136,8 @@ spec fn count_deliveries(step: Step, destination: Destination) -> Int {
 
 // The copies in a file that held `held` of them, once each binding has written `output` in turn.
 spec fn count_written(file: File, bindings: [Binding], held: Int, output: Int) -> Int {
+  claim if held == 0 and output == 0 { result == 0 }
+
   last = bindings.last() else return held
   before = count_written(file, bindings[..bindings.size - 1], held, output)
   if last.file != file { return before }
@@ -145,6 +147,12 @@ spec fn count_written(file: File, bindings: [Binding], held: Int, output: Int) -
     :create | :replace => output
     :read | :consult | :delete => before
   }
+}
+
+// Whether no file and no destination has a whole copy of the data from this step.
+pub spec fn World.lacks_data_from(self, step: Text) -> Bool {
+  (every file: File { @count_in(file, :made_by(step), :whole) == 0 })
+    and every destination: Destination { @count_sent(destination, :made_by(step), :whole) == 0 }
 }
 
 // A step's output reaches each destination once for each `send`, and each file that it retains.

@@ -175,14 +175,24 @@ fn extras_in(
   claim result.is_empty() == has_no_extra_data(clean, should_hold, holds)
   claim every fault in result { is_real_data(fault.input, clean) }
 
-  holds.inputs().filter_map(input => {
-    if not clean.is_real_data(input) { return none }
+  var faults = List<Fault>()
+  inputs = holds.inputs()
+  for at, input in inputs {
+    invariant faults.is_empty() == every done in inputs[..at] {
+      not is_real_data(done, clean)
+        or holds.count(done, :whole) + holds.count(done, :partial)
+          <= should_hold.count(done, :whole) + should_hold.count(done, :partial)
+    }
+
+    if not clean.is_real_data(input) { continue }
 
     expected = should_hold.copies_of(input)
     held = holds.copies_of(input)
-    kind = try excess_kind(expected, held)
-    Fault { kind, input, evidence: :miscount(place, expected, held) }
-  })
+    kind = excess_kind(expected, held) else continue
+    faults.push(Fault { kind, input, evidence: :miscount(place, expected, held) })
+  }
+
+  faults
 }
 
 // Checks the files that aren't results, if a step wrote them.

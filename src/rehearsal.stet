@@ -7,7 +7,7 @@ import ./job { Job }
 import ./runs { Plan, Run, has_no_alert_steps, is_run_of, is_tidied }
 import ./script { Attempt, Change, ChangeKind, Script }
 import ./source { Mistake }
-import ./world { Entry, Obstacle, World, has_same_alerts, has_same_history }
+import ./world { Destination, Entry, Obstacle, World, has_same_alerts, has_same_history }
 
 // A run, and the world as that run left it.
 pub data Played { attempt: Attempt, run: Run, world: World }
@@ -26,11 +26,15 @@ pub fn Rehearsal.has_finished(self, step: Str) -> Bool {
 }
 
 // What should have happened.
-pub data CleanNight {
-  run: Run,
-  produced: World,  // as the run left it
-  world: World,     // once the script's files have arrived
+pub type CleanNight {
+  pub readonly run: Run,
+  pub readonly produced: World,  // as the run left it
+  pub readonly world: World,     // once the script's files have arrived
 }
+  // All that it delivers is real data, so none of its payments can be excused as an alert.
+  claim every destination: Destination, input: Input {
+    if @world.count_sent(destination, input, :whole) > 0 { is_real_data(input, self) }
+  }
 
 // The job can't get through a clean night, so there is nothing to compare a restart with.
 pub data BrokenJob { step: Text, obstacle: Obstacle }

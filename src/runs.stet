@@ -177,6 +177,13 @@ pub fn perform(job: Job, plan: Plan, number: Int, edit world: World) -> Run {
     }
   }
 
+  // There is no whole copy of a step's data until that step has returned.
+  claim every name: Text {
+    if (old world).lacks_data_from(name) and not result.codes.has(name) {
+      world.lacks_data_from(name)
+    }
+  }
+
   claim if has_no_alert_steps(job) { has_same_alerts(old world, world) }
   claim is_run_of(result, job, plan, old world, world)
 
@@ -189,6 +196,12 @@ pub fn perform(job: Job, plan: Plan, number: Int, edit world: World) -> Run {
     invariant (run.health is :sound) == every ending in run.endings { not is_failure(ending) }
     invariant is_opening(run.stages[0], old world)
     invariant if has_no_alert_steps(job) { has_same_alerts(old world, world) }
+    invariant every name: Text {
+      if (old world).lacks_data_from(name) and not run.codes.has(name) {
+        world.lacks_data_from(name)
+      }
+    }
+
     invariant every done in 0..at { has_taken(run, job, plan, done) }
     invariant every name, code in run.codes {
       any done in 0..at {

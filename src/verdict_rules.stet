@@ -1,7 +1,7 @@
 // The rules of the verdict, which audit.stet is proved to follow. They never run. Keep them apart
 // from the code that they check, however alike the two look.
 
-import ./alerts { can_be_excused, count_unexcused, is_all_excused }
+import ./alerts { count_unexcused, is_all_excused }
 import ./contents { Contents, Copies, Input }
 import ./faults { Fault }
 import ./files { File, count_newer }
@@ -192,7 +192,7 @@ pub spec fn has_finished_steps(job: Job, rehearsal: Rehearsal) -> Bool {
 // Whether a fault is about something that a destination got only as excused alerts.
 pub spec fn blames_alert(fault: Fault, clean: CleanNight, actual: World) -> Bool {
   fault.evidence is :miscount(:sent(destination), _, _)
-    and can_be_excused(fault.input, destination, clean)
+    and not is_real_data(fault.input, clean)
     and actual.count_sent(destination, fault.input, :whole)
       == actual.count_alerts(destination, fault.input, :whole)
     and actual.count_sent(destination, fault.input, :partial)

@@ -218,6 +218,13 @@ pub fn World.execute(edit self, step: Step, bindings: [Binding], outcome: Outcom
   claim has_noted_sender(old self, self, step, bindings, outcome)
   claim has_noted_consults(old self, self, step, bindings, outcome)
 
+  // A step's data can only enter the night whole when that step returns.
+  claim every name: Text {
+    if (old self).lacks_data_from(name) and (name != step.name or outcome is :crashes) {
+      @lacks_data_from(name)
+    }
+  }
+
   crashed = outcome is :crashes
   taken_in = @intake(step, bindings)
   output = if crashed { taken_in.cut_short() } else { taken_in }
