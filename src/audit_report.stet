@@ -3,6 +3,8 @@
 import ./audit { Audit, Verdict }
 import ./differences { Difference }
 import ./faults { Fault, FaultKind, Place }
+import ./job { Job }
+import ./rehearsal { Rehearsal }
 import ./run_report
 
 pub fn describe(audit: Audit) -> Text {
@@ -44,7 +46,7 @@ fn place_text(place: Place) -> Text {
   }
 }
 
-pub fn difference_text(difference: Difference) -> Text {
+fn difference_text(difference: Difference) -> Text {
   match difference {
     :left_over(file) => "{file} is left over."
     :lost(file) => "{file} should exist, and doesn't."
@@ -67,4 +69,32 @@ table explanation(verdict: Verdict, has_alerts: Bool) -> Str {
   :differs    | _     => "the results have the right inputs, but the night differs in other ways."
   :unsafe     | _     => "an input was missed, or processed twice or by mistake."
   :unfinished | _     => "the last run failed, so the job needs another restart."
+}
+
+// Sums up why a night isn't SAFE, for a line of a survey or a run book.
+pub fn reason(job: Job, played: Rehearsal, audit: Audit) -> Text {
+  match audit.verdict() {
+    :safe => ""
+    :differs => audit.differences.map(each => difference_text(each)).join(" ")
+    :unsafe => FaultKind.all.filter_map(kind => inputs_at_fault(kind, audit.faults)).join(" ")
+    :unfinished => first_failure(job, played)
+  }
+}
+
+fn inputs_at_fault(kind: FaultKind, faults: [Fault]) -> Text? {
+  inputs = Set.of(faults.filter(fault => fault.kind == kind).map(fault => "{fault.input}")).keys()
+  if inputs.is_empty() { none } else { "{kind.title}: {inputs.join(", ")}." }
+}
+
+fn first_failure(job: Job, played: Rehearsal) -> Text {
+  for at, ending in played.last().run.endings {
+    step = job.steps[at].name
+    match ending {
+      :blocked(obstacle) => return "Step {step} can't start: {run_report.obstacle_text(obstacle)}."
+      :ran(:crashes, _) => return "Step {step} crashes."
+      else => {}
+    }
+  }
+
+  panic("an unfinished run has a step that failed")
 }

@@ -4,7 +4,7 @@ part real_data
 import ./contents { Contents, Extent, Input }
 import ./files { File }
 import ./job { Job }
-import ./runs { Plan, Run, has_no_alert_steps, is_run_of, is_tidied }
+import ./runs { Run, Setup, has_no_alert_steps, is_run_of, is_tidied }
 import ./script { Attempt, Change, ChangeKind, Script }
 import ./source { Mistake }
 import ./world { Destination, Entry, Obstacle, World, has_same_alerts, has_same_history }
@@ -71,12 +71,12 @@ spec fn is_play_of(
 ) -> Bool {
   played.run.stages.first() is some(opening)
     and has_changed(given, opening.world, attempt.changes, number)
-    and is_run_of(played.run, job, plan_for(script, attempt), opening.world, played.world)
+    and is_run_of(played.run, job, setup_for(script, attempt), opening.world, played.world)
 }
 
 // Whether this is a run from the top with the normal codes, in which no step was unable to start.
 spec fn is_clean_run(clean: CleanNight, job: Job, script: Script) -> Bool {
-  is_run_of(clean.run, job, Plan { outcomes: script.normal }, World.before(job), clean.produced)
+  is_run_of(clean.run, job, Setup { outcomes: script.normal }, World.before(job), clean.produced)
     and every ending in clean.run.endings { ending is not :blocked(_) }
 }
 
@@ -175,7 +175,7 @@ pub fn play(job: Job, script: Script, attempt: Attempt, number: Int, edit world:
   claim if succeeds and has_no_alert_steps(job) { has_same_alerts(old world, world) }
 
   make_changes(attempt.changes, number, edit world)
-  run = runs.perform(job, plan_for(script, attempt), number, edit world)
+  run = runs.perform(job, setup_for(script, attempt), number, edit world)
   Played { attempt, run, world }
 }
 
@@ -203,7 +203,7 @@ pub fn make_changes(changes: [Change], number: Int, edit world: World) {
   }
 }
 
-fn plan_for(script: Script, attempt: Attempt) -> Plan {
+fn setup_for(script: Script, attempt: Attempt) -> Setup {
   claim result.start == attempt.start and identical(result.overrides, attempt.overrides)
   claim every step: Text {
     result.outcomes.get(step) == (attempt.outcomes.get(step) else script.normal.get(step))
@@ -211,7 +211,7 @@ fn plan_for(script: Script, attempt: Attempt) -> Plan {
 
   var outcomes = script.normal
   for step, outcome in attempt.outcomes { outcomes[step] = outcome }
-  Plan { start: attempt.start, outcomes, overrides: attempt.overrides }
+  Setup { start: attempt.start, outcomes, overrides: attempt.overrides }
 }
 
 fn clean_night(job: Job, script: Script) -> CleanNight {
@@ -222,7 +222,7 @@ fn clean_night(job: Job, script: Script) -> CleanNight {
   claim if succeeds { has_arrivals(result, job, script) }
 
   var world = World.before(job)
-  run = runs.perform(job, Plan { outcomes: script.normal }, 1, edit world)
+  run = runs.perform(job, Setup { outcomes: script.normal }, 1, edit world)
   for at, ending in run.endings {
     if ending is :blocked(obstacle) { fail BrokenJob { step: job.steps[at].name, obstacle } }
   }

@@ -7,10 +7,9 @@ import ./files { File, Generations, Name, Overrides }
 import ./job { Job }
 import ./rehearsal { is_arriving }
 import ./script { Attempt, Change, Script }
-import ./survey
 import ./world { Outcome, World }
 
-// The best restart that was found for a crash in this step.
+// The best restart that was found for a crash in this step. A plan is a restart as a script has it.
 pub data Advice { step: Text, plan: Attempt, verdict: Verdict, reason: Text }
 
 spec fn are_arrivals(changes: [Change]) -> Bool {
@@ -61,7 +60,12 @@ fn advise(job: Job, normal: Map<Text, Outcome>, arrivals: [Change], crashed: Siz
   trial.restarts = [plan]
   played = rehearsal.rehearse(job, trial)
   findings = audit.of(job, played)
-  Advice { step, plan, verdict: findings.verdict(), reason: survey.reason(job, played, findings) }
+  Advice {
+    step,
+    plan,
+    verdict: findings.verdict(),
+    reason: audit_report.reason(job, played, findings),
+  }
 }
 
 // All the tries have the same arrivals as `trial`, so they can share its clean night and its run 1.

@@ -10,7 +10,7 @@ import ./world {
 }
 
 // `start` is the position of the first step to run. A step with no outcome here returns 0.
-pub data Plan {
+pub data Setup {
   start: Size = 0,
   outcomes: Map<Text, Outcome> = Map(),
   overrides: Overrides = Map(),
@@ -95,11 +95,11 @@ spec fn has_effects_of(ending: Ending, step: Step, before: Stage, after: Stage) 
   }
 }
 
-spec fn has_taken(run: Run, job: Job, plan: Plan, at: Int) -> Bool {
+spec fn has_taken(run: Run, job: Job, setup: Setup, at: Int) -> Bool {
   step = job.steps[at]
-  scripted = plan.outcomes.get(step.name) else :returns(0)
+  scripted = setup.outcomes.get(step.name) else :returns(0)
   ending = run.endings[at]
-  is_right_ending(ending, step, at >= plan.start, scripted, run.stages[at], run.meanings)
+  is_right_ending(ending, step, at >= setup.start, scripted, run.stages[at], run.meanings)
     and has_effects_of(ending, step, run.stages[at], run.stages[at + 1])
 }
 
@@ -108,14 +108,14 @@ spec fn is_opening(stage: Stage, world: World) -> Bool {
 }
 
 // Whether a run leads from one world to the other, by taking each step in turn and then tidying up.
-pub spec fn is_run_of(run: Run, job: Job, plan: Plan, before: World, after: World) -> Bool {
+pub spec fn is_run_of(run: Run, job: Job, setup: Setup, before: World, after: World) -> Bool {
   end = job.steps.size
   run.endings.size == end
     and run.stages.size == end + 1
     and identical(run.meanings.generations, before.generations())
-    and identical(run.meanings.overrides, plan.overrides)
+    and identical(run.meanings.overrides, setup.overrides)
     and is_opening(run.stages[0], before)
-    and (every at in 0..end { has_taken(run, job, plan, at) })
+    and (every at in 0..end { has_taken(run, job, setup, at) })
     and identical(run.codes, run.stages[end].codes)
     and run.health == run.stages[end].health
     and is_tidied(job, run.stages[end].world, after)
@@ -138,17 +138,17 @@ pub spec fn has_no_alert_steps(job: Job) -> Bool {
   every step in job.steps { step.crash_policy is not :only_after_crash }
 }
 
-pub fn perform(job: Job, plan: Plan, number: Int, edit world: World) -> Run {
+pub fn perform(job: Job, setup: Setup, number: Int, edit world: World) -> Run {
   claim result.endings.size == job.steps.size
 
   // Every step's names mean what they meant when this run began, with just this run's overrides.
-  spec at_start = Meanings { generations: (old world).generations(), overrides: plan.overrides }
+  spec at_start = Meanings { generations: (old world).generations(), overrides: setup.overrides }
   claim every ending in result.endings {
     if ending is :ran(_, bindings) { are_resolved_by(bindings, at_start) }
   }
 
   // No two steps get different files for one overridden name.
-  claim every name, substitute in plan.overrides {
+  claim every name, substitute in setup.overrides {
     substitute is :all(_) or every one: File, other: File {
       if has_used(result, name, one) and has_used(result, name, other) { one == other }
     }
@@ -156,7 +156,7 @@ pub fn perform(job: Job, plan: Plan, number: Int, edit world: World) -> Run {
 
   // The steps before the restart point are skipped.
   claim every at, ending in result.endings {
-    if at < plan.start { ending is :skipped(_) }
+    if at < setup.start { ending is :skipped(_) }
   }
 
   // Only a step that returned in this run has a return code.
@@ -185,10 +185,10 @@ pub fn perform(job: Job, plan: Plan, number: Int, edit world: World) -> Run {
   }
 
   claim if has_no_alert_steps(job) { has_same_alerts(old world, world) }
-  claim is_run_of(result, job, plan, old world, world)
+  claim is_run_of(result, job, setup, old world, world)
 
-  meanings = Meanings { generations: world.generations(), overrides: plan.overrides }
-  var run = Run { number, start: plan.start, meanings }
+  meanings = Meanings { generations: world.generations(), overrides: setup.overrides }
+  var run = Run { number, start: setup.start, meanings }
   run.stages = proof_only([run.stage(world)])
   for at, step in job.steps {
     invariant run.endings.size == at and run.stages.size == at + 1
@@ -202,14 +202,14 @@ pub fn perform(job: Job, plan: Plan, number: Int, edit world: World) -> Run {
       }
     }
 
-    invariant every done in 0..at { has_taken(run, job, plan, done) }
+    invariant every done in 0..at { has_taken(run, job, setup, done) }
     invariant every name, code in run.codes {
       any done in 0..at {
         job.steps[done].name == name and has_returned(run.endings[done], code)
       }
     }
 
-    outcome = plan.outcomes.get(step.name) else :returns(0)
+    outcome = setup.outcomes.get(step.name) else :returns(0)
     ending = run.take_step(step, outcome, edit world)
     run.endings.push(ending)
     run.stages = proof_only(run.stages + [run.stage(world)])

@@ -12,7 +12,7 @@ fn with_ledger(steps: List<Step>, limit: Int = 9) -> Job {
   Job { group_limits: Map.of_pairs([("L", limit)]), existing: [:generation("L", 7)], steps }
 }
 
-fn crash_in(name: Str) -> Plan { Plan { outcomes: Map.of_pairs([(name, Outcome.crashes)]) } }
+fn crash_in(name: Str) -> Setup { Setup { outcomes: Map.of_pairs([(name, Outcome.crashes)]) } }
 
 fn Run.summary(self) -> Text {
   @endings
@@ -33,8 +33,8 @@ test "relative names hold still for a run, and move on a restart" {
 
   var world = World.before(job)
   expect perform(job, crash_in("old"), 1, edit world).summary() == "L#8 L#8 L#7"
-  expect perform(job, Plan { start: 2 }, 2, edit world).summary() == "skipped skipped L#8"
-  expect perform(job, Plan { start: 1 }, 3, edit world).summary() == "skipped blocked skipped"
+  expect perform(job, Setup { start: 2 }, 2, edit world).summary() == "skipped skipped L#8"
+  expect perform(job, Setup { start: 1 }, 3, edit world).summary() == "skipped blocked skipped"
 }
 
 test "an override holds for the whole of its run, and for no other" {
@@ -47,8 +47,8 @@ test "an override holds for the whole of its run, and for no other" {
   var world = World.before(job)
   overrides = Map.of_pairs([(ledger(1), ledger(0))])
   expect perform(job, crash_in("new"), 1, edit world).summary() == "L#8 L#8 skipped"
-  expect perform(job, Plan { start: 1, overrides }, 2, edit world).summary() == "skipped L#8 L#8"
-  expect perform(job, Plan {}, 3, edit world).summary() == "L#9 L#9 L#9"
+  expect perform(job, Setup { start: 1, overrides }, 2, edit world).summary() == "skipped L#8 L#8"
+  expect perform(job, Setup {}, 3, edit world).summary() == "L#9 L#9 L#9"
 }
 
 test "deleting the current generation doesn't make another one current in that run" {
@@ -59,7 +59,7 @@ test "deleting the current generation doesn't make another one current in that r
   ])
 
   var world = World.before(job)
-  expect perform(job, Plan {}, 1, edit world).endings[2]
+  expect perform(job, Setup {}, 1, edit world).endings[2]
     == :blocked(:missing(ledger(0), :generation("L", 7)))
 }
 
@@ -72,12 +72,12 @@ test "a step that its condition rules out creates nothing and has no return code
 
   job = with_ledger([Step { name: "a" }, guarded])
   var world = World.before(job)
-  run = perform(job, Plan { outcomes: Map.of_pairs([("a", Outcome.returns(4))]) }, 1, edit world)
+  run = perform(job, Setup { outcomes: Map.of_pairs([("a", Outcome.returns(4))]) }, 1, edit world)
   expect run.codes == Map.of_pairs([("a", 4)])
   expect world == World.before(job)
 
   // A restart doesn't remember the code, whatever it was.
-  expect perform(job, Plan { start: 1 }, 2, edit world).endings[1]
+  expect perform(job, Setup { start: 1 }, 2, edit world).endings[1]
     == :skipped(:ruled_out(guarded.conditions[0], [(:step("a"), none)]))
 }
 
@@ -89,7 +89,7 @@ test "a step obeys every one of its conditions, wherever the unmet one stands" {
 
   job = with_ledger([Step { name: "a" }, Step { ..step("b", :create, ledger(1)), conditions }])
   var world = World.before(job)
-  expect perform(job, Plan {}, 1, edit world).endings[1]
+  expect perform(job, Setup {}, 1, edit world).endings[1]
     == :skipped(:ruled_out(conditions[unmet], [(:step("a"), 0)]))
   expect world == World.before(job)
 }
@@ -103,8 +103,8 @@ test "after a crash only the steps that ask for it run, and after a blocked step
   job = with_ledger([step("first", :create, :exact(:plain("F")))] + later)
   var world = World.before(job)
   expect perform(job, crash_in("first"), 1, edit world).summary() == "F skipped L#7 L#7"
-  expect perform(job, Plan {}, 2, edit world).summary() == "F L#7 L#7 skipped"
-  expect perform(job, Plan {}, 3, edit world).summary() == "blocked skipped skipped skipped"
+  expect perform(job, Setup {}, 2, edit world).summary() == "F L#7 L#7 skipped"
+  expect perform(job, Setup {}, 3, edit world).summary() == "blocked skipped skipped skipped"
 }
 
 test "temporary files and surplus generations last until the run ends, however it ends" {
@@ -118,7 +118,7 @@ test "temporary files and surplus generations last until the run ends, however i
   )
 
   var world = World.before(job)
-  run = perform(job, each(Plan {}, crash_in("old")), 1, edit world)
+  run = perform(job, each(Setup {}, crash_in("old")), 1, edit world)
   expect run.summary() == "&t L#8 L#7"
   expect run.discarded == [:generation("L", 7), :temporary("t")]
   expect world.files.keys() == [:generation("L", 8)]

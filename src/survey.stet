@@ -1,14 +1,12 @@
 // Tries every step as the last restart's starting point.
 
-import ./audit { Audit }
+import ./audit { Verdict }
 import ./audit_report
-import ./faults { Fault, FaultKind }
 import ./job { Job }
-import ./rehearsal { Rehearsal }
-import ./run_report
+import ./rehearsal
 import ./script { Script }
 
-pub data Choice { step: Text, verdict: audit.Verdict, reason: Text }
+pub data Choice { step: Text, verdict: Verdict, reason: Text }
 
 pub fn of(job: Job, scripted: Script) -> List<Choice> {
   var trial = copy scripted, choices = List<Choice>()
@@ -19,7 +17,7 @@ pub fn of(job: Job, scripted: Script) -> List<Choice> {
     choices.push(Choice {
       step: step.name,
       verdict: findings.verdict(),
-      reason: reason(job, played, findings),
+      reason: audit_report.reason(job, played, findings),
     })
   }
 
@@ -36,31 +34,4 @@ pub fn describe(choices: [Choice]) -> Text {
   }
 
   text
-}
-
-pub fn reason(job: Job, played: Rehearsal, findings: Audit) -> Text {
-  match findings.verdict() {
-    :safe => ""
-    :differs => findings.differences.map(each => audit_report.difference_text(each)).join(" ")
-    :unsafe => FaultKind.all.filter_map(kind => inputs_at_fault(kind, findings.faults)).join(" ")
-    :unfinished => first_failure(job, played)
-  }
-}
-
-fn inputs_at_fault(kind: FaultKind, faults: [Fault]) -> Text? {
-  inputs = Set.of(faults.filter(fault => fault.kind == kind).map(fault => "{fault.input}")).keys()
-  if inputs.is_empty() { none } else { "{kind.title}: {inputs.join(", ")}." }
-}
-
-fn first_failure(job: Job, played: Rehearsal) -> Text {
-  for at, ending in played.last().run.endings {
-    step = job.steps[at].name
-    match ending {
-      :blocked(obstacle) => return "Step {step} can't start: {run_report.obstacle_text(obstacle)}."
-      :ran(:crashes, _) => return "Step {step} crashes."
-      else => {}
-    }
-  }
-
-  panic("an unfinished run has a step that failed")
 }
