@@ -7,7 +7,7 @@ import ./job { Job }
 import ./runs { Run, Setup, has_no_alert_steps, is_run_of, is_tidied }
 import ./script { Attempt, Change, ChangeKind, Script }
 import ./source { Mistake }
-import ./world { Destination, Entry, Obstacle, World, has_same_alerts, has_same_history }
+import ./world { Destination, Entry, Obstacle, Outcomes, World, has_same_alerts, has_same_history }
 
 // A run, and the world as that run left it.
 pub data Played { attempt: Attempt, run: Run, world: World }
@@ -64,27 +64,27 @@ spec fn last_change(changes: [Change], file: File) -> ChangeKind? {
 spec fn is_play_of(
   played: Played,
   job: Job,
-  script: Script,
+  normal: Outcomes,
   attempt: Attempt,
   number: Int,
   given: World,
 ) -> Bool {
   played.run.stages.first() is some(opening)
     and has_changed(given, opening.world, attempt.changes, number)
-    and is_run_of(played.run, job, setup_for(script, attempt), opening.world, played.world)
+    and is_run_of(played.run, job, setup_for(normal, attempt), opening.world, played.world)
 }
 
 // Whether this is a run from the top with the normal codes, in which no step was unable to start.
-spec fn is_clean_run(clean: CleanNight, job: Job, script: Script) -> Bool {
-  is_run_of(clean.run, job, Setup { outcomes: script.normal }, World.before(job), clean.produced)
+spec fn is_clean_run(clean: CleanNight, job: Job, normal: Outcomes) -> Bool {
+  is_run_of(clean.run, job, Setup { outcomes: normal }, World.before(job), clean.produced)
     and every ending in clean.run.endings { ending is not :blocked(_) }
 }
 
 // The number of the last run before which a file arrives.
-spec fn last_arrival(restarts: [Attempt], file: File) -> Int? {
-  last = try restarts.last()
-  if is_arriving(last.changes, file) { return restarts.size + 1 }
-  last_arrival(restarts[..restarts.size - 1], file)
+spec fn last_arrival(batches: [List<Change>], file: File) -> Int? {
+  last = try batches.last()
+  if is_arriving(last, file) { return batches.size + 1 }
+  last_arrival(batches[..batches.size - 1], file)
 }
 
 pub spec fn is_arriving(changes: [Change], file: File) -> Bool {
@@ -92,9 +92,9 @@ pub spec fn is_arriving(changes: [Change], file: File) -> Bool {
 }
 
 // A file that arrives holds a whole copy of its last arrival, and other files are left alone.
-spec fn has_received(before: World, after: World, restarts: [Attempt]) -> Bool {
+spec fn has_received(before: World, after: World, batches: [List<Change>]) -> Bool {
   every file: File {
-    match last_arrival(restarts, file) {
+    match last_arrival(batches, file) {
       some(number) => holds_arrival(after, file, number)
       none => identical(after.files.get(file), before.files.get(file))
     }
@@ -110,30 +110,31 @@ spec fn holds_arrival(world: World, file: File, number: Int) -> Bool {
 }
 
 // Whether a clean night retains what its run left and all that arrives, within its groups' limits.
-spec fn has_arrivals(clean: CleanNight, job: Job, script: Script) -> Bool {
+spec fn has_arrivals(clean: CleanNight, job: Job, batches: [List<Change>]) -> Bool {
   any received: World {
-    has_received(clean.produced, received, script.restarts)
-      and is_tidied(job, received, clean.world)
+    has_received(clean.produced, received, batches) and is_tidied(job, received, clean.world)
   }
 }
 
 pub fn rehearse(job: Job, script: Script) -> Rehearsal {
   // Nothing in the script but its `normally` lines can change what the results should be.
   claim if succeeds {
-    is_clean_run(result.clean, job, script)
+    is_clean_run(result.clean, job, script.normal)
       and has_same_history(result.clean.produced, result.clean.world)
   }
 
   // No arrival is left out of the clean night, so none can be lost unnoticed.
-  claim if succeeds { has_arrivals(result.clean, job, script) }
+  claim if succeeds {
+    has_arrivals(result.clean, job, script.restarts.map(each => each.changes))
+  }
 
   // Each of the script's runs is played in turn, on what the one before it left.
   claim if succeeds {
-    is_play_of(result.first, job, script, script.first, 1, World.before(job))
+    is_play_of(result.first, job, script.normal, script.first, 1, World.before(job))
       and result.restarts.size == script.restarts.size
       and every at, played in result.restarts {
         previous = if at == 0 { result.first } else { result.restarts[at - 1] }
-        is_play_of(played, job, script, script.restarts[at], at + 2, previous.world)
+        is_play_of(played, job, script.normal, script.restarts[at], at + 2, previous.world)
       }
   }
 
@@ -149,33 +150,39 @@ pub fn rehearse(job: Job, script: Script) -> Rehearsal {
   // Only a step that runs only after a crash can get anything excused.
   claim if succeeds and has_no_alert_steps(job) { not result.last().world.has_alerts() }
 
-  clean = clean_night(job, script)
+  clean = clean_night(job, script.normal, script.restarts.map(each => each.changes))
   var world = World.before(job)
-  first = play(job, script, script.first, 1, edit world)
+  first = play(job, script.normal, script.first, 1, edit world)
   var restarts = List<Played>()
   for index, attempt in script.restarts {
     invariant if has_no_alert_steps(job) { has_same_alerts(World.before(job), world) }
     invariant restarts.size == index and identical(world, (restarts.last() else first).world)
     invariant every at, played in restarts {
       previous = if at == 0 { first } else { restarts[at - 1] }
-      is_play_of(played, job, script, script.restarts[at], at + 2, previous.world)
+      is_play_of(played, job, script.normal, script.restarts[at], at + 2, previous.world)
     }
 
-    restarts.push(play(job, script, attempt, index + 2, edit world))
+    restarts.push(play(job, script.normal, attempt, index + 2, edit world))
   }
 
   Rehearsal { clean, first, restarts }
 }
 
-pub fn play(job: Job, script: Script, attempt: Attempt, number: Int, edit world: World) -> Played {
+pub fn play(
+  job: Job,
+  normal: Outcomes,
+  attempt: Attempt,
+  number: Int,
+  edit world: World,
+) -> Played {
   claim if succeeds {
-    is_play_of(result, job, script, attempt, number, old world) and identical(result.world, world)
+    is_play_of(result, job, normal, attempt, number, old world) and identical(result.world, world)
   }
 
   claim if succeeds and has_no_alert_steps(job) { has_same_alerts(old world, world) }
 
   make_changes(attempt.changes, number, edit world)
-  run = runs.perform(job, setup_for(script, attempt), number, edit world)
+  run = runs.perform(job, setup_for(normal, attempt), number, edit world)
   Played { attempt, run, world }
 }
 
@@ -203,26 +210,27 @@ pub fn make_changes(changes: [Change], number: Int, edit world: World) {
   }
 }
 
-fn setup_for(script: Script, attempt: Attempt) -> Setup {
+fn setup_for(normal: Outcomes, attempt: Attempt) -> Setup {
   claim result.start == attempt.start and identical(result.overrides, attempt.overrides)
   claim every step: Text {
-    result.outcomes.get(step) == (attempt.outcomes.get(step) else script.normal.get(step))
+    result.outcomes.get(step) == (attempt.outcomes.get(step) else normal.get(step))
   }
 
-  var outcomes = script.normal
+  var outcomes = normal
   for step, outcome in attempt.outcomes { outcomes[step] = outcome }
   Setup { start: attempt.start, outcomes, overrides: attempt.overrides }
 }
 
-fn clean_night(job: Job, script: Script) -> CleanNight {
+// `batches` has the changes that come before each restart, of which only the arrivals are made.
+pub fn clean_night(job: Job, normal: Outcomes, batches: [List<Change>]) -> CleanNight {
   claim if succeeds {
-    is_clean_run(result, job, script) and has_same_history(result.produced, result.world)
+    is_clean_run(result, job, normal) and has_same_history(result.produced, result.world)
   }
 
-  claim if succeeds { has_arrivals(result, job, script) }
+  claim if succeeds { has_arrivals(result, job, batches) }
 
   var world = World.before(job)
-  run = runs.perform(job, Setup { outcomes: script.normal }, 1, edit world)
+  run = runs.perform(job, Setup { outcomes: normal }, 1, edit world)
   for at, ending in run.endings {
     if ending is :blocked(obstacle) { fail BrokenJob { step: job.steps[at].name, obstacle } }
   }
@@ -230,13 +238,13 @@ fn clean_night(job: Job, script: Script) -> CleanNight {
   produced = copy world
 
   // Removals are repairs, which a clean night has no need of.
-  for index, attempt in script.restarts {
-    invariant has_received(produced, world, script.restarts[..index])
+  for index, changes in batches {
+    invariant has_received(produced, world, batches[..index])
 
     spec earlier = world
-    for at, change in attempt.changes {
+    for at, change in changes {
       invariant every file: File {
-        if is_arriving(attempt.changes[..at], file) {
+        if is_arriving(changes[..at], file) {
           holds_arrival(world, file, index + 2)
         } else {
           identical(world.files.get(file), earlier.files.get(file))

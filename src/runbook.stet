@@ -5,9 +5,9 @@ import ./audit { Verdict }
 import ./audit_report
 import ./files { File, Generations, Name, Overrides }
 import ./job { Job }
-import ./rehearsal { is_arriving }
+import ./rehearsal { Rehearsal, is_arriving }
 import ./script { Attempt, Change, Script }
-import ./world { Outcome, World }
+import ./world { Outcome, Outcomes, World }
 
 // The best restart that was found for a crash in this step. A plan is a restart as a script has it.
 pub data Advice { step: Text, plan: Attempt, verdict: Verdict, reason: Text }
@@ -32,7 +32,7 @@ pub fn of(job: Job, scripted: Script) -> List<Advice> {
 
   arrivals =
     scripted.restarts.flat_map(each => each.changes.filter(change => change.kind is :arrive))
-  clean = rehearsal.rehearse(job, Script { normal: scripted.normal }).clean
+  clean = rehearsal.clean_night(job, scripted.normal, [])
   var running = List<Size>()
   for at, ending in clean.run.endings {
     if ending is :ran(_, _) { running.push(at) }
@@ -43,7 +43,7 @@ pub fn of(job: Job, scripted: Script) -> List<Advice> {
 
 // The verdict comes from a whole rehearsal of the plan, so it owes nothing to the search's
 // shortcuts.
-fn advise(job: Job, normal: Map<Text, Outcome>, arrivals: [Change], crashed: Size) -> Advice {
+fn advise(job: Job, normal: Outcomes, arrivals: [Change], crashed: Size) -> Advice {
   // Following the plan gets just the verdict that it's listed under.
   claim if succeeds {
     first = Attempt { outcomes: Map.of_pairs([(result.step, Outcome.crashes)]) }
@@ -55,10 +55,8 @@ fn advise(job: Job, normal: Map<Text, Outcome>, arrivals: [Change], crashed: Siz
 
   step = job.steps[crashed].name
   crash = Attempt { outcomes: Map.of_pairs([(step, Outcome.crashes)]) }
-  var trial = Script { normal, first: crash, restarts: [Attempt { changes: arrivals }] }
-  plan = best_plan(job, trial, arrivals, crashed)
-  trial.restarts = [plan]
-  played = rehearsal.rehearse(job, trial)
+  plan = best_plan(job, normal, arrivals, crash, crashed)
+  played = rehearsal.rehearse(job, Script { normal, first: crash, restarts: [plan] })
   findings = audit.of(job, played)
   Advice {
     step,
@@ -68,17 +66,25 @@ fn advise(job: Job, normal: Map<Text, Outcome>, arrivals: [Change], crashed: Siz
   }
 }
 
-// All the tries have the same arrivals as `trial`, so they can share its clean night and its run 1.
-fn best_plan(job: Job, trial: Script, arrivals: [Change], crashed: Size) -> Attempt {
+// All the tries have the same crash and the same arrivals, so they share a clean night and run 1.
+fn best_plan(
+  job: Job,
+  normal: Outcomes,
+  arrivals: [Change],
+  crash: Attempt,
+  crashed: Size,
+) -> Attempt {
   claim if succeeds and are_arrivals(arrivals) { spares_inputs(result, job) }
 
-  var played = rehearsal.rehearse(job, trial), best: (Attempt, Verdict)? = none
-  var waiting = copy played.first.world
+  clean = rehearsal.clean_night(job, normal, [arrivals])
+  var waiting = World.before(job)
+  first = rehearsal.play(job, normal, crash, 1, edit waiting)
   rehearsal.make_changes(arrivals, 2, edit waiting)
+  var played = Rehearsal { clean, first, restarts: [] }, best: (Attempt, Verdict)? = none
   for start in reverse 0..crashed + 1 {
     for plan in plans_from(job, start, arrivals, played.first.run.meanings.generations, waiting) {
       var world = copy played.first.world
-      played.restarts = [rehearsal.play(job, trial, plan, 2, edit world)]
+      played.restarts = [rehearsal.play(job, normal, plan, 2, edit world)]
       verdict = audit.of(job, played).verdict()
       if verdict is :safe { return plan }
       if best is some((_, earlier)) and rank(earlier) <= rank(verdict) { continue }

@@ -4,17 +4,13 @@ import ./conditions { Codes, Condition, ReturnCode, Subject, is_met }
 import ./files { File, Generations, Meanings, Name, Overrides, count_newer }
 import ./job { Job, Step }
 import ./world {
-  Binding, Obstacle, Outcome, World, are_files_of, are_in_order, are_resolved_by, can_start,
-  has_met_fates, has_noted_alerts, has_noted_consults, has_noted_sender, has_passed_on,
+  Binding, Obstacle, Outcome, Outcomes, World, are_files_of, are_in_order, are_resolved_by,
+  can_start, has_met_fates, has_noted_alerts, has_noted_consults, has_noted_sender, has_passed_on,
   has_same_alerts, has_same_history,
 }
 
 // `start` is the position of the first step to run. A step with no outcome here returns 0.
-pub data Setup {
-  start: Size = 0,
-  outcomes: Map<Text, Outcome> = Map(),
-  overrides: Overrides = Map(),
-}
+pub data Setup { start: Size = 0, outcomes: Outcomes = Map(), overrides: Overrides = Map() }
 
 pub type Ending = ran(Outcome, List<Binding>) | blocked(Obstacle) | skipped(Skip)
 

@@ -3,11 +3,11 @@
 import ./files { File, Generations, Name, Overrides }
 import ./job { Job }
 import ./source { Line }
-import ./world { Outcome }
+import ./world { Outcome, Outcomes }
 
 // `normal` holds the return codes of a clean night, which are also every run's defaults.
 pub data Script {
-  normal: Map<Text, Outcome> = Map(),
+  normal: Outcomes = Map(),
   first: Attempt = Attempt {},
   restarts: List<Attempt> = [],
 }
@@ -17,7 +17,7 @@ pub data Attempt {
   start: Size = 0,
   changes: List<Change> = [],
   overrides: Overrides = Map(),
-  outcomes: Map<Text, Outcome> = Map(),
+  outcomes: Outcomes = Map(),
 }
 
 pub data Change { kind: ChangeKind, file: File, line: Int }
@@ -80,13 +80,7 @@ fn position(line: Line, job: Job, step: Str) -> Size {
   job.position_of(step) else fail line.mistake("the job has no step `{step}`")
 }
 
-fn set_outcome(
-  edit outcomes: Map<Text, Outcome>,
-  line: Line,
-  job: Job,
-  step: Str,
-  outcome: Outcome,
-) {
+fn set_outcome(edit outcomes: Outcomes, line: Line, job: Job, step: Str, outcome: Outcome) {
   _ = position(line, job, step)
   if outcomes.has(step) { fail line.mistake("{step} already has an outcome here") }
   outcomes[step] = outcome

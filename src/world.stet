@@ -170,6 +170,9 @@ pub fn World.bind(self, step: Step, meanings: Meanings) -> List<Binding> {
 
 pub type Outcome = returns(ReturnCode) | crashes
 
+// How steps end, by their names.
+pub type Outcomes = Map<Text, Outcome>
+
 pub fn fate(use: Use, outcome: Outcome) -> Fate {
   match outcome {
     :returns(_) => use.on_return
