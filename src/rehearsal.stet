@@ -202,7 +202,7 @@ pub fn make_changes(changes: [Change], number: Int, edit world: World) {
       :arrive => receive(edit world, change.file, number)
       :remove => if world.files.swap_remove(change.file) is none {
         fail Mistake {
-          line: change.line,
+          line: change.line else panic("a run book only removes files that are there"),
           message: "there is no {change.file} to remove before run {number}",
         }
       }

@@ -123,7 +123,7 @@ fn plans_from(
   outputs = Set.of(outputs_from(job, start, world))
   if outputs.is_empty() { return [keeping] }
 
-  removals = outputs.keys().map(file => Change { kind: :remove, file, line: 0 })
+  removals = outputs.keys().map(file => Change { kind: :remove, file, line: none })
   left = Generations.among(world.files.keys().filter(file => not outputs.has(file)))
   removing = Attempt {
     start,

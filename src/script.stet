@@ -20,7 +20,8 @@ pub data Attempt {
   outcomes: Outcomes = Map(),
 }
 
-pub data Change { kind: ChangeKind, file: File, line: Int }
+// `line` is none for a run book's removal, which comes from no script.
+pub data Change { kind: ChangeKind, file: File, line: Int? }
 
 pub type ChangeKind = arrive | remove
 
