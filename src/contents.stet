@@ -118,6 +118,12 @@ pub fn Contents.add(edit self, more: Contents) {
     @count(input, extent) == (old self).count(input, extent) + more.count(input, extent)
   }
 
+  // Most files and destinations are added to just once, and a copy is quicker than a sum.
+  if @copies.is_empty() {
+    @copies = more.copies
+    return
+  }
+
   for input, added in more.copies {
     invariant every other: Input, extent: Extent {
       @count(other, extent)

@@ -27,8 +27,8 @@ fn file_differences(clean: CleanNight, actual: World) -> List<Difference> {
   claim every difference in result { difference is not :unplanned(_) }
 
   retained = actual.file_list().filter_map(file => difference_in(file, actual.files[file], clean))
-  lost = clean.world.file_list().filter(file => not actual.files.has(file))
-  retained + lost.map(file => Difference.lost(file))
+  lost = clean.world.files.keys().filter(file => not actual.files.has(file))
+  retained + lost.sorted_by(file => file.sort_key()).map(file => Difference.lost(file))
 }
 
 fn difference_in(file: File, entry: Entry, clean: CleanNight) -> Difference? {
@@ -42,11 +42,13 @@ fn unplanned_deliveries(clean: CleanNight, actual: World) -> List<Difference> {
     difference is :unplanned(destination) and not is_all_excused(clean, actual, destination)
   }
 
-  unplanned = actual.sent.keys().filter(destination => {
-    not clean.world.sent.has(destination) and not alerts.got_only_alerts(clean, actual, destination)
-  })
+  actual.sent.filter_map((destination, _) => {
+    if clean.world.sent.has(destination) or alerts.got_only_alerts(clean, actual, destination) {
+      return none
+    }
 
-  unplanned.map(destination => Difference.unplanned(destination))
+    Difference.unplanned(destination)
+  })
 }
 
 // Finds the steps that return on a clean night, but didn't in any run of the rehearsal.

@@ -294,7 +294,7 @@ fn World.deliver(edit self, step: Step, output: Contents) {
       has_gained(before, @deliveries_to(destination), step, output, times)
     }
 
-    edit received = @sent.get_or_insert(recipient, Frozen.of(Deliveries {}))
+    edit received = @sent.get_or_insert_by(recipient, () => Frozen.of(Deliveries {}))
     received.edit_value(each => each.add(step, output))
   }
 }
