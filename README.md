@@ -1,42 +1,97 @@
 # nightbatch
 
-Rehearses what an overnight batch job does after a crash. You model the job in a small language and
-script how its steps end. nightbatch runs it, restarts it from the step that you choose, and shows
-the skipped steps, the files that each step really used, the files that were retained, and the
-inputs that were missed or processed twice. The job's files are imaginary, so it changes nothing.
+nightbatch is a command that shows what an overnight batch job would do if it crashed and were
+restarted. It's for a team that has to understand a mainframe's jobs before replacing them. You
+describe a job in one file, and script a crash and a restart in another. nightbatch then shows which
+steps ran, which files they really used, and whether any input was missed or processed twice. The
+job's files are imaginary, so it changes nothing.
 
-## Running it
+## A first rehearsal
 
-Build it with `stet release -o out/nightbatch`, and then try:
+This job, in examples/sales.job, adds the day's sales to a ledger and then makes a report. The ledger
+is a *group* of numbered editions, called *generations*, and number 7 is the current one.
 
-    out/nightbatch examples/night.job
-    out/nightbatch examples/night.job examples/posted-twice.script
-    out/nightbatch examples/night.job examples/posted-twice.script --from extract
-    out/nightbatch examples/night.job examples/late-restart.script
-    out/nightbatch examples/night.job examples/repaired.script --survey
-    out/nightbatch examples/night.job examples/overridden.script
-    out/nightbatch examples/night.job --runbook
+    file SALES
+    group LEDGER keep 3 has 7
 
-`--from STEP` moves the script's last restart to that step, or adds a restart if it has none.
-`--survey` does that for every step in turn, and prints one line for each. `--runbook` crashes each
-step in turn, and searches for a [plan to restart it](#the-run-book).
+    step post
+      read SALES
+      read LEDGER(current)
+      create LEDGER(next)
 
-The second command reruns a job from the top after its ledger was updated. Its report includes:
+    step report
+      read LEDGER(next)
+      create REPORT
 
-    Run 2, restarted from east.check
-      post        returned 0
-          read     &sales                         deleted
-          read     LEDGER(0) = LEDGER#8           kept     was LEDGER#7 in run 1; written by post in run 1
-          create   LEDGER(+1) = LEDGER#9          kept     was LEDGER#8 in run 1
+This script, in examples/sales.script, crashes the second step and reruns the job from the top.
+
+    step report crashes
+    restart from post
+
+Build the command, and give it the two files:
+
+    stet release -o out/nightbatch
+    out/nightbatch examples/sales.job examples/sales.script
+
+It prints this report, and exits with 1:
+
+    Run 1
+      post    returned 0
+          read     SALES                  kept
+          read     LEDGER(0) = LEDGER#7   kept
+          create   LEDGER(+1) = LEDGER#8  kept
+      report  CRASHED
+          read     LEDGER(+1) = LEDGER#8  kept
+          create   REPORT                 deleted
+      Retained files
+          LEDGER#7  unchanged
+          LEDGER#8  holds LEDGER#7, SALES
+          SALES     unchanged
+
+    Run 2, restarted from post
+      post    returned 0
+          read     SALES                  kept
+          read     LEDGER(0) = LEDGER#8   kept     was LEDGER#7 in run 1; written by post in run 1
+          create   LEDGER(+1) = LEDGER#9  kept     was LEDGER#8 in run 1
+      report  returned 0
+          read     LEDGER(+1) = LEDGER#9  kept     was LEDGER#8 in run 1
+          create   REPORT                 kept
+      Retained files
+          LEDGER#7  unchanged
+          LEDGER#8  holds LEDGER#7, SALES
+          LEDGER#9  holds LEDGER#7, SALES twice
+          REPORT    holds LEDGER#7, SALES twice
+          SALES     unchanged
+
     Processed twice
-      EAST.SALES#41 is in LEDGER(0) = LEDGER#9 twice, and it should be there once.
-      EAST.SALES#41 is in what was sent to BANK twice, and it should be there once.
+      SALES is in LEDGER(0) = LEDGER#9 twice, and it should be there once.
+      SALES is in REPORT twice, and it should be there once.
+
+    Differences from a clean night
+      LEDGER#9 is left over.
+      REPORT has different contents.
+
     UNSAFE: an input was missed, or processed twice or by mistake.
+
+The restart took run 1's new ledger for the current one, so it posted the sales again. The last line is
+[the verdict](#the-verdict), which compares this night with one on which nothing failed.
+
+## The command line
+
+    nightbatch JOB [SCRIPT] [--from STEP | --survey | --runbook]
+
+- With no script, the job runs once, and every step that runs returns 0.
+- `--from STEP` moves the script's last restart to that step, or adds a restart if it has none.
+- `--survey` does that for every step in turn, and prints one line for each.
+- `--runbook` crashes each step in turn, and searches for a [plan to restart it](#the-run-book).
+
+[examples/night.job](examples/night.job) is a larger job, with procedures, conditions and a payment.
+The other scripts in that folder are written for it, and each begins by saying what it shows.
 
 ## Jobs
 
 Each line is a few words. Indentation means nothing, capitals matter, and a word that begins with
-`#` starts a comment. [examples/night.job](examples/night.job) is a whole job.
+`#` starts a comment.
 
 | Line | Meaning |
 |-|-|
@@ -120,12 +175,8 @@ name is a mistake in the script, also with `--runbook`.
       use LEDGER(0) for LEDGER(+1)
 
 In that run alone, wherever a step has the second name, in any spelling, it means what the first name
-means. So `extract` finds the ledger that run 1 made, and this restart is SAFE:
-
-    Run 2, restarted from extract
-      LEDGER(0) is used for LEDGER(+1).
-      extract     returned 0
-          read     LEDGER(+1) = LEDGER#8  kept     overridden; written by post in run 1
+means. So in examples/night.job, `extract` finds the ledger that run 1 made, and this restart is SAFE.
+The report lists the override, and marks each use of the name as `overridden`.
 
 The second name is a relative name that some step has. The first is a relative name or an exact
 generation of the same group, and is worked out when the run begins, after all of its `arrive` and
@@ -220,7 +271,8 @@ from steps that a clean night skips, such as the alert's own, and sending that i
 
 ## The run book
 
-`--runbook` prints an entry for each step that runs on a clean night. The example job's ends:
+`--runbook` prints an entry for each step that runs on a clean night. For examples/night.job, the
+last three are these:
 
     If post crashes: SAFE
       restart from east.check
@@ -281,97 +333,53 @@ Some harmless restarts are UNSAFE:
 - With no crash in the script, `--survey` calls a last alert step a safe restart point, since
   restarting there runs nothing.
 - A run book tries only [its own repairs](#the-run-book), so "No safe restart was found" doesn't mean
-  that there is none. Removing just some of those files, another override or a second restart might
-  still work.
+  that there is none. Removing fewer files, another override or a second restart might still work.
 
 Large jobs cost time and memory:
 - A job's size has no limit, since a team writes its own jobs. Procedures that call each other many
   times can expand until memory runs out, so don't run a job from someone you don't trust.
 - The work grows with the square of the steps if thousands of them update one file, or each consult or
-  send a file with thousands of inputs. For 2,500 of the latter, it's about 2 seconds and 1.3 GB.
+  send a file with thousands of inputs. For 2,500 of the latter, it's about a second and 1 GB.
 - A run book's time grows with about the fourth power of the steps, and with long histories of
   generations. If nothing is safe, 60 steps take about 0.5 seconds, and 120 take about 8.
 
 ## What's proved and what's tested
 
-The proofs start from a job and a script that have been read, with every procedure expanded, and
-stop before the report is worded. They hold for any such job and script that gets a verdict:
-- **Runs.** The script's runs are played in turn. The first begins with the declared files, and each
-  restart with what the run before it left, as changed by its `arrive` and `remove` lines in order.
-  Choosing a restart point moves the last restart, or adds the first, and changes nothing else.
-- **Names.** Each of a step's lines uses just the files that its name meant when that run began.
-  Unless it's overridden, `(0)` is the newest generation, `(-N)` has exactly N newer ones, and `(+N)`
-  is numbered N past the newest.
-- **Overrides.** An overridden name means what its first name would have meant, without any
-  overrides, when that run began. No two of the run's steps get different files for it. A run has just
-  its own overrides, and the clean night has none.
-- **Which steps run.** A step runs exactly when it's at or below the restart point, no earlier step
-  of that run was unable to start, its crash policy and all of its conditions allow it, and it has
-  the files that it needs and none that it would create. It then ends as its run's line says, or
-  else its `normally` line, or else with 0. A test of a missing code is false, and `maxrc` is the
-  highest code that a step has in this run.
-- **Skipped steps.** A step that is skipped or can't start changes no file, sends nothing and gets no
-  return code.
-- **Fates.** A file is deleted if any of a step's lines says so for the way that the step ended.
-  Otherwise it's there if the step wrote it, and every other file is untouched. The default fates are
-  those in [the table](#a-steps-files).
-- **Counting.** Every copy of an input that a step reads goes into each file that it writes, and
-  once to each `send` line's destination. So does one new copy of its own data, exactly when it reads
-  nothing or is an update. If the step crashes, those copies are all partial. What it sends is put down
-  to that step, and to no other.
-- **The end of a run** deletes just the temporary files, and the generations that have at least as
-  many newer ones as their group keeps. So it never costs a group its newest.
-- **The clean night's results** come from one run from the top, with the declared files and the
-  `normally` codes, in which no step was unable to start. That night then retains a whole copy of
-  each file's last arrival, unless its group's limit pushes it out.
-- **UNFINISHED** is the verdict exactly when a step of the last run crashed or couldn't start.
-- **SAFE** is the verdict only if all of these are true:
-  - The last run left just the clean night's files, with the same count of each input.
-  - Each destination got each input just as often as on a clean night, apart from excused alerts.
-  - Each step that returns on a clean night returned in some run.
-- **A night is never SAFE or DIFFERS** if any of these is true:
-  - One of the clean night's result files or deliveries has the wrong count of an input, apart from
-    excused alerts. That's so whatever arrives.
-  - An input that a clean night sends to a destination got there more or less often, whichever steps
-    sent it.
-  - Several steps send to a destination on a clean night, and one of them sent it an input more or
-    less often.
-  - A step that's more than a check returns on a clean night, and consulted other inputs, or other
-    counts of them, in the last run in which it returned.
-  - Any destination got real data more often than on a clean night.
-  - A step left real data too often in one of the other files that [the verdict](#the-verdict)
-    checks.
-  - An arrival that the clean night retains has no whole copy left in any file or delivery.
-- **A night with no differences** can be UNSAFE only because of a fault in its results.
+The proofs start from a job and a script that have been read, with every procedure expanded, and stop
+before the report is worded. These things are proved for any such job and script that gets a verdict:
+- **Runs.** Each run starts from what the one before it left, as changed by its `arrive` and `remove`
+  lines. A name keeps the meaning that it had when the run began, and an override reaches no other run.
+- **Steps.** A step runs exactly when the restart point, the earlier failures, its conditions and its
+  files allow it, and it ends as the script says. One that doesn't run changes no file, sends nothing
+  and gets no return code.
+- **Files.** Each file is kept or deleted as its step's ending requires, and all that a step reads is
+  counted in what it writes and sends. The end of a run deletes just the temporary files, and the
+  generations that are older than those that their group keeps.
+- **The clean night** is one run from the top with the `normally` codes, followed by every arrival.
+- **Faults.** A night is never SAFE or DIFFERS if a result has the wrong count of an input, apart from
+  excused alerts. Nor is it if one of the other places that [the verdict](#the-verdict) checks has too
+  much real data, or if an arrival was lost. If a night has no differences, only a fault in its results
+  can make it UNSAFE.
+- **SAFE** also means that the files and deliveries are those of a clean night, apart from excused
+  alerts, and that each step that returns on a clean night returned in some run. UNFINISHED means
+  exactly that a step of the last run crashed or couldn't start.
 - **Alerts.** Only what an `only after crash` step sends can be excused, and never real data. A
   destination's total is never faulted for data that it got only as excused alerts, and it isn't a
   difference if it got nothing else.
-- **A run book's plans.** An entry's verdict is that of a rehearsal in which its step crashes and its
-  plan is the only restart. A plan's `remove` lines never name a file that the job declares, or one
-  that arrives in that plan. The restarted steps can still delete such a file.
+- **Plans.** A run book's verdict is that of a rehearsal in which its step crashes and its plan is the
+  only restart. A plan's `remove` lines never name a file that the job declares, or one that arrives.
+  The restarted steps can still delete such a file.
 
-Only tested:
-- Reading jobs and scripts, expanding procedures, and refusing mistakes, such as an override of
-  `(all)` or a misspelt arrival.
-- That a sound job and script get a verdict at all, and that a good restart is called SAFE, as is a
-  valid job with no script.
-- The list of faults and its order, and that a night with only differences isn't called UNSAFE.
-- That adding an alert to the end of a job changes no verdict and no run book.
-- That the report says what happened, including why a step was skipped or couldn't start, and whether
-  an alert was sent.
-- Which crashes a run book covers, that it uses the script's `normally` and `arrive` lines, that its
-  search finds the first best try, and that a printed plan reads back as the same plan.
-- The command line, the rest of `--from` and `--survey`, and the exit codes.
+These things are only tested:
+- Jobs and scripts are read correctly, procedures are expanded, and mistakes are refused.
+- A sound job and script get a verdict at all. A good restart is called SAFE, as is a valid job with no
+  script, and a night with only differences isn't called UNSAFE.
+- The report says what happened, and lists the right faults in the right order.
+- Adding an alert to the end of a job changes no script's verdict and no run book.
+- A run book covers the right crashes, uses the script's `normally` and `arrive` lines, finds the first
+  best try, and prints a plan that reads back as the same plan.
+- The options and the exit codes work as described.
 
-4,000 random nights are compared with a separate, plain model, for each step's ending, each file's
-contents, the faults and the verdict. They have nested procedures, compound conditions, two groups,
-three destinations, default and chosen fates, `normally`, `arrive` and `remove` lines, and up to five
-runs. 400 of them also go through the whole command, alone, with `--from` and with `--survey`, to
-compare the printed endings, files, fates and verdicts, and the exit code. All of those are compared
-again with random overrides. Another 4,000 nights that end with an alert are compared with the model,
-and so are 8,000 whose steps update, consult and send the same few files. About 4,000 are judged with
-and without an added alert. The run books of 1,000 nights are compared with the model's, and the printed
-plans of about 4,000 are read back as scripts and rehearsed. Error messages and the reports' wording have
-example tests. Scripts run the built program on jobs of up to 200,000 steps, on as many alerts, on 50,000
-steps that consult and pay, on 2,000 updates of one file, on a restart that loses 20,000 arrivals, and on
-the run book of a 60-step job in which nothing is safe.
+The tests have worked examples, and compare random nights with a separate, plain model. Scripts in test/
+run the built program on very large jobs. To check it all, run `stet prove --thorough` and then
+`stet test --thorough --scripts`.

@@ -9,8 +9,12 @@ const posted_twice: [u8] = embed "../examples/posted-twice.script"
 const repaired: [u8] = embed "../examples/repaired.script"
 const late_restart: [u8] = embed "../examples/late-restart.script"
 const overridden: [u8] = embed "../examples/overridden.script"
+const sales_job: [u8] = embed "../examples/sales.job"
+const sales_script: [u8] = embed "../examples/sales.script"
+const readme: [u8] = embed "../README.md"
 
-// Runs a scene on a simulated machine that has the real main, and the files in examples/.
+// Runs a scene on a simulated machine that has the real main, and examples/night.job with its
+// scripts.
 pub fn with_tool(scene: fn()) {
   files: [(Str, [u8])] = [
     ("night", night_job),
@@ -37,6 +41,15 @@ pub fn nightbatch(job: [u8], script: Str? = none, options: Str = "") -> CommandR
 
 pub fn refusal(message: Str) -> CommandResult {
   CommandResult { exit_code: 2, stderr: "nightbatch: {message}\n" }
+}
+
+test "README.md's first rehearsal runs as shown" {
+  result = nightbatch(sales_job, sales_script.utf8_lossy())
+  expect result.exit_code == 1
+  for shown in [sales_job.utf8_lossy(), sales_script.utf8_lossy(), result.stdout] {
+    block = shown.lines().map(line => "    {line}".trim_end() + "\n").join("")
+    expect readme.contains("\n\n{block}\n")
+  }
 }
 
 test "a clean night and a repaired restart are safe" {

@@ -1,0 +1,2 @@
+step report crashes
+restart from post
